@@ -1,0 +1,17 @@
+// Sample input that several modules' tests share.
+import time
+
+pub fn on(text: Str) -> time.Date { time.Date.parse(text) else panic("that's a date") }
+
+// Returns a row of a shading table that has the same fraction for every hour.
+pub fn even_row(fraction: Str) -> Text { "[{List.filled_by(24, _ => "{fraction}").join(",")}]" }
+
+// Returns the file for a 4 kW array in Denver, whose standard time is 7 hours behind UTC.
+pub fn site_file(owner: Str, shading: Str = "") -> Text {
+  rows = if shading.is_empty() { even_row("0") } else { "{shading}" }
+  """
+    \{"owner": "{owner}", "email": "{owner.lower_ascii()}@example.com",
+     "latitude": 39.7, "longitude": -105.0, "tilt": 30, "azimuth": 180, "peak_watts": 4000,
+     "shading": [{rows}]}
+    """
+}

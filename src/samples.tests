@@ -15,3 +15,15 @@ pub fn site_file(owner: Str, shading: Str = "") -> Text {
      "shading": [{rows}]}
     """
 }
+
+// Returns a log whose energy and light are spread over the ten hours from 7:00.
+pub fn log_file(produced_wh: Int, light_wh_m2: Int) -> Text {
+  var text = "hour,energy_wh,irradiance_wh_m2\n"
+  for hour in 0..24 {
+    share = if 7 <= hour < 17 { 0.1 } else { 0.0 }
+    energy = (F64(produced_wh) * share).to_fixed(1)
+    text.add("{hour},{energy},{(F64(light_wh_m2) * share).to_fixed(1)}\n")
+  }
+
+  text
+}

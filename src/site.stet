@@ -18,7 +18,7 @@ pub type Label = Text
     "has to be one line of text"
 
 pub type Email = Text where smtp.Address.parse(it) is not none, "has to be an email address"
-type PeakWatts = Int where 1 <= it <= 1_000_000_000
+pub type PeakWatts = Int where 1 <= it <= 1_000_000_000
 type LossPercent = Int where 0 <= it <= 99
 
 pub data Site {

@@ -1,0 +1,58 @@
+// What one day says about a system.
+import json { Json }
+import time
+import ./site { WattHours }
+
+type Percent = Int where 1 <= it <= 100
+type Positive = Int where it >= 1
+
+pub data Policy {
+  cloud_percent: Percent = 80,      // A day is cloudy below this share of a clear sky's light.
+  shortfall_percent: Percent = 70,  // A clear day is short below this share of its expected energy.
+  dark_below_wh: Positive = 100,    // A day that expects less than this shows nothing either way.
+  short_days: Positive = 5,         // A notice takes this many short days,
+  clear_days: Positive = 7,         // among this many of the latest clear days,
+  recent_days: Positive = 45,       // which are less than this many days old.
+}
+  where shortfall_percent <= cloud_percent,
+    "shortfall_percent can't be above cloud_percent, or haze would count as a fault",
+    short_days <= clear_days <= recent_days,
+    "short_days can't be above clear_days, nor clear_days above recent_days"
+
+pub Policy is Json
+
+pub data Day {
+  date: time.Date,
+  produced_wh: WattHours,
+  expected_wh: WattHours,
+  light_wh_m2: WattHours,      // what the site's sensor measured
+  clear_sky_wh_m2: WattHours,  // what it would have measured under a clear sky
+}
+
+// A clear day is either short or good. The others are set aside.
+pub type Verdict = cloudy | dark | short | good
+
+pub spec fn Day.is_below_cloud_threshold(self, policy: Policy) -> Bool {
+  @light_wh_m2 * 100 < @clear_sky_wh_m2 * policy.cloud_percent
+}
+
+pub fn Day.verdict(self, policy: Policy) -> Verdict {
+  claim (result is :cloudy) == @is_below_cloud_threshold(policy)
+  claim if result is :short | :good {
+    (result is :short) == (@produced_wh * 100 < @expected_wh * policy.shortfall_percent)
+  }
+
+  claim if not @is_below_cloud_threshold(policy) {
+    (result is :dark) == (@expected_wh < policy.dark_below_wh or @clear_sky_wh_m2 == 0)
+  }
+
+  // An array that makes full use of the light that it gets is never blamed for the weather.
+  claim if @produced_wh * @clear_sky_wh_m2 >= @expected_wh * @light_wh_m2 { result is not :short }
+
+  // An array that produces nothing never seems to have recovered.
+  claim if @produced_wh == 0 { result is not :good }
+
+  if @light_wh_m2 * 100 < @clear_sky_wh_m2 * policy.cloud_percent { return :cloudy }
+  if @expected_wh < policy.dark_below_wh or @clear_sky_wh_m2 == 0 { return :dark }
+  if @produced_wh * 100 < @expected_wh * policy.shortfall_percent { :short } else { :good }
+}

@@ -1,0 +1,27 @@
+import json
+import ./samples { on }
+
+fn verdict_of(produced_wh: Int, light_wh_m2: Int, expected_wh: Int = 10_000) -> Verdict {
+  day = Day { date: on("2027-03-01"), produced_wh, expected_wh, light_wh_m2, clear_sky_wh_m2: 5000 }
+  day.verdict(Policy {})
+}
+
+test "a day below the cloud threshold is cloudy, whatever was produced" {
+  expect verdict_of(each(0, 6999, 10_000), light_wh_m2: each(0, 3999)) == :cloudy
+}
+
+test "a day exactly at a threshold isn't below it" {
+  expect verdict_of(6999, light_wh_m2: 4000) == :short
+  expect verdict_of(7000, light_wh_m2: 4000) == :good
+}
+
+test "a day that expects next to nothing is dark" {
+  expect verdict_of(each(0, 500), light_wh_m2: 5000, expected_wh: each(0, 99)) == :dark
+  expect verdict_of(0, light_wh_m2: 5000, expected_wh: 100) == :short
+}
+
+test "a policy that blames haze, or can never be met, is refused" {
+  expect json.try_decode<Policy>(`{"cloud_percent": 70}`) is not none
+  expect json.try_decode<Policy>(`{"cloud_percent": 69}`) is none
+  expect json.try_decode<Policy>(each(`{"short_days": 8}`, `{"recent_days": 6}`)) is none
+}

@@ -1,0 +1,104 @@
+// One site's days and its latest notice, which together say whether its owner is due a notice.
+//
+// Episodes aren't stored. They're worked out from the days, so logs may come late, twice or in any
+// order.
+import json { Json }
+import time
+import ./days { Day, Policy }
+
+// A notice is unconfirmed from just before the relay can accept it, until the relay says it has.
+pub type Delivery = unconfirmed | sent
+
+pub data Notice { last_day_counted: time.Date, date: time.Date, delivery: Delivery }
+
+pub type History { pub readonly days: List<Day> = [], pub readonly notice: Notice? = none }
+  // No date is counted twice.
+  claim every i in 1..@days.size { @days[i - 1].date < @days[i].date }
+
+pub History is Json
+
+pub fn History.new() -> History { History {} }
+
+// Adds a day, in place of any that has its date.
+pub fn History.record(edit self, day: Day) {
+  claim @days.has(day) and @notice == old @notice
+  claim every other in old @days { other.date == day.date or @days.has(other) }
+
+  at = @days.find_where(other => other.date >= day.date) else @days.size
+  if at < @days.size and @days[at].date == day.date {
+    @days[at] = day
+  } else {
+    @days.insert(at, day)
+  }
+}
+
+pub fn History.with_notice(self, notice: Notice) -> History {
+  claim result.days == @days and result.notice == notice
+
+  History { days: @days, notice }
+}
+
+// Returns the first good day since the days that the latest notice was about.
+pub fn History.recovery(self, policy: Policy) -> time.Date? {
+  notice = try @notice
+  @days.first_where(
+    day => day.date > notice.last_day_counted and day.verdict(policy) is :good
+  )?.date
+}
+
+pub fn is_recent(date: time.Date, policy: Policy, today: time.Date) -> Bool {
+  claim result == (0 <= today.day_number() - date.day_number() < policy.recent_days)
+
+  0 <= time.days_between(date, today) < policy.recent_days
+}
+
+// Returns the latest clear days, oldest first. A recovery starts the count again, so that the days
+// of one episode aren't held against a system in the next.
+pub fn History.counted_days(self, policy: Policy, today: time.Date) -> List<Day> {
+  claim every day in result {
+    @days.has(day)
+      and not day.is_below_cloud_threshold(policy)
+      and is_recent(day.date, policy, today)
+  }
+
+  claim every day in result { day.verdict(policy) is :short | :good }
+  claim result.size <= policy.clear_days
+
+  recovery = @recovery(policy)
+  clear = @days.filter(day => {
+    day.verdict(policy) is :short | :good
+      and is_recent(day.date, policy, today)
+      and not (recovery is some(date) and day.date <= date)
+  })
+
+  copy clear.last_items(policy.clear_days)
+}
+
+// Whether a notice may go out about these days: no episode has had one, or a good day lies between
+// the last notice's days and all of these.
+pub spec fn History.is_new_episode(self, policy: Policy, counted: [Day]) -> Bool {
+  notice = @notice else return true
+  any good in @days {
+    good.verdict(policy) is :good
+      and notice.last_day_counted < good.date
+      and every day in counted { good.date < day.date }
+  }
+}
+
+// Returns the clear days that a notice is due about, or none if no notice is due.
+pub fn History.notice_due(self, policy: Policy, today: time.Date) -> List<Day>? {
+  spec latest = @counted_days(policy, today)
+  claim (result is not none)
+    == (latest.count(day => day.verdict(policy) is :short) >= policy.short_days
+      and latest[latest.size - 1].verdict(policy) is :short
+      and @is_new_episode(policy, latest))
+  claim if result is some(counted) { counted == latest }
+
+  if @notice is not none and @recovery(policy) is none { return none }
+  counted = @counted_days(policy, today)
+
+  // Nobody is told of a fault that has already cleared.
+  if (try counted.last()).verdict(policy) is not :short { return none }
+  if counted.count(day => day.verdict(policy) is :short) < policy.short_days { return none }
+  counted
+}

@@ -1,0 +1,117 @@
+import time
+import ./days { Day, Policy, Verdict }
+import ./samples { on }
+
+// A notice takes three short days among the last four clear ones, within ten days.
+const three_of_four = Policy { short_days: 3, clear_days: 4, recent_days: 10 }
+
+fn date_of(number: Int) -> time.Date {
+  on("2027-03-01").plus_days(number) else panic("that's a date")
+}
+
+fn day_of(number: Int, verdict: Verdict) -> Day {
+  Day {
+    date: date_of(number),
+    produced_wh: if verdict is :good { 9000 } else { 1000 },
+    expected_wh: if verdict is :dark { 0 } else { 10_000 },
+    light_wh_m2: if verdict is :cloudy { 1000 } else { 5000 },
+    clear_sky_wh_m2: 5000,
+  }
+}
+
+// Sends the notice that's due, if there is one.
+fn History.notify(edit self, today: time.Date) -> Bool {
+  counted = @notice_due(three_of_four, today) else return false
+  last_day_counted = counted[counted.size - 1].date
+  self = @with_notice(Notice { last_day_counted, date: today, delivery: :sent })
+  true
+}
+
+fn notified_on(verdicts: [Verdict]) -> List<Int> {
+  var history = History.new(), numbers = List<Int>()
+  for number, verdict in verdicts {
+    history.record(day_of(number, verdict))
+    if history.notify(date_of(number)) { numbers.push(number) }
+  }
+
+  numbers
+}
+
+// Takes a letter for each day, which is its verdict's first.
+fn notices(letters: Str) -> List<Int> {
+  notified_on(letters.bytes.map(letter => {
+    Verdict.all.first_where(verdict => verdict.name[0] == letter) else panic("that's a verdict")
+  }))
+}
+
+test "a notice takes enough short days among the latest clear ones" {
+  expect notices("ss") == [] and notices("sss") == [2]
+  expect notices("ssgs") == [3] and notices("ssggs") == []
+}
+
+test "cloudy and dark days count neither way" {
+  expect notices("sscccddd") == []
+  expect notices("sccsdds") == [6]
+  expect notices("ssscdsss") == [2]
+}
+
+test "days that are no longer recent don't count" {
+  expect notices("ssccccccc" + "s") == [9]
+  expect notices("sscccccccc" + "s") == []
+}
+
+test "an episode has one notice however long it lasts, and the next starts from nothing" {
+  expect notices("sss" + "c".repeat(30) + "s".repeat(30)) == [2]
+  expect notices("sssgss") == [2] and notices("sssgsss") == [2, 6]
+}
+
+test "a late log of a good day from before the notice isn't a recovery" {
+  var history = History.new()
+  for number in [0, 1, 3] { history.record(day_of(number, :short)) }
+  expect history.notify(date_of(3))
+  history.record(day_of(2, :good))
+  for number in 4..9 { history.record(day_of(number, :short)) }
+  expect not history.notify(date_of(8))
+}
+
+test "a backlog that ends in a good day, or is in the future, gets no notice" {
+  var history = History.new()
+  for number in 0..3 { history.record(day_of(number, :short)) }
+  expect not history.notify(date_of(1))
+  history.record(day_of(3, :good))
+  expect not history.notify(date_of(3))
+}
+
+test "the last log for a date is the one that counts, whatever the order" (
+  logs: List<(u8, Verdict)>,
+) {
+  var history = History.new(), latest = Map<Int, Verdict>()
+  for (byte, verdict) in logs {
+    history.record(day_of(Int(byte) % 8, verdict))
+    latest[Int(byte) % 8] = verdict
+  }
+
+  expect history.days == latest.keys().sorted().map(number => day_of(number, latest[number]))
+}
+
+// The model keeps an episode's state from day to day, as the spec describes it.
+test "matches a simple model" (runs: List<(Verdict, u8)>) {
+  verdicts = runs.flat_map(((verdict, length)) => List.filled(1 + Int(length) % 5, verdict))
+  var is_in_episode = false, clear = List<Int>(), expected = List<Int>()
+  for number, verdict in verdicts {
+    if is_in_episode {
+      is_in_episode = verdict != :good
+      continue
+    }
+
+    if verdict is :short | :good { clear.push(number) }
+    short = clear.last_items(4).count(past => number - past < 10 and verdicts[past] == :short)
+    if verdict == :short and short >= 3 {
+      expected.push(number)
+      is_in_episode = true
+      clear.clear()
+    }
+  }
+
+  expect notified_on(verdicts) == expected
+}

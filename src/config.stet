@@ -1,0 +1,50 @@
+// The installer's config folder, which has settings.json, and a file for each site in sites/.
+import error
+import io
+import json { Json }
+import time
+import ./days { Policy }
+import ./site { Email, Label, Site }
+import ./sun
+
+pub data Settings {
+  company: Label,
+  email: Email,  // Notices come from this address, and the summary goes to it.
+  phone: Label,
+  utc_offset_hours: sun.UtcOffset,
+  summary_hour: time.Hour = 7,
+  policy: Policy = Policy {},
+}
+
+Settings is Json
+
+// Returns a moment whose date and time in UTC are those of `now` in local standard time.
+fn Settings.local(self, now: Moment) -> Moment {
+  now + (Duration.from_float_seconds(@utc_offset_hours * 3600.0) else panic("it's under a day"))
+}
+
+pub fn Settings.date_at(self, now: Moment) -> time.Date { time.date(@local(now)) }
+
+// A mistake in one site's file doesn't stop the others from being watched.
+pub type Entry = loaded(Site) | rejected(reason: Text)
+
+pub data Config { settings: Settings, sites: Map<Text, Entry> }
+
+pub fn load(folder: Path) -> Config {
+  settings = json.decode_strict<Settings>(io.read("{folder}/settings.json")) catch json.Error(e) {
+    fail error.other("settings.json: {e}")
+  }
+
+  var sites = Map<Text, Entry>()
+  for name in io.list_names("{folder}/sites") {
+    if name.starts_with(".") { continue }
+    id = name.strip_suffix(".json") else continue
+    sites[id] = load_site("{folder}/sites/{name}", settings.utc_offset_hours)
+  }
+
+  Config { settings, sites }
+}
+
+fn load_site(file: Path, utc_offset: sun.UtcOffset) -> Entry {
+  :loaded(site.parse(io.read(file), utc_offset) catch e { return :rejected("{e}") })
+}

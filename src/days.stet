@@ -27,6 +27,7 @@ pub data Day {
   expected_wh: WattHours,
   light_wh_m2: WattHours,      // what the site's sensor measured
   clear_sky_wh_m2: WattHours,  // what it would have measured under a clear sky
+  log_stamp: Text = "",        // the size and time of the file that this came from
 }
 
 // A clear day is either short or good. The others are set aside.

@@ -15,7 +15,7 @@ pub type History { pub readonly days: List<Day> = [], pub readonly notice: Notic
   // No date is counted twice.
   claim every i in 1..@days.size { @days[i - 1].date < @days[i].date }
 
-pub History is Json
+pub History is Json { is_saved = true }
 
 pub fn History.new() -> History { History {} }
 

@@ -1,0 +1,123 @@
+// Reads logs from the upload folder into their sites' histories.
+//
+// The logs stay where they are. Each day remembers its log's size and time, which is how a later
+// look at the folder tells the new and changed ones from the rest.
+import error
+import io
+import logging
+import tasks
+import time
+import ./config { Config }
+import ./days { Day }
+import ./energy_log
+import ./problems { Problems }
+import ./site { Site }
+import ./store { Store }
+
+const max_log_bytes = 1 << 20  // A log has 25 lines.
+
+// The files that were just written are read even if they look unchanged, since two writes can have
+// the same size and time.
+pub type Selection = whole_folder | just_written(Set<Text>)
+
+data Upload { file_name: Text, date: time.Date }
+
+pub data Intake { config: read Config, store: Store, uploads: io.Folder, today: time.Date }
+
+// Reads the selected logs, and returns the ids of the sites that they're for.
+pub fn Intake.read_logs(self, selection: Selection, edit problems: Problems) -> List<Text> {
+  file_names = match selection {
+    :whole_folder => @uploads.list_names()
+    :just_written(names) => names.keys().sorted()
+  }
+
+  by_site = group_by_site(file_names, edit problems)
+  for id, uploads in by_site {
+    if not tasks.yield_now() { break }
+    match @config.sites.get(id) {
+      some(:loaded(array)) => {
+        @read_site(id, array, uploads, selection is :whole_folder, edit problems) catch e {
+          problems.add_temporary("logs not recorded", id, "{e}")
+        }
+      }
+      some(:rejected(_)) => problems.add("logs not read", id, "the site's file is rejected")
+      none => problems.add("logs not read", id, "there's no such site")
+    }
+  }
+
+  by_site.keys()
+}
+
+fn group_by_site(file_names: [Text], edit problems: Problems) -> Map<Text, List<Upload>> {
+  var by_site = Map<Text, List<Upload>>()
+  for file_name in file_names {
+    if not energy_log.is_log(file_name) { continue }
+    if energy_log.parse_name(file_name) is some(name) {
+      by_site.get_or_insert(name.site_id, []).push(Upload { file_name, date: name.date })
+    } else {
+      problems.add("log rejected", file_name, "its name isn't SITE_YYYY-MM-DD.csv")
+    }
+  }
+
+  by_site
+}
+
+fn Intake.read_site(
+  self,
+  id: Str,
+  array: Site,
+  uploads: [Upload],
+  skips_unchanged: Bool,
+  edit problems: Problems,
+) {
+  var history = @store.load(id), new_days = List<Day>()
+  known = Map.of(history.days, day => (day.date, day))
+  for upload in uploads {
+    // The stamp is taken first, so that a change during the read is noticed next time.
+    file = @uploads.stat(upload.file_name) else continue
+    stamp = "{file.size}@{file.modified}"
+    if skips_unchanged and known.get(upload.date)?.log_stamp == stamp { continue }
+
+    day = @read_day(array, upload, stamp) catch e {
+      // A log that's still being written is read again when it's closed.
+      is_open = @uploads.is_open_for_writing(upload.file_name) catch _ { none }
+      if is_open != true { problems.add("log rejected", upload.file_name, "{e}") }
+      continue
+    }
+
+    if known.get(day.date) != day { new_days.push(day) }
+  }
+
+  if new_days.is_empty() { return }
+  for day in new_days { history.record(day) }
+  @store.save(id, history)
+  for day in new_days { log_verdict(id, day, day.verdict(@config.settings.policy)) }
+}
+
+fn Intake.read_day(self, array: Site, upload: Upload, stamp: Str) -> Day {
+  if upload.date > @today { fail error.other("its date is in the future") }
+  totals = energy_log.totals(@uploads.read_text(upload.file_name, max_log_bytes), array.peak_watts)
+  utc_offset = @config.settings.utc_offset_hours
+  Day {
+    date: upload.date,
+    produced_wh: totals.produced_wh,
+    expected_wh: array.expected_wh(utc_offset, upload.date),
+    light_wh_m2: totals.light_wh_m2,
+    clear_sky_wh_m2: array.clear_sky_light(utc_offset, upload.date),
+    log_stamp: stamp,
+  }
+}
+
+fn log_verdict(id: Str, day: Day, verdict: days.Verdict) {
+  logging.log(
+    :info,
+    "day classified",
+    fields: [("site", "{id}"), ("date", "{day.date}"), ("verdict", "{verdict.name}")],
+    numbers: [
+      ("produced_wh", day.produced_wh),
+      ("expected_wh", day.expected_wh),
+      ("light_wh_m2", day.light_wh_m2),
+      ("clear_sky_wh_m2", day.clear_sky_wh_m2),
+    ],
+  )
+}

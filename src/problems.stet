@@ -1,0 +1,18 @@
+// What went wrong in one round of work. Each problem is logged, and kept for the summary.
+import logging
+
+pub type Problems { pub readonly lines: List<Text> = [], pub readonly needs_retry: Bool = false }
+
+pub fn Problems.new() -> Problems { Problems {} }
+
+// Adds a problem that will last until someone mends it.
+pub fn Problems.add(edit self, what: LogLine, subject: Str, reason: Str) {
+  logging.warn(what, [("subject", "{subject}"), ("reason", "{reason}")])
+  @lines.push("{subject}: {what.unquoted()}: {reason}")
+}
+
+// Adds a problem that may clear by itself, such as a full disk.
+pub fn Problems.add_temporary(edit self, what: LogLine, subject: Str, reason: Str) {
+  @add(what, subject, reason)
+  @needs_retry = true
+}

@@ -1,0 +1,29 @@
+// The state folder, which has a file for each site's history.
+import error
+import io
+import json
+import ./history { History }
+
+pub type Store { folder: Path }
+
+pub fn Store.new(folder: Path) -> Store { Store { folder } }
+
+// Makes the folder, and keeps other runs out of it, since two could each send the same notice.
+pub fn Store.lock(self) -> io.Lock {
+  io.make_folders("{@folder}/sites")
+  io.lock("{@folder}/", 0s) catch io.Error { reason: :busy, .. } {
+    fail error.other("another run is using {@folder.display()}")
+  }
+}
+
+fn Store.file(self, site_id: Str) -> Path { "{@folder}/sites/{site_id}.json" }
+
+// A damaged history is never started afresh, since it may have recorded a notice.
+pub fn Store.load(self, site_id: Str) -> History {
+  saved = io.read(@file(site_id)) catch io.Error { reason: :missing, .. } { return History.new() }
+  json.decode<History>(saved) catch e { fail error.other("its history is damaged: {e}") }
+}
+
+pub fn Store.save(self, site_id: Str, saved: History) {
+  io.save(@file(site_id), json.encode(saved))
+}

@@ -1,0 +1,137 @@
+// Sends mail to the installer's SMTP relay, in two steps. `offer` gives the relay all but the line
+// that ends the message, so nothing can have been sent yet. `commit` gives it that line.
+import error
+import net
+import settings
+import smtp
+import tasks
+import tls { Tls }
+import uuid
+
+const offer_time_limit = 2m
+const final_reply_time_limit = 10m  // RFC 5321, 4.5.3.2.6
+
+pub type Security = starttls | tls | plain
+
+pub data Login { user: Text, password: settings.Secret }
+pub data Relay { address: settings.Peer, security: Security, login: Login? }
+
+// A mail that certainly wasn't sent.
+pub data NotSent { obstacle: Obstacle, reason: Text }
+
+pub type Obstacle =
+  | relay_unusable  // Other mail would do no better for now.
+  | deferred        // The relay may take this mail later.
+  | refused
+
+pub type Outcome = sent | not_sent(NotSent) | unknown(reason: Text)
+
+// A mail that the relay discards if this is dropped.
+pub type Offer { connection: net.Conn, client: smtp.Client }
+
+pub fn Relay.offer(self, mail: smtp.Mail) -> Offer fails NotSent {
+  tasks.limit_waits(offer_time_limit, () => @converse(mail)) catch error.Error(e) {
+    fail NotSent { obstacle: :relay_unusable, reason: "{e}" }
+  }
+}
+
+fn Relay.converse(self, mail: smtp.Mail) -> Offer {
+  var message = "", out = List<u8>()
+  mail.write(Clock.now(), "{uuid.v4(Random.bytes(16))}", edit message) catch e {
+    fail NotSent { obstacle: :refused, reason: "{e}" }
+  }
+
+  var client = @new_client(mail, message.size)
+  connection = net.connect(@address.host, @address.port)
+  if @security is :tls { @secure(connection) }
+  var step = smtp.Step.need_input
+  loop {
+    step = match step {
+      :need_input => exchange(connection, edit client, edit out)
+      :start_tls => {
+        @secure(connection)
+        client.confirm_tls(edit out)
+      }
+      :sign_in => {
+        login = @login else panic("the client only signs in if there's a login")
+        client.sign_in(login.user, login.password.expose().bytes, edit out)
+      }
+      :send_body => break
+      :failed(failure) => fail not_sent(client, failure)
+      :sent | :partly_sent => panic("a mail can't be sent before its body")
+    }
+  }
+
+  if not client.write_data(message, edit out) { panic("the client asked for the body") }
+  connection.add(out)
+  Offer { connection, client }
+}
+
+fn Relay.new_client(self, mail: smtp.Mail, size: Int) -> smtp.Client {
+  options = smtp.Options {
+    start_tls: if @security is :starttls { :required } else { :never },
+    implicit_tls: @security is :tls,
+    sign_in: if @login is none { :never } else { :password },
+    size,
+  }
+
+  sender = mail.sender.address
+  (_, domain) = sender.as_str().cut_last('@')
+  recipients = mail.to.map(mailbox => mailbox.address)
+  smtp.Client.new(domain else panic("an address has a domain"), sender, recipients, options)
+    else fail error.other("the sender's domain isn't a host name")
+}
+
+fn Relay.secure(self, connection: net.Conn) {
+  outcome = Tls.connect(connection, @address.host, [], none, none)
+  if outcome is not :secured {
+    fail error.other("TLS failed: {tls.describe_connect(outcome)}")
+  }
+}
+
+// Sends what's waiting in `out`, and gives the client the relay's next bytes.
+fn exchange(connection: net.Conn, edit client: smtp.Client, edit out: List<u8>) -> smtp.Step {
+  if not out.is_empty() { connection.add(out) }
+  out.clear()
+  reply = connection.next() else fail error.other("the relay closed the connection")
+  client.read(reply, edit out)
+}
+
+fn not_sent(client: smtp.Client, failure: smtp.Failure) -> NotSent {
+  is_about_this_mail = failure is :refused
+    and client.stage() is :recipients | :data | :body | :end_of_data
+    and client.code != 421
+  obstacle: Obstacle = if not is_about_this_mail {
+    :relay_unusable
+  } else if client.code >= 500 {
+    :refused
+  } else {
+    :deferred
+  }
+
+  NotSent { obstacle, reason: "{client.to_error(failure, false)}" }
+}
+
+// Ends the message. A stop signal doesn't interrupt this, since the outcome would then be unknown.
+pub fn Offer.commit(take self) -> Outcome {
+  connection = take @connection
+  var client = take @client
+  tasks.uncanceled(final_reply_time_limit, () => finish(connection, edit client)) catch e {
+    :unknown("{e}")
+  }
+}
+
+fn finish(connection: net.Conn, edit client: smtp.Client) -> Outcome {
+  var out = List<u8>()
+  var step = client.end_data(edit out)
+  while step is :need_input { step = exchange(connection, edit client, edit out) }
+
+  // This is the client's QUIT, and the outcome is settled whether or not it gets through.
+  if not out.is_empty() {
+    connection.add(out) catch _ {}
+  }
+
+  :failed(failure) = step else return :sent
+  problem = client.to_error(failure, true)
+  if problem.had_no_effect() { :not_sent(not_sent(client, failure)) } else { :unknown("{problem}") }
+}

@@ -1,0 +1,87 @@
+// These tests script the relay's replies.
+import fake_net
+import settings
+import smtp
+import test_peers { Step, with_peers }
+import tls { Tls }
+
+with fake_net, Tls = tls.Off {}
+
+fn mailbox(address: Str) -> smtp.Mailbox {
+  smtp.Mailbox { name: "", address: smtp.Address.parse(address) else panic("that's an address") }
+}
+
+fn attempt(security: Security, commits: Bool) -> Text {
+  address = settings.parse_peer("relay:25") else panic("that's a host and a port")
+  mail = smtp.Mail {
+    sender: mailbox("office@peak.example"),
+    to: [mailbox("ann@example.com")],
+    subject: "Hello",
+    text: "A line\n.\nand a dot",
+  }
+
+  offer = Relay { address, security, login: none }.offer(mail) catch e { return "{e.obstacle}" }
+  if not commits { return "dropped" }
+  match offer.commit() {
+    :sent => "sent"
+    :not_sent(e) => "{e.obstacle}"
+    :unknown(_) => "unknown"
+  }
+}
+
+// Runs against a relay that agrees to everything, except that it answers `command` with `reply`.
+// Returns the outcome, and how many messages the relay got the end of.
+fn converse_with(
+  command: Str,
+  reply: Str,
+  security: Security = :plain,
+  commits: Bool = true,
+) -> (Text, Int) {
+  var is_in_body = false, messages = 0
+  run = with_peers(
+    1h,
+    [test_peers.Server { port: 25 }],
+    [],
+    (event, edit received) => {
+      var steps = List<Step>()
+      if event.kind is :opened { steps.push(test_peers.send(1, "220 hello\r\n")) }
+      while test_peers.read_line(edit received) is some(line) {
+        if is_in_body and line != ".\r" { continue }
+        if is_in_body { messages += 1 }
+        is_in_body = line == "DATA\r"
+        usual = if is_in_body { "354 go on" } else { "250 ok" }
+        answer = if line.starts_with(command) { reply } else { usual }
+        if answer == "hang up" { return [Step { action: :close }] }
+        if answer != "silence" { steps.push(test_peers.send(1, "{answer}\r\n")) }
+      }
+
+      steps
+    },
+    () => attempt(security, commits),
+  )
+  (run.result else panic("every wait has a limit"), messages)
+}
+
+test "a mail is sent by its commit, and not before" {
+  expect converse_with(".", "250 queued") == ("sent", 1)
+  expect converse_with(".", "250 queued", commits: false) == ("dropped", 0)
+}
+
+test "a refusal says whether the mail or the relay is at fault" {
+  expect converse_with("RCPT", "550 no such user") == ("refused", 0)
+  expect converse_with("RCPT", "451 greylisted") == ("deferred", 0)
+  expect converse_with("RCPT", "421 shutting down") == ("relay_unusable", 0)
+  expect converse_with("MAIL", "530 sign in first") == ("relay_unusable", 0)
+  expect converse_with(".", "554 spam") == ("refused", 1)
+  expect converse_with(".", "452 no room") == ("deferred", 1)
+}
+
+test "a broken conversation leaves the outcome unknown only after the commit" {
+  trouble = each("hang up", "silence", "gibberish")
+  expect converse_with(each("MAIL", "DATA"), trouble) == ("relay_unusable", 0)
+  expect converse_with(".", each(trouble, "299 what")) == ("unknown", 1)
+}
+
+test "nothing is sent in the clear to a relay that doesn't offer STARTTLS" {
+  expect converse_with(".", "250 queued", :starttls) == ("relay_unusable", 0)
+}

@@ -16,7 +16,7 @@ pub data Settings {
   policy: Policy = Policy {},
 }
 
-Settings is Json
+pub Settings is Json
 
 // Returns a moment whose date and time in UTC are those of `now` in local standard time.
 fn Settings.local(self, now: Moment) -> Moment {

@@ -1,0 +1,40 @@
+import json
+import ./config { Settings }
+import ./days { Day }
+import ./samples { on, settings_file, site_file }
+import ./site
+
+fn clear_day(date: Str, produced_wh: Int) -> Day {
+  Day { date: on(date), produced_wh, expected_wh: 20_000, light_wh_m2: 4000, clear_sky_wh_m2: 4000 }
+}
+
+test "a notice has the shortfall, the days counted and a number to call" {
+  counted = [
+    clear_day("2027-02-20", 8000),
+    clear_day("2027-02-22", 19_500),
+    clear_day("2027-02-23", 12_340),
+    clear_day("2027-02-27", 0),
+  ]
+  letter = notice(json.decode<Settings>(settings_file), site.parse(site_file("Ann"), -7.0), counted)
+  expect letter.to.map(to => "{to.address.as_str()}") == ["ann@example.com"]
+  expect letter.text == """
+    Dear Ann,
+
+    Your solar system produced less than it should have on 3 of the last
+    4 clear days. Altogether it fell short by 39.7 kWh,
+    which is 66% of the 60.0 kWh that we expected on those days.
+
+    Clear day   Produced  Expected
+    2027-02-20   8.0 kWh  20.0 kWh  short
+    2027-02-22  19.5 kWh  20.0 kWh  normal
+    2027-02-23  12.3 kWh  20.0 kWh  short
+    2027-02-27   0.0 kWh  20.0 kWh  short
+
+    Cloudy days aren't counted, and we allow for the usual shade on your roof.
+
+    Please call us on 555-0100, so that we can find the cause.
+
+    Peak Solar
+
+    """
+}

@@ -1,9 +1,13 @@
 // Compares inverters' logs with what their arrays should produce, and tells owners of a shortfall.
 import cli
+import error
 import io
+import settings
+import sockets
 import system
 import ./config
 import ./monitor { Monitor }
+import ./relay { Login, Relay, Security }
 import ./store { Store }
 
 // Emails the owners of solar arrays that fall short on clear days.
@@ -19,11 +23,18 @@ type Command =
   | once(Work)  // do all that's waiting, and exit
 
 data Work {
-  uploads: cli.File,  // the folder that the inverters upload to
-  state: cli.File,    // the folder to keep each site's history in
+  uploads: cli.File,               // the folder that the inverters upload to
+  state: cli.File,                 // the folder to keep each site's history in
+  relay: settings.Peer,            // the SMTP relay. To sign in, set SMTP_USER and SMTP_PASSWORD
+  security: Security = :starttls,  // how the connection to the relay is protected
 }
 
-Work is cli.Cli { uploads as "--uploads FOLDER", state as "--state FOLDER" }
+Work is cli.Cli {
+  uploads as "--uploads FOLDER"
+  state as "--state FOLDER"
+  relay as "--relay HOST:PORT"
+  security as "--security"
+}
 
 fn check(loaded: config.Config) -> u8 {
   var rejected = 0
@@ -38,22 +49,47 @@ fn check(loaded: config.Config) -> u8 {
   if rejected == 0 { 0 } else { 1 }
 }
 
-fn once(loaded: config.Config, work: Work) -> u8 {
-  monitor = Monitor {
-    config: loaded,
-    store: Store.new(work.state.path()),
-    uploads: work.uploads.path(),
+fn Work.to_relay(self) -> Relay {
+  login: Login? = match (settings.text("SMTP_USER"), settings.secret("SMTP_PASSWORD")) {
+    (some(user), some(password)) => Login { user: "{user}", password }
+    (none, none) => none
+    else => fail error.other("set both SMTP_USER and SMTP_PASSWORD, or neither")
   }
 
+  if login is not none and @security is :plain { fail error.other("signing in needs TLS") }
+  Relay { address: @relay, security: @security, login }
+}
+
+fn Work.to_monitor(self, take loaded: config.Config) -> Monitor {
+  Monitor {
+    config: loaded,
+    store: Store.new(@state.path()),
+    uploads: @uploads.path(),
+    relay: @to_relay(),
+  }
+}
+
+fn once(monitor: Monitor) -> u8 {
   _lock = monitor.store.lock()
   if monitor.run_round(:whole_folder).lines.is_empty() { 0 } else { 1 }
 }
 
-fn main() -> u8 {
-  options = cli.read<Options>("solar-notices") catch e { return cli.report(e) }
-  loaded = config.load(options.config.path()) catch e { return io.report(2, "solar-notices: {e}") }
+fn run(options: Options) -> u8 {
+  loaded = config.load(options.config.path())
   match options.command {
     :check => check(loaded)
-    :once(work) => once(loaded, work) catch e { io.report(2, "solar-notices: {e}") }
+    :once(work) => once(work.to_monitor(loaded))
   }
+}
+
+fn main() -> u8 {
+  options = cli.read<Options>("solar-notices") catch e { return cli.report(e) }
+
+  // A signal cancels the work, which still waits a while for the relay's answer to a mail.
+  (exit_code, received) = sockets.until_signal([:int, :term], 30s, () => {
+    run(options) catch e { io.report(2, "solar-notices: {e}") }
+  })
+
+  if received is some(signal) { Signals.exit_with_signal(signal) }
+  exit_code
 }

@@ -1,5 +1,9 @@
 // These tests run the real main on a simulated machine, whose date is 2027-03-01.
-import server/scenarios { CommandResult, read_file, run_command, write_file }
+import tasks
+import server/scenarios {
+  Checkpoint, CommandResult, OutgoingCall, mail_relay_address, read_file, run_command,
+  set_disk_fault, set_peer, write_file,
+}
 import ./days { Verdict }
 import ./samples { even_row, log_file, settings_file, site_file }
 
@@ -13,15 +17,24 @@ fn with_two_sites(scene: fn()) {
   })
 }
 
-const folders: Str = "--config etc --uploads uploads --state state"
+fn command(name: Str) -> Text {
+  "{name} --config etc --uploads uploads --state state --relay {mail_relay_address("smtp")}"
+}
 
-fn run_once() -> CommandResult { run_command("once {folders}") }
+fn run_once() -> CommandResult { run_command(command("once")) }
+
+fn mail_to(address: Str) -> List<OutgoingCall> { Checkpoint {}.outgoing_calls("MAIL {address}") }
+fn notices_to(id: Str) -> Int { mail_to("{id}@example.com").size }
 
 // In late February the sample array expects about 20 kWh, and its sensor about 4.3 kWh/m².
 fn upload(id: Str, date: Str, verdict: Verdict) {
   produced_wh = if verdict is :good { 19_000 } else { 8000 }
   light_wh_m2 = if verdict is :cloudy { 1500 } else { 4400 }
   write_file("uploads/{id}_2027-{date}.csv", log_file(produced_wh, light_wh_m2))
+}
+
+fn upload_three_short_days(id: Str) {
+  for date in ["02-20", "02-21", "02-22"] { upload(id, date, :short) }
 }
 
 test "check counts the sites, and ignores other files" with scenarios {
@@ -110,5 +123,72 @@ test "a damaged history is reported and left as it is" with scenarios {
     result = run_once()
     expect result.exit_code == 1 and result.stderr.contains("its history is damaged")
     expect result.stderr.contains(`site="bo"`) and read_file("state/sites/ann.json") == "\{"
+  })
+}
+
+test "an owner gets one notice for an episode, and another only after a recovery" with scenarios {
+  with_two_sites(() => {
+    upload_three_short_days("ann")
+    for date in ["02-20", "02-21", "02-22"] { upload("bo", date, :cloudy) }
+    expect run_once().stderr.contains(`notice sent to="ann@example.com"`)
+    expect mail_to("ann@example.com")[0].contains("Please call us on 555-0100")
+
+    upload("ann", "02-23", :cloudy)
+    upload("ann", "02-24", :short)
+    expect run_once().exit_code == 0 and notices_to("ann") == 1
+
+    upload("ann", "02-25", :good)
+    for date in ["02-26", "02-27"] { upload("ann", date, :short) }
+    expect run_once().exit_code == 0 and notices_to("ann") == 1
+    upload("ann", "02-28", :short)
+    expect run_once().exit_code == 0 and notices_to("ann") == 2 and notices_to("bo") == 0
+  })
+}
+
+test "a notice waits for the relay, and is dropped if the system recovers first" with scenarios {
+  with_two_sites(() => {
+    for id in ["ann", "bo"] { upload_three_short_days(id) }
+    _ = mail_relay_address("smtp")
+    set_peer("smtp", :down)
+    result = run_once()
+    expect result.exit_code == 1 and result.stderr.count("notice deferred") == 1
+
+    set_peer("smtp", :ok)
+    upload("bo", "02-23", :good)
+    expect run_once().exit_code == 0 and notices_to("ann") == 1 and notices_to("bo") == 0
+  })
+}
+
+test "a notice isn't sent until it can be recorded" with scenarios {
+  with_two_sites(() => {
+    upload_three_short_days("ann")
+    _ = mail_relay_address("smtp")
+    set_peer("smtp", :down)
+    _ = run_once()
+    set_peer("smtp", :ok)
+    set_disk_fault(:full)
+    expect run_once().exit_code == 1 and notices_to("ann") == 0
+    set_disk_fault(:ok)
+    expect run_once().exit_code == 0 and notices_to("ann") == 1
+  })
+}
+
+test "whatever fails, an owner gets one notice, or else it's marked unconfirmed" with scenarios {
+  with_two_sites(() => {
+    upload_three_short_days("ann")
+    _ = mail_relay_address("smtp")
+    _ = simulate(() => run_once())
+    _ = run_once()
+    is_unconfirmed = (read_file("state/sites/ann.json") else "").contains("unconfirmed")
+    expect notices_to("ann") == 1 or (notices_to("ann") == 0 and is_unconfirmed)
+  })
+}
+
+test "two runs at once send one notice" with scenarios {
+  with_two_sites(() => {
+    upload_three_short_days("ann")
+    _ = mail_relay_address("smtp")
+    _ = simulate(only: [], () => tasks.map_index(2, _ => run_once()))
+    expect notices_to("ann") == 1
   })
 }

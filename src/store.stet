@@ -11,9 +11,13 @@ pub fn Store.new(folder: Path) -> Store { Store { folder } }
 // Makes the folder, and keeps other runs out of it, since two could each send the same notice.
 pub fn Store.lock(self) -> io.Lock {
   io.make_folders("{@folder}/sites")
-  io.lock("{@folder}/", 0s) catch io.Error { reason: :busy, .. } {
+  lock = io.lock("{@folder}/", 0s) catch io.Error { reason: :busy, .. } {
     fail error.other("another run is using {@folder.display()}")
   }
+
+  // A run that was killed may have left a save that a power cut could still undo.
+  io.sync("{@folder}/sites")
+  lock
 }
 
 fn Store.file(self, site_id: Str) -> Path { "{@folder}/sites/{site_id}.json" }

@@ -1,0 +1,47 @@
+// Sends an owner's notice at most once, whenever the program or the relay fails.
+//
+// The notice is saved as unconfirmed at the last moment before the relay can accept it. That's only
+// taken back if the notice certainly wasn't sent.
+import tasks
+import time
+import ./config { Settings }
+import ./history { History, Notice }
+import ./letters
+import ./problems { Problems }
+import ./relay { Offer, Outcome, Relay }
+import ./site { Site }
+import ./store { Store }
+
+pub data Notifier { settings: read Settings, store: Store, relay: read Relay, today: time.Date }
+
+// Sends the site's notice if one is due, and returns none if it isn't.
+pub fn Notifier.notify(self, id: Str, array: Site, edit problems: Problems) -> Outcome? {
+  was = @store.load(id)
+  counted = try was.notice_due(@settings.policy, @today)
+  offer = @relay.offer(letters.notice(@settings, array, counted)) catch e {
+    problems.report_mail("notice", array.email, :not_sent(e))
+    return :not_sent(e)
+  }
+
+  last_day_counted = counted[counted.size - 1].date
+  notice = Notice { last_day_counted, date: @today, delivery: :unconfirmed }
+  @store.save(id, was.with_notice(notice)) catch e {
+    @settle(id, was) catch _ {}  // A save that fails may still have replaced the file.
+    fail e
+  }
+
+  outcome = offer.commit()
+  problems.report_mail("notice", array.email, outcome)
+  match outcome {
+    :sent => @settle(id, was.with_notice(Notice { ..notice, delivery: :sent }))
+    :not_sent(_) => @settle(id, was)
+    :unknown(_) => {}
+  }
+
+  outcome
+}
+
+// Saves a history even if the program has been asked to stop.
+fn Notifier.settle(self, id: Str, settled: History) {
+  tasks.uncanceled(1m, () => @store.save(id, settled))
+}

@@ -52,9 +52,8 @@ pub fn is_recent(date: time.Date, policy: Policy, today: time.Date) -> Bool {
   0 <= time.days_between(date, today) < policy.recent_days
 }
 
-// Returns the latest clear days, oldest first. A recovery starts the count again, so that the days
-// of one episode aren't held against a system in the next.
-pub fn History.counted_days(self, policy: Policy, today: time.Date) -> List<Day> {
+// Returns the latest clear days, oldest first.
+pub fn History.latest_clear_days(self, policy: Policy, today: time.Date) -> List<Day> {
   claim every day in result {
     @days.has(day)
       and not day.is_below_cloud_threshold(policy)
@@ -64,14 +63,16 @@ pub fn History.counted_days(self, policy: Policy, today: time.Date) -> List<Day>
   claim every day in result { day.verdict(policy) is :short | :good }
   claim result.size <= policy.clear_days
 
-  recovery = @recovery(policy)
-  clear = @days.filter(day => {
-    day.verdict(policy) is :short | :good
-      and is_recent(day.date, policy, today)
-      and not (recovery is some(date) and day.date <= date)
-  })
-
+  clear = @days.filter(
+    day => day.verdict(policy) is :short | :good and is_recent(day.date, policy, today)
+  )
   copy clear.last_items(policy.clear_days)
+}
+
+// A recovery starts the count again, so that one episode's days aren't held against the next.
+pub fn History.counted_days(self, policy: Policy, today: time.Date) -> List<Day> {
+  recovery = @recovery(policy)
+  @latest_clear_days(policy, today).filter(day => not (recovery is some(date) and day.date <= date))
 }
 
 // Whether a notice may go out about these days: no episode has had one, or a good day lies between
@@ -93,6 +94,9 @@ pub fn History.notice_due(self, policy: Policy, today: time.Date) -> List<Day>? 
       and latest[latest.size - 1].verdict(policy) is :short
       and @is_new_episode(policy, latest))
   claim if result is some(counted) { counted == latest }
+  claim if result is some(counted) {
+    every day in counted { not day.is_below_cloud_threshold(policy) }
+  }
 
   if @notice is not none and @recovery(policy) is none { return none }
   counted = @counted_days(policy, today)

@@ -9,6 +9,7 @@ import ./config
 import ./monitor { Monitor }
 import ./relay { Login, Relay, Security }
 import ./store { Store }
+import ./summary
 
 // Emails the owners of solar arrays that fall short on clear days.
 data Options {
@@ -19,8 +20,12 @@ data Options {
 Options is cli.Cli { config as "--config FOLDER", command as "COMMAND" }
 
 type Command =
-  | check       // say whether the settings and every site can be loaded
-  | once(Work)  // do all that's waiting, and exit
+  | check           // say whether the settings and every site can be loaded
+  | once(Work)      // do all that's waiting, and exit
+  | summary(Saved)  // print the summary of every site
+
+data Saved { state: cli.File }
+Saved is cli.Cli { state as "--state FOLDER" }
 
 data Work {
   uploads: cli.File,               // the folder that the inverters upload to
@@ -74,11 +79,19 @@ fn once(monitor: Monitor) -> u8 {
   if monitor.run_round(:whole_folder).lines.is_empty() { 0 } else { 1 }
 }
 
+fn print_summary(loaded: config.Config, state: Path) -> u8 {
+  if not io.exists(state) { fail io.error(state, :missing) }
+  today = loaded.settings.date_at(Clock.now())
+  io.write_stdout(summary.write(loaded, Store.new(state), today, []).text)
+  0
+}
+
 fn run(options: Options) -> u8 {
   loaded = config.load(options.config.path())
   match options.command {
     :check => check(loaded)
     :once(work) => once(work.to_monitor(loaded))
+    :summary(saved) => print_summary(loaded, saved.state.path())
   }
 }
 

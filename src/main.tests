@@ -121,7 +121,7 @@ test "a damaged history is reported and left as it is" with scenarios {
     write_file("state/sites/ann.json", "\{")
     for id in ["ann", "bo"] { upload(id, "02-20", :good) }
     result = run_once()
-    expect result.exit_code == 1 and result.stderr.contains("its history is damaged")
+    expect result.exit_code == 1 and result.stderr.contains("the file is damaged")
     expect result.stderr.contains(`site="bo"`) and read_file("state/sites/ann.json") == "\{"
   })
 }
@@ -190,5 +190,29 @@ test "two runs at once send one notice" with scenarios {
     _ = mail_relay_address("smtp")
     _ = simulate(only: [], () => tasks.map_index(2, _ => run_once()))
     expect notices_to("ann") == 1
+  })
+}
+
+test "the summary has every site, and those to look at come first" with scenarios {
+  with_two_sites(() => {
+    write_file("etc/sites/cy.json", site_file("Cy", even_row("2")))
+    write_file("etc/sites/di.json", site_file("Di"))
+    upload("ann", "02-28", :good)
+    upload_three_short_days("bo")
+    _ = run_once()
+    write_file("state/sites/di.json", "")
+    expect run_command("summary --config etc --state state").stdout == """
+      Solar summary for 2027-03-01: 3 of 4 sites to look at
+
+      Site  Last log    Short days  Output  Status
+      bo    2027-02-22      3 of 3     42%  owner notified on 2027-03-01; no log for 7 days
+      cy    -                    -       -  site rejected: "shading[0][0]": a shading fraction has to be from 0 to 1
+      di    -                    -       -  history not usable: the file is damaged: must be JSON, but is empty
+      ann   2027-02-28      0 of 1     94%  ok
+
+      Short days and output (as a share of what was expected) are for the latest clear days.
+
+      """
+    expect run_command("summary --config etc --state nowhere").exit_code == 2
   })
 }

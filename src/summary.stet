@@ -1,0 +1,100 @@
+// The installer's summary, which has a row for every site.
+import printf
+import time
+import unicode
+import ./config { Config }
+import ./days { Policy }
+import ./history { History }
+import ./letters
+import ./store { Store }
+
+// Yesterday's log may simply be on its way.
+const silent_after_days = 3
+
+data Row {
+  id: Text,
+  status: Text,
+  needs_attention: Bool = true,
+  last_log: Text = "-",
+  short_days: Text = "-",
+  output: Text = "-",
+}
+
+pub data Summary { subject: Text, text: Text }
+
+// Returns where a site stands, or none if all is well.
+fn trouble(past: History, policy: Policy, today: time.Date) -> Text? {
+  if past.notice_due(policy, today) is not none { return "notice due, but not sent yet" }
+  if past.notice is some(notice) and past.recovery(policy) is none {
+    return match notice.delivery {
+      :sent => "owner notified on {notice.date}"
+      :unconfirmed => "call the owner: the notice of {notice.date} may not have arrived"
+    }
+  }
+
+  if past.days.is_empty() { return "no logs yet" }
+  latest = copy past.latest_clear_days(policy, today).last() else return "no recent clear day"
+  if latest.verdict(policy) is :short { "short on its last clear day" } else { none }
+}
+
+fn row_for(id: Str, past: History, policy: Policy, today: time.Date) -> Row {
+  var row = Row { id, status: "" }, remarks = List<Text>()
+  if trouble(past, policy, today) is some(remark) { remarks.push(remark) }
+  if past.days.last() is some(last) {
+    row.last_log = "{last.date}"
+    age = time.days_between(last.date, today)
+    if age >= silent_after_days { remarks.push("no log for {age} days") }
+  }
+
+  clear = past.latest_clear_days(policy, today)
+  if not clear.is_empty() {
+    row.short_days = "{clear.count(day => day.verdict(policy) is :short)} of {clear.size}"
+    produced = clear.sum(day => Int(day.produced_wh))
+    row.output = letters.percent(produced, clear.sum(day => Int(day.expected_wh)))
+  }
+
+  row.needs_attention = not remarks.is_empty()
+  row.status = if remarks.is_empty() { "ok" } else { remarks.join("; ") }
+  row
+}
+
+fn load_row(id: Str, entry: config.Entry, policy: Policy, store: Store, today: time.Date) -> Row {
+  if entry is :rejected(reason) { return Row { id, status: "site rejected: {reason}" } }
+  past = store.load(id) catch e { return Row { id, status: "history not usable: {e}" } }
+  row_for(id, past, policy, today)
+}
+
+// Returns a row for each site, with those that need attention first.
+fn load_rows(loaded: Config, store: Store, today: time.Date) -> List<Row> {
+  var rows = List<Row>()
+  for id, entry in loaded.sites {
+    rows.push(load_row(id, entry, loaded.settings.policy, store, today))
+  }
+
+  rows.sort_by(row => not row.needs_attention)
+  rows
+}
+
+pub fn write(loaded: Config, store: Store, today: time.Date, problems: [Text]) -> Summary {
+  rows = load_rows(loaded, store, today)
+  troubled = rows.count(row => row.needs_attention)
+  subject =
+    "Solar summary for {today}: {troubled} of {rows.size.with_noun("site", "sites")} to look at"
+
+  var cells: List<List<Text>> = [["Site", "Last log", "Short days", "Output", "Status"]]
+  for row in rows {
+    cells.push([row.id, row.last_log, row.short_days, row.output, row.status])
+  }
+
+  var text = """
+    {subject}
+
+    {unicode.format_table(cells, [:left, :left, :right, :right]).trim_end()}
+
+    Short days and output (as a share of what was expected) are for the latest clear days.
+
+    """
+  if not problems.is_empty() { text.add("\nProblems:\n") }
+  for problem in problems { text.add("- {printf.replace_control_chars(problem)}\n") }
+  Summary { subject, text }
+}

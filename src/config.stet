@@ -25,6 +25,10 @@ fn Settings.local(self, now: Moment) -> Moment {
 
 pub fn Settings.date_at(self, now: Moment) -> time.Date { time.date(@local(now)) }
 
+pub fn Settings.is_past_summary_hour(self, now: Moment) -> Bool {
+  time.time_of_day(@local(now)).hour >= @summary_hour
+}
+
 // A mistake in one site's file doesn't stop the others from being watched.
 pub type Entry = loaded(Site) | rejected(reason: Text)
 

@@ -74,7 +74,7 @@ fn Work.to_monitor(self, take loaded: config.Config) -> Monitor {
   }
 }
 
-fn once(monitor: Monitor) -> u8 {
+fn once(take monitor: Monitor) -> u8 {
   _lock = monitor.store.lock()
   if monitor.run_round(:whole_folder).lines.is_empty() { 0 } else { 1 }
 }

@@ -1,7 +1,7 @@
-// These tests run the real main on a simulated machine, whose date is 2027-03-01.
+// These tests run the real main on a simulated machine, where it's 2:00 on 2027-03-01 in Denver.
 import tasks
 import server/scenarios {
-  Checkpoint, CommandResult, OutgoingCall, mail_relay_address, read_file, run_command,
+  Checkpoint, CommandResult, OutgoingCall, mail_relay_address, move_clock, read_file, run_command,
   set_disk_fault, set_peer, write_file,
 }
 import ./days { Verdict }
@@ -24,6 +24,7 @@ fn command(name: Str) -> Text {
 fn run_once() -> CommandResult { run_command(command("once")) }
 
 fn mail_to(address: Str) -> List<OutgoingCall> { Checkpoint {}.outgoing_calls("MAIL {address}") }
+fn summaries() -> List<OutgoingCall> { mail_to("office@peak.example") }
 fn notices_to(id: Str) -> Int { mail_to("{id}@example.com").size }
 
 // In late February the sample array expects about 20 kWh, and its sensor about 4.3 kWh/m².
@@ -214,5 +215,28 @@ test "the summary has every site, and those to look at come first" with scenario
 
       """
     expect run_command("summary --config etc --state nowhere").exit_code == 2
+  })
+}
+
+test "the installer is mailed one summary a day, with the problems found" with scenarios {
+  with_two_sites(() => {
+    write_file("uploads/ann_2027-02-20.csv", log_file(19_000, 4400).cut_text("12,").0)
+    _ = run_once()
+    expect summaries().is_empty()
+
+    move_clock(5h)
+    expect run_once().stderr.contains(`summary sent to="office@peak.example"`)
+    _ = run_once()
+    expect summaries().size == 1
+    expect summaries()[0].header("subject")
+      == "Solar summary for 2027-03-01: 2 of 2 sites to look at"
+    expect summaries()[0].contains("- ann_2027-02-20.csv: log rejected: hour 12 is missing")
+
+    move_clock(24h)
+    set_peer("smtp", :down)
+    expect run_once().stderr.contains("summary deferred")
+    set_peer("smtp", :ok)
+    _ = run_once()
+    expect summaries().size == 2
   })
 }

@@ -1,16 +1,26 @@
-// One round of work, which reads the new logs and sends the notices that are due.
+// One round of work, which reads the new logs, and sends the notices and the summary that are due.
 import io
 import tasks
+import time
 import ./config { Config }
 import ./intake { Intake, Selection }
+import ./letters
 import ./notices { Notifier }
 import ./problems { Problems }
 import ./relay { Relay }
 import ./store { Store }
+import ./summary
 
-pub data Monitor { config: Config, store: Store, uploads: Path, relay: Relay }
+pub data Monitor {
+  config: Config,
+  store: Store,
+  uploads: Path,
+  relay: Relay,
+  // This keeps a disk that's too full for the date from causing a summary at every retry.
+  last_summary: time.Date? = none,
+}
 
-pub fn Monitor.run_round(self, selection: Selection) -> Problems {
+pub fn Monitor.run_round(edit self, selection: Selection) -> Problems {
   var problems = Problems.new()
   for id, entry in @config.sites {
     if selection is :whole_folder and entry is :rejected(reason) {
@@ -28,6 +38,14 @@ pub fn Monitor.run_round(self, selection: Selection) -> Problems {
     if selection is :whole_folder { @config.sites.keys() } else { uploaded },
     edit problems,
   )
+
+  // Only a look at the whole folder finds all the problems that the summary lists.
+  if selection is :whole_folder and not tasks.is_canceled() {
+    @send_summary(edit problems) catch e {
+      problems.add_temporary("date not usable", "last-summary", "{e}")
+    }
+  }
+
   problems
 }
 
@@ -52,4 +70,20 @@ fn Monitor.send_notices(self, site_ids: [Text], edit problems: Problems) {
     // Each try might take minutes, and the other notices stay due.
     if outcome is some(:not_sent(failure)) and failure.obstacle is :relay_unusable { return }
   }
+}
+
+fn Monitor.send_summary(edit self, edit problems: Problems) {
+  now = Clock.now()
+  settings = @config.settings
+  today = settings.date_at(now)
+  if not settings.is_past_summary_hour(now) { return }
+  if @last_summary == today or @store.last_summary() == today { return }
+
+  written = summary.write(@config, @store, today, problems.lines)
+  installer = letters.mailbox(settings.company, settings.email)
+  outcome = @relay.send(letters.mail(settings, installer, written.subject, written.text))
+  problems.report_mail("summary", settings.email, outcome)
+  if outcome is :not_sent(_) { return }
+  @last_summary = today
+  @store.save_last_summary(today)
 }

@@ -135,3 +135,9 @@ fn finish(connection: net.Conn, edit client: smtp.Client) -> Outcome {
   problem = client.to_error(failure, true)
   if problem.had_no_effect() { :not_sent(not_sent(client, failure)) } else { :unknown("{problem}") }
 }
+
+// Sends a mail that needs nothing done between the two steps.
+pub fn Relay.send(self, mail: smtp.Mail) -> Outcome {
+  offer = @offer(mail) catch e { return :not_sent(e) }
+  offer.commit()
+}

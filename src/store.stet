@@ -1,7 +1,8 @@
-// The state folder, which has a file for each site's history.
+// The state folder, which has a file for each site's history, and one for the last summary's date.
 import error
 import io
 import json
+import time
 import ./history { History }
 
 pub type Store { folder: Path }
@@ -30,4 +31,14 @@ pub fn Store.load(self, site_id: Str) -> History {
 
 pub fn Store.save(self, site_id: Str, saved: History) {
   io.save(@file(site_id), json.encode(saved))
+}
+
+// A damaged date reads as none, which only costs a second summary.
+pub fn Store.last_summary(self) -> time.Date? {
+  saved = io.read("{@folder}/last-summary") catch io.Error { reason: :missing, .. } { return none }
+  time.Date.parse(saved.trim())
+}
+
+pub fn Store.save_last_summary(self, date: time.Date) {
+  io.save("{@folder}/last-summary", "{date}\n")
 }

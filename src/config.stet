@@ -29,6 +29,12 @@ pub fn Settings.is_past_summary_hour(self, now: Moment) -> Bool {
   time.time_of_day(@local(now)).hour >= @summary_hour
 }
 
+// Returns when the summary hour next begins.
+pub fn Settings.next_summary(self, now: Moment) -> Moment {
+  midnight = now - (@local(now) - @date_at(now).start_of_day())
+  midnight + 1h * @summary_hour + if @is_past_summary_hour(now) { 24h } else { 0s }
+}
+
 // A mistake in one site's file doesn't stop the others from being watched.
 pub type Entry = loaded(Site) | rejected(reason: Text)
 

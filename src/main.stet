@@ -6,6 +6,7 @@ import settings
 import sockets
 import system
 import ./config
+import ./daemon
 import ./monitor { Monitor }
 import ./relay { Login, Relay, Security }
 import ./store { Store }
@@ -21,6 +22,7 @@ Options is cli.Cli { config as "--config FOLDER", command as "COMMAND" }
 
 type Command =
   | check           // say whether the settings and every site can be loaded
+  | watch(Work)     // keep running, and read each log as it arrives
   | once(Work)      // do all that's waiting, and exit
   | summary(Saved)  // print the summary of every site
 
@@ -74,6 +76,12 @@ fn Work.to_monitor(self, take loaded: config.Config) -> Monitor {
   }
 }
 
+fn watch(take monitor: Monitor, config_folder: Path) -> u8 {
+  _lock = monitor.store.lock()
+  sockets.receive_signals([:hup], hangups => daemon.run(monitor, config_folder, hangups))
+  0
+}
+
 fn once(take monitor: Monitor) -> u8 {
   _lock = monitor.store.lock()
   if monitor.run_round(:whole_folder).lines.is_empty() { 0 } else { 1 }
@@ -90,6 +98,7 @@ fn run(options: Options) -> u8 {
   loaded = config.load(options.config.path())
   match options.command {
     :check => check(loaded)
+    :watch(work) => watch(work.to_monitor(loaded), options.config.path())
     :once(work) => once(work.to_monitor(loaded))
     :summary(saved) => print_summary(loaded, saved.state.path())
   }

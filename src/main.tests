@@ -1,8 +1,8 @@
 // These tests run the real main on a simulated machine, where it's 2:00 on 2027-03-01 in Denver.
 import tasks
 import server/scenarios {
-  Checkpoint, CommandResult, OutgoingCall, mail_relay_address, move_clock, read_file, run_command,
-  set_disk_fault, set_peer, write_file,
+  Checkpoint, CommandResult, HostProcess, OutgoingCall, becomes_true, mail_relay_address,
+  move_clock, read_file, run_command, set_disk_fault, set_peer, start_command, wait, write_file,
 }
 import ./days { Verdict }
 import ./samples { even_row, log_file, settings_file, site_file }
@@ -238,5 +238,93 @@ test "the installer is mailed one summary a day, with the problems found" with s
     set_peer("smtp", :ok)
     _ = run_once()
     expect summaries().size == 2
+  })
+}
+
+fn start_watching() -> HostProcess {
+  process = start_command(command("watch"))
+  expect becomes_true(5s, () => process.stderr().contains("watching"))
+  process
+}
+
+test "watch reads the logs that were waiting, and then each one that arrives" with scenarios {
+  with_two_sites(() => {
+    upload_three_short_days("ann")
+    process = start_watching()
+    expect becomes_true(5s, () => notices_to("ann") == 1)
+    upload_three_short_days("bo")
+    expect becomes_true(5s, () => notices_to("bo") == 1)
+
+    other = run_once()
+    expect other.exit_code == 2 and other.stderr.contains("another run is using")
+    process.signal(:term)
+    expect process.wait_for_exit(1s) == 143
+  })
+}
+
+test "a backlog that arrives together is judged together" with scenarios {
+  with_two_sites(() => {
+    process = start_watching()
+    upload_three_short_days("ann")
+    wait(1s)
+    upload("ann", "02-23", :good)
+    wait(10s)
+    expect process.stderr().count("day classified") == 4 and notices_to("ann") == 0
+  })
+}
+
+test "watch tries a notice again once the relay is back" with scenarios {
+  with_two_sites(() => {
+    process = start_watching()
+    set_peer("smtp", :down)
+    upload_three_short_days("ann")
+    wait(20m)
+    expect process.stderr().count("notice deferred") == 2
+    set_peer("smtp", :ok)
+    wait(15m)
+    expect notices_to("ann") == 1
+  })
+}
+
+test "watch mails the summary at its hour each day, even if the disk is full" with scenarios {
+  with_two_sites(() => {
+    _ = start_watching()
+    wait(4h + 50m)
+    expect summaries().is_empty()
+    wait(15m)
+    expect summaries().size == 1
+    set_disk_fault(:full)
+    wait(30h)
+    expect summaries().size == 2
+  })
+}
+
+test "SIGHUP takes up a new site, and keeps the old settings if the new are bad" with scenarios {
+  with_two_sites(() => {
+    process = start_watching()
+    upload_three_short_days("cy")
+    write_file("etc/sites/cy.json", site_file("Cy"))
+    wait(10s)
+    expect notices_to("cy") == 0
+    process.signal(:hup)
+    expect becomes_true(5s, () => notices_to("cy") == 1)
+
+    write_file("etc/settings.json", "")
+    process.signal(:hup)
+    upload_three_short_days("ann")
+    expect becomes_true(5s, () => notices_to("ann") == 1)
+    expect process.stderr().contains("reload failed")
+  })
+}
+
+test "SIGTERM waits for the relay's answer to a notice" with scenarios {
+  with_two_sites(() => {
+    process = start_watching()
+    set_peer("smtp", :slow(20s))
+    upload_three_short_days("ann")
+    wait(5s)
+    process.signal(:term)
+    expect process.wait_for_exit(1m) == 143 and notices_to("ann") == 1
+    expect run_command("summary --config etc --state state").stdout.contains("owner notified")
   })
 }

@@ -1,0 +1,68 @@
+#!/usr/bin/env python3
+"""Runs the watch command with real uploads and signals."""
+import os
+import pathlib
+import shutil
+import signal
+import subprocess
+from harness import *
+
+relay = Relay()
+write_settings()
+write_site("ann")
+
+
+def start():
+    with open("log", "w") as file:
+        return subprocess.Popen(relay.command("watch"), stderr=file)
+
+
+def log():
+    return pathlib.Path("log").read_text()
+
+
+process = start()
+try:
+    wait_for(lambda: relay.mail_to("office"))
+
+    # A log may be written in place, renamed into place or linked into place.
+    write_short_days("ann", [5, 4])
+    for age, place in [(3, os.rename), (2, os.link)]:
+        write("uploads/.new", clear_day(9000))
+        place("uploads/.new", log_path("ann", age))
+
+    # One that's half written isn't counted until it's whole.
+    with open(log_path("ann", 1), "w") as slow:
+        slow.write(clear_day(9000)[:150])
+        slow.flush()
+        wait_for(lambda: log().count("day classified") == 4)
+        assert not relay.mail_to("ann")
+        slow.write(clear_day(9000)[150:])
+    wait_for(lambda: relay.mail_to("ann"))
+    assert "Dear Zoë ann," in relay.mail_to("ann")[0].get_content()
+
+    # A planted link isn't followed, and a pipe doesn't hang the program.
+    write("elsewhere", clear_day(22000))
+    os.symlink("../elsewhere", log_path("ann", 0))
+    os.mkfifo(log_path("ann", 6))
+    os.close(os.open(b"uploads/\xff\n.csv", os.O_CREAT | os.O_WRONLY))
+    wait_for(lambda: log().count('warn: log rejected subject="\\x{ff}') == 1)
+    wait_for(lambda: all(os.path.basename(log_path("ann", age)) in log() for age in [0, 6]))
+    assert log().count("day classified") == 5
+
+    write_site("bo")
+    write_short_days("bo", range(1, 6))
+    process.send_signal(signal.SIGHUP)
+    wait_for(lambda: relay.mail_to("bo"))
+    process.terminate()
+    assert process.wait(30) == -signal.SIGTERM
+
+    # A restart sends nothing again, and the program stops if it has nothing left to watch.
+    process = start()
+    wait_for(lambda: "log rejected" in log())
+    shutil.rmtree("uploads")
+    assert process.wait(30) == 2 and "the upload folder is gone" in log()
+    assert len(relay.mail_to("ann")) == len(relay.mail_to("bo")) == 1
+finally:
+    process.kill()
+    print(log())

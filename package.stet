@@ -5,3 +5,5 @@ limits src/main.stet
   may read $--config, $--uploads
   may edit $--state
   may connect to $--relay
+  only src/relay may use network
+  only src/notices, src/relay may use src/relay.Offer.commit

@@ -38,6 +38,10 @@ pub fn History.with_notice(self, notice: Notice) -> History {
   History { days: @days, notice }
 }
 
+pub spec fn History.has_notice_about(self, counted: [Day]) -> Bool {
+  @notice is some(notice) and counted.last() is some(day) and notice.last_day_counted == day.date
+}
+
 // Returns the first good day since the days that the latest notice was about.
 pub fn History.recovery(self, policy: Policy) -> time.Date? {
   notice = try @notice
@@ -52,6 +56,12 @@ pub fn is_recent(date: time.Date, policy: Policy, today: time.Date) -> Bool {
   0 <= time.days_between(date, today) < policy.recent_days
 }
 
+spec fn is_in_order(list: [Day]) -> Bool {
+  every i in 0..list.size {
+    every j in 0..i { list[j].date < list[i].date }
+  }
+}
+
 // Returns the latest clear days, oldest first.
 pub fn History.latest_clear_days(self, policy: Policy, today: time.Date) -> List<Day> {
   claim every day in result {
@@ -61,8 +71,9 @@ pub fn History.latest_clear_days(self, policy: Policy, today: time.Date) -> List
   }
 
   claim every day in result { day.verdict(policy) is :short | :good }
-  claim result.size <= policy.clear_days
+  claim result.size <= policy.clear_days and is_in_order(result)
 
+  prove is_in_order(@days)
   clear = @days.filter(
     day => day.verdict(policy) is :short | :good and is_recent(day.date, policy, today)
   )
@@ -71,6 +82,8 @@ pub fn History.latest_clear_days(self, policy: Policy, today: time.Date) -> List
 
 // A recovery starts the count again, so that one episode's days aren't held against the next.
 pub fn History.counted_days(self, policy: Policy, today: time.Date) -> List<Day> {
+  claim is_in_order(result)
+
   recovery = @recovery(policy)
   @latest_clear_days(policy, today).filter(day => not (recovery is some(date) and day.date <= date))
 }
@@ -94,6 +107,10 @@ pub fn History.notice_due(self, policy: Policy, today: time.Date) -> List<Day>? 
       and latest[latest.size - 1].verdict(policy) is :short
       and @is_new_episode(policy, latest))
   claim if result is some(counted) { counted == latest }
+  claim if result is some(counted) {
+    counted.all(day => day.date <= counted[counted.size - 1].date)
+  }
+
   claim if result is some(counted) {
     every day in counted { not day.is_below_cloud_threshold(policy) }
   }

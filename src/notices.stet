@@ -16,6 +16,25 @@ pub data Notifier { settings: read Settings, store: Store, relay: read Relay, to
 
 // Sends the site's notice if one is due, and returns none if it isn't.
 pub fn Notifier.notify(self, id: Str, array: Site, edit problems: Problems) -> Outcome? {
+  // A notice is only sent if it's due, and once the history that records it has been saved.
+  claim before Offer.commit(_) {
+    last Store.load(_, id) returned loaded
+      and loaded.notice_due(@settings.policy, @today) is some(due)
+      and last Store.save(_, id, marked) returned _
+      and marked.has_notice_about(due)
+  }
+
+  claim Offer.commit.calls.size <= 1
+
+  // That record stays, unless the relay certainly didn't take the notice.
+  claim before Store.save(_, _, saved) {
+    if Offer.commit called and not Offer.commit returned :not_sent(_) {
+      last Store.load(_, id) returned loaded
+        and loaded.notice_due(@settings.policy, @today) is some(due)
+        and saved.has_notice_about(due)
+    }
+  }
+
   was = @store.load(id)
   counted = try was.notice_due(@settings.policy, @today)
   offer = @relay.offer(letters.notice(@settings, array, counted)) catch e {

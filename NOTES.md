@@ -14,3 +14,18 @@
 5. A day with every hour fully shaded expects zero energy.
 6. A log that's damaged or only partly uploaded never counts against a system.
 7. The installer's summary has every site in it.
+
+## Other rules
+- Logs are never moved or changed, and may be deleted once they've been read. Subfolders, hidden files and names that don't end in .csv are ignored, and symbolic links are rejected.
+- A log is rejected if an hour is missing or repeated, its date is in the future, it's over 1 MiB, or a reading is impossible: below -100, over 2,000 Wh/m², or over twice the array's rating. A reading just below zero counts as zero.
+- A new log for a date replaces the old one, unless it's rejected. Rejected logs, and those of an unknown site, are tried again and listed in each mailed summary until they're mended or removed.
+- A day keeps the expectation that it was read with. After correcting a site's file, touch its logs to have them read again. A change of policy applies to past days at once.
+- A site whose file is rejected gets no notices, and the other sites carry on. A longitude more than four hours from the installer's time zone is rejected as a mistake.
+- A site is known by its file's name, so a renamed site has a new history, and its owner may be notified again.
+- A damaged history is reported and left alone, and its owner gets no notice until it's restored or removed.
+- A day with no log counts neither way. The summary points out a site that has had none for three days.
+- The shortfall in a notice is the total over its short days.
+- A notice that wasn't sent stays due, unless the system recovers or its days grow too old first. `watch` tries again after 15 minutes. If the relay refused it outright, it's tried again at the site's next log, the next summary or SIGHUP.
+- The summary goes out at the first chance after its hour, and a missed day's isn't made up. A crash just after it's sent may repeat it.
+- `watch` waits for two seconds of quiet, or a minute at most, so that logs which arrive together are judged together. It exits if the upload folder is removed or moved.
+- Only one `watch` or `once` can use a state folder at a time.

@@ -104,7 +104,7 @@ def log_path(name, days_ago):
 
 
 def clear_day(produced_wh):
-    """The site expects about 22 kWh."""
+    """The site expects 21 to 25 kWh."""
     rows = [f"{hour},{produced_wh / 10},720" if 7 <= hour < 17 else f"{hour},0,0" for hour in range(24)]
     return "\n".join(["hour,energy_wh,irradiance_wh_m2", *rows, ""])
 

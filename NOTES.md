@@ -22,7 +22,7 @@
 - A day keeps the expectation that it was read with. After correcting a site's file, touch its logs to have them read again. A change of policy applies to past days at once.
 - A site whose file is rejected gets no notices, and the other sites carry on. A longitude more than four hours from the installer's time zone is rejected as a mistake.
 - A site is known by its file's name, so a renamed site has a new history, and its owner may be notified again.
-- A damaged history is reported and left alone, and its owner gets no notice until it's restored or removed.
+- A damaged history is reported and left alone, and its owner gets no notice until it's restored or removed. That includes one that has no days, has an unknown field, or lacks the day that its notice ended with. One that has lost only its notice, as an old backup has, can't be told from a sound one.
 - A day with no log counts neither way. The summary points out a site that has had none for three days.
 - The shortfall in a notice is the total over its short days.
 - A notice that wasn't sent stays due, unless the system recovers or its days grow too old first. `watch` tries again after 15 minutes. If the relay refused it outright, it's tried again at the site's next log, the next summary or SIGHUP.

@@ -19,6 +19,13 @@ pub History is Json { is_saved = true }
 
 pub fn History.new() -> History { History {} }
 
+// Whether this program could have saved the history. It saves none before the first day, and never
+// drops a date.
+pub fn History.is_whole(self) -> Bool {
+  notice = @notice else return not @days.is_empty()
+  @days.any(day => day.date == notice.last_day_counted)
+}
+
 // Adds a day, in place of any that has its date.
 pub fn History.record(edit self, day: Day) {
   claim @days.has(day) and @notice == old @notice

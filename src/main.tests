@@ -127,6 +127,31 @@ test "a damaged history is reported and left as it is" with scenarios {
   })
 }
 
+test "a history that's been cut down but is still JSON causes no second notice" with scenarios {
+  with_two_sites(() => {
+    upload_three_short_days("ann")
+    expect run_once().exit_code == 0 and notices_to("ann") == 1
+    whole = read_file("state/sites/ann.json") else panic("it has been saved")
+    damaged: Text = each(
+      `{}`,
+      `{"days":[]}`,
+      `{"days":null}`,
+      whole.replace(`"notice"`, `"notise"`),
+      whole.replace(`"days"`, `"dais"`),
+      whole.replace(`"last_day_counted":"2027`, `"last_day_counted":"2026`),
+    )
+    write_file("state/sites/ann.json", damaged)
+    upload("ann", "02-23", :short)
+    result = run_once()
+    expect notices_to("ann") == 1 and read_file("state/sites/ann.json") == damaged
+    expect result.exit_code == 1 and result.stderr.contains("the file is damaged")
+    expect run_command("summary --config etc --state state").stdout.contains("history not usable")
+
+    write_file("state/sites/ann.json", whole)
+    expect run_once().exit_code == 0 and notices_to("ann") == 1
+  })
+}
+
 test "an owner gets one notice for an episode, and another only after a recovery" with scenarios {
   with_two_sites(() => {
     upload_three_short_days("ann")

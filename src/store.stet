@@ -26,7 +26,12 @@ fn Store.file(self, site_id: Str) -> Path { "{@folder}/sites/{site_id}.json" }
 // A damaged history is never started afresh, since it may have recorded a notice.
 pub fn Store.load(self, site_id: Str) -> History {
   saved = io.read(@file(site_id)) catch io.Error { reason: :missing, .. } { return History.new() }
-  json.decode<History>(saved) catch e { fail error.other("the file is damaged: {e}") }
+  loaded = json.decode_saved<History>(saved) catch e {
+    fail error.other("the file is damaged: {e}")
+  }
+
+  if not loaded.is_whole() { fail error.other("the file is damaged: days are missing") }
+  loaded
 }
 
 pub fn Store.save(self, site_id: Str, saved: History) {

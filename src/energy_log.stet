@@ -21,13 +21,18 @@ pub fn parse_name(file_name: Str) -> Name? {
 type Energy = F64 where it >= -100.0
 type Irradiance = F64 where -100.0 <= it <= 2000.0
 
+const sensor_drift_wh_m2 = 25.0  // A sound sensor may read this much in the dark.
+
 data Row { hour: time.Hour, energy_wh: Energy, irradiance_wh_m2: Irradiance }
 Row is csv.Csv
 
 pub data Totals { produced_wh: WattHours, light_wh_m2: WattHours }
 
 // Adds up a log. It has to have every hour, or an upload that was cut off would pass for a bad day.
-pub fn totals(text: Str, peak_watts: site.PeakWatts) -> Totals {
+// `clear_sky` is what the sensor should measure in each hour of a clear day.
+pub fn totals(text: Str, peak_watts: site.PeakWatts, clear_sky: [F64]) -> Totals {
+  require clear_sky.size == 24
+
   rows = csv.decode<Row>(text, ',', csv.RecordOptions { trim_cells: true })
   for hour in 0..24 {
     count = rows.count(row => row.hour == hour)
@@ -40,8 +45,28 @@ pub fn totals(text: Str, peak_watts: site.PeakWatts) -> Totals {
     fail error.other("hour {row.hour} has over twice the energy that the array is rated for")
   }
 
+  check_sensor(rows, clear_sky)
   Totals {
     produced_wh: site.whole_watt_hours(rows.sum(row => max(row.energy_wh, 0.0))),
     light_wh_m2: site.whole_watt_hours(rows.sum(row => max(row.irradiance_wh_m2, 0.0))),
   }
+}
+
+// A sensor that reads too high would make a dull day pass for a clear one that fell short.
+fn check_sensor(rows: [Row], clear_sky: [F64]) {
+  first = rows[0].irradiance_wh_m2
+  if first > 0.0 and rows.all(row => row.irradiance_wh_m2 == first) {
+    fail error.other("the sensor is stuck, since it reads the same all day and night")
+  }
+
+  for row in rows {
+    if is_night(row.hour, clear_sky) and row.irradiance_wh_m2 > sensor_drift_wh_m2 {
+      fail error.other("hour {row.hour} has light, but the sun is down")
+    }
+  }
+}
+
+// The hours beside daylight aren't night, since a logger's clock may be on summer time.
+fn is_night(hour: time.Hour, clear_sky: [F64]) -> Bool {
+  [-1, 0, 1].all(step => clear_sky[(hour + step).floor_mod(24)] == 0.0)
 }

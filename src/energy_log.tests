@@ -1,9 +1,13 @@
-import ./samples { log_file, on }
+import ./samples { flat_log, log_file, on }
+import ./sun
+
+// The sun is up for the ten hours from 7:00.
+const sky: List<F64> = List.filled_by(24, hour => if 7 <= hour < 17 { 600.0 } else { 0.0 })
 
 const usual = Totals { produced_wh: 20_000, light_wh_m2: 6000 }
 
-fn refusal(text: Str) -> Text {
-  _ = totals(text, 4000) catch e { return "{e}" }
+fn refusal(text: Str, clear_sky: [F64] = sky) -> Text {
+  _ = totals(text, 4000, clear_sky) catch e { return "{e}" }
   "accepted"
 }
 
@@ -21,23 +25,23 @@ test "hidden files, temporary files and subfolders aren't logs" {
 }
 
 test "a log's hours add up" (produced: u16, light: u8) {
-  expect totals(log_file(produced, light), 4000)
+  expect totals(log_file(produced, light), 4000, sky)
     == Totals { produced_wh: produced, light_wh_m2: light }
 }
 
 test "spaces, other columns and Windows line endings are accepted" {
-  expect totals(with_row(" 3, 0 ,0"), 4000) == usual
-  expect totals(log_file(20_000, 6000).replace("\n", ",volts\r\n"), 4000) == usual
+  expect totals(with_row(" 3, 0 ,0"), 4000, sky) == usual
+  expect totals(log_file(20_000, 6000).replace("\n", ",volts\r\n"), 4000, sky) == usual
 }
 
 test "a reading just below zero counts as zero" {
-  expect totals(with_row("3,-4,-2.5"), 4000) == usual
+  expect totals(with_row("3,-4,-2.5"), 4000, sky) == usual
 }
 
 test "an upload that's cut off anywhere is refused, or else has the whole day" {
   whole = log_file(20_000, 6000)
   for size in 0..whole.size {
-    expect (totals(whole[..size], 4000) catch _ { usual }) == usual
+    expect (totals(whole[..size], 4000, sky) catch _ { usual }) == usual
   }
 }
 
@@ -47,6 +51,33 @@ test "a damaged log is refused" {
   expect refusal(with_row("3,8001,0")).contains("over twice")
   bad_row = each("3,,0", "3,NaN,0", "3,-9999,0", "3,0,65535", "24,0,0", "3,1e999,0", "3,0")
   expect refusal(with_row(bad_row)).contains("line 5")
+}
+
+fn sky_at(latitude: Int, date: Str) -> List<F64> {
+  place = sun.Place { latitude: F64(latitude), longitude: 0.0, utc_offset: 0.0 }
+  sun.hourly_light(place, sun.level, on(date))
+}
+
+test "a sensor that's stuck all day is refused, even under the midnight sun" {
+  clear_sky = sky_at(each(0, 40, 60, 80), each("2027-06-21", "2027-12-21"))
+  expect refusal(flat_log(0, 24, 50, each(1, 20, 200, 500)), clear_sky).contains("stuck")
+  expect refusal(flat_log(0, 24, 0, each(0, -3)), clear_sky) == "accepted"  // It's just cloudy.
+}
+
+test "a sensor that reads light at night is refused" {
+  expect refusal(flat_log(0, 12, 50, 500)) == "hour 0 has light, but the sun is down"
+  expect refusal(flat_log(5, 18, 50, 26)) == "hour 5 has light, but the sun is down"
+  expect refusal(flat_log(6, 19, 50, 26)) == "hour 18 has light, but the sun is down"
+  expect refusal(flat_log(6, 18, 50, 500)) == "accepted"
+  expect refusal(with_row("3,0,25")) == "accepted"
+}
+
+test "a bright day is accepted anywhere, even from a clock that's an hour out" {
+  clear_sky = sky_at(each(-35, 0, 40, 60, 80), each("2027-03-21", "2027-06-21", "2027-12-21"))
+  shift = each(-1, 0, 1)
+  var text = "hour,energy_wh,irradiance_wh_m2\n"
+  for hour, light in clear_sky { text.add("{(hour + shift).floor_mod(24)},0,{light * 1.3}\n") }
+  expect refusal(text, clear_sky) == "accepted"
 }
 
 test "no damage makes the reader panic" (position: u16, byte: u8) {

@@ -96,14 +96,16 @@ fn Intake.read_site(
 
 fn Intake.read_day(self, array: Site, upload: Upload, stamp: Str) -> Day {
   if upload.date > @today { fail error.other("its date is in the future") }
-  totals = energy_log.totals(@uploads.read_text(upload.file_name, max_log_bytes), array.peak_watts)
+  text = @uploads.read_text(upload.file_name, max_log_bytes)
   utc_offset = @config.settings.utc_offset_hours
+  clear_sky = array.clear_sky_light(utc_offset, upload.date)
+  totals = energy_log.totals(text, array.peak_watts, clear_sky)
   Day {
     date: upload.date,
     produced_wh: totals.produced_wh,
     expected_wh: array.expected_wh(utc_offset, upload.date),
     light_wh_m2: totals.light_wh_m2,
-    clear_sky_wh_m2: array.clear_sky_light(utc_offset, upload.date),
+    clear_sky_wh_m2: site.whole_watt_hours(clear_sky.sum()),
     log_stamp: stamp,
   }
 }

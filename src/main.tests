@@ -5,7 +5,7 @@ import server/scenarios {
   move_clock, read_file, run_command, set_disk_fault, set_peer, start_command, wait, write_file,
 }
 import ./days { Verdict }
-import ./samples { even_row, log_file, settings_file, site_file }
+import ./samples { even_row, flat_log, log_file, settings_file, site_file }
 
 fn with_two_sites(scene: fn()) {
   scenarios.run(main, autostart: false, () => {
@@ -103,6 +103,21 @@ test "a log that can't be used is reported, and doesn't hold up the others" with
     for reason in ["hour 12 is missing", "its name isn't", "in the future"] {
       expect result.stderr.contains(reason)
     }
+  })
+}
+
+test "a stuck sensor doesn't make a dull day a short one" with scenarios {
+  with_two_sites(() => {
+    // A clear sky gives about 2,400 Wh/m² in December, and over 8,000 in June.
+    month = each("2026-12", "2027-06")
+    move_clock(24h * if month == "2027-06" { 115 } else { -60 })
+    for day in 21..24 {
+      write_file("uploads/ann_{month}-{day}.csv", flat_log(0, 24, 50, 500))
+    }
+
+    result = run_once()
+    expect notices_to("ann") == 0 and not result.stderr.contains("day classified")
+    expect result.exit_code == 1 and result.stderr.count("the sensor is stuck") == 3
   })
 }
 

@@ -28,6 +28,17 @@ pub fn log_file(produced_wh: Int, light_wh_m2: Int) -> Text {
   text
 }
 
+// Returns a log that has the same energy and light in each of these hours, and none in the others.
+pub fn flat_log(first_hour: Int, end_hour: Int, energy_wh: Int, light_wh_m2: Int) -> Text {
+  var text = "hour,energy_wh,irradiance_wh_m2\n"
+  for hour in 0..24 {
+    is_lit = first_hour <= hour < end_hour
+    text.add(if is_lit { "{hour},{energy_wh},{light_wh_m2}\n" } else { "{hour},0,0\n" })
+  }
+
+  text
+}
+
 // A notice takes three short days among the last four clear ones.
 pub const settings_file: Str = `
   {"company": "Peak Solar", "email": "office@peak.example", "phone": "555-0100",

@@ -84,7 +84,8 @@ pub fn Site.expected_wh(self, utc_offset: sun.UtcOffset, date: time.Date) -> Wat
   whole_watt_hours(total)
 }
 
-// Returns what the site's level, unshaded sensor should measure on a clear day, in Wh/m².
-pub fn Site.clear_sky_light(self, utc_offset: sun.UtcOffset, date: time.Date) -> WattHours {
-  whole_watt_hours(sun.hourly_light(@place(utc_offset), sun.level, date).sum())
+// Returns what the site's level, unshaded sensor should measure in each hour of a clear day, in
+// Wh/m².
+pub fn Site.clear_sky_light(self, utc_offset: sun.UtcOffset, date: time.Date) -> List<F64> {
+  sun.hourly_light(@place(utc_offset), sun.level, date)
 }

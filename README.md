@@ -32,6 +32,8 @@ All dates and hours are in local standard time, all year round. example/ has a s
 | `short_days`, `clear_days` | 5, 7 | A notice takes 5 short days among the latest 7 clear ones, including the very latest |
 | `recent_days` | 45 | Days this old or older don't count |
 
+A day that's neither cloudy nor dark, but has over one and a half times a clear sky's light, is *too bright*. It's set aside too, and the summary points out the sensor if that's the site's latest day.
+
 A good day after those in a notice is a recovery. It ends the episode, and the count starts again from nothing.
 
 **sites/SITE.json** has the `owner`, their `email`, `latitude`, `longitude` (west is negative), `tilt`, `azimuth` (180 is south), `peak_watts` and `shading`. It may have `losses_percent` (20 by default), for heat, dirt, wiring and the inverter. `shading` has one row, or one for each month, of 24 fractions. The first is for the hour from midnight, and 1 is full shade.

@@ -31,7 +31,7 @@ pub data Day {
 }
 
 // A clear day is either short or good. The others are set aside.
-pub type Verdict = cloudy | dark | short | good
+pub type Verdict = cloudy | dark | too_bright | short | good
 
 pub spec fn Day.is_below_cloud_threshold(self, policy: Policy) -> Bool {
   @light_wh_m2 * 100 < @clear_sky_wh_m2 * policy.cloud_percent
@@ -47,6 +47,11 @@ pub fn Day.verdict(self, policy: Policy) -> Verdict {
     (result is :dark) == (@expected_wh < policy.dark_below_wh or @clear_sky_wh_m2 == 0)
   }
 
+  // No sky gives half as much light again as a clear one, so such a day's sensor can't be trusted.
+  claim if result is not :cloudy | :dark {
+    (result is :too_bright) == (@light_wh_m2 * 100 > @clear_sky_wh_m2 * 150)
+  }
+
   // An array that makes full use of the light that it gets is never blamed for the weather.
   claim if @produced_wh * @clear_sky_wh_m2 >= @expected_wh * @light_wh_m2 { result is not :short }
 
@@ -55,5 +60,6 @@ pub fn Day.verdict(self, policy: Policy) -> Verdict {
 
   if @light_wh_m2 * 100 < @clear_sky_wh_m2 * policy.cloud_percent { return :cloudy }
   if @expected_wh < policy.dark_below_wh or @clear_sky_wh_m2 == 0 { return :dark }
+  if @light_wh_m2 * 2 > @clear_sky_wh_m2 * 3 { return :too_bright }
   if @produced_wh * 100 < @expected_wh * policy.shortfall_percent { :short } else { :good }
 }

@@ -20,6 +20,11 @@ test "a day that expects next to nothing is dark" {
   expect verdict_of(0, light_wh_m2: 5000, expected_wh: 100) == :short
 }
 
+test "a day with more light than any sky gives is set aside, whatever was produced" {
+  expect verdict_of(each(0, 10_000), light_wh_m2: each(7501, 24_000)) == :too_bright
+  expect verdict_of(0, light_wh_m2: 7500) == :short
+}
+
 test "a policy that blames haze, or can never be met, is refused" {
   expect json.try_decode<Policy>(`{"cloud_percent": 70}`) is not none
   expect json.try_decode<Policy>(`{"cloud_percent": 69}`) is none

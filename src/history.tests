@@ -14,7 +14,11 @@ fn day_of(number: Int, verdict: Verdict) -> Day {
     date: date_of(number),
     produced_wh: if verdict is :good { 9000 } else { 1000 },
     expected_wh: if verdict is :dark { 0 } else { 10_000 },
-    light_wh_m2: if verdict is :cloudy { 1000 } else { 5000 },
+    light_wh_m2: match verdict {
+      :cloudy => 1000
+      :too_bright => 12_000
+      else => 5000
+    },
     clear_sky_wh_m2: 5000,
   }
 }
@@ -49,7 +53,8 @@ test "a notice takes enough short days among the latest clear ones" {
   expect notices("ssgs") == [3] and notices("ssggs") == []
 }
 
-test "cloudy and dark days count neither way" {
+test "days that are set aside count neither way" {
+  expect notices("ssttt") == [] and notices("ssstsss") == [2]
   expect notices("sscccddd") == []
   expect notices("sccsdds") == [6]
   expect notices("ssscdsss") == [2]

@@ -121,6 +121,17 @@ test "a stuck sensor doesn't make a dull day a short one" with scenarios {
   })
 }
 
+test "a sensor that's stuck only by day is pointed out, and the array isn't blamed" with scenarios {
+  with_two_sites(() => {
+    for day in 26..29 {
+      write_file("uploads/ann_2027-02-{day}.csv", flat_log(7, 17, 50, 900))
+    }
+
+    expect run_once().stderr.count(`verdict="too_bright"`) == 3 and notices_to("ann") == 0
+    expect run_command("summary --config etc --state state").stdout.contains("reads too high")
+  })
+}
+
 test "logs wait for a site that's missing or rejected" with scenarios {
   with_two_sites(() => {
     upload("cy", "02-20", :good)

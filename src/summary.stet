@@ -43,6 +43,7 @@ fn row_for(id: Str, past: History, policy: Policy, today: time.Date) -> Row {
   if past.days.last() is some(last) {
     row.last_log = "{last.date}"
     age = time.days_between(last.date, today)
+    if last.verdict(policy) is :too_bright { remarks.push("its sensor reads too high") }
     if age >= silent_after_days { remarks.push("no log for {age} days") }
   }
 

@@ -12,7 +12,11 @@ fn history_of(verdicts: [Verdict]) -> History {
       date: on("2027-03-0{index + 1}"),
       produced_wh: if verdict is :good { 1000 } else { 400 },
       expected_wh: 1000,
-      light_wh_m2: if verdict is :cloudy { 0 } else { 5000 },
+      light_wh_m2: match verdict {
+        :cloudy => 0
+        :too_bright => 12_000
+        else => 5000
+      },
       clear_sky_wh_m2: 5000,
     })
   }
@@ -47,6 +51,7 @@ test "the status follows an episode" {
 test "a silent inverter or a dead sensor doesn't pass for a healthy site" {
   expect status(History.new()) == "no logs yet"
   expect status(history_of([:cloudy, :cloudy])) == "no recent clear day"
+  expect status(history_of([:good, :too_bright])) == "its sensor reads too high"
   expect status(history_of([:good]), "2027-03-03") == "ok"
   expect status(history_of([:good]), "2027-03-04") == "no log for 3 days"
 }

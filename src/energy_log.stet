@@ -40,6 +40,12 @@ pub fn totals(text: Str, peak_watts: site.PeakWatts, clear_sky: [F64]) -> Totals
     if count > 1 { fail error.other("hour {hour} is repeated") }
   }
 
+  // A number that's cut short still reads as a number. That can only lose energy by day.
+  last = rows[rows.size - 1]
+  if not text.ends_with("\n") and not is_night(last.hour, clear_sky) {
+    fail error.other("hour {last.hour} has no line ending, so it may have been cut off")
+  }
+
   // A meter's running total, for example, would pass for a recovery.
   if rows.first_where(row => row.energy_wh > 2.0 * F64(peak_watts)) is some(row) {
     fail error.other("hour {row.hour} has over twice the energy that the array is rated for")

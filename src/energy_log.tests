@@ -45,6 +45,24 @@ test "an upload that's cut off anywhere is refused, or else has the whole day" {
   }
 }
 
+test "a cut inside the last number is noticed, whatever the order of the rows and columns" {
+  var whole = "hour,irradiance_wh_m2,energy_wh\n"
+  last_hour = each(3, 12)
+  for step in 1..=24 {
+    hour = (last_hour + step) % 24
+    whole.add(if 7 <= hour < 17 { "{hour},600,2000\n" } else { "{hour},0,0\n" })
+  }
+
+  expect totals(whole, 4000, sky) == usual
+  for size in 0..whole.size {
+    expect (totals(whole[..size], 4000, sky) catch _ { usual }) == usual
+  }
+}
+
+test "a log that ends at night needs no line ending" {
+  expect totals(log_file(20_000, 6000).trim_end(), 4000, sky) == usual
+}
+
 test "a damaged log is refused" {
   expect refusal(with_row("")) == "hour 3 is missing"
   expect refusal(with_row("3,0,0\n3,0,0")) == "hour 3 is repeated"

@@ -6,6 +6,8 @@ import json { Json }
 import time
 import ./days { Day, Policy }
 
+part proofs/episodes
+
 // A notice is unconfirmed from just before the relay can accept it, until the relay says it has.
 pub type Delivery = unconfirmed | sent
 
@@ -30,6 +32,7 @@ pub fn History.is_whole(self) -> Bool {
 pub fn History.record(edit self, day: Day) {
   claim @days.has(day) and @notice == old @notice
   claim every other in old @days { other.date == day.date or @days.has(other) }
+  claim every other in @days { other == day or (old @days).has(other) }
 
   at = @days.find_where(other => other.date >= day.date) else @days.size
   if at < @days.size and @days[at].date == day.date {
@@ -49,8 +52,21 @@ pub spec fn History.has_notice_about(self, counted: [Day]) -> Bool {
   @notice is some(notice) and counted.last() is some(day) and notice.last_day_counted == day.date
 }
 
+spec fn History.shows_recovery(self, policy: Policy, day: Day) -> Bool {
+  @notice is some(notice) and notice.last_day_counted < day.date and day.verdict(policy) is :good
+}
+
 // Returns the first good day since the days that the latest notice was about.
 pub fn History.recovery(self, policy: Policy) -> time.Date? {
+  claim (result is not none) == any day in @days { @shows_recovery(policy, day) }
+  claim if result is some(date) {
+    (any day in @days { day.date == date and @shows_recovery(policy, day) })
+      and every day in @days {
+        if @shows_recovery(policy, day) { date <= day.date }
+      }
+  }
+
+  prove is_in_order(@days)
   notice = try @notice
   @days.first_where(
     day => day.date > notice.last_day_counted and day.verdict(policy) is :good
@@ -80,6 +96,13 @@ pub fn History.latest_clear_days(self, policy: Policy, today: time.Date) -> List
   claim every day in result { day.verdict(policy) is :short | :good }
   claim result.size <= policy.clear_days and is_in_order(result)
 
+  // A recent clear day is only left out if there are enough later ones.
+  claim every day in @days {
+    if day.verdict(policy) is :short | :good and is_recent(day.date, policy, today) {
+      result.has(day) or (result.size == policy.clear_days and day.date < result[0].date)
+    }
+  }
+
   prove is_in_order(@days)
   clear = @days.filter(
     day => day.verdict(policy) is :short | :good and is_recent(day.date, policy, today)
@@ -89,7 +112,13 @@ pub fn History.latest_clear_days(self, policy: Policy, today: time.Date) -> List
 
 // A recovery starts the count again, so that one episode's days aren't held against the next.
 pub fn History.counted_days(self, policy: Policy, today: time.Date) -> List<Day> {
-  claim is_in_order(result)
+  spec latest = @latest_clear_days(policy, today)
+  claim is_in_order(result) and every day in result { latest.has(day) }
+
+  // A day is only left out if the system hadn't yet recovered from the last episode.
+  claim every day in latest {
+    result.has(day) == (@recovery(policy) is none or @is_new_episode(policy, [day]))
+  }
 
   recovery = @recovery(policy)
   @latest_clear_days(policy, today).filter(day => not (recovery is some(date) and day.date <= date))
@@ -113,7 +142,7 @@ pub fn History.notice_due(self, policy: Policy, today: time.Date) -> List<Day>? 
     == (latest.count(day => day.verdict(policy) is :short) >= policy.short_days
       and latest[latest.size - 1].verdict(policy) is :short
       and @is_new_episode(policy, latest))
-  claim if result is some(counted) { counted == latest }
+  claim if result is some(counted) { counted == latest and is_in_order(counted) }
   claim if result is some(counted) {
     counted.all(day => day.date <= counted[counted.size - 1].date)
   }

@@ -1,0 +1,90 @@
+// What the rules about episodes mean for an owner.
+part of history
+
+// An owner isn't left in the dark. If every clear day from some date on has been short, and enough
+// of those are recent, a notice is due, unless this episode has had one.
+pub proof fn lasting_fault_is_due(
+  past: History,
+  policy: Policy,
+  today: time.Date,
+  since: time.Date,
+) {
+  spec short = past.days.filter(
+    day => day.date >= since
+      and day.verdict(policy) is :short
+      and is_recent(day.date, policy, today)
+  )
+
+  require every day in past.days {
+    if day.date >= since { day.verdict(policy) is not :good }
+  }
+
+  require short.size >= policy.short_days and past.is_new_episode(policy, short)
+
+  claim past.notice_due(policy, today) is not none
+
+  latest = past.latest_clear_days(policy, today)
+  counted = past.counted_days(policy, today)
+  prove is_in_order(past.days)
+  prove is_in_order(short)
+  prove every day in latest {
+    if short[0].date <= day.date { past.is_new_episode(policy, [day]) }
+  }
+
+  prove every day in latest {
+    if short[0].date <= day.date { counted.has(day) and day.verdict(policy) is :short }
+  }
+
+  counted_short = counted.filter(day => day.verdict(policy) is :short)
+
+  // Either all of those days are counted, or later short ones have taken every place.
+  if latest.has(short[0]) {
+    prove every day in short { latest.has(day) }
+    prove every day in short { short[0].date <= day.date }
+    prove every day in short { counted.has(day) and day.verdict(policy) is :short }
+    prove every day in short { counted_short.has(day) }
+    pigeonhole(short, day => day, counted_short)
+    prove counted.has(short[0])
+  } else {
+    prove every day in latest { short[0].date < day.date }
+    pigeonhole(latest, day => day, counted_short)
+    prove counted.has(latest[0])
+  }
+
+  prove counted_short.size >= policy.short_days
+  prove short[0].date <= counted[counted.size - 1].date
+  prove counted[counted.size - 1].verdict(policy) is :short
+  prove past.notice is none or past.recovery(policy) is not none
+  prove every day in counted { past.is_new_episode(policy, [day]) }
+  prove past.is_new_episode(policy, [counted[0]])
+  prove every day in counted { counted[0].date <= day.date }
+  prove past.is_new_episode(policy, counted)
+}
+
+// Once a notice has been recorded, no other is due until there's a new log.
+pub proof fn marked_is_not_due(was: History, marked: History, policy: Policy, today: time.Date) {
+  require was.notice_due(policy, today) is some(due) and marked.has_notice_about(due)
+  require marked.days == was.days
+
+  claim marked.notice_due(policy, today) is none
+}
+
+// Whatever logs come later, and whatever the date or the policy is by then, a good day lies between
+// all the days of one notice and all those of the next.
+pub proof fn recovery_parts_notices(
+  first: [Day],
+  later: History,
+  policy: Policy,
+  today: time.Date,
+) {
+  require is_in_order(first) and later.has_notice_about(first)
+
+  claim if later.notice_due(policy, today) is some(second) {
+    any good in later.days {
+      good.verdict(policy) is :good
+        and not good.is_below_cloud_threshold(policy)
+        and (every day in first { day.date < good.date })
+        and every day in second { good.date < day.date }
+    }
+  }
+}

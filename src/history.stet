@@ -28,6 +28,12 @@ pub fn History.is_whole(self) -> Bool {
   @days.any(day => day.date == notice.last_day_counted)
 }
 
+pub spec fn History.has_dates_of(self, earlier: History) -> Bool {
+  every day in earlier.days {
+    any other in @days { other.date == day.date }
+  }
+}
+
 // Adds a day, in place of any that has its date.
 pub fn History.record(edit self, day: Day) {
   claim @days.has(day) and @notice == old @notice

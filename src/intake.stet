@@ -70,9 +70,25 @@ fn Intake.read_site(
   skips_unchanged: Bool,
   edit problems: Problems,
 ) {
+  // Reading logs never changes a notice, or loses a date.
+  claim before Store.save(_, saved_id, saved) {
+    saved_id == id
+      and last Store.load(_, id) returned loaded
+      and saved.notice == loaded.notice
+      and saved.has_dates_of(loaded)
+  }
+
+  // A day only comes from a log that was accepted.
+  claim before Store.save(_, _, saved) {
+    last Store.load(_, id) returned loaded
+      and every day in saved.days { loaded.days.has(day) or Intake.read_day returned day }
+  }
+
   var history = @store.load(id), new_days = List<Day>()
   known = Map.of(history.days, day => (day.date, day))
   for upload in uploads {
+    invariant every day in new_days { Intake.read_day returned day }
+
     // The stamp is taken first, so that a change during the read is noticed next time.
     file = @uploads.stat(upload.file_name) else continue
     stamp = "{file.size}@{file.modified}"
@@ -89,7 +105,15 @@ fn Intake.read_site(
   }
 
   if new_days.is_empty() { return }
-  for day in new_days { history.record(day) }
+  spec was = history
+  for at, day in new_days {
+    invariant history.notice == was.notice and history.has_dates_of(was)
+    invariant at == 0 or not history.days.is_empty()
+    invariant every kept in history.days { was.days.has(kept) or new_days.has(kept) }
+
+    history.record(day)
+  }
+
   @store.save(id, history)
   for day in new_days { log_verdict(id, day, day.verdict(@config.settings.policy)) }
 }

@@ -35,6 +35,17 @@ pub fn Notifier.notify(self, id: Str, array: Site, edit problems: Problems) -> O
     }
   }
 
+  // No other site's history is touched, no day is changed and no earlier notice is forgotten.
+  claim before Store.save(_, saved_id, saved) {
+    saved_id == id
+      and last Store.load(_, id) returned loaded
+      and loaded.notice_due(@settings.policy, @today) is some(due)
+      and saved.days == loaded.days
+      and (saved.notice == loaded.notice or saved.has_notice_about(due))
+  }
+
+  claim Store.load.calls.size <= 1
+
   was = @store.load(id)
   counted = try was.notice_due(@settings.policy, @today)
   offer = @relay.offer(letters.notice(@settings, array, counted)) catch e {
@@ -62,5 +73,7 @@ pub fn Notifier.notify(self, id: Str, array: Site, edit problems: Problems) -> O
 
 // Saves a history even if the program has been asked to stop.
 fn Notifier.settle(self, id: Str, settled: History) {
+  proved require settled.is_whole()
+
   tasks.uncanceled(1m, () => @store.save(id, settled))
 }

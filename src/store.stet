@@ -25,6 +25,23 @@ fn Store.file(self, site_id: Str) -> Path { "{@folder}/sites/{site_id}.json" }
 
 // A damaged history is never started afresh, since it may have recorded a notice.
 pub fn Store.load(self, site_id: Str) -> History {
+  claim if succeeds {
+    if io.read failed io.Error { reason: :missing, .. } {
+      result == History.new()
+    } else {
+      io.read returned _ and result.is_whole()
+    }
+  }
+
+  // What `save` wrote reads back the same.
+  claim every io.read(_, _) returned contents {
+    every written: History {
+      if json.spells(contents, written) and written.is_whole() { succeeds and result == written }
+    }
+  }
+
+  claim before io.read(path, _) { identical(path, @file(site_id)) }
+
   saved = io.read(@file(site_id)) catch io.Error { reason: :missing, .. } { return History.new() }
   loaded = json.decode_saved<History>(saved) catch e {
     fail error.other("the file is damaged: {e}")
@@ -35,6 +52,13 @@ pub fn Store.load(self, site_id: Str) -> History {
 }
 
 pub fn Store.save(self, site_id: Str, saved: History) {
+  proved require saved.is_whole()  // So `load` won't take it for damaged.
+  claim before io.save(path, contents, durable) {
+    identical(path, @file(site_id)) and json.spells(contents, saved) and durable
+  }
+
+  claim if succeeds { io.save returned _ }
+
   io.save(@file(site_id), json.encode(saved))
 }
 

@@ -40,6 +40,10 @@ pub type Entry = loaded(Site) | rejected(reason: Text)
 
 pub data Config { settings: Settings, sites: Map<Text, Entry> }
 
+pub spec fn Config.has_site(self, id: Str, array: Site) -> Bool {
+  @sites.get(id) is some(:loaded(found)) and identical(found, array)
+}
+
 pub fn load(folder: Path) -> Config {
   settings = json.decode_strict<Settings>(io.read("{folder}/settings.json")) catch json.Error(e) {
     fail error.other("settings.json: {e}")

@@ -26,6 +26,9 @@ pub data Intake { config: read Config, store: Store, uploads: io.Folder, today: 
 
 // Reads the selected logs, and returns the ids of the sites that they're for.
 pub fn Intake.read_logs(self, selection: Selection, edit problems: Problems) -> List<Text> {
+  // A log is judged against the array that it's filed under.
+  claim before Intake.read_site(_, id, array, _, _, _) { @config.has_site(id, array) }
+
   file_names = match selection {
     :whole_folder => @uploads.list_names()
     :just_written(names) => names.keys().sorted()

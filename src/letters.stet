@@ -9,6 +9,13 @@ pub fn mailbox(name: Str, email: Email) -> smtp.Mailbox {
   smtp.Mailbox { name, address: smtp.Address.parse(email) else panic("an Email is an address") }
 }
 
+pub spec fn is_only_to(letter: smtp.Mail, email: Email) -> Bool {
+  letter.to.size == 1
+    and letter.to[0].address.as_str() == email
+    and letter.cc.is_empty()
+    and letter.bcc.is_empty()
+}
+
 // Returns a mail from the installer. Its header keeps out-of-office replies from coming back.
 pub fn mail(settings: Settings, to: smtp.Mailbox, subject: Str, text: Str) -> smtp.Mail {
   smtp.Mail {
@@ -27,6 +34,8 @@ pub fn percent(part: Int, whole: Int) -> Text { "{(F64(part) * 100.0 / F64(whole
 
 // `counted` is the clear days that the notice is about. The shortfall is that of the short ones.
 pub fn notice(settings: Settings, array: Site, counted: [Day]) -> smtp.Mail {
+  claim is_only_to(result, array.email)
+
   short = counted.filter(day => day.verdict(settings.policy) is :short)
   expected = short.sum(day => Int(day.expected_wh))
   shortfall = expected - short.sum(day => Int(day.produced_wh))

@@ -22,6 +22,10 @@ claim never uses files except [files.read, Store.lock, Store.save, Store.save_la
 claim before Monitor.run_round(_, _) { Store.lock returned _ }
 claim never uses Store.save except [Monitor.run_round]
 
+// The only mail is a notice or the summary.
+claim never uses Relay.offer except [notices.Notifier.notify, Monitor.send_summary]
+claim never uses notices.Notifier.notify except [Monitor.send_notices]
+
 // Emails the owners of solar arrays that fall short on clear days.
 data Options {
   config: cli.File,  // the folder that has settings.json and sites/

@@ -57,6 +57,11 @@ fn Monitor.read_logs(self, selection: Selection, edit problems: Problems) -> Lis
 }
 
 fn Monitor.send_notices(self, site_ids: [Text], edit problems: Problems) {
+  // One site's history never leads to a mail to another's owner.
+  claim before Notifier.notify(notifier, id, array, _) {
+    @config.has_site(id, array) and identical(notifier.settings, @config.settings)
+  }
+
   today = @config.settings.date_at(Clock.now())
   notifier = Notifier { settings: @config.settings, store: @store, relay: @relay, today }
   for id in site_ids {
@@ -73,6 +78,8 @@ fn Monitor.send_notices(self, site_ids: [Text], edit problems: Problems) {
 }
 
 fn Monitor.send_summary(edit self, edit problems: Problems) {
+  claim before Relay.offer(_, mail) { letters.is_only_to(mail, (old @config).settings.email) }
+
   now = Clock.now()
   settings = @config.settings
   today = settings.date_at(now)

@@ -26,6 +26,16 @@ pub fn Notifier.notify(self, id: Str, array: Site, edit problems: Problems) -> O
 
   claim Offer.commit.calls.size <= 1
 
+  // The only mail that's offered is the notice about the days that are due, and it's to the owner.
+  claim before Relay.offer(_, mail) {
+    last Store.load(_, id) returned loaded
+      and loaded.notice_due(@settings.policy, @today) is some(due)
+      and identical(mail, letters.notice(@settings, array, due))
+      and letters.is_only_to(mail, array.email)
+  }
+
+  claim Relay.offer.calls.size <= 1
+
   // That record stays, unless the relay certainly didn't take the notice.
   claim before Store.save(_, _, saved) {
     if Offer.commit called and not Offer.commit returned :not_sent(_) {

@@ -30,6 +30,13 @@ pub type Outcome = sent | not_sent(NotSent) | unknown(reason: Text)
 pub type Offer { connection: net.Conn, client: smtp.Client }
 
 pub fn Relay.offer(self, mail: smtp.Mail) -> Offer fails NotSent {
+  claim never uses smtp.Client.end_data
+
+  // The relay is told to deliver it to those that it's addressed to, and to nobody else.
+  claim before smtp.Client.new(_, _, recipients, _) {
+    recipients == mail.to.map(mailbox => mailbox.address)
+  }
+
   tasks.limit_waits(offer_time_limit, () => @converse(mail)) catch error.Error(e) {
     fail NotSent { obstacle: :relay_unusable, reason: "{e}" }
   }

@@ -211,6 +211,39 @@ test "a notice waits for the relay, and is dropped if the system recovers first"
   })
 }
 
+test "a notice that the relay turns down stays due, and the installer is told" with scenarios {
+  with_two_sites(() => {
+    for id in ["ann", "bo"] { upload_three_short_days(id) }
+    _ = mail_relay_address("smtp")
+    (code, outcome) = each((451, "notice deferred"), (554, "notice refused"))
+    set_peer("smtp", :status(code))
+    result = run_once()
+    expect result.exit_code == 1 and result.stderr.count(outcome) == 2
+    expect run_command("summary --config etc --state state").stdout.count("not sent yet") == 2
+
+    set_peer("smtp", :ok)
+    expect run_once().stderr.count("notice sent") == 2
+    expect run_once() == CommandResult {}
+  })
+}
+
+test "each owner's notice has their own name and days" with scenarios {
+  with_two_sites(() => {
+    upload_three_short_days("ann")
+    upload("bo", "02-24", :short)
+    upload("bo", "02-25", :cloudy)
+    upload("bo", "02-26", :good)
+    for date in ["02-27", "02-28"] { upload("bo", date, :short) }
+    _ = run_once()
+    counted: List<(Text, List<Int>)> = [("Ann", [20, 21, 22]), ("Bo", [24, 26, 27, 28])]
+    for (owner, dates) in counted {
+      letter = copy mail_to("{owner.lower_ascii()}@example.com")[0]
+      expect letter.contains("Dear {owner},")
+      for day in 20..=28 { expect letter.contains("2027-02-{day}") == dates.has(day) }
+    }
+  })
+}
+
 test "a notice isn't sent until it can be recorded" with scenarios {
   with_two_sites(() => {
     upload_three_short_days("ann")

@@ -21,6 +21,11 @@ pub data Monitor {
 }
 
 pub fn Monitor.run_round(edit self, selection: Selection) -> Problems {
+  // A sweep looks for a notice at every site, whether or not it has new logs.
+  claim if selection is :whole_folder {
+    any Monitor.send_notices(_, site_ids, _) returned _ { site_ids == (old @config).sites.keys() }
+  }
+
   var problems = Problems.new()
   for id, entry in @config.sites {
     if selection is :whole_folder and entry is :rejected(reason) {
@@ -56,16 +61,35 @@ fn Monitor.read_logs(self, selection: Selection, edit problems: Problems) -> Lis
   reader.read_logs(selection, edit problems)
 }
 
+// Gives a signal the chance to arrive, and returns whether one has canceled the work.
+fn is_stopping() -> Bool { not tasks.yield_now() }
+
+spec fn is_looked_at(loaded: Config, id: Text) -> Bool {
+  loaded.sites.get(id) is not some(:loaded(_)) or Notifier.notify(_, id) called
+}
+
+spec fn is_cut_short() -> Bool {
+  is_stopping returned true
+    or any Notifier.notify(_, _, _, _) returned outcome {
+      outcome is some(:not_sent(failure)) and failure.obstacle is :relay_unusable
+    }
+}
+
 fn Monitor.send_notices(self, site_ids: [Text], edit problems: Problems) {
   // One site's history never leads to a mail to another's owner.
   claim before Notifier.notify(notifier, id, array, _) {
     @config.has_site(id, array) and identical(notifier.settings, @config.settings)
   }
 
+  // No site is passed over, unless the program is stopping or the relay can't be used.
+  claim is_cut_short() or every id in site_ids { is_looked_at(@config, id) }
+
   today = @config.settings.date_at(Clock.now())
   notifier = Notifier { settings: @config.settings, store: @store, relay: @relay, today }
-  for id in site_ids {
-    if not tasks.yield_now() { return }
+  for at, id in site_ids {
+    invariant every done in site_ids[..at] { is_looked_at(@config, done) }
+
+    if is_stopping() { return }
     some(:loaded(array)) = @config.sites.get(id) else continue
     outcome = notifier.notify(id, array, edit problems) catch e {
       problems.add_temporary("history not usable", id, "{e}")

@@ -56,6 +56,34 @@ pub fn Notifier.notify(self, id: Str, array: Site, edit problems: Problems) -> O
 
   claim Store.load.calls.size <= 1
 
+  // A notice that's due is offered, and sent if the relay will have it and it can be recorded.
+  claim after Store.load(_, _) returned loaded {
+    loaded.notice_due(@settings.policy, @today) is none or Relay.offer called
+  }
+
+  claim if succeeds {
+    Store.load returned _ and (Relay.offer never returned _ or Offer.commit called)
+  }
+
+  // If the relay didn't say that it has the notice, that's a problem for the installer to see.
+  claim if succeeds and Relay.offer called and not Offer.commit returned :sent {
+    problems.lines.size > (old problems).lines.size
+  }
+
+  // It's only recorded as sent once the relay says so, and it stays due if it certainly wasn't.
+  claim before Store.save(_, _, saved) {
+    last Store.load(_, id) returned loaded
+      and (saved.notice == loaded.notice
+        or saved.notice?.delivery == :unconfirmed
+        or Offer.commit returned :sent)
+  }
+
+  claim fails
+    or not Offer.commit returned :not_sent(_)
+    or (last Store.load(_, id) returned loaded
+      and last Store.save(_, id, saved) returned _
+      and saved == loaded)
+
   was = @store.load(id)
   counted = try was.notice_due(@settings.policy, @today)
   offer = @relay.offer(letters.notice(@settings, array, counted)) catch e {

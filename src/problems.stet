@@ -20,6 +20,8 @@ pub fn Problems.add_temporary(edit self, what: LogLine, subject: Str, reason: St
 
 // Logs how a mail ended, and keeps that as a problem unless it was sent.
 pub fn Problems.report_mail(edit self, kind: LogLine, to: Str, outcome: Outcome) {
+  claim @lines.size == (old @lines).size + if outcome is :sent { 0 } else { 1 }
+
   match outcome {
     :sent => logging.info("{kind} sent", [("to", "{to}")])
     :unknown(reason) => @add("{kind} may not have been sent", to, reason)

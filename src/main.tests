@@ -1,4 +1,5 @@
 // These tests run the real main on a simulated machine, where it's 2:00 on 2027-03-01 in Denver.
+import json
 import tasks
 import server/scenarios {
   Checkpoint, CommandResult, HostProcess, OutgoingCall, becomes_true, mail_relay_address,
@@ -322,6 +323,21 @@ test "the installer is mailed one summary a day, with the problems found" with s
     set_peer("smtp", :ok)
     _ = run_once()
     expect summaries().size == 2
+  })
+}
+
+test "no odd name or reason keeps a site out of the mailed summary" with scenarios {
+  with_two_sites(() => {
+    odd: Text = each("a\nb", "a\r.\u{1b}b", "é".repeat(100))
+    write_file("etc/sites/cy-{odd}.json", site_file("Cy"))
+    write_file("etc/sites/di.json", "\{{json.quote(odd.repeat(20))}: 1}")
+    write_file("uploads/{odd}.csv", "")
+    move_clock(5h)
+    _ = run_once()
+    expect summaries().size == 1
+    expect summaries()[0].header("subject")
+      == "Solar summary for 2027-03-01: 4 of 4 sites to look at"
+    for id in ["ann ", "bo ", "cy-", "di "] { expect summaries()[0].contains("\n{id}") }
   })
 }
 

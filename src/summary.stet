@@ -22,8 +22,16 @@ data Row {
 
 pub data Summary { subject: Text, text: Text }
 
+// Whether the owner has a fault that they may not know of.
+spec fn is_owner_untold(past: History, policy: Policy, today: time.Date) -> Bool {
+  past.notice_due(policy, today) is not none
+    or (past.notice?.delivery == :unconfirmed and past.recovery(policy) is none)
+}
+
 // Returns where a site stands, or none if all is well.
 fn trouble(past: History, policy: Policy, today: time.Date) -> Text? {
+  claim if is_owner_untold(past, policy, today) { result is not none }
+
   if past.notice_due(policy, today) is not none { return "notice due, but not sent yet" }
   if past.notice is some(notice) and past.recovery(policy) is none {
     return match notice.delivery {
@@ -60,6 +68,14 @@ fn row_for(id: Str, past: History, policy: Policy, today: time.Date) -> Row {
 }
 
 fn load_row(id: Str, entry: config.Entry, policy: Policy, store: Store, today: time.Date) -> Row {
+  claim result.id == id
+
+  // A site only passes for healthy if its history was read, and its owner is owed no news.
+  claim result.needs_attention
+    or (entry is :loaded(_)
+      and last Store.load(_, id) returned past
+      and not is_owner_untold(past, policy, today))
+
   if entry is :rejected(reason) { return Row { id, status: "site rejected: {reason}" } }
   past = store.load(id) catch e { return Row { id, status: "history not usable: {e}" } }
   row_for(id, past, policy, today)
@@ -67,6 +83,11 @@ fn load_row(id: Str, entry: config.Entry, policy: Policy, store: Store, today: t
 
 // Returns a row for each site, with those that need attention first.
 fn load_rows(loaded: Config, store: Store, today: time.Date) -> List<Row> {
+  claim result.size == loaded.sites.size
+  claim every id, _ in loaded.sites {
+    any row in result { row.id == id }
+  }
+
   var rows = List<Row>()
   for id, entry in loaded.sites {
     rows.push(load_row(id, entry, loaded.settings.policy, store, today))
@@ -77,6 +98,14 @@ fn load_rows(loaded: Config, store: Store, today: time.Date) -> List<Row> {
 }
 
 pub fn write(loaded: Config, store: Store, today: time.Date, problems: [Text]) -> Summary {
+  // The table has a line for every site.
+  claim unicode.format_table called
+  claim before unicode.format_table(lines, _) {
+    every id, _ in loaded.sites {
+      any line in lines { line.first() == id }
+    }
+  }
+
   rows = load_rows(loaded, store, today)
   troubled = rows.count(row => row.needs_attention)
   subject =

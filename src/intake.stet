@@ -122,6 +122,16 @@ fn Intake.read_site(
 }
 
 fn Intake.read_day(self, array: Site, upload: Upload, stamp: Str) -> Day {
+  // A day has its log's totals, and is compared with its own date's sky and shade.
+  claim if succeeds {
+    result.date == upload.date
+      and result.date <= @today
+      and result.expected_wh == array.expected_wh(@config.settings.utc_offset_hours, upload.date)
+      and last energy_log.totals(_, _, _) returned read_totals
+      and result.produced_wh == read_totals.produced_wh
+      and result.light_wh_m2 == read_totals.light_wh_m2
+  }
+
   if upload.date > @today { fail error.other("its date is in the future") }
   text = @uploads.read_text(upload.file_name, max_log_bytes)
   utc_offset = @config.settings.utc_offset_hours

@@ -42,6 +42,14 @@ test "a fraction outside zero to one is rejected, and the message says where it 
     == `"shading[0][23]": a shading fraction has to be from 0 to 1`
 }
 
+test "a bad fraction is rejected in any month and hour, even if it isn't a number" {
+  (month, hour) = (each(0, 5, 11), each(0, 12, 23))
+  bad = each("1.0001", "-0.0001", "1e999", `"NaN"`, `"Infinity"`, "null")
+  row = List.filled_by(24, at => if at == hour { "{bad}" } else { "1" }).join(",")
+  rows = List.filled_by(12, at => if at == month { "[{row}]" } else { even_row("0") }).join(",")
+  expect refusal(site_file("Ann", rows)).starts_with("\"shading[{month}][{hour}]\"")
+}
+
 test "a table of the wrong shape is rejected" {
   expect refusal(site_file("Ann", "[0, 0]")).contains("24 hours")
   expect refusal(site_file("Ann", "{even_row("0")},{even_row("0")}")).contains("each month")

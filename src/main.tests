@@ -85,6 +85,50 @@ test "each log is classified once, and again if it's replaced" with scenarios {
   })
 }
 
+test "the cloud threshold is a share of the clear sky at that site on that date" with scenarios {
+  with_two_sites(() => {
+    // A clear sky gives about 4,150 Wh/m² on the first date, and 2,430 on the second.
+    (date, threshold) = each(("2027-02-20", 3320), ("2026-12-21", 1940))
+    write_file("uploads/ann_{date}.csv", log_file(0, threshold - 30))
+    write_file("uploads/bo_{date}.csv", log_file(0, threshold + 30))
+    logged = run_once().stderr
+    expect logged.contains("site=\"ann\" date=\"{date}\" verdict=\"cloudy\"")
+    expect logged.contains("site=\"bo\" date=\"{date}\" verdict=\"short\"")
+  })
+}
+
+test "a log is read again if it's replaced by one of the same size" with scenarios {
+  with_two_sites(() => {
+    write_file("uploads/ann_2027-02-20.csv", log_file(10_000, 4400))
+    expect run_once().stderr.contains(`verdict="short"`)
+    write_file("uploads/ann_2027-02-20.csv", log_file(19_000, 4400))
+    expect run_once().stderr.contains(`verdict="good"`)
+  })
+}
+
+test "a rejected log doesn't replace the day that was read before" with scenarios {
+  with_two_sites(() => {
+    upload("ann", "02-28", :good)
+    _ = run_once()
+    saved = read_file("state/sites/ann.json")
+    short = log_file(8000, 4400)
+    damaged: Text =
+      each("{short.cut_text("12,").0}", short + "\n".repeat(1 << 20), flat_log(0, 24, 50, 500))
+    write_file("uploads/ann_2027-02-28.csv", damaged)
+    expect run_once().stderr.contains("log rejected") and read_file("state/sites/ann.json") == saved
+  })
+}
+
+test "today is the installer's date, and not UTC's" with scenarios {
+  with_two_sites(() => {
+    move_clock(20h)  // It's 22:00 on the first in Denver, and the second in UTC.
+    for date in ["03-01", "03-02"] { upload("ann", date, :good) }
+    logged = run_once().stderr
+    expect logged.contains(`date="2027-03-01" verdict="good"`)
+    expect logged.contains(`subject="ann_2027-03-02.csv" reason="its date is in the future"`)
+  })
+}
+
 test "a fully shaded site expects nothing" with scenarios {
   with_two_sites(() => {
     write_file("etc/sites/ann.json", site_file("Ann", even_row("1")))

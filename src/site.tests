@@ -30,6 +30,26 @@ test "shade counts in the hour that it falls in" {
   }
 }
 
+test "a site's own losses and orientation set its expectation" {
+  usual = parse(site_file("Ann"), -7.0)
+  date = on("2027-03-21")
+  expected = usual.expected_wh(-7.0, date)
+  expect (Site { ..usual, losses_percent: 60 }.expected_wh(-7.0, date) * 2 - expected).abs() <= 1
+
+  // With the morning in shade, a roof that faces west gets far more than one that faces east.
+  row = List.filled_by(24, hour => if hour < 12 { "1" } else { "0" }).join(",")
+  shaded = parse(site_file("Ann", "[{row}]"), -7.0)
+  east = Site { ..shaded, azimuth: 90.0 }.expected_wh(-7.0, date)
+  expect Site { ..shaded, azimuth: 270.0 }.expected_wh(-7.0, date) * 2 > east * 3
+}
+
+test "the sensor's clear sky doesn't depend on the roof or its shade" {
+  date = on("2027-03-21")
+  other = Site { ..parse(site_file("Ann", even_row("1")), -7.0), tilt: 70.0, azimuth: 90.0 }
+  expect other.clear_sky_light(-7.0, date)
+    == parse(site_file("Ann"), -7.0).clear_sky_light(-7.0, date)
+}
+
 test "a table of twelve rows has one for each month" {
   rows = List.filled_by(12, index => even_row(if index == 2 { "1" } else { "0" })).join(",")
   expect expected_with(rows, each("2027-03-01", "2027-03-31")) == 0

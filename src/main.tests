@@ -314,6 +314,28 @@ test "whatever fails, an owner gets one notice, or else it's marked unconfirmed"
   })
 }
 
+test "whatever fails while later logs are read, a notice isn't forgotten" with scenarios {
+  with_two_sites(() => {
+    upload_three_short_days("ann")
+    expect run_once().exit_code == 0
+    upload("ann", "02-23", :short)
+    _ = simulate(() => run_once())
+    expect run_once().exit_code == 0 and notices_to("ann") == 1
+    expect run_command("summary --config etc --state state").stdout.contains("4 of 4")
+  })
+}
+
+test "one site's trouble is reported, and doesn't hold up the next one's notice" with scenarios {
+  with_two_sites(() => {
+    (file, problem) =
+      each(("state/sites/ann.json", "history not usable"), ("etc/sites/ann.json", "site rejected"))
+    write_file("{file}", "\{")
+    upload_three_short_days("bo")
+    result = run_once()
+    expect result.exit_code == 1 and result.stderr.contains(problem) and notices_to("bo") == 1
+  })
+}
+
 test "two runs at once send one notice" with scenarios {
   with_two_sites(() => {
     upload_three_short_days("ann")
@@ -427,6 +449,22 @@ test "watch tries a notice again once the relay is back" with scenarios {
     set_peer("smtp", :ok)
     wait(15m)
     expect notices_to("ann") == 1
+  })
+}
+
+test "watch soon tries a deferred notice again, and a refused one at the next log" with scenarios {
+  with_two_sites(() => {
+    process = start_watching()
+    (code, sent_by_then) = each((451, 1), (554, 0))
+    set_peer("smtp", :status(code))
+    upload_three_short_days("ann")
+    wait(1m)
+    set_peer("smtp", :ok)
+    wait(15m)
+    expect process.stderr().count("notice sent") == sent_by_then
+    upload("ann", "02-23", :cloudy)
+    wait(1m)
+    expect process.stderr().count("notice sent") == 1
   })
 }
 

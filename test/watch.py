@@ -50,6 +50,12 @@ try:
     wait_for(lambda: all(os.path.basename(log_path("ann", age)) in log() for age in [0, 6]))
     assert log().count("day classified") == 5
 
+    # A log that's written again is read again, even if it keeps its size and time.
+    before = os.stat(log_path("ann", 5))
+    write(log_path("ann", 5), clear_day(8000))
+    os.utime(log_path("ann", 5), ns=(before.st_atime_ns, before.st_mtime_ns))
+    wait_for(lambda: "produced_wh=8000" in log())
+
     write_site("bo")
     write_short_days("bo", range(1, 6))
     process.send_signal(signal.SIGHUP)

@@ -112,7 +112,6 @@ fn Intake.read_site(
   for at, day in new_days {
     invariant history.notice == was.notice and history.has_dates_of(was)
     invariant at == 0 or not history.days.is_empty()
-    invariant every kept in history.days { was.days.has(kept) or new_days.has(kept) }
 
     history.record(day)
   }

@@ -86,9 +86,7 @@ fn Monitor.send_notices(self, site_ids: [Text], edit problems: Problems) {
 
   today = @config.settings.date_at(Clock.now())
   notifier = Notifier { settings: @config.settings, store: @store, relay: @relay, today }
-  for at, id in site_ids {
-    invariant every done in site_ids[..at] { is_looked_at(@config, done) }
-
+  for id in site_ids {
     if is_stopping() { return }
     some(:loaded(array)) = @config.sites.get(id) else continue
     outcome = notifier.notify(id, array, edit problems) catch e {

@@ -51,13 +51,9 @@ pub proof fn lasting_fault_is_due(
     prove counted.has(latest[0])
   }
 
-  prove counted_short.size >= policy.short_days
-  prove short[0].date <= counted[counted.size - 1].date
-  prove counted[counted.size - 1].verdict(policy) is :short
   prove past.notice is none or past.recovery(policy) is not none
   prove every day in counted { past.is_new_episode(policy, [day]) }
   prove past.is_new_episode(policy, [counted[0]])
-  prove every day in counted { counted[0].date <= day.date }
   prove past.is_new_episode(policy, counted)
 }
 

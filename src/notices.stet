@@ -61,6 +61,7 @@ pub fn Notifier.notify(self, id: Str, array: Site, edit problems: Problems) -> O
     loaded.notice_due(@settings.policy, @today) is none or Relay.offer called
   }
 
+  claim if fails { Store.load failed or Store.save failed }
   claim if succeeds {
     Store.load returned _ and (Relay.offer never returned _ or Offer.commit called)
   }

@@ -27,9 +27,9 @@ fn Store.file(self, site_id: Str) -> Path { "{@folder}/sites/{site_id}.json" }
 pub fn Store.load(self, site_id: Str) -> History {
   claim if succeeds {
     if io.read failed io.Error { reason: :missing, .. } {
-      result == History.new()
+      result.days.is_empty() and result.notice is none
     } else {
-      io.read returned _ and result.is_whole()
+      io.read returned _ and result.is_whole() and not result.days.is_empty()
     }
   }
 

@@ -57,7 +57,7 @@ pub proof fn lasting_fault_is_due(
   prove past.is_new_episode(policy, counted)
 }
 
-// Once a notice has been recorded, no other is due until there's a new log.
+// No notice is due about a history that has just been marked with one.
 pub proof fn marked_is_not_due(was: History, marked: History, policy: Policy, today: time.Date) {
   require was.notice_due(policy, today) is some(due) and marked.has_notice_about(due)
   require marked.days == was.days

@@ -5,6 +5,7 @@
 2. **Is a lost notice better than a second copy?** The spec says "at most once". So if the relay's last reply is lost, or the program dies at that moment, the notice isn't sent again. The summary tells the installer to call that owner.
 3. **Is a day that expects no energy a recovery?** Taken as no, since a dead array meets that target too. It's set aside as dark.
 4. **What do real logs look like?** The spec gives no format, so README.md defines one. It takes the irradiance sensor to be level and unshaded.
+5. **When is a sensor wrong?** The spec only has a threshold for too little light. A log is rejected if its sensor is stuck or reads light at night, and a day with over one and a half times a clear sky's light is set aside. Those limits haven't been tried on real sensors. One that's wrong only by day, with a believable total, still passes.
 
 ## Rules that must always hold
 1. A day whose measured irradiance is below the cloud threshold never counts as a shortfall, or as a clear day.

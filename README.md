@@ -46,12 +46,30 @@ A good day after those in a notice is a recovery. It ends the episode, and the c
     12,1483,983
 
 ## What's proved
-- A day below the cloud threshold is never short or good, and is never among the days that a notice counts.
+**Days**
+- A day below the cloud threshold is never short or good, so it's never counted in a notice, and is never a recovery. Nor is a day that's too bright.
 - An array whose output keeps pace with the measured light is never short, and one that produces nothing is never good.
-- After a notice, another is only due if a good day lies between that notice's days and all of the new one's.
+- A day with every hour fully shaded expects zero energy. What any other day expects, and how much light a clear sky gives, is only tested.
+- A day is only saved if its log was accepted, and it has that log's totals. Which logs are accepted, and adding them up, is only tested.
+
+**When a notice is due**
+- The count has the latest recent clear days since the last recovery, and leaves none out. A notice is due just when enough of those are short, the latest is, and the episode has had no notice.
+- So if every clear day since some date has been short, and enough of them are recent, a notice is due unless that episode has had one.
+- No notice is due about a history that has just been marked with one. Whatever logs come later, another is only due if a good day lies between that notice's days and all of the new one's.
+
+**Sending it**
 - A notice is only sent if it's due, and after it has been saved in the site's history. Sending only takes that record back if the outcome was "not sent". Reading that outcome from the relay's replies is only tested.
-- A day with every hour fully shaded expects zero energy.
+- It's written from the days that are due, and addressed to that site's owner alone. Its wording and figures are only tested. The only other mail is the summary, which is addressed to the installer alone.
+- A look at the whole upload folder goes on to try each loaded site for a notice, unless the program is stopping or the relay can't be used. A notice that's due is offered to the relay. If the history can be saved, and the relay doesn't confirm the notice, that's recorded as a problem. When `watch` takes such a look, and that problems reach the installer, is only tested.
+
+**Keeping the record**
+- Only reading logs and sending a notice write a history. Reading logs saves the notice that it loaded, and neither loses a date.
+- A saved history reads back the same. A history only starts afresh if its file is missing, and a file that has no days, or lacks the last day of its notice, is refused.
+- These proofs are about one read and write at a time, and can't see what else changes the state folder. Its lock is taken first, but that the lock stays held and keeps other runs out is only tested.
+
+**The summary**
+- Its table has a line for every site that was found in sites/. A site is marked as one to look at if its file or its history can't be used, a notice is due, or the notice of its present episode is unconfirmed. Finding the sites, the wording, the layout and mailing it each day are only tested.
 
 Checked at run time: a shading fraction outside zero to one is rejected as its file is loaded.
 
-Only tested: the clear-sky model (against a published sun position and a second model, and not against real arrays), reading logs, that no clear day is left out of the count, the wording of the mail, the summary, watching and signals. So is that no notice is repeated after a crash, a power cut, a full disk, a lost reply or two runs at once. test/ runs the built program, and needs Python 3 and openssl.
+Also only tested: the clear-sky model (against a published sun position and a second model, and not against real arrays), refusing a log that's cut off or has a stuck sensor, the local date, watching and signals. So is that no notice is repeated after a crash, a power cut, a full disk, a lost reply or two runs at once. test/ runs the built program, and needs Python 3 and openssl.

@@ -1,12 +1,15 @@
 // These tests run the real main on a simulated machine, where it's 2:00 on 2027-03-01 in Denver.
 import json
 import tasks
+import time
 import server/scenarios {
   Checkpoint, CommandResult, HostProcess, OutgoingCall, becomes_true, mail_relay_address,
   move_clock, read_file, run_command, set_disk_fault, set_peer, start_command, wait, write_file,
 }
 import ./days { Verdict }
-import ./samples { even_row, flat_log, log_file, settings_file, site_file }
+import ./samples { even_row, flat_log, log_file, on, settings_file, site_file }
+import ./site
+import ./sun
 
 fn with_two_sites(scene: fn()) {
   scenarios.run(main, autostart: false, () => {
@@ -94,6 +97,40 @@ test "the cloud threshold is a share of the clear sky at that site on that date"
     logged = run_once().stderr
     expect logged.contains("site=\"ann\" date=\"{date}\" verdict=\"cloudy\"")
     expect logged.contains("site=\"bo\" date=\"{date}\" verdict=\"short\"")
+  })
+}
+
+// Returns the file for a roof that faces west, and is in shade until noon.
+fn west_roof(owner: Str) -> Text {
+  row = List.filled_by(24, hour => if hour < 12 { "1" } else { "0" }).join(",")
+  site_file(owner, "[{row}]").replace(`"azimuth": 180`, `"azimuth": 270`)
+}
+
+// Returns the log of an array that has `health` of its proper output, on a day when each hour has
+// the share of a clear sky's light that's in `weather`.
+fn weather_log(site_text: Str, date: time.Date, weather: [F64], health: F64) -> Text {
+  array = site.parse(site_text, -7.0)
+  place = sun.Place { latitude: array.latitude, longitude: array.longitude, utc_offset: -7.0 }
+  on_roof = sun.hourly_light(place, sun.Surface { tilt: array.tilt, azimuth: array.azimuth }, date)
+  var text = "hour,energy_wh,irradiance_wh_m2\n"
+  for hour, on_sensor in sun.hourly_light(place, sun.level, date) {
+    energy = on_roof[hour] * (1.0 - array.shading[0][hour]) * 3.2 * health  // 4 kW, less a fifth
+    text.add("{hour},{energy * weather[hour]},{on_sensor * weather[hour]}\n")
+  }
+
+  text
+}
+
+test "afternoon cloud isn't blamed on a roof that only gets the afternoon sun" with scenarios {
+  with_two_sites(() => {
+    write_file("etc/sites/ann.json", west_roof("Ann"))
+    weather = List.filled_by(24, hour => if hour < 14 { 1.0 } else { 0.3 })
+    for day in 20..23 {
+      date = on("2027-02-{day}")
+      write_file("uploads/ann_{date}.csv", weather_log(west_roof("Ann"), date, weather, 1.0))
+    }
+
+    expect run_once().stderr.count("day classified") == 3 and notices_to("ann") == 0
   })
 }
 

@@ -100,10 +100,10 @@ test "the cloud threshold is a share of the clear sky at that site on that date"
   })
 }
 
-// Returns the file for a roof that faces west, and is in shade until noon.
-fn west_roof(owner: Str) -> Text {
-  row = List.filled_by(24, hour => if hour < 12 { "1" } else { "0" }).join(",")
-  site_file(owner, "[{row}]").replace(`"azimuth": 180`, `"azimuth": 270`)
+// Returns the file for a roof that's in full shade outside the hours `from..to`.
+fn roof(owner: Str, azimuth: Int, from: Int, to: Int) -> Text {
+  row = List.filled_by(24, hour => if from <= hour < to { "0" } else { "1" }).join(",")
+  site_file(owner, "[{row}]").replace(`"azimuth": 180`, "\"azimuth\": {azimuth}")
 }
 
 // Returns the log of an array that has `health` of its proper output, on a day when each hour has
@@ -123,14 +123,47 @@ fn weather_log(site_text: Str, date: time.Date, weather: [F64], health: F64) -> 
 
 test "afternoon cloud isn't blamed on a roof that only gets the afternoon sun" with scenarios {
   with_two_sites(() => {
-    write_file("etc/sites/ann.json", west_roof("Ann"))
+    west = roof("Ann", 270, 12, 24)
+    write_file("etc/sites/ann.json", west)
     weather = List.filled_by(24, hour => if hour < 14 { 1.0 } else { 0.3 })
     for day in 20..23 {
       date = on("2027-02-{day}")
-      write_file("uploads/ann_{date}.csv", weather_log(west_roof("Ann"), date, weather, 1.0))
+      write_file("uploads/ann_{date}.csv", weather_log(west, date, weather, 1.0))
     }
 
     expect run_once().stderr.count("day classified") == 3 and notices_to("ann") == 0
+  })
+}
+
+test "whenever the cloud comes, a sound array is never short and a dead one is" with scenarios {
+  with_two_sites(() => {
+    azimuth = each(90, 180, 270)
+    (from, to) = each((0, 24), (0, 12), (12, 24), (9, 11))
+    for owner in ["Ann", "Bo"] {
+      write_file("etc/sites/{owner.lower_ascii()}.json", roof(owner, azimuth, from, to))
+    }
+
+    // Each day has another spell of cloud, and the two sites share their weather.
+    var date = on("2027-02-28")
+    for first in 6..18 {
+      for hours in 1..=4 {
+        weather = List.filled_by(24, hour => if first <= hour < first + hours { 0.2 } else { 1.0 })
+        for (id, health) in [("ann", 1.0), ("bo", 0.0)] {
+          log = weather_log(roof(id, azimuth, from, to), date, weather, health)
+          write_file("uploads/{id}_{date}.csv", log)
+        }
+
+        date = date.plus_days(-1) else panic("that's a date")
+      }
+    }
+
+    logged = run_once().stderr.lines().map(line => "{line}")
+    sound = logged.filter(line => line.contains(`site="ann"`))
+    dead = logged.filter(line => line.contains(`site="bo"`))
+    expect sound.size == 48 and sound.filter(line => line.contains(`"short"`)) == []
+    expect dead.size == 48
+    expect dead.filter(line => not line.contains(`"short"`) and not line.contains(`"cloudy"`)) == []
+    expect notices_to("ann") == 0 and notices_to("bo") == 1
   })
 }
 

@@ -34,6 +34,8 @@ All dates and hours are in local standard time, all year round. example/ has a s
 
 A day that's neither cloudy nor dark, but has over one and a half times a clear sky's light, is *too bright*. It's set aside too, and the summary points out the sensor if that's the site's latest day.
 
+A roof may get its sun in just a few hours, so cloud is also weighed hour by hour, by what the array should produce then. A day that would be short is *partly cloudy*, and set aside, if cloud left less than `cloud_percent` of its expected energy, and the array produced at least `shortfall_percent` of what was left.
+
 A good day after those in a notice is a recovery. It ends the episode, and the count starts again from nothing.
 
 **sites/SITE.json** has the `owner`, their `email`, `latitude`, `longitude` (west is negative), `tilt`, `azimuth` (180 is south), `peak_watts` and `shading`. It may have `losses_percent` (20 by default), for heat, dirt, wiring and the inverter. `shading` has one row, or one for each month, of 24 fractions. The first is for the hour from midnight, and 1 is full shade.
@@ -47,8 +49,8 @@ A good day after those in a notice is a recovery. It ends the episode, and the c
 
 ## What's proved
 **Days**
-- A day below the cloud threshold is never short or good, so it's never counted in a notice, and is never a recovery. Nor is a day that's too bright.
-- An array whose output keeps pace with the measured light is never short, and one that produces nothing is never good.
+- A day below the cloud threshold is never short or good, so it's never counted in a notice, and is never a recovery. Nor is a day that's too bright or partly cloudy.
+- An array whose output keeps pace with the day's total light is never short, and nor is one that only lost what cloud took. Working out what cloud took is only tested. One that produces nothing is never good.
 - A day with every hour fully shaded expects zero energy. What any other day expects, and how much light a clear sky gives, is only tested.
 - A day is only saved if its log was accepted, and it has that log's totals. Which logs are accepted, and adding them up, is only tested.
 

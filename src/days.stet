@@ -25,13 +25,14 @@ pub data Day {
   date: time.Date,
   produced_wh: WattHours,
   expected_wh: WattHours,
-  light_wh_m2: WattHours,      // what the site's sensor measured
-  clear_sky_wh_m2: WattHours,  // what it would have measured under a clear sky
-  log_stamp: Text = "",        // the size and time of the file that this came from
+  light_wh_m2: WattHours,        // what the site's sensor measured
+  clear_sky_wh_m2: WattHours,    // what it would have measured under a clear sky
+  log_stamp: Text = "",          // the size and time of the file that this came from
+  cloud_loss_wh: WattHours = 0,  // how much of the expected energy cloud took, hour by hour
 }
 
 // A clear day is either short or good. The others are set aside.
-pub type Verdict = cloudy | dark | too_bright | short | good
+pub type Verdict = cloudy | dark | too_bright | partly_cloudy | short | good
 
 pub spec fn Day.is_below_cloud_threshold(self, policy: Policy) -> Bool {
   @light_wh_m2 * 100 < @clear_sky_wh_m2 * policy.cloud_percent
@@ -55,11 +56,28 @@ pub fn Day.verdict(self, policy: Policy) -> Verdict {
   // An array that makes full use of the light that it gets is never blamed for the weather.
   claim if @produced_wh * @clear_sky_wh_m2 >= @expected_wh * @light_wh_m2 { result is not :short }
 
+  // Nor is one that only lost what cloud took, whichever hours that came in.
+  claim if @produced_wh + @cloud_loss_wh >= @expected_wh { result is not :short }
+
+  // Such cloud only excuses a shortfall if it was heavy, and the array used the light that was
+  // left.
+  claim if result is :partly_cloudy {
+    @produced_wh * 100 < @expected_wh * policy.shortfall_percent
+      and @cloud_loss_wh * 100 > @expected_wh * (100 - policy.cloud_percent)
+      and @produced_wh * 100 >= (@expected_wh - @cloud_loss_wh) * policy.shortfall_percent
+  }
+
   // An array that produces nothing never seems to have recovered.
   claim if @produced_wh == 0 { result is not :good }
 
   if @light_wh_m2 * 100 < @clear_sky_wh_m2 * policy.cloud_percent { return :cloudy }
   if @expected_wh < policy.dark_below_wh or @clear_sky_wh_m2 == 0 { return :dark }
   if @light_wh_m2 * 2 > @clear_sky_wh_m2 * 3 { return :too_bright }
-  if @produced_wh * 100 < @expected_wh * policy.shortfall_percent { :short } else { :good }
+  if @produced_wh * 100 >= @expected_wh * policy.shortfall_percent { return :good }
+
+  // A roof may get its sun in just a few hours, which count for little in the sensor's total.
+  left_wh = @expected_wh - @cloud_loss_wh
+  had_heavy_cloud = left_wh * 100 < @expected_wh * policy.cloud_percent
+  used_what_was_left = @produced_wh * 100 >= left_wh * policy.shortfall_percent
+  if had_heavy_cloud and used_what_was_left { :partly_cloudy } else { :short }
 }

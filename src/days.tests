@@ -25,6 +25,26 @@ test "a day with more light than any sky gives is set aside, whatever was produc
   expect verdict_of(0, light_wh_m2: 7500) == :short
 }
 
+test "heavy cloud in the array's own hours excuses a shortfall, but not any shortfall" {
+  (produced_wh, cloud_loss_wh, verdict) = each(
+    (6999, 2000, Verdict.short),
+    (6999, 2001, Verdict.partly_cloudy),
+    (7000, 5000, Verdict.good),
+    (3500, 5000, Verdict.partly_cloudy),
+    (3499, 5000, Verdict.short),
+  )
+  day = Day {
+    date: on("2027-03-01"),
+    produced_wh,
+    expected_wh: 10_000,
+    light_wh_m2: 4000,
+    clear_sky_wh_m2: 5000,
+    cloud_loss_wh,
+  }
+
+  expect day.verdict(Policy {}) == verdict
+}
+
 test "a policy that blames haze, or can never be met, is refused" {
   expect json.try_decode<Policy>(`{"cloud_percent": 70}`) is not none
   expect json.try_decode<Policy>(`{"cloud_percent": 69}`) is none

@@ -26,7 +26,11 @@ const sensor_drift_wh_m2 = 25.0  // A sound sensor may read this much in the dar
 data Row { hour: time.Hour, energy_wh: Energy, irradiance_wh_m2: Irradiance }
 Row is csv.Csv
 
-pub data Totals { produced_wh: WattHours, light_wh_m2: WattHours }
+pub data Totals {
+  produced_wh: WattHours,
+  light_wh_m2: WattHours,
+  cloud: List<F64>,  // for each hour, the share of a clear sky's light that was missing
+}
 
 // Adds up a log. It has to have every hour, or an upload that was cut off would pass for a bad day.
 // `clear_sky` is what the sensor should measure in each hour of a clear day.
@@ -55,7 +59,13 @@ pub fn totals(text: Str, peak_watts: site.PeakWatts, clear_sky: [F64]) -> Totals
   Totals {
     produced_wh: site.whole_watt_hours(rows.sum(row => max(row.energy_wh, 0.0))),
     light_wh_m2: site.whole_watt_hours(rows.sum(row => max(row.irradiance_wh_m2, 0.0))),
+    cloud: rows.sorted_by(row => row.hour).map(row => row.cloud(clear_sky[row.hour])),
   }
+}
+
+fn Row.cloud(self, clear_sky: F64) -> F64 {
+  light = max(@irradiance_wh_m2, 0.0)
+  if light < clear_sky { 1.0 - light / clear_sky } else { 0.0 }
 }
 
 // A sensor that reads too high would make a dull day pass for a clear one that fell short.

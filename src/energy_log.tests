@@ -4,7 +4,7 @@ import ./sun
 // The sun is up for the ten hours from 7:00.
 const sky: List<F64> = List.filled_by(24, hour => if 7 <= hour < 17 { 600.0 } else { 0.0 })
 
-const usual = Totals { produced_wh: 20_000, light_wh_m2: 6000 }
+const usual = Totals { produced_wh: 20_000, light_wh_m2: 6000, cloud: List.filled(24, 0.0) }
 
 fn refusal(text: Str, clear_sky: [F64] = sky) -> Text {
   _ = totals(text, 4000, clear_sky) catch e { return "{e}" }
@@ -25,8 +25,15 @@ test "hidden files, temporary files and subfolders aren't logs" {
 }
 
 test "a log's hours add up" (produced: u16, light: u8) {
-  expect totals(log_file(produced, light), 4000, sky)
-    == Totals { produced_wh: produced, light_wh_m2: light }
+  found = totals(log_file(produced, light), 4000, sky)
+  expect found.produced_wh == produced and found.light_wh_m2 == light
+}
+
+test "an hour's cloud is the light that it lacks, and a brighter hour doesn't make up for it" {
+  text = log_file(20_000, 6000)
+    .replace("\n8,2000.0,600.0", "\n8,500,150")
+    .replace("\n9,2000.0,600.0", "\n9,3000,900")
+  expect totals(text, 4000, sky).cloud == List.filled_by(24, at => if at == 8 { 0.75 } else { 0.0 })
 }
 
 test "spaces, other columns and Windows line endings are accepted" {

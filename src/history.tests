@@ -20,6 +20,7 @@ fn day_of(number: Int, verdict: Verdict) -> Day {
       else => 5000
     },
     clear_sky_wh_m2: 5000,
+    cloud_loss_wh: if verdict is :partly_cloudy { 9000 } else { 0 },
   }
 }
 
@@ -56,6 +57,7 @@ test "a notice takes enough short days among the latest clear ones" {
 test "days that are set aside count neither way" {
   expect notices("ssttt") == [] and notices("ssstsss") == [2]
   expect notices("sscccddd") == []
+  expect notices("ssppp") == [] and notices("ssspsss") == [2]
   expect notices("sccsdds") == [6]
   expect notices("ssscdsss") == [2]
 }

@@ -143,6 +143,7 @@ fn Intake.read_day(self, array: Site, upload: Upload, stamp: Str) -> Day {
     light_wh_m2: totals.light_wh_m2,
     clear_sky_wh_m2: site.whole_watt_hours(clear_sky.sum()),
     log_stamp: stamp,
+    cloud_loss_wh: array.part_of_expected_wh(utc_offset, upload.date, totals.cloud),
   }
 }
 
@@ -156,6 +157,7 @@ fn log_verdict(id: Str, day: Day, verdict: days.Verdict) {
       ("expected_wh", day.expected_wh),
       ("light_wh_m2", day.light_wh_m2),
       ("clear_sky_wh_m2", day.clear_sky_wh_m2),
+      ("cloud_loss_wh", day.cloud_loss_wh),
     ],
   )
 }

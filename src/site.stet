@@ -71,6 +71,19 @@ pub fn Site.expected_wh(self, utc_offset: sun.UtcOffset, date: time.Date) -> Wat
   // A day with every hour fully shaded expects zero energy.
   claim if @shading_on(date).all(fraction => fraction == 1.0) { result == 0 }
 
+  @part_of_expected_wh(utc_offset, date, List.filled(24, 1.0))
+}
+
+// Adds up a share of what the array should produce in each hour of a clear day.
+pub fn Site.part_of_expected_wh(
+  self,
+  utc_offset: sun.UtcOffset,
+  date: time.Date,
+  shares: [F64],
+) -> WattHours {
+  require shares.size == 24
+  claim if @shading_on(date).all(fraction => fraction == 1.0) { result == 0 }
+
   surface = sun.Surface { tilt: @tilt, azimuth: @azimuth }
   light = sun.hourly_light(@place(utc_offset), surface, date)
 
@@ -78,7 +91,9 @@ pub fn Site.expected_wh(self, utc_offset: sun.UtcOffset, date: time.Date) -> Wat
   watts_per_light = F64(@peak_watts) / 1000.0 * F64(100 - @losses_percent) / 100.0
   var total = 0.0
   for hour, fraction in @shading_on(date) {
-    if fraction < 1.0 { total += light[hour] * (1.0 - fraction) * watts_per_light }
+    if fraction < 1.0 {
+      total += light[hour] * (1.0 - fraction) * watts_per_light * shares[hour]
+    }
   }
 
   whole_watt_hours(total)

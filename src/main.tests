@@ -312,6 +312,19 @@ test "an owner gets one notice for an episode, and another only after a recovery
   })
 }
 
+test "a bright day doesn't pass for the end of a fault that's still there" with scenarios {
+  with_two_sites(() => {
+    for day in 20..27 {
+      date = on("2027-02-{day}")
+      weather = List.filled(24, if day == 23 { 1.15 } else { 1.0 })
+      write_file("uploads/ann_{date}.csv", weather_log(site_file("Ann"), date, weather, 0.62))
+      _ = run_once()
+    }
+
+    expect notices_to("ann") == 1
+  })
+}
+
 test "a notice waits for the relay, and is dropped if the system recovers first" with scenarios {
   with_two_sites(() => {
     for id in ["ann", "bo"] { upload_three_short_days(id) }

@@ -36,7 +36,7 @@ A day that's neither cloudy nor dark, but has over one and a half times a clear 
 
 A roof may get its sun in just a few hours, so cloud is also weighed hour by hour, by what the array should produce then. A day that would be short is *partly cloudy*, and set aside, if cloud left less than `cloud_percent` of its expected energy, and the array produced at least `shortfall_percent` of what was left.
 
-A good day after those in a notice is a recovery. It ends the episode, and the count starts again from nothing.
+A good day after those in a notice is a recovery. It ends the episode, and the count starts again from nothing. If the sensor measured more than a clear sky's light that day, the output that a recovery takes is higher in proportion.
 
 **sites/SITE.json** has the `owner`, their `email`, `latitude`, `longitude` (west is negative), `tilt`, `azimuth` (180 is south), `peak_watts` and `shading`. It may have `losses_percent` (20 by default), for heat, dirt, wiring and the inverter. `shading` has one row, or one for each month, of 24 fractions. The first is for the hour from midnight, and 1 is full shade.
 
@@ -58,6 +58,7 @@ A good day after those in a notice is a recovery. It ends the episode, and the c
 - The count has the latest recent clear days since the last recovery, and leaves none out. A notice is due just when enough of those are short, the latest is, and the episode has had no notice.
 - So if every clear day since some date has been short, and enough of them are recent, a notice is due unless that episode has had one.
 - No notice is due about a history that has just been marked with one. Whatever logs come later, another is only due if a good day lies between that notice's days and all of the new one's.
+- An array that stays below `shortfall_percent` of what each day's total light should have given gets no second notice, however bright the days are.
 
 **Sending it**
 - A notice is only sent if it's due, and after it has been saved in the site's history. Sending only takes that record back if the outcome was "not sent". Reading that outcome from the relay's replies is only tested.

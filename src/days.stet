@@ -81,3 +81,14 @@ pub fn Day.verdict(self, policy: Policy) -> Verdict {
   used_what_was_left = @produced_wh * 100 >= left_wh * policy.shortfall_percent
   if had_heavy_cloud and used_what_was_left { :partly_cloudy } else { :short }
 }
+
+// Whether the day shows that a fault has cleared. More light than the clear sky's can make a good
+// day for a failing array, so the output has to measure up to that light too.
+pub fn Day.is_recovery(self, policy: Policy) -> Bool {
+  claim if result { @verdict(policy) is :good }
+  claim if @verdict(policy) is :good and @light_wh_m2 <= @clear_sky_wh_m2 { result }
+
+  @verdict(policy) is :good
+    and i128(@produced_wh) * @clear_sky_wh_m2 * 100
+      >= i128(@expected_wh) * @light_wh_m2 * policy.shortfall_percent
+}

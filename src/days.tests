@@ -45,6 +45,20 @@ test "heavy cloud in the array's own hours excuses a shortfall, but not any shor
   expect day.verdict(Policy {}) == verdict
 }
 
+test "a good day is a recovery, unless it took extra light to make it good" {
+  (produced_wh, light_wh_m2, is_recovery) =
+    each((7000, 4000, true), (7000, 5000, true), (8399, 6000, false), (8400, 6000, true))
+  day = Day {
+    date: on("2027-03-01"),
+    produced_wh,
+    expected_wh: 10_000,
+    light_wh_m2,
+    clear_sky_wh_m2: 5000,
+  }
+
+  expect day.verdict(Policy {}) == :good and day.is_recovery(Policy {}) == is_recovery
+}
+
 test "a policy that blames haze, or can never be met, is refused" {
   expect json.try_decode<Policy>(`{"cloud_percent": 70}`) is not none
   expect json.try_decode<Policy>(`{"cloud_percent": 69}`) is none

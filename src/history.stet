@@ -59,10 +59,10 @@ pub spec fn History.has_notice_about(self, counted: [Day]) -> Bool {
 }
 
 spec fn History.shows_recovery(self, policy: Policy, day: Day) -> Bool {
-  @notice is some(notice) and notice.last_day_counted < day.date and day.verdict(policy) is :good
+  @notice is some(notice) and notice.last_day_counted < day.date and day.is_recovery(policy)
 }
 
-// Returns the first good day since the days that the latest notice was about.
+// Returns the first recovery since the days that the latest notice was about.
 pub fn History.recovery(self, policy: Policy) -> time.Date? {
   claim (result is not none) == any day in @days { @shows_recovery(policy, day) }
   claim if result is some(date) {
@@ -74,9 +74,7 @@ pub fn History.recovery(self, policy: Policy) -> time.Date? {
 
   prove is_in_order(@days)
   notice = try @notice
-  @days.first_where(
-    day => day.date > notice.last_day_counted and day.verdict(policy) is :good
-  )?.date
+  @days.first_where(day => day.date > notice.last_day_counted and day.is_recovery(policy))?.date
 }
 
 pub fn is_recent(date: time.Date, policy: Policy, today: time.Date) -> Bool {
@@ -130,12 +128,12 @@ pub fn History.counted_days(self, policy: Policy, today: time.Date) -> List<Day>
   @latest_clear_days(policy, today).filter(day => not (recovery is some(date) and day.date <= date))
 }
 
-// Whether a notice may go out about these days: no episode has had one, or a good day lies between
+// Whether a notice may go out about these days: no episode has had one, or a recovery lies between
 // the last notice's days and all of these.
 pub spec fn History.is_new_episode(self, policy: Policy, counted: [Day]) -> Bool {
   notice = @notice else return true
   any good in @days {
-    good.verdict(policy) is :good
+    good.is_recovery(policy)
       and notice.last_day_counted < good.date
       and every day in counted { good.date < day.date }
   }

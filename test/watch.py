@@ -60,6 +60,24 @@ try:
     write_short_days("bo", range(1, 6))
     process.send_signal(signal.SIGHUP)
     wait_for(lambda: relay.mail_to("bo"))
+
+    # After an array is enlarged, a chmod doesn't hold its old logs to its new size.
+    write_site("cy")
+    old_logs = [log_path("cy", age) for age in range(2, 8)]
+    for path in old_logs:
+        write(path, clear_day(22000))
+    process.send_signal(signal.SIGHUP)
+    wait_for(lambda: log().count('site="cy"') == len(old_logs))
+    write("etc/sites/cy.json", pathlib.Path("etc/sites/cy.json").read_text().replace("4000", "8000"))
+    reloads = log().count("reloaded")
+    process.send_signal(signal.SIGHUP)
+    wait_for(lambda: log().count("reloaded") > reloads)
+    for path in old_logs:
+        os.chmod(path, 0o640)
+    write(log_path("cy", 9), clear_day(44000))  # Once this is read, so are the others.
+    wait_for(lambda: "produced_wh=44000" in log())
+    assert log().count('site="cy"') == len(old_logs) + 1 and not relay.mail_to("cy")
+
     process.terminate()
     assert process.wait(30) == -signal.SIGTERM
 

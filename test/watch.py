@@ -61,7 +61,7 @@ try:
     process.send_signal(signal.SIGHUP)
     wait_for(lambda: relay.mail_to("bo"))
 
-    # After an array is enlarged, a chmod doesn't hold its old logs to its new size.
+    # After an array is enlarged, its old logs aren't held to its new size unless they change.
     write_site("cy")
     old_logs = [log_path("cy", age) for age in range(2, 8)]
     for path in old_logs:
@@ -72,11 +72,21 @@ try:
     reloads = log().count("reloaded")
     process.send_signal(signal.SIGHUP)
     wait_for(lambda: log().count("reloaded") > reloads)
-    for path in old_logs:
-        os.chmod(path, 0o640)
+    non_changes = [
+        lambda path: os.chmod(path, 0o640),
+        lambda path: os.chown(path, os.getuid(), os.getgid()),
+        lambda path: os.utime(path, ns=(0, os.stat(path).st_mtime_ns)),
+        lambda path: open(path, "a").close(),
+        lambda path: (os.rename(path, "away"), os.rename("away", path)),
+        lambda path: (shutil.copy2(path, "copy"), os.rename("copy", path)),
+    ]
+    for path, act in zip(old_logs, non_changes):
+        act(path)
     write(log_path("cy", 9), clear_day(44000))  # Once this is read, so are the others.
     wait_for(lambda: "produced_wh=44000" in log())
     assert log().count('site="cy"') == len(old_logs) + 1 and not relay.mail_to("cy")
+    os.utime(old_logs[0])
+    wait_for(lambda: 'verdict="short" produced_wh=22000' in log())
 
     process.terminate()
     assert process.wait(30) == -signal.SIGTERM

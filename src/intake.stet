@@ -104,7 +104,8 @@ fn Intake.read_site(
       continue
     }
 
-    if known.get(day.date) != day { new_days.push(day) }
+    // A log that hasn't changed keeps its expectation, though the site's file may have changed.
+    if not (known.get(day.date) is some(kept) and is_same_log(kept, day)) { new_days.push(day) }
   }
 
   if new_days.is_empty() { return }
@@ -118,6 +119,10 @@ fn Intake.read_site(
 
   @store.save(id, history)
   for day in new_days { log_verdict(id, day, day.verdict(@config.settings.policy)) }
+}
+
+fn is_same_log(a: Day, b: Day) -> Bool {
+  a.log_stamp == b.log_stamp and a.produced_wh == b.produced_wh and a.light_wh_m2 == b.light_wh_m2
 }
 
 fn Intake.read_day(self, array: Site, upload: Upload, stamp: Str) -> Day {

@@ -38,6 +38,8 @@ class Session(socketserver.BaseRequestHandler):
                 self.reply("235 ok" if is_right else "535 wrong password")
             elif words[0] == b"RCPT" and b"<nobody@" in line:
                 self.reply("550 no such user")
+            elif words[0] == b"RCPT" and b"<hangup@" in line:
+                return
             elif words[0] == b"DATA":
                 self.reply("354 go on")
                 self.receive()

@@ -51,6 +51,13 @@ assert "notice refused" in once(relay, "starttls").stderr and len(relay.mail_to(
 write_site("ann")
 assert once(relay, "starttls").returncode == 0 and len(relay.mail_to("ann")) == 1
 
+# Nor does one whose address makes the relay hang up.
+add_failing_site("al", "hangup@example.com")
+add_failing_site("bea")
+assert "notice deferred" in once(relay, "starttls").stderr and len(relay.mail_to("bea")) == 1
+write_site("al")
+assert once(relay, "starttls").returncode == 0 and len(relay.mail_to("al")) == 1
+
 # A notice whose reply is lost isn't sent again, and the summary says to call.
 add_failing_site("cy")
 relay.loses_reply = True

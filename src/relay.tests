@@ -49,7 +49,8 @@ fn converse_with(
         if is_in_body and line != ".\r" { continue }
         if is_in_body { messages += 1 }
         is_in_body = line == "DATA\r"
-        usual = if is_in_body { "354 go on" } else { "250 ok" }
+        agreed = if line.starts_with("EHLO") { "250-hello\r\n250 PIPELINING" } else { "250 ok" }
+        usual = if is_in_body { "354 go on" } else { agreed }
         answer = if line.starts_with(command) { reply } else { usual }
         if answer == "hang up" { return [Step { action: :close }] }
         if answer != "silence" { steps.push(test_peers.send(1, "{answer}\r\n")) }
@@ -70,7 +71,7 @@ test "a mail is sent by its commit, and not before" {
 test "a refusal says whether the mail or the relay is at fault" {
   expect converse_with("RCPT", "550 no such user") == ("refused", 0)
   expect converse_with("RCPT", "451 greylisted") == ("deferred", 0)
-  expect converse_with("RCPT", "421 shutting down") == ("relay_unusable", 0)
+  expect converse_with("MAIL", "421 shutting down") == ("relay_unusable", 0)
   expect converse_with("MAIL", "530 sign in first") == ("relay_unusable", 0)
   expect converse_with(".", "554 spam") == ("refused", 1)
   expect converse_with(".", "452 no room") == ("deferred", 1)
@@ -78,8 +79,14 @@ test "a refusal says whether the mail or the relay is at fault" {
 
 test "a broken conversation leaves the outcome unknown only after the commit" {
   trouble = each("hang up", "silence", "gibberish")
-  expect converse_with(each("MAIL", "DATA"), trouble) == ("relay_unusable", 0)
+  expect converse_with(each("EHLO", "MAIL"), trouble) == ("relay_unusable", 0)
   expect converse_with(".", each(trouble, "299 what")) == ("unknown", 1)
+}
+
+test "trouble that one mail may have caused doesn't stop the others" {
+  trouble = each("hang up", "silence", "gibberish", "421 go away", "451 later")
+  expect converse_with(each("RCPT", "DATA"), trouble) == ("deferred", 0)
+  expect converse_with(".", "421 go away") == ("deferred", 1)
 }
 
 test "nothing is sent in the clear to a relay that doesn't offer STARTTLS" {

@@ -37,18 +37,25 @@ pub fn Relay.offer(self, mail: smtp.Mail) -> Offer fails NotSent {
     recipients == mail.to.map(mailbox => mailbox.address)
   }
 
-  tasks.limit_waits(offer_time_limit, () => @converse(mail)) catch error.Error(e) {
-    fail NotSent { obstacle: :relay_unusable, reason: "{e}" }
-  }
-}
-
-fn Relay.converse(self, mail: smtp.Mail) -> Offer {
-  var message = "", out = List<u8>()
+  var message = ""
   mail.write(Clock.now(), "{uuid.v4(Random.bytes(16))}", edit message) catch e {
     fail NotSent { obstacle: :refused, reason: "{e}" }
   }
 
   var client = @new_client(mail, message.size)
+    else fail NotSent { obstacle: :relay_unusable, reason: "the sender's domain isn't a host name" }
+  connection = tasks.limit_waits(
+    offer_time_limit,
+    () => @converse(edit client, message),
+  ) catch error.Error(e) {
+    fail NotSent { obstacle: obstacle(client, false), reason: "{e}" }
+  }
+
+  Offer { connection, client }
+}
+
+fn Relay.converse(self, edit client: smtp.Client, message: Str) -> net.Conn {
+  var out = List<u8>()
   connection = net.connect(@address.host, @address.port)
   if @security is :tls { @secure(connection) }
   var step = smtp.Step.need_input
@@ -71,22 +78,22 @@ fn Relay.converse(self, mail: smtp.Mail) -> Offer {
 
   if not client.write_data(message, edit out) { panic("the client asked for the body") }
   connection.add(out)
-  Offer { connection, client }
+  connection
 }
 
-fn Relay.new_client(self, mail: smtp.Mail, size: Int) -> smtp.Client {
+fn Relay.new_client(self, mail: smtp.Mail, size: Int) -> smtp.Client? {
   options = smtp.Options {
     start_tls: if @security is :starttls { :required } else { :never },
     implicit_tls: @security is :tls,
     sign_in: if @login is none { :never } else { :password },
     size,
+    disable_pipelining: true,  // So the sender is accepted before an address can cause trouble.
   }
 
   sender = mail.sender.address
   (_, domain) = sender.as_str().cut_last('@')
   recipients = mail.to.map(mailbox => mailbox.address)
   smtp.Client.new(domain else panic("an address has a domain"), sender, recipients, options)
-    else fail error.other("the sender's domain isn't a host name")
 }
 
 fn Relay.secure(self, connection: net.Conn) {
@@ -104,19 +111,16 @@ fn exchange(connection: net.Conn, edit client: smtp.Client, edit out: List<u8>) 
   client.read(reply, edit out)
 }
 
-fn not_sent(client: smtp.Client, failure: smtp.Failure) -> NotSent {
-  is_about_this_mail = failure is :refused
-    and client.stage() is :recipients | :data | :body | :end_of_data
-    and client.code != 421
-  obstacle: Obstacle = if not is_about_this_mail {
-    :relay_unusable
-  } else if client.code >= 500 {
-    :refused
-  } else {
-    :deferred
-  }
+// Until the relay has accepted the sender, every mail is alike to it. Any later trouble, even a
+// hang-up, may be this mail's alone.
+fn obstacle(client: smtp.Client, is_refusal: Bool) -> Obstacle {
+  if not client.is_sender_accepted() { return :relay_unusable }
+  if is_refusal and client.code >= 500 { :refused } else { :deferred }
+}
 
-  NotSent { obstacle, reason: "{client.to_error(failure, false)}" }
+fn not_sent(client: smtp.Client, failure: smtp.Failure) -> NotSent {
+  reason = "{client.to_error(failure, false)}"
+  NotSent { obstacle: obstacle(client, failure is :refused), reason }
 }
 
 // Ends the message. A stop signal doesn't interrupt this, since the outcome would then be unknown.

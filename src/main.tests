@@ -475,6 +475,17 @@ test "the installer is mailed one summary a day, with the problems found" with s
   })
 }
 
+test "a nightly run mails the summary, though it's before the summary's hour" with scenarios {
+  with_two_sites(() => {
+    for _ in 0..3 {
+      move_clock(24h)
+      expect run_once().exit_code == 0
+    }
+
+    expect summaries().size == 3
+  })
+}
+
 test "no odd name or reason keeps a site out of the mailed summary" with scenarios {
   with_two_sites(() => {
     odd: Text = each("a\nb", "a\r.\u{1b}b", "é".repeat(100))

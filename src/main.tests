@@ -486,6 +486,25 @@ test "a nightly run mails the summary, though it's before the summary's hour" wi
   })
 }
 
+test "whenever and however often it's run, there's a summary for each day" with scenarios {
+  with_two_sites(() => {
+    settings = "\"summary_hour\": {each(0, 7, 23)}, \"policy\""
+    write_file("etc/settings.json", settings_file.replace(`"policy"`, settings))
+    move_clock(1h * each(0, 5, 20))
+    _ = run_once()
+    runs_a_day = each(1, 3)
+    for _ in 0..2 {
+      before = summaries().size
+      for _ in 0..runs_a_day {
+        move_clock(1h * (24 / runs_a_day))
+        _ = run_once()
+      }
+
+      expect summaries().size == before + 1
+    }
+  })
+}
+
 test "no odd name or reason keeps a site out of the mailed summary" with scenarios {
   with_two_sites(() => {
     odd: Text = each("a\nb", "a\r.\u{1b}b", "é".repeat(100))

@@ -30,6 +30,6 @@
 - The shortfall in a notice is the total over its short days.
 - A notice that wasn't sent stays due, unless the system recovers or its days grow too old first. `watch` tries again after 15 minutes. If the relay refused it outright, it's tried again at the site's next log, the next summary or SIGHUP.
 - If the relay fails before it has accepted the sender, the other notices wait for the next try. After any later failure they're still tried, and each may take two minutes if the relay stalls.
-- The summary goes out at the first chance after its hour, and a missed day's isn't made up. A crash just after it's sent may repeat it.
+- The summary goes out at the first chance after its hour, even if that's on the next day, so the very first run sends one. Several that were missed are made up by just one. A crash just after it's sent, or a change of its hour, may repeat it.
 - `watch` waits for two seconds of quiet, or a minute at most, so that logs which arrive together are judged together. It exits if the upload folder is removed or moved.
 - Only one `watch` or `once` can use a state folder at a time.

@@ -25,14 +25,13 @@ fn Settings.local(self, now: Moment) -> Moment {
 
 pub fn Settings.date_at(self, now: Moment) -> time.Date { time.date(@local(now)) }
 
-pub fn Settings.is_past_summary_hour(self, now: Moment) -> Bool {
-  time.time_of_day(@local(now)).hour >= @summary_hour
-}
+// Returns the date on which the summary hour last began.
+pub fn Settings.summary_date(self, now: Moment) -> time.Date { @date_at(now - 1h * @summary_hour) }
 
 // Returns when the summary hour next begins.
 pub fn Settings.next_summary(self, now: Moment) -> Moment {
-  midnight = now - (@local(now) - @date_at(now).start_of_day())
-  midnight + 1h * @summary_hour + if @is_past_summary_hour(now) { 24h } else { 0s }
+  midnight = now - (@local(now) - @summary_date(now).start_of_day())
+  midnight + 1h * @summary_hour + 24h
 }
 
 // A mistake in one site's file doesn't stop the others from being watched.

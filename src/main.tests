@@ -17,6 +17,7 @@ fn with_two_sites(scene: fn()) {
     write_file("etc/sites/ann.json", site_file("Ann"))
     write_file("etc/sites/bo.json", site_file("Bo"))
     write_file("uploads/README", "")
+    write_file("state/last-summary", "2027-02-28\n")
     scene()
   })
 }

@@ -105,14 +105,14 @@ fn Monitor.send_summary(edit self, edit problems: Problems) {
   now = Clock.now()
   settings = @config.settings
   today = settings.date_at(now)
-  if not settings.is_past_summary_hour(now) { return }
-  if @last_summary == today or @store.last_summary() == today { return }
+  due = settings.summary_date(now)
+  if @last_summary == due or @store.last_summary() == due { return }
 
   written = summary.write(@config, @store, today, problems.lines)
   installer = letters.mailbox(settings.company, settings.email)
   outcome = @relay.send(letters.mail(settings, installer, written.subject, written.text))
   problems.report_mail("summary", settings.email, outcome)
   if outcome is :not_sent(_) { return }
-  @last_summary = today
-  @store.save_last_summary(today)
+  @last_summary = due
+  @store.save_last_summary(due)
 }

@@ -4,7 +4,8 @@ import tasks
 import time
 import server/scenarios {
   Checkpoint, CommandResult, HostProcess, OutgoingCall, becomes_true, mail_relay_address,
-  move_clock, read_file, run_command, set_disk_fault, set_peer, start_command, wait, write_file,
+  move_clock, read_file, remove_file, run_command, set_disk_fault, set_peer, start_command, wait,
+  write_file,
 }
 import ./days { Verdict }
 import ./samples { even_row, flat_log, log_file, on, settings_file, site_file }
@@ -503,6 +504,15 @@ test "whenever and however often it's run, there's a summary for each day" with 
 
       expect summaries().size == before + 1
     }
+  })
+}
+
+test "a last summary's date that can't be read doesn't stop the summaries" with scenarios {
+  with_two_sites(() => {
+    remove_file("state/last-summary")
+    write_file("state/last-summary/in-the-way", "")
+    expect run_once().exit_code == 1 and summaries().size == 1
+    expect summaries()[0].contains("- last-summary: date not usable")
   })
 }
 

@@ -516,6 +516,25 @@ test "a last summary's date that can't be read doesn't stop the summaries" with 
   })
 }
 
+test "whichever file is damaged or can't be read, the summary is mailed" with scenarios {
+  with_two_sites(() => {
+    upload("ann", "02-28", :good)
+    _ = run_once()
+    file = each(
+      "etc/sites/ann.json",
+      "uploads/ann_2027-02-28.csv",
+      "state/sites/ann.json",
+      "state/last-summary",
+    )
+    remove_file(file)
+    write_file(each("{file}", "{file}/in-the-way"), "\{")
+    move_clock(5h)
+    _ = run_once()
+    expect summaries().size == 1
+    for id in ["ann", "bo"] { expect summaries()[0].contains("\n{id} ") }
+  })
+}
+
 test "no odd name or reason keeps a site out of the mailed summary" with scenarios {
   with_two_sites(() => {
     odd: Text = each("a\nb", "a\r.\u{1b}b", "é".repeat(100))

@@ -106,7 +106,13 @@ fn Monitor.send_summary(edit self, edit problems: Problems) {
   settings = @config.settings
   today = settings.date_at(now)
   due = settings.summary_date(now)
-  if @last_summary == due or @store.last_summary() == due { return }
+  if @last_summary == due { return }
+  saved = @store.last_summary() catch e {
+    problems.add("date not usable", "last-summary", "{e}")
+    none  // A second summary is better than none.
+  }
+
+  if saved == due { return }
 
   written = summary.write(@config, @store, today, problems.lines)
   installer = letters.mailbox(settings.company, settings.email)

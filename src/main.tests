@@ -249,6 +249,15 @@ test "a sensor that's stuck only by day is pointed out, and the array isn't blam
   })
 }
 
+test "a site whose logs have gone to all zeros isn't called ok" with scenarios {
+  with_two_sites(() => {
+    upload("ann", "02-10", :good)
+    for day in 11..=28 { write_file("uploads/ann_2027-02-{day}.csv", log_file(0, 0)) }
+    _ = run_once()
+    expect run_command("summary --config etc --state state").stdout.contains("reads no light")
+  })
+}
+
 test "logs wait for a site that's missing or rejected" with scenarios {
   with_two_sites(() => {
     upload("cy", "02-20", :good)

@@ -46,6 +46,13 @@ fn trouble(past: History, policy: Policy, today: time.Date) -> Text? {
 }
 
 fn row_for(id: Str, past: History, policy: Policy, today: time.Date) -> Row {
+  // A site only passes for healthy on fresh evidence from a sensor that works.
+  claim result.needs_attention
+    or (past.days.last() is some(newest)
+      and today.day_number() - newest.date.day_number() < 3
+      and newest.light_wh_m2 * 100 >= newest.clear_sky_wh_m2
+      and newest.verdict(policy) is not :too_bright)
+
   var row = Row { id, status: "" }, remarks = List<Text>()
   if trouble(past, policy, today) is some(remark) { remarks.push(remark) }
   if past.days.last() is some(last) {

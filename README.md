@@ -71,7 +71,7 @@ A good day after those in a notice is a recovery. It ends the episode, and the c
 - These proofs are about one read and write at a time, and can't see what else changes the state folder. Its lock is taken first, but that the lock stays held and keeps other runs out is only tested.
 
 **The summary**
-- Its table has a line for every site that was found in sites/. A site is marked as one to look at if its file or its history can't be used, a notice is due, or the notice of its present episode is unconfirmed. Finding the sites, the wording, the layout and mailing it each day are only tested.
+- Its table has a line for every site that was found in sites/. A site is marked as one to look at if its file or its history can't be used, a notice is due, or the notice of its present episode is unconfirmed. So is one that has had no log for three days, or whose latest day is too bright or has under 1% of a clear sky's light. Finding the sites, the wording, the layout and mailing it each day are only tested.
 
 Checked at run time: a shading fraction outside zero to one is rejected as its file is loaded.
 

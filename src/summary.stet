@@ -59,6 +59,9 @@ fn row_for(id: Str, past: History, policy: Policy, today: time.Date) -> Row {
     row.last_log = "{last.date}"
     age = time.days_between(last.date, today)
     if last.verdict(policy) is :too_bright { remarks.push("its sensor reads too high") }
+
+    // Even the heaviest cloud lets through more than a hundredth of a clear sky's light.
+    if last.light_wh_m2 * 100 < last.clear_sky_wh_m2 { remarks.push("its sensor reads no light") }
     if age >= silent_after_days { remarks.push("no log for {age} days") }
   }
 

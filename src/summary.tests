@@ -13,7 +13,7 @@ fn history_of(verdicts: [Verdict]) -> History {
       produced_wh: if verdict is :good { 1000 } else { 400 },
       expected_wh: 1000,
       light_wh_m2: match verdict {
-        :cloudy => 0
+        :cloudy => 50
         :too_bright => 12_000
         else => 5000
       },

@@ -2,9 +2,9 @@
 import cli
 import error
 import io
+import printf
 import settings
 import sockets
-import system
 import ./config
 import ./daemon
 import ./intake
@@ -61,12 +61,12 @@ fn check(loaded: config.Config) -> u8 {
   var rejected = 0
   for id, entry in loaded.sites {
     if entry is :rejected(reason) {
-      Console.line("site {id} is rejected: {system.unquoted_line(reason)}")
+      io.write_stdout(printf.replace_control_chars("site {id} is rejected: {reason}") + "\n")
       rejected += 1
     }
   }
 
-  Console.print("{loaded.sites.size - rejected} of {loaded.sites.size} sites loaded")
+  io.write_stdout("{loaded.sites.size - rejected} of {loaded.sites.size} sites loaded\n")
   if rejected == 0 { 0 } else { 1 }
 }
 

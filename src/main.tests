@@ -408,6 +408,26 @@ test "whatever fails, an owner gets one notice, or else it's marked unconfirmed"
   })
 }
 
+test "a notice whose record fails to save stays due, even if the file was replaced" with scenarios {
+  with_two_sites(() => {
+    upload_three_short_days("ann")
+    _ = mail_relay_address("smtp")
+    set_peer("smtp", :down)
+    _ = run_once()
+    set_peer("smtp", :ok)
+
+    // This is the sync that follows the rename. The file is read before a power cut can undo that.
+    unmarked = read_file("state/sites/ann.json")
+    simulate(replay: "error(Disk.sync_yielding, 4, failed(other))", () => {
+      expect run_once().stderr.contains("history not usable") and notices_to("ann") == 0
+      expect read_file("state/sites/ann.json") == unmarked
+    })
+
+    _ = run_once()
+    expect notices_to("ann") == 1
+  })
+}
+
 test "whatever fails while later logs are read, a notice isn't forgotten" with scenarios {
   with_two_sites(() => {
     upload_three_short_days("ann")

@@ -36,7 +36,7 @@ try:
         slow.write(clear_day(9000)[:150])
         slow.flush()
         wait_for(lambda: log().count("day classified") == 4)
-        assert not relay.mail_to("ann")
+        assert not relay.mail_to("ann") and "log rejected" not in log()
         slow.write(clear_day(9000)[150:])
     wait_for(lambda: relay.mail_to("ann"))
     assert "Dear Zoë ann," in relay.mail_to("ann")[0].get_content()

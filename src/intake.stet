@@ -126,14 +126,19 @@ fn is_same_log(a: Day, b: Day) -> Bool {
 }
 
 fn Intake.read_day(self, array: Site, upload: Upload, stamp: Str) -> Day {
+  spec offset = @config.settings.utc_offset_hours
+
   // A day has its log's totals, and is compared with its own date's sky and shade.
   claim if succeeds {
     result.date == upload.date
       and result.date <= @today
-      and result.expected_wh == array.expected_wh(@config.settings.utc_offset_hours, upload.date)
+      and result.expected_wh == array.expected_wh(offset, upload.date)
+      and result.clear_sky_wh_m2
+        == site.whole_watt_hours(array.clear_sky_light(offset, upload.date).sum())
       and last energy_log.totals(_, _, _) returned read_totals
       and result.produced_wh == read_totals.produced_wh
       and result.light_wh_m2 == read_totals.light_wh_m2
+      and result.cloud_loss_wh == array.part_of_expected_wh(offset, upload.date, read_totals.cloud)
   }
 
   if upload.date > @today { fail error.other("its date is in the future") }

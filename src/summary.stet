@@ -84,7 +84,8 @@ fn load_row(id: Str, entry: config.Entry, policy: Policy, store: Store, today: t
   claim result.needs_attention
     or (entry is :loaded(_)
       and last Store.load(_, id) returned past
-      and not is_owner_untold(past, policy, today))
+      and not is_owner_untold(past, policy, today)
+      and row_for(_, past, policy, today) returned result)
 
   if entry is :rejected(reason) { return Row { id, status: "site rejected: {reason}" } }
   past = store.load(id) catch e { return Row { id, status: "history not usable: {e}" } }

@@ -109,15 +109,21 @@ fn roof(owner: Str, azimuth: Int, from: Int, to: Int) -> Text {
 }
 
 // Returns the log of an array that has `health` of its proper output, on a day when each hour has
-// the share of a clear sky's light that's in `weather`.
-fn weather_log(site_text: Str, date: time.Date, weather: [F64], health: F64) -> Text {
+// the share of a clear sky's light that's in `weather`. The logger's clock is `fast` hours fast.
+fn weather_log(
+  site_text: Str,
+  date: time.Date,
+  weather: [F64],
+  health: F64,
+  fast: Int = 0,
+) -> Text {
   array = site.parse(site_text, -7.0)
   place = sun.Place { latitude: array.latitude, longitude: array.longitude, utc_offset: -7.0 }
   on_roof = sun.hourly_light(place, sun.Surface { tilt: array.tilt, azimuth: array.azimuth }, date)
   var text = "hour,energy_wh,irradiance_wh_m2\n"
   for hour, on_sensor in sun.hourly_light(place, sun.level, date) {
     energy = on_roof[hour] * (1.0 - array.shading[0][hour]) * 3.2 * health  // 4 kW, less a fifth
-    text.add("{hour},{energy * weather[hour]},{on_sensor * weather[hour]}\n")
+    text.add("{(hour + fast).floor_mod(24)},{energy * weather[hour]},{on_sensor * weather[hour]}\n")
   }
 
   text
@@ -134,6 +140,20 @@ test "afternoon cloud isn't blamed on a roof that only gets the afternoon sun" w
     }
 
     expect run_once().stderr.count("day classified") == 3 and notices_to("ann") == 0
+  })
+}
+
+test "a logger on summer time doesn't hide a fault on an east roof" with scenarios {
+  with_two_sites(() => {
+    east = roof("Ann", 90, 0, 24)
+    write_file("etc/sites/ann.json", east)
+    for day in 20..23 {
+      date = on("2027-02-{day}")
+      log = weather_log(east, date, List.filled(24, 1.0), 0.6, fast: 1)
+      write_file("uploads/ann_{date}.csv", log)
+    }
+
+    expect run_once().stderr.count(`verdict="short"`) == 3 and notices_to("ann") == 1
   })
 }
 

@@ -161,6 +161,7 @@ test "whenever the cloud comes, a sound array is never short and a dead one is" 
   with_two_sites(() => {
     azimuth = each(90, 180, 270)
     (from, to) = each((0, 24), (0, 12), (12, 24), (9, 11))
+    (fast, sky) = each((0, 1.0), (0, 1.2), (1, 1.1), (-1, 0.9))
     for owner in ["Ann", "Bo"] {
       write_file("etc/sites/{owner.lower_ascii()}.json", roof(owner, azimuth, from, to))
     }
@@ -169,9 +170,9 @@ test "whenever the cloud comes, a sound array is never short and a dead one is" 
     var date = on("2027-02-28")
     for first in 6..18 {
       for hours in 1..=4 {
-        weather = List.filled_by(24, hour => if first <= hour < first + hours { 0.2 } else { 1.0 })
+        weather = List.filled_by(24, hour => if first <= hour < first + hours { 0.2 } else { sky })
         for (id, health) in [("ann", 1.0), ("bo", 0.0)] {
-          log = weather_log(roof(id, azimuth, from, to), date, weather, health)
+          log = weather_log(roof(id, azimuth, from, to), date, weather, health, fast)
           write_file("uploads/{id}_{date}.csv", log)
         }
 
@@ -186,6 +187,24 @@ test "whenever the cloud comes, a sound array is never short and a dead one is" 
     expect dead.size == 48
     expect dead.filter(line => not line.contains(`"short"`) and not line.contains(`"cloudy"`)) == []
     expect notices_to("ann") == 0 and notices_to("bo") == 1
+  })
+}
+
+test "under an even sky a failing array is short, whatever its roof and its clock" with scenarios {
+  with_two_sites(() => {
+    (from, to) = each((0, 24), (0, 12), (12, 24), (9, 11))
+    array = roof("Ann", each(90, 180, 270), from, to)
+    write_file("etc/sites/ann.json", array)
+    var date = on("2027-02-28")
+    for fast in [-1, 0, 1] {
+      for sky in [0.85, 1.0, 1.15] {
+        log = weather_log(array, date, List.filled(24, sky), 0.6, fast)
+        write_file("uploads/ann_{date}.csv", log)
+        date = date.plus_days(-40) else panic("that's a date")
+      }
+    }
+
+    expect run_once().stderr.count(`verdict="short"`) == 9
   })
 }
 

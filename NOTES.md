@@ -19,7 +19,7 @@
 ## Other rules
 - Logs are never moved or changed, and may be deleted once they've been read. Subfolders, hidden files and names that don't end in .csv are ignored, and symbolic links are rejected.
 - A log is rejected if an hour is missing or repeated, its date is in the future, it's over 1 MiB, or a reading is impossible: below -100, over 2,000 Wh/m², or over twice the array's rating. A reading just below zero counts as zero.
-- A log is also rejected if its sensor reads the same, above zero, in all 24 hours, or reads over 25 Wh/m² in an hour of the night. The hour before sunrise's and the one after sunset's don't count as night, so a logger's clock may be an hour out.
+- A log is also rejected if its sensor reads the same, above zero, in all 24 hours, or reads over 25 Wh/m² in an hour of the night. The hour before sunrise's and the one after sunset's don't count as night, so a logger's clock may be an hour out. Cloud is matched to the array's hours by the clock that best fits the day's light.
 - A log has to end with a line ending, unless its last row is for an hour of the night.
 - A new log for a date replaces the old one, unless it's rejected. Rejected logs, and those of an unknown site, are tried again and listed in each mailed summary until they're mended or removed.
 - A day keeps the expectation that it was read with. After correcting a site's file, touch its logs to have them read again. A change of policy applies to past days at once.

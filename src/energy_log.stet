@@ -22,6 +22,7 @@ type Energy = F64 where it >= -100.0
 type Irradiance = F64 where -100.0 <= it <= 2000.0
 
 const sensor_drift_wh_m2 = 25.0  // A sound sensor may read this much in the dark.
+const twilight_wh_m2 = 50.0      // Less light than this says little about the time of day.
 
 data Row { hour: time.Hour, energy_wh: Energy, irradiance_wh_m2: Irradiance }
 Row is csv.Csv
@@ -59,13 +60,30 @@ pub fn totals(text: Str, peak_watts: site.PeakWatts, clear_sky: [F64]) -> Totals
   Totals {
     produced_wh: site.whole_watt_hours(rows.sum(row => max(row.energy_wh, 0.0))),
     light_wh_m2: site.whole_watt_hours(rows.sum(row => max(row.irradiance_wh_m2, 0.0))),
-    cloud: rows.sorted_by(row => row.hour).map(row => row.cloud(clear_sky[row.hour])),
+    cloud: cloud_by_hour(rows, clear_sky),
   }
 }
 
-fn Row.cloud(self, clear_sky: F64) -> F64 {
-  light = max(@irradiance_wh_m2, 0.0)
-  if light < clear_sky { 1.0 - light / clear_sky } else { 0.0 }
+fn cloud_by_hour(rows: [Row], clear_sky: [F64]) -> List<F64> {
+  light = rows.sorted_by(row => row.hour).map(row => max(row.irradiance_wh_m2, 0.0))
+  fast = hours_fast(light, clear_sky)
+  List.filled_by(24, hour => {
+    measured = light[(hour + fast).floor_mod(24)]
+    if measured < clear_sky[hour] { 1.0 - measured / clear_sky[hour] } else { 0.0 }
+  })
+}
+
+// Returns how far the logger's clock is ahead. Cloud only takes light away, but a wrong clock puts
+// too much of it at one end of the day. So it's the clock under which no hour stands out.
+fn hours_fast(light: [F64], clear_sky: [F64]) -> Int {
+  [0, 1, -1].min_by(fast => {
+    var brightest = 0.0
+    for hour, sky in clear_sky {
+      brightest = max(brightest, light[(hour + fast).floor_mod(24)] / (sky + twilight_wh_m2))
+    }
+
+    brightest
+  }) else panic("there are three to choose from")
 }
 
 // A sensor that reads too high would make a dull day pass for a clear one that fell short.

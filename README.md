@@ -52,7 +52,7 @@ A good day after those in a notice is a recovery. It ends the episode, and the c
 - A day below the cloud threshold is never short or good, so it's never counted in a notice, and is never a recovery. Nor is a day that's too bright or partly cloudy.
 - An array whose output keeps pace with the day's total light is never short, and nor is one that only lost what cloud took. Working out what cloud took is only tested. One that produces nothing is never good.
 - A day with every hour fully shaded expects zero energy. What any other day expects, and how much light a clear sky gives, is only tested.
-- A day is only saved if its log was accepted, and it has that log's totals. Which logs are accepted, and adding them up, is only tested.
+- A day is only saved if its log was accepted, and it has that log's totals and its own date's clear sky. Which logs are accepted, and adding them up, is only tested.
 
 **When a notice is due**
 - The count has the latest recent clear days since the last recovery, and leaves none out. A notice is due just when enough of those are short, the latest is, and the episode has had no notice.

@@ -375,6 +375,37 @@ test "a bright day doesn't pass for the end of a fault that's still there" with 
   })
 }
 
+// Replaces the sample policy. A field that's left out has its default.
+fn set_policy(fields: Str) {
+  write_file("etc/settings.json", settings_file.replace(`"short_days": 3, "clear_days": 4`, fields))
+}
+
+// Uploads Ann's logs for these days of February, when the sky was clear and her array had `health`
+// of its proper output.
+fn upload_clear_days(first: Int, last: Int, health: F64) {
+  for day in first..=last {
+    date = on("2027-02-{day}")
+    log = weather_log(site_file("Ann"), date, List.filled(24, 1.0), health)
+    write_file("uploads/ann_{date}.csv", log)
+  }
+}
+
+fn printed_summary() -> Text { run_command("summary --config etc --state state").stdout }
+
+test "one middling day doesn't pass for the end of a fault that's still there" with scenarios {
+  with_two_sites(() => {
+    set_policy("")
+    upload_clear_days(10, 14, 0.65)
+    expect run_once().exit_code == 0 and notices_to("ann") == 1
+
+    upload_clear_days(15, 15, 0.76)
+    upload_clear_days(16, 20, 0.65)
+    expect run_once().stderr.count(`verdict="good"`) == 1
+    expect notices_to("ann") == 1
+    expect printed_summary().contains("6 of 7") and printed_summary().contains("owner notified")
+  })
+}
+
 test "a notice waits for the relay, and is dropped if the system recovers first" with scenarios {
   with_two_sites(() => {
     for id in ["ann", "bo"] { upload_three_short_days(id) }

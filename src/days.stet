@@ -9,6 +9,7 @@ type Positive = Int where it >= 1
 pub data Policy {
   cloud_percent: Percent = 80,      // A day is cloudy below this share of a clear sky's light.
   shortfall_percent: Percent = 70,  // A clear day is short below this share of its expected energy.
+  recovery_percent: Percent = 85,   // A recovery takes this share of what the light should give.
   dark_below_wh: Positive = 100,    // A day that expects less than this shows nothing either way.
   short_days: Positive = 5,         // A notice takes this many short days,
   clear_days: Positive = 7,         // among this many of the latest clear days,

@@ -74,6 +74,16 @@ test "settings that can't be used stop the program" with scenarios {
   })
 }
 
+test "check names a recovery_percent that's out of range" with scenarios {
+  with_two_sites(() => {
+    (percent, exit_code) = each((0, 2), (1, 0), (100, 0), (101, 2))
+    set_policy("\"recovery_percent\": {percent}")
+    result = run_command("check --config etc")
+    expect result.exit_code == exit_code
+    expect result.stderr.contains("recovery_percent") == (exit_code == 2)
+  })
+}
+
 test "each log is classified once, and again if it's replaced" with scenarios {
   with_two_sites(() => {
     upload("ann", "02-20", :short)

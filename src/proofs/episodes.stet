@@ -65,14 +65,14 @@ pub proof fn marked_is_not_due(was: History, marked: History, policy: Policy, to
   claim marked.notice_due(policy, today) is none
 }
 
-// A fault that never lets up gets one notice, whatever the weather. Such an array stays below its
-// share of what the measured light should have given.
+// A fault that's never repaired gets one notice, whatever the weather. Such an array stays below a
+// working one's share of what the measured light should have given.
 pub proof fn lasting_fault_has_one_notice(past: History, policy: Policy, today: time.Date) {
   require past.notice is not none
   require every day in past.days {
     if past.notice is some(notice) and notice.last_day_counted < day.date {
       day.produced_wh * day.clear_sky_wh_m2 * 100
-        < day.expected_wh * day.light_wh_m2 * policy.shortfall_percent
+        < day.expected_wh * day.light_wh_m2 * max(policy.recovery_percent, policy.shortfall_percent)
     }
   }
 

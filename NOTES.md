@@ -1,7 +1,6 @@
 # Notes
 
 ## Open questions
-1. **How much cloud is heavy?** A day is compared with a clear sky, so under a low threshold a hazy day would look like a fault. The default sets aside any day with under 80% of a clear sky's light, and settings that would blame haze on the array (`shortfall_percent` above `cloud_percent`) are refused. An array that's a little weak, say at 78%, is still short on hazy days and good on clear ones, so its owner may get a notice for each hazy spell. Comparing with the measured light, or a higher bar for a recovery, would stop that.
 2. **Is a lost notice better than a second copy?** The spec says "at most once". So if the relay's last reply is lost, or the program dies at that moment, the notice isn't sent again. The summary tells the installer to call that owner.
 3. **Is a day that expects no energy a recovery?** Taken as no, since a dead array meets that target too. It's set aside as dark.
 4. **What do real logs look like?** The spec gives no format, so README.md defines one. It takes the irradiance sensor to be level and unshaded. An energy from -100 to 0 counts as zero, so a logger that writes -1 or -99 for a missing hour gets its array blamed. Rejecting those would also reject a dead inverter that draws a little power.
@@ -18,6 +17,7 @@
 5. A day with every hour fully shaded expects zero energy.
 6. A log that's damaged or only partly uploaded never counts against a system.
 7. The installer's summary has every site in it.
+8. An array that stays below `recovery_percent` of what its light should have given gets no second notice, whatever the weather.
 
 ## Other rules
 - Logs are never moved or changed, and may be deleted once they've been read. Subfolders, hidden files and names that don't end in .csv are ignored, and symbolic links are rejected.

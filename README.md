@@ -29,6 +29,7 @@ All dates and hours are in local standard time, all year round. example/ has a s
 | `cloud_percent` | 80 | A day is *cloudy* if the sensor measured less than this share of a clear sky's light |
 | `dark_below_wh` | 100 | Otherwise it's *dark*, and also set aside, if it expects less energy than this |
 | `shortfall_percent` | 70 | Any other day is clear. It's *short* below this share of its expected energy, or else *good* |
+| `recovery_percent` | 85 | A good day is a *recovery* if it produced at least this share of what its measured light should have given. `shortfall_percent` is used instead if it's higher |
 | `short_days`, `clear_days` | 5, 7 | A notice takes 5 short days among the latest 7 clear ones, including the very latest |
 | `recent_days` | 45 | Days this old or older don't count |
 
@@ -36,7 +37,7 @@ A day that's neither cloudy nor dark, but has over one and a half times a clear 
 
 A roof may get its sun in just a few hours, so cloud is also weighed hour by hour, by what the array should produce then. A day that would be short is *partly cloudy*, and set aside, if cloud left less than `cloud_percent` of its expected energy, and the array produced at least `shortfall_percent` of what was left.
 
-A good day after those in a notice is a recovery. It ends the episode, and the count starts again from nothing. If the sensor measured more than a clear sky's light that day, the output that a recovery takes is higher in proportion.
+A recovery after the days in a notice ends the episode, and the count starts again from nothing. What a day's light should have given is its expected energy, times its measured light, over a clear sky's light, on bright and dull days alike. A good day that isn't a recovery still counts as a clear day, but the episode goes on, and the summary still shows its notice.
 
 **sites/SITE.json** has the `owner`, their `email`, `latitude`, `longitude` (west is negative), `tilt`, `azimuth` (180 is south), `peak_watts` and `shading`. It may have `losses_percent` (20 by default), for heat, dirt, wiring and the inverter. `shading` has one row, or one for each month, of 24 fractions. The first is for the hour from midnight, and 1 is full shade.
 
@@ -58,7 +59,7 @@ A good day after those in a notice is a recovery. It ends the episode, and the c
 - The count has the latest recent clear days since the last recovery, and leaves none out. A notice is due just when enough of those are short, the latest is, and the episode has had no notice.
 - So if every clear day since some date has been short, and enough of them are recent, a notice is due unless that episode has had one.
 - No notice is due about a history that has just been marked with one. Whatever logs come later, another is only due if a good day lies between that notice's days and all of the new one's.
-- An array that stays below `shortfall_percent` of what each day's total light should have given gets no second notice, however bright the days are.
+- An array that stays below `recovery_percent`, or below `shortfall_percent`, of what each day's total light should have given gets no second notice, whatever the weather.
 
 **Sending it**
 - A notice is only sent if it's due, and after it has been saved in the site's history. Sending only takes that record back if the outcome was "not sent". Reading that outcome from the relay's replies is only tested.

@@ -83,13 +83,19 @@ pub fn Day.verdict(self, policy: Policy) -> Verdict {
   if had_heavy_cloud and used_what_was_left { :partly_cloudy } else { :short }
 }
 
-// Whether the day shows that a fault has cleared. More light than the clear sky's can make a good
-// day for a failing array, so the output has to measure up to that light too.
+// Whether the day shows that the array works again. A failing array can have a good day, so the
+// output also has to measure up to what the day's own light should have given.
 pub fn Day.is_recovery(self, policy: Policy) -> Bool {
-  claim if result { @verdict(policy) is :good }
-  claim if @verdict(policy) is :good and @light_wh_m2 <= @clear_sky_wh_m2 { result }
+  claim result
+    == (@verdict(policy) is :good
+      and @makes_share_of_light(policy.recovery_percent)
+      and @makes_share_of_light(policy.shortfall_percent))
 
+  percent = max(policy.recovery_percent, policy.shortfall_percent)
   @verdict(policy) is :good
-    and i128(@produced_wh) * @clear_sky_wh_m2 * 100
-      >= i128(@expected_wh) * @light_wh_m2 * policy.shortfall_percent
+    and i128(@produced_wh) * @clear_sky_wh_m2 * 100 >= i128(@expected_wh) * @light_wh_m2 * percent
+}
+
+spec fn Day.makes_share_of_light(self, percent: Int) -> Bool {
+  @produced_wh * @clear_sky_wh_m2 * 100 >= @expected_wh * @light_wh_m2 * percent
 }

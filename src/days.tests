@@ -45,18 +45,30 @@ test "heavy cloud in the array's own hours excuses a shortfall, but not any shor
   expect day.verdict(Policy {}) == verdict
 }
 
-test "a good day is a recovery, unless it took extra light to make it good" {
-  (produced_wh, light_wh_m2, is_recovery) =
-    each((7000, 4000, true), (7000, 5000, true), (8399, 6000, false), (8400, 6000, true))
-  day = Day {
+fn day_with(produced_wh: Int, light_wh_m2: Int) -> Day {
+  Day {
     date: on("2027-03-01"),
     produced_wh,
-    expected_wh: 10_000,
+    expected_wh: 20_000,
     light_wh_m2,
     clear_sky_wh_m2: 5000,
   }
+}
 
-  expect day.verdict(Policy {}) == :good and day.is_recovery(Policy {}) == is_recovery
+fn is_least_recovery(produced_wh: Int, light_wh_m2: Int, policy: Policy) -> Bool {
+  day_with(produced_wh, light_wh_m2).is_recovery(policy)
+    and not day_with(produced_wh - 1, light_wh_m2).is_recovery(policy)
+}
+
+test "a recovery is a good day with most of what its light should give, whether bright or dull" {
+  (produced_wh, light_wh_m2) =
+    each((17_000, 5000), (18_700, 5500), (20_400, 6000), (14_450, 4250), (14_000, 4000))
+  expect is_least_recovery(produced_wh, light_wh_m2, Policy {})
+}
+
+test "a recovery takes shortfall_percent, if that's the higher share" {
+  policy = json.decode<Policy>(`{"cloud_percent": 95, "shortfall_percent": 90}`)
+  expect is_least_recovery(19_800, 5500, policy)
 }
 
 test "a policy that blames haze, or can never be met, is refused" {

@@ -72,6 +72,26 @@ test "an episode has one notice however long it lasts, and the next starts from 
   expect notices("sssgss") == [2] and notices("sssgsss") == [2, 6]
 }
 
+// Adds a clear day that expects 20,000 Wh for each output, after the days that there are.
+fn History.add_days(edit self, outputs: [Int]) {
+  for produced_wh in outputs {
+    @record(Day { ..day_of(@days.size, :good), produced_wh, expected_wh: 20_000 })
+  }
+}
+
+test "a good day only ends an episode if it's a recovery" {
+  (produced_wh, is_due) = each((15_200, false), (16_999, false), (17_000, true))
+  var history = History.new()
+  history.add_days(List.filled(5, 13_000))
+  expect history.notice_due(Policy {}, date_of(4)) == history.days
+  history =
+    history.with_notice(Notice { last_day_counted: date_of(4), date: date_of(4), delivery: :sent })
+
+  history.add_days([produced_wh, 13_000, 13_000, 13_000, 13_000, 13_000])
+  due = history.notice_due(Policy {}, date_of(10))
+  expect if is_due { due == copy history.days[6..] } else { due is none }
+}
+
 test "a late log of a good day from before the notice isn't a recovery" {
   var history = History.new()
   for number in [0, 1, 3] { history.record(day_of(number, :short)) }

@@ -416,6 +416,20 @@ test "one middling day doesn't pass for the end of a fault that's still there" w
   })
 }
 
+test "a fault that comes back after a repair gets a notice of just its own days" with scenarios {
+  with_two_sites(() => {
+    set_policy("")
+    upload_clear_days(10, 14, 0.65)
+    _ = run_once()
+    upload_clear_days(15, 15, 0.86)
+    upload_clear_days(16, 20, 0.65)
+    expect run_once().exit_code == 0 and notices_to("ann") == 2
+    for day in 10..=20 {
+      expect mail_to("ann@example.com")[1].contains("2027-02-{day}") == (day >= 16)
+    }
+  })
+}
+
 test "a notice waits for the relay, and is dropped if the system recovers first" with scenarios {
   with_two_sites(() => {
     for id in ["ann", "bo"] { upload_three_short_days(id) }

@@ -394,7 +394,7 @@ fn set_policy(fields: Str) {
 // of its proper output.
 fn upload_clear_days(first: Int, last: Int, health: F64) {
   for day in first..=last {
-    date = on("2027-02-{day}")
+    date = on("2027-02-{day.zero_pad(2)}")
     log = weather_log(site_file("Ann"), date, List.filled(24, 1.0), health)
     write_file("uploads/ann_{date}.csv", log)
   }
@@ -427,6 +427,27 @@ test "a fault that comes back after a repair gets a notice of just its own days"
     for day in 10..=20 {
       expect mail_to("ann@example.com")[1].contains("2027-02-{day}") == (day >= 16)
     }
+  })
+}
+
+test "a looser policy only makes recoveries of the days that are read under it" with scenarios {
+  with_two_sites(() => {
+    set_policy("")
+    upload_clear_days(5, 9, 0.5)
+    _ = run_once()
+    upload_clear_days(10, 10, 0.65)
+    upload_clear_days(11, 15, 0.5)
+    expect run_once().exit_code == 0 and notices_to("ann") == 1
+
+    set_policy(`"shortfall_percent": 60, "recovery_percent": 60`)
+    expect run_once().exit_code == 0 and notices_to("ann") == 1
+
+    // The day's verdict does follow the new policy.
+    expect printed_summary().contains("6 of 7") and printed_summary().contains("owner notified")
+
+    upload_clear_days(16, 16, 0.65)
+    upload_clear_days(17, 21, 0.5)
+    expect run_once().exit_code == 0 and notices_to("ann") == 2
   })
 }
 

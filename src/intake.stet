@@ -8,7 +8,7 @@ import logging
 import tasks
 import time
 import ./config { Config }
-import ./days { Day }
+import ./days { Day, Policy }
 import ./energy_log
 import ./problems { Problems }
 import ./site { Site }
@@ -139,6 +139,13 @@ fn Intake.read_day(self, array: Site, upload: Upload, stamp: Str) -> Day {
       and result.produced_wh == read_totals.produced_wh
       and result.light_wh_m2 == read_totals.light_wh_m2
       and result.cloud_loss_wh == array.part_of_expected_wh(offset, upload.date, read_totals.cloud)
+  }
+
+  // No later policy makes a recovery of a day that isn't one now.
+  claim if succeeds {
+    every later: Policy {
+      if result.is_recovery(later) { result.is_recovery(@config.settings.policy) }
+    }
   }
 
   if upload.date > @today { fail error.other("its date is in the future") }

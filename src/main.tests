@@ -451,6 +451,33 @@ test "a looser policy only makes recoveries of the days that are read under it" 
   })
 }
 
+test "whatever is loosened, a day only becomes a recovery if it's read again" with scenarios {
+  with_two_sites(() => {
+    // The day is a recovery under the sample policy, and under none of these.
+    strict = each(
+      `"recovery_percent": 95`,
+      `"shortfall_percent": 80`,
+      `"cloud_percent": 90`,
+      `"dark_below_wh": 30000`,
+    )
+    date = on("2027-02-23")
+    log = weather_log(site_file("Ann"), date, List.filled(24, 0.85), 0.9)
+
+    upload_three_short_days("ann")
+    _ = run_once()
+    set_policy(strict)
+    write_file("uploads/ann_{date}.csv", log)
+    expect run_once().stderr.count("day classified") == 1
+
+    write_file("etc/settings.json", settings_file)
+    upload_clear_days(24, 26, 0.5)
+    expect run_once().exit_code == 0 and notices_to("ann") == 1
+
+    write_file("uploads/ann_{date}.csv", log)
+    expect run_once().exit_code == 0 and notices_to("ann") == 2
+  })
+}
+
 test "a notice waits for the relay, and is dropped if the system recovers first" with scenarios {
   with_two_sites(() => {
     for id in ["ann", "bo"] { upload_three_short_days(id) }

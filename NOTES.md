@@ -5,7 +5,6 @@
 3. **Is a day that expects no energy a recovery?** Taken as no, since a dead array meets that target too. It's set aside as dark.
 4. **What do real logs look like?** The spec gives no format, so README.md defines one. It takes the irradiance sensor to be level and unshaded. An energy from -100 to 0 counts as zero, so a logger that writes -1 or -99 for a missing hour gets its array blamed. Rejecting those would also reject a dead inverter that draws a little power.
 5. **When is a sensor wrong?** The spec only has a threshold for too little light. A log is rejected if its sensor is stuck or reads light at night, and a day with over one and a half times a clear sky's light is set aside. Those limits haven't been tried on real sensors. One that's wrong only by day, with a believable total, still passes: if it reads 40% high, a sound array is short on dull days. One that reads low, as a dirty one does, makes every day cloudy, and the summary says "ok" until the last clear day is `recent_days` old. Comparing neighbouring sites would show both.
-6. **Should a recovery be final?** It's worked out afresh from the days, under the present policy. So lowering `shortfall_percent` can turn an old short day into a recovery, and send a second notice at once. Raising it can undo a recovery, and hold back the next notice. The alternative is to save each day's verdict, so that a new policy only applies to new days.
 7. **Should notices also be recorded outside a site's history?** A history that's restored from a backup made before its notice, or a site that's renamed, gets that notice again. A record by the owner's address would cover a rename, but would confuse two arrays that have one owner.
 8. **Should a change to a site have a date?** An old log that's touched, or copied without its time, is judged against the site's present file. If the array has been enlarged since, its owner may get a false notice.
 
@@ -18,6 +17,7 @@
 6. A log that's damaged or only partly uploaded never counts against a system.
 7. The installer's summary has every site in it.
 8. An array that stays below `recovery_percent` of what its light should have given gets no second notice, whatever the weather.
+9. Loosening the policy never makes a recovery of a day that wasn't one when it was read. README.md gives the limit for older histories.
 
 ## Other rules
 - Logs are never moved or changed, and may be deleted once they've been read. Subfolders, hidden files and names that don't end in .csv are ignored, and symbolic links are rejected.
@@ -25,7 +25,7 @@
 - A log is also rejected if its sensor reads the same, above zero, in all 24 hours, or reads over 25 Wh/m² in an hour of the night. The hour before sunrise's and the one after sunset's don't count as night, so a logger's clock may be an hour out. Cloud is matched to the array's hours by the clock that best fits the day's light.
 - A log has to end with a line ending, unless its last row is for an hour of the night.
 - A new log for a date replaces the old one, unless it's rejected. Rejected logs, and those of an unknown site, are tried again and listed in each mailed summary until they're mended or removed.
-- A day keeps the expectation that it was read with. After correcting a site's file, touch its logs to have them read again. A change of a log's mode or owner doesn't do that. A change of policy applies to past days at once.
+- A day keeps the expectation that it was read with. After correcting a site's file, touch its logs to have them read again. A change of a log's mode or owner doesn't do that. A change of policy applies to past days' verdicts at once.
 - A site whose file is rejected gets no notices, and the other sites carry on. A longitude more than four hours from the installer's time zone is rejected as a mistake.
 - A site is known by its file's name, so a renamed site has a new history, and its owner may be notified again.
 - A damaged history is reported and left alone, and its owner gets no notice until it's restored or removed. That includes one that has no days, has an unknown field, or lacks the day that its notice ended with. One that has lost only its notice, as an old backup has, can't be told from a sound one.

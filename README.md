@@ -39,6 +39,8 @@ A roof may get its sun in just a few hours, so cloud is also weighed hour by hou
 
 A recovery after the days in a notice ends the episode, and the count starts again from nothing. What a day's light should have given is its expected energy, times its measured light, over a clear sky's light, on bright and dull days alike. A good day that isn't a recovery still counts as a clear day, but the episode goes on, and the summary still shows its notice.
 
+Verdicts follow the present policy, but a day is only a recovery if it also was one under the policy in force when its log was read. So a stricter policy may undo a recovery, and a looser one makes no new one, unless the log is replaced or touched. There's one limit: days that were saved by a release without `recovery_percent` are judged under the present policy alone, so loosening it can make one of those a recovery, and send a second notice.
+
 **sites/SITE.json** has the `owner`, their `email`, `latitude`, `longitude` (west is negative), `tilt`, `azimuth` (180 is south), `peak_watts` and `shading`. It may have `losses_percent` (20 by default), for heat, dirt, wiring and the inverter. `shading` has one row, or one for each month, of 24 fractions. The first is for the hour from midnight, and 1 is full shade.
 
 **A log** is named SITE_YYYY-MM-DD.csv, and has one row for each hour from 0 to 23. The irradiance comes from a level, unshaded sensor.
@@ -54,6 +56,7 @@ A recovery after the days in a notice ends the episode, and the count starts aga
 - An array whose output keeps pace with the day's total light is never short, and nor is one that only lost what cloud took. Working out what cloud took is only tested. One that produces nothing is never good.
 - A day with every hour fully shaded expects zero energy. What any other day expects, and how much light a clear sky gives, is only tested.
 - A day is only saved if its log was accepted, and it has that log's totals and its own date's clear sky. Which logs are accepted, and adding them up, is only tested.
+- A day that wasn't a recovery when its log was read isn't one under any later policy. That a log is only judged afresh if it's replaced or touched is only tested.
 
 **When a notice is due**
 - The count has the latest recent clear days since the last recovery, and leaves none out. A notice is due just when enough of those are short, the latest is, and the episode has had no notice.

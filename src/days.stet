@@ -30,6 +30,9 @@ pub data Day {
   clear_sky_wh_m2: WattHours,    // what it would have measured under a clear sky
   log_stamp: Text = "",          // the size and time of the file that this came from
   cloud_loss_wh: WattHours = 0,  // how much of the expected energy cloud took, hour by hour
+
+  // Whether it was a recovery under the policy that it was read with. An older history doesn't say.
+  was_recovery: Bool? = none,
 }
 
 // A clear day is either short or good. The others are set aside.
@@ -84,13 +87,16 @@ pub fn Day.verdict(self, policy: Policy) -> Verdict {
 }
 
 // Whether the day shows that the array works again. A failing array can have a good day, so the
-// output also has to measure up to what the day's own light should have given.
+// output also has to measure up to what the day's own light should have given. A stricter policy
+// can undo a recovery, but a looser one can't make one of a day that has already been read.
 pub fn Day.is_recovery(self, policy: Policy) -> Bool {
   claim result
-    == (@verdict(policy) is :good
+    == (@was_recovery != false
+      and @verdict(policy) is :good
       and @makes_share_of_light(policy.recovery_percent)
       and @makes_share_of_light(policy.shortfall_percent))
 
+  if @was_recovery == false { return false }
   percent = max(policy.recovery_percent, policy.shortfall_percent)
   @verdict(policy) is :good
     and i128(@produced_wh) * @clear_sky_wh_m2 * 100 >= i128(@expected_wh) * @light_wh_m2 * percent

@@ -141,6 +141,12 @@ fn Intake.read_day(self, array: Site, upload: Upload, stamp: Str) -> Day {
       and result.cloud_loss_wh == array.part_of_expected_wh(offset, upload.date, read_totals.cloud)
   }
 
+  // It's a recovery now just if its figures make it one.
+  claim if succeeds {
+    result.is_recovery(@config.settings.policy)
+      == Day { ..result, was_recovery: none }.is_recovery(@config.settings.policy)
+  }
+
   // No later policy makes a recovery of a day that isn't one now.
   claim if succeeds {
     every later: Policy {
@@ -153,7 +159,7 @@ fn Intake.read_day(self, array: Site, upload: Upload, stamp: Str) -> Day {
   utc_offset = @config.settings.utc_offset_hours
   clear_sky = array.clear_sky_light(utc_offset, upload.date)
   totals = energy_log.totals(text, array.peak_watts, clear_sky)
-  Day {
+  day = Day {
     date: upload.date,
     produced_wh: totals.produced_wh,
     expected_wh: array.expected_wh(utc_offset, upload.date),
@@ -162,6 +168,8 @@ fn Intake.read_day(self, array: Site, upload: Upload, stamp: Str) -> Day {
     log_stamp: stamp,
     cloud_loss_wh: array.part_of_expected_wh(utc_offset, upload.date, totals.cloud),
   }
+
+  Day { ..day, was_recovery: day.is_recovery(@config.settings.policy) }
 }
 
 fn log_verdict(id: Str, day: Day, verdict: days.Verdict) {

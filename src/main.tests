@@ -478,6 +478,48 @@ test "whatever is loosened, a day only becomes a recovery if it's read again" wi
   })
 }
 
+test "a stricter policy undoes a recovery for as long as it's in force" with scenarios {
+  with_two_sites(() => {
+    upload_three_short_days("ann")
+    _ = run_once()
+    upload_clear_days(23, 23, 0.9)
+    _ = run_once()
+    set_policy(`"short_days": 3, "recovery_percent": 95`)
+    upload_clear_days(24, 26, 0.5)
+    expect run_once().exit_code == 0 and notices_to("ann") == 1
+
+    write_file("etc/settings.json", settings_file)
+    expect run_once().exit_code == 0 and notices_to("ann") == 2
+  })
+}
+
+// Returns a history as it was saved before days had `was_recovery`. It has a notice about five
+// short days, then a day with this output, and then four more short ones.
+fn older_history(produced_wh: Int) -> Text {
+  saved_days = List.filled_by(10, at => """
+    \{"date":"2027-02-{10 + at}","produced_wh":{if at == 5 { produced_wh } else { 13_000 }},
+     "expected_wh":20000,"light_wh_m2":5000,"clear_sky_wh_m2":5000,
+     "log_stamp":"250@1803000000000000000","cloud_loss_wh":0}
+    """)
+  notice = `{"last_day_counted":"2027-02-14","date":"2027-02-15","delivery":"sent"}`
+  "\{\"days\":[{saved_days.join(",")}],\"notice\":{notice}}"
+}
+
+test "an older history keeps its notice, and its days follow the present policy" with scenarios {
+  with_two_sites(() => {
+    (produced_wh, notices) = each((15_200, 0), (17_000, 1))
+    set_policy("")
+    write_file("state/sites/ann.json", older_history(produced_wh))
+    expect run_once().exit_code == 0 and notices_to("ann") == 0
+    upload_clear_days(20, 20, 0.65)
+    expect run_once().exit_code == 0 and notices_to("ann") == notices
+
+    // That still holds now that the history has been saved again.
+    set_policy(`"recovery_percent": 76`)
+    expect run_once().exit_code == 0 and notices_to("ann") == 1
+  })
+}
+
 test "a notice waits for the relay, and is dropped if the system recovers first" with scenarios {
   with_two_sites(() => {
     for id in ["ann", "bo"] { upload_three_short_days(id) }

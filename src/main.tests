@@ -272,6 +272,31 @@ test "a log that can't be used is reported, and doesn't hold up the others" with
   })
 }
 
+test "a logger's code for a missing reading isn't blamed on the array" with scenarios {
+  with_two_sites(() => {
+    set_policy("")
+    for day in 24..=28 {
+      date = on("2027-02-{day}")
+      sound = weather_log(site_file("Ann"), date, List.filled(24, 1.0), 1.0)
+      var log = ""
+      for line in sound.lines() {
+        [hour, energy, light] = line.split(',').list() else panic("a row has three cells")
+        log.add("{hour},{if hour is "10" | "11" | "12" { "-99" } else { energy }},{light}\n")
+      }
+
+      write_file("uploads/ann_{date}.csv", log)
+    }
+
+    move_clock(5h)
+    result = run_once()
+    expect notices_to("ann") == 0
+    expect result.exit_code == 1 and not result.stderr.contains("day classified")
+    for day in 24..=28 {
+      expect summaries()[0].contains("- ann_2027-02-{day}.csv: log rejected")
+    }
+  })
+}
+
 test "a stuck sensor doesn't make a dull day a short one" with scenarios {
   with_two_sites(() => {
     // A clear sky gives about 2,400 Wh/m² in December, and over 8,000 in June.

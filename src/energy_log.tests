@@ -45,6 +45,22 @@ test "a reading just below zero counts as zero" {
   expect totals(with_row("3,-4,-2.5"), 4000, sky) == usual
 }
 
+test "a reading from -50 to 0 counts as zero, and a lower one has the log refused" {
+  hour = each(0, 3, 12, 23)
+  (energy, light) = if hour == 12 { ("2000.0", "600.0") } else { ("0.0", "0.0") }
+  row = each("{hour},X,{light}", "{hour},{energy},X", "{hour},X,X")
+  log = log_file(20_000, 6000).replace("\n{hour},{energy},{light}\n", "\n{row}\n")
+  zeroed = totals(log.replace("X", "0"), 4000, sky)
+  for tenths in 1..=1100 {
+    text = log.replace("X", "-{tenths / 10}.{tenths % 10}")
+    if tenths <= 500 {
+      expect totals(text, 4000, sky) == zeroed
+    } else {
+      expect refusal(text).contains("line {hour + 2}")
+    }
+  }
+}
+
 test "an upload that's cut off anywhere is refused, or else has the whole day" {
   whole = log_file(20_000, 6000)
   for size in 0..whole.size {

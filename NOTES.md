@@ -3,7 +3,6 @@
 ## Open questions
 2. **Is a lost notice better than a second copy?** The spec says "at most once". So if the relay's last reply is lost, or the program dies at that moment, the notice isn't sent again. The summary tells the installer to call that owner.
 3. **Is a day that expects no energy a recovery?** Taken as no, since a dead array meets that target too. It's set aside as dark.
-4. **What do real logs look like?** The spec gives no format, so README.md defines one. It takes the irradiance sensor to be level and unshaded. An energy from -100 to 0 counts as zero, so a logger that writes -1 or -99 for a missing hour gets its array blamed. Rejecting those would also reject a dead inverter that draws a little power.
 5. **When is a sensor wrong?** The spec only has a threshold for too little light. A log is rejected if its sensor is stuck or reads light at night, and a day with over one and a half times a clear sky's light is set aside. Those limits haven't been tried on real sensors. One that's wrong only by day, with a believable total, still passes: if it reads 40% high, a sound array is short on dull days. One that reads low, as a dirty one does, makes every day cloudy, and the summary says "ok" until the last clear day is `recent_days` old. Comparing neighbouring sites would show both.
 7. **Should notices also be recorded outside a site's history?** A history that's restored from a backup made before its notice, or a site that's renamed, gets that notice again. A record by the owner's address would cover a rename, but would confuse two arrays that have one owner.
 8. **Should a change to a site have a date?** An old log that's touched, or copied without its time, is judged against the site's present file. If the array has been enlarged since, its owner may get a false notice.
@@ -21,7 +20,7 @@
 
 ## Other rules
 - Logs are never moved or changed, and may be deleted once they've been read. Subfolders, hidden files and names that don't end in .csv are ignored, and symbolic links are rejected.
-- A log is rejected if an hour is missing or repeated, its date is in the future, it's over 1 MiB, or a reading is impossible: below -100, over 2,000 Wh/m², or over twice the array's rating. A reading just below zero counts as zero.
+- A log is rejected if an hour is missing or repeated, its date is in the future, it's over 1 MiB, or a reading is impossible: below -50, over 2,000 Wh/m², or over twice the array's rating.
 - A log is also rejected if its sensor reads the same, above zero, in all 24 hours, or reads over 25 Wh/m² in an hour of the night. The hour before sunrise's and the one after sunset's don't count as night, so a logger's clock may be an hour out. Cloud is matched to the array's hours by the clock that best fits the day's light.
 - A log has to end with a line ending, unless its last row is for an hour of the night.
 - A new log for a date replaces the old one, unless it's rejected. Rejected logs, and those of an unknown site, are tried again and listed in each mailed summary until they're mended or removed.

@@ -50,6 +50,8 @@ Verdicts follow the present policy, but a day is only a recovery if it also was 
     …
     12,1483,983
 
+A reading below -50, in either column, is taken for a logger's code for a missing reading, such as -99, and the log is rejected. One from -50 to 0 counts as zero. So a code in that range, such as -1, can't be told from a real reading, and the array may be blamed for those hours.
+
 ## What's proved
 **Days**
 - A day below the cloud threshold is never short or good, so it's never counted in a notice, and is never a recovery. Nor is a day that's too bright or partly cloudy.

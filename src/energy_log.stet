@@ -16,10 +16,12 @@ pub fn parse_name(file_name: Str) -> Name? {
   Name { site_id, date: try time.Date.parse(try date) }
 }
 
-// At night an inverter draws a little power, and a sensor reads a little below zero. What's far out
-// of range is a logger's code for a missing reading, such as -9999.
-type Energy = F64 where it >= -100.0
-type Irradiance = F64 where -100.0 <= it <= 2000.0
+// At night an inverter draws a little power, and a sensor reads a little below zero. What's further
+// out of range is a logger's code for a missing reading, such as -99 or -9999.
+const lowest_reading = -50.0
+
+type Energy = F64 where it >= lowest_reading
+type Irradiance = F64 where lowest_reading <= it <= 2000.0
 
 const sensor_drift_wh_m2 = 25.0  // A sound sensor may read this much in the dark.
 const twilight_wh_m2 = 50.0      // Less light than this says little about the time of day.

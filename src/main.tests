@@ -592,6 +592,30 @@ test "each owner's notice has their own name and days" with scenarios {
   })
 }
 
+test "sites with names that look alike each have their own logs and notice" with scenarios {
+  with_two_sites(() => {
+    set_policy("")
+    owners: List<(Text, Text)> = [
+      ("elm.12", "cy"),
+      ("elm-12", "di"),
+      ("elm_12", "ed"),
+      ("Elm-12", "flo"),
+    ]
+    for (id, owner) in owners {
+      write_file("etc/sites/{id}.json", site_file(owner))
+      for day in 24..=28 {
+        write_file("uploads/{id}_2027-02-{day}.csv", log_file(6000, 4400))
+      }
+    }
+
+    first = run_once()
+    expect first.exit_code == 0 and run_once() == CommandResult {}
+    for (id, owner) in owners {
+      expect notices_to(owner) == 1 and first.stderr.count("site=\"{id}\"") == 5
+    }
+  })
+}
+
 test "a notice isn't sent until it can be recorded" with scenarios {
   with_two_sites(() => {
     upload_three_short_days("ann")

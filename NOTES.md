@@ -17,6 +17,7 @@
 7. The installer's summary has every site in it.
 8. An array that stays below `recovery_percent` of what its light should have given gets no second notice, whatever the weather.
 9. Loosening the policy never makes a recovery of a day that wasn't one when it was read. README.md gives the limit for older histories.
+10. One site's logs and notices never count for another.
 
 ## Other rules
 - Logs are never moved or changed, and may be deleted once they've been read. Subfolders, hidden files and names that don't end in .csv are ignored, and symbolic links are rejected.

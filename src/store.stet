@@ -21,7 +21,21 @@ pub fn Store.lock(self) -> io.Lock {
   lock
 }
 
-fn Store.file(self, site_id: Str) -> Path { "{@folder}/sites/{site_id}.json" }
+fn Store.file(self, site_id: Str) -> Path {
+  claim if result.is_valid() {
+    not site_id.has('/') and result.bytes.ends_with("/" + site_id.bytes + ".json")
+  }
+
+  name = "{site_id}.json"
+  "{@folder}/sites/{name}"
+}
+
+// No two sites share a history. An invalid path can't be read or written at all.
+pub proof fn each_site_has_its_own_file(store: Store, a: Str, b: Str) {
+  require store.file(a).is_valid() and store.file(a).bytes == store.file(b).bytes
+
+  claim a == b
+}
 
 // A damaged history is never started afresh, since it may have recorded a notice.
 pub fn Store.load(self, site_id: Str) -> History {

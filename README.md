@@ -73,7 +73,8 @@ A reading below -50, in either column, is taken for a logger's code for a missin
 
 **Keeping the record**
 - Only reading logs and sending a notice write a history. Reading logs saves the notice that it loaded, and neither loses a date.
-- A history's file has its site's exact name, so no two sites share one. That takes a state folder on a disk that tells names apart, as one that ignores case doesn't.
+- A site's days only come from logs that have its exact name. Pairing that name with its file in sites/ is only tested.
+- A history's file has its site's exact name, so no two sites share one. On a disk that ignores case, names that differ only by case would, so don't keep the state folder on one.
 - A saved history reads back the same. A history only starts afresh if its file is missing, and a file that has no days, or lacks the last day of its notice, is refused.
 - These proofs are about one read and write at a time, and can't see what else changes the state folder. Its lock is taken first, but that the lock stays held and keeps other runs out is only tested.
 

@@ -11,7 +11,14 @@ pub fn is_log(file_name: Str) -> Bool {
   file_name.ends_with(".csv") and not file_name.starts_with(".") and not file_name.contains("/")
 }
 
+// Whether the name is the site's, followed by just an underscore, a date's ten characters and .csv.
+pub spec fn is_named_for(file_name: Str, site_id: Str) -> Bool {
+  file_name.size == site_id.size + "_YYYY-MM-DD.csv".size and file_name.starts_with(site_id)
+}
+
 pub fn parse_name(file_name: Str) -> Name? {
+  claim if result is some(name) { is_named_for(file_name, name.site_id) }
+
   (site_id, date) = (try file_name.strip_suffix(".csv")).cut_last('_')
   Name { site_id, date: try time.Date.parse(try date) }
 }

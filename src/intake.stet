@@ -29,6 +29,11 @@ pub fn Intake.read_logs(self, selection: Selection, edit problems: Problems) -> 
   // A log is judged against the array that it's filed under.
   claim before Intake.read_site(_, id, array, _, _, _) { @config.has_site(id, array) }
 
+  // A site is only given the logs that have its exact name.
+  claim before Intake.read_site(_, id, _, uploads, _, _) {
+    every upload in uploads { energy_log.is_named_for(upload.file_name, id) }
+  }
+
   file_names = match selection {
     :whole_folder => @uploads.list_names()
     :just_written(names) => names.keys().sorted()
@@ -52,6 +57,10 @@ pub fn Intake.read_logs(self, selection: Selection, edit problems: Problems) -> 
 }
 
 fn group_by_site(file_names: [Text], edit problems: Problems) -> Map<Text, List<Upload>> {
+  claim every id, uploads in result {
+    every upload in uploads { energy_log.is_named_for(upload.file_name, id) }
+  }
+
   var by_site = Map<Text, List<Upload>>()
   for file_name in file_names {
     if not energy_log.is_log(file_name) { continue }
@@ -86,6 +95,8 @@ fn Intake.read_site(
     last Store.load(_, id) returned loaded
       and every day in saved.days { loaded.days.has(day) or Intake.read_day returned day }
   }
+
+  claim before Intake.read_day(_, _, upload, _) { uploads.has(upload) }
 
   var history = @store.load(id), new_days = List<Day>()
   known = Map.of(history.days, day => (day.date, day))
@@ -140,6 +151,8 @@ fn Intake.read_day(self, array: Site, upload: Upload, stamp: Str) -> Day {
       and result.light_wh_m2 == read_totals.light_wh_m2
       and result.cloud_loss_wh == array.part_of_expected_wh(offset, upload.date, read_totals.cloud)
   }
+
+  claim before io.Folder.read_text(_, name, _) { name == upload.file_name }
 
   // It's a recovery now just if its figures make it one.
   claim if succeeds {

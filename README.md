@@ -50,7 +50,7 @@ Verdicts follow the present policy, but a day is only a recovery if it also was 
     …
     12,1483,983
 
-A reading below -50, in either column, is taken for a logger's code for a missing reading, such as -99, and the log is rejected. One from -50 to 0 counts as zero. So a code in that range, such as -1, can't be told from a real reading, and the array may be blamed for those hours.
+A reading below -50, in either column, is taken for a logger's code for a missing reading, such as -99, and the log is rejected. One from -50 to 0 counts as zero. So a code in that range, such as -1, can't be told from a real reading, and the array may be blamed for those hours. Earlier releases accepted readings down to -100, and a day that was saved from such a log counts until a sound log replaces it or it's no longer recent.
 
 ## What's proved
 **Days**
@@ -58,7 +58,8 @@ A reading below -50, in either column, is taken for a logger's code for a missin
 - An array whose output keeps pace with the day's total light is never short, and nor is one that only lost what cloud took. Working out what cloud took is only tested. One that produces nothing is never good.
 - A day with every hour fully shaded expects zero energy. What any other day expects, and how much light a clear sky gives, is only tested.
 - A day is only saved if its log was accepted, and it has that log's totals and its own date's clear sky. Which logs are accepted, and adding them up, is only tested.
-- A day that wasn't a recovery when its log was read isn't one under any later policy. That a log is only judged afresh if it's replaced or touched is only tested.
+- A recovery is a good day that has `recovery_percent`, and `shortfall_percent`, of what its light should have given. Every such day is one, unless it wasn't when its log was read.
+- A day that wasn't a recovery when its log was read isn't one under any later policy, apart from days saved by a release without `recovery_percent`. That a log is only judged afresh if it's replaced or touched is only tested.
 
 **When a notice is due**
 - The count has the latest recent clear days since the last recovery, and leaves none out. A notice is due just when enough of those are short, the latest is, and the episode has had no notice.

@@ -11,6 +11,9 @@
 8. An array that stays below `recovery_percent` of what its light should have given gets no second notice, whatever the weather.
 9. Loosening the policy never makes a recovery of a day that wasn't one when it was read. README.md gives the limit for older histories.
 10. One site's logs and notices never count for another.
+11. Adding or lengthening a pause never makes a notice due that wasn't, and no change to the pauses brings a second notice in one episode.
+12. A paused day never counts against a system, and the summary shows every notice that pauses hold back.
+13. `days` shows the verdicts that notices go by.
 
 ## Other rules
 - Logs are never moved or changed, and may be deleted once they've been read. Subfolders, hidden files and names that don't end in .csv are ignored, and symbolic links are rejected.
@@ -27,7 +30,11 @@
 - A damaged history is reported and left alone, and its owner gets no notice until it's restored or removed. That includes one that has no days, has an unknown field, or lacks the day that its notice ended with. One that has lost only its notice, as an old backup has, can't be told from a sound one.
 - A day with no log counts neither way. The summary points out a site that has had none for three days.
 - The shortfall in a notice is the total over its short days.
-- A notice that wasn't sent stays due, unless a good day comes or its days grow too old first. `watch` tries again after 15 minutes. If the relay refused it outright, it's tried again at the site's next log, the next summary or SIGHUP.
+- A pause whose `sites` is null is refused, like one whose list is empty, and isn't taken to cover every site.
+- A site whose file is rejected is still a site that a pause may name. The summary says "paused through" for it too, and for one whose history is damaged.
+- Paused days aren't clear days, so a site that has no others gets "no recent clear day", and is one to look at.
+- A day is logged with the verdict that it had when it was read. It isn't logged again when the pauses change.
+- A notice that wasn't sent stays due, unless a good day comes, a pause sets its days aside or they grow too old first. `watch` tries again after 15 minutes. If the relay refused it outright, it's tried again at the site's next log, the next summary or SIGHUP.
 - If the relay's last reply to a notice is lost, or the program dies at that moment, the notice isn't sent again. The summary tells the installer to call that owner.
 - If the relay fails before it has accepted the sender, the other notices wait for the next try. After any later failure they're still tried, and each may take two minutes if the relay stalls.
 - The summary goes out at the first chance after its hour, even if that's on the next day, so the very first run sends one. Several that were missed are made up by just one. A crash just after it's sent, or a change of its hour, may repeat it.

@@ -4,6 +4,7 @@ import io
 import json { Json }
 import time
 import ./days { Policy }
+import ./pauses { Pause }
 import ./site { Email, Label, Site }
 import ./sun
 
@@ -14,6 +15,7 @@ pub data Settings {
   utc_offset_hours: sun.UtcOffset,
   summary_hour: time.Hour = 7,
   policy: Policy = Policy {},
+  pauses: List<Pause> = [],
 }
 
 pub Settings is Json
@@ -41,6 +43,18 @@ pub data Config { settings: Settings, sites: Map<Text, Entry> }
 
 pub spec fn Config.has_site(self, id: Str, array: Site) -> Bool {
   @sites.get(id) is some(:loaded(found)) and identical(found, array)
+}
+
+// Returns the names that pauses list, but that aren't exactly a site's.
+pub fn Config.unknown_paused_sites(self) -> Set<Text> {
+  var unknown = Set<Text>()
+  for pause in @settings.pauses {
+    for id in pause.sites else continue {
+      if not @sites.has(id) { unknown.add(id) }
+    }
+  }
+
+  unknown
 }
 
 pub fn load(folder: Path) -> Config {

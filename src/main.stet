@@ -66,8 +66,14 @@ fn check(loaded: config.Config) -> u8 {
     }
   }
 
+  unknown = loaded.unknown_paused_sites()
+  for id in unknown {
+    line = "a pause names \"{id}\", but there's no such site"
+    io.write_stdout(printf.replace_control_chars(line) + "\n")
+  }
+
   io.write_stdout("{loaded.sites.size - rejected} of {loaded.sites.size} sites loaded\n")
-  if rejected == 0 { 0 } else { 1 }
+  if rejected == 0 and unknown.is_empty() { 0 } else { 1 }
 }
 
 fn Work.to_relay(self) -> Relay {

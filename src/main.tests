@@ -915,3 +915,70 @@ test "SIGTERM waits for the relay's answer to a notice" with scenarios {
     expect run_command("summary --config etc --state state").stdout.contains("owner notified")
   })
 }
+
+// In the tests of pauses, day 9 is nine days before today, and day -2 is two days from now.
+fn days_ago(age: Int) -> time.Date { on("2027-03-01").plus_days(-age) else panic("that's a date") }
+
+// Returns a pause's JSON. It covers every site, unless `sites` is the JSON of a list.
+fn pause(first: Int, last: Int, reason: Str = "snow", sites: Str = "") -> Text {
+  fields =
+    "\"from\": \"{days_ago(first)}\", \"through\": \"{days_ago(last)}\", \"reason\": \"{reason}\""
+  if sites.is_empty() { "\{{fields}}" } else { "\{{fields}, \"sites\": {sites}}" }
+}
+
+// Replaces the settings with ones that have these pauses, and the default policy.
+fn set_pauses(listed: List<Text>) {
+  policy = `"policy": {"short_days": 3, "clear_days": 4}`
+  write_file("etc/settings.json", settings_file.replace(policy, "\"pauses\": [{listed.join(",")}]"))
+}
+
+test "a pause may cover from one day to 200" with scenarios {
+  with_two_sites(() => {
+    set_pauses([`{"from": "2027-01-01", "through": "2027-07-19", "reason": "snow"}`, pause(3, 3)])
+    expect run_command("check --config etc") == CommandResult { stdout: "2 of 2 sites loaded\n" }
+  })
+}
+
+test "settings with a wrong pause are refused, saying which and why" with scenarios {
+  with_two_sites(() => {
+    sound = `{"from": "2027-01-01", "through": "2027-07-19", "reason": "snow"}`
+    (part, replacement, why) = each(
+      ("07-19", "07-20", "over 200 days"),
+      ("01-01", "02-29", "from"),
+      ("2027-07-19", "2026-12-31", "through can't be before from"),
+      (`"from": "2027-01-01", `, "", "from"),
+      (`"through": "2027-07-19", `, "", "through"),
+      (`, "reason": "snow"`, "", "reason"),
+      ("snow", "", "one line of text"),
+      ("snow", " ", "one line of text"),
+      ("snow", `snow\nice`, "one line of text"),
+      (`"snow"`, `"snow", "sites": []`, "can't be empty"),
+      (`"snow"`, `"snow", "sites": null`, "sites"),
+      (`"snow"`, `"snow", "site": ["ann"]`, "site"),
+    )
+    set_pauses([sound, sound.replace(part, replacement), sound])
+    result = run_command("check --config etc")
+    expect result.exit_code == 2 and result.stderr.contains("pauses[1]")
+    expect result.stderr.contains(why)
+  })
+}
+
+test "a name in a pause that isn't exactly a site's is a problem" with scenarios {
+  with_two_sites(() => {
+    set_pauses([pause(5, 1, sites: `["ann", "Bo"]`), pause(400, 399, sites: `["Bo", "bo\n"]`)])
+    expect run_command("check --config etc") == CommandResult {
+      exit_code: 1,
+      stdout: """
+        a pause names "Bo", but there's no such site
+        a pause names "bo\u{fffd}", but there's no such site
+        2 of 2 sites loaded
+
+        """,
+    }
+
+    move_clock(5h)
+    result = run_once()
+    expect result.exit_code == 1 and result.stderr.contains(`not paused subject="Bo"`)
+    expect summaries()[0].contains("- Bo: not paused: a pause names it, but there's no such site")
+  })
+}

@@ -27,9 +27,13 @@ pub fn Monitor.run_round(edit self, selection: Selection) -> Problems {
   }
 
   var problems = Problems.new()
-  for id, entry in @config.sites {
-    if selection is :whole_folder and entry is :rejected(reason) {
-      problems.add("site rejected", id, reason)
+  if selection is :whole_folder {
+    for id, entry in @config.sites {
+      if entry is :rejected(reason) { problems.add("site rejected", id, reason) }
+    }
+
+    for id in @config.unknown_paused_sites() {
+      problems.add("not paused", id, "a pause names it, but there's no such site")
     }
   }
 

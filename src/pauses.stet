@@ -1,0 +1,21 @@
+// Dates on which the installer already knows why arrays fall short, such as snow or roof work.
+import json { Json }
+import time
+import ./site { Label }
+
+const max_days = 200
+
+type SiteIds = List<Text> where not it.is_empty(), "can't be empty"
+
+// A pause as it's written in the settings. It includes both of its dates.
+pub data Pause {
+  from: time.Date,
+  through: time.Date,
+  reason: Label,
+  sites: SiteIds? = none,  // If this is left out, the pause covers every site.
+}
+  where from <= through, "through can't be before from",
+    time.days_between(from, through) < max_days, "a pause can't cover over 200 days"
+
+// Some programs write an empty list as null, which mustn't pause every site.
+pub Pause is Json { null_is_none = false }

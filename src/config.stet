@@ -4,7 +4,7 @@ import io
 import json { Json }
 import time
 import ./days { Policy }
-import ./pauses { Pause }
+import ./pauses { Pause, Span }
 import ./site { Email, Label, Site }
 import ./sun
 
@@ -19,6 +19,8 @@ pub data Settings {
 }
 
 pub Settings is Json
+
+pub fn Settings.pauses_for(self, site_id: Str) -> List<Span> { pauses.for_site(@pauses, site_id) }
 
 // Returns a moment whose date and time in UTC are those of `now` in local standard time.
 fn Settings.local(self, now: Moment) -> Moment {

@@ -1,6 +1,7 @@
 // What one day says about a system.
 import json { Json }
 import time
+import ./pauses { Span, is_covered }
 import ./site { WattHours }
 
 type Percent = Int where 1 <= it <= 100
@@ -36,13 +37,14 @@ pub data Day {
 }
 
 // A clear day is either short or good. The others are set aside.
-pub type Verdict = cloudy | dark | too_bright | partly_cloudy | short | good
+pub type Verdict = cloudy | dark | too_bright | partly_cloudy | paused | short | good
 
 pub spec fn Day.is_below_cloud_threshold(self, policy: Policy) -> Bool {
   @light_wh_m2 * 100 < @clear_sky_wh_m2 * policy.cloud_percent
 }
 
-pub fn Day.verdict(self, policy: Policy) -> Verdict {
+// `paused` is the pauses that cover this day's site.
+pub fn Day.verdict(self, policy: Policy, paused: [Span]) -> Verdict {
   claim (result is :cloudy) == @is_below_cloud_threshold(policy)
   claim if result is :short | :good {
     (result is :short) == (@produced_wh * 100 < @expected_wh * policy.shortfall_percent)
@@ -83,22 +85,24 @@ pub fn Day.verdict(self, policy: Policy) -> Verdict {
   left_wh = @expected_wh - @cloud_loss_wh
   had_heavy_cloud = left_wh * 100 < @expected_wh * policy.cloud_percent
   used_what_was_left = @produced_wh * 100 >= left_wh * policy.shortfall_percent
-  if had_heavy_cloud and used_what_was_left { :partly_cloudy } else { :short }
+  if had_heavy_cloud and used_what_was_left { return :partly_cloudy }
+  if is_covered(@date, paused) { :paused } else { :short }
 }
 
 // Whether the day shows that the array works again. A failing array can have a good day, so the
 // output also has to measure up to what the day's own light should have given. A stricter policy
 // can undo a recovery, but a looser one can't make one of a day that has already been read.
+// Pauses have no say in this, so they can't end an episode or prolong one.
 pub fn Day.is_recovery(self, policy: Policy) -> Bool {
   claim result
     == (@was_recovery != false
-      and @verdict(policy) is :good
+      and @verdict(policy, []) is :good
       and @makes_share_of_light(policy.recovery_percent)
       and @makes_share_of_light(policy.shortfall_percent))
 
   if @was_recovery == false { return false }
   percent = max(policy.recovery_percent, policy.shortfall_percent)
-  @verdict(policy) is :good
+  @verdict(policy, []) is :good
     and i128(@produced_wh) * @clear_sky_wh_m2 * 100 >= i128(@expected_wh) * @light_wh_m2 * percent
 }
 

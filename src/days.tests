@@ -1,9 +1,9 @@
 import json
-import ./samples { on }
+import ./samples { on, snow }
 
 fn verdict_of(produced_wh: Int, light_wh_m2: Int, expected_wh: Int = 10_000) -> Verdict {
   day = Day { date: on("2027-03-01"), produced_wh, expected_wh, light_wh_m2, clear_sky_wh_m2: 5000 }
-  day.verdict(Policy {})
+  day.verdict(Policy {}, [])
 }
 
 test "a day below the cloud threshold is cloudy, whatever was produced" {
@@ -42,7 +42,7 @@ test "heavy cloud in the array's own hours excuses a shortfall, but not any shor
     cloud_loss_wh,
   }
 
-  expect day.verdict(Policy {}) == verdict
+  expect day.verdict(Policy {}, []) == verdict
 }
 
 fn day_with(produced_wh: Int, light_wh_m2: Int) -> Day {
@@ -53,6 +53,28 @@ fn day_with(produced_wh: Int, light_wh_m2: Int) -> Day {
     light_wh_m2,
     clear_sky_wh_m2: 5000,
   }
+}
+
+test "a pause includes both of its dates" {
+  (from, through, verdict) = each(
+    ("2027-03-01", "2027-03-01", Verdict.paused),
+    ("2027-02-01", "2027-03-01", Verdict.paused),
+    ("2027-03-01", "2027-04-01", Verdict.paused),
+    ("2027-02-01", "2027-02-28", Verdict.short),
+    ("2027-03-02", "2027-04-01", Verdict.short),
+  )
+  expect day_with(600, 5000).verdict(Policy {}, [snow(on(from), on(through))]) == verdict
+}
+
+test "a pause leaves every verdict but short as it is" {
+  (day, verdict) = each(
+    (day_with(20_000, 5000), Verdict.good),
+    (day_with(600, 1000), Verdict.cloudy),
+    (day_with(600, 9000), Verdict.too_bright),
+    (Day { ..day_with(0, 5000), expected_wh: 0 }, Verdict.dark),
+    (Day { ..day_with(10_000, 5000), cloud_loss_wh: 10_000 }, Verdict.partly_cloudy),
+  )
+  expect day.verdict(Policy {}, [snow(day.date, day.date)]) == verdict
 }
 
 fn is_least_recovery(produced_wh: Int, light_wh_m2: Int, policy: Policy) -> Bool {

@@ -5,6 +5,7 @@
 import json { Json }
 import time
 import ./days { Day, Policy }
+import ./pauses { Span }
 
 part proofs/episodes
 
@@ -90,33 +91,38 @@ spec fn is_in_order(list: [Day]) -> Bool {
 }
 
 // Returns the latest clear days, oldest first.
-pub fn History.latest_clear_days(self, policy: Policy, today: time.Date) -> List<Day> {
+pub fn History.latest_clear_days(
+  self,
+  policy: Policy,
+  paused: [Span],
+  today: time.Date,
+) -> List<Day> {
   claim every day in result {
     @days.has(day)
       and not day.is_below_cloud_threshold(policy)
       and is_recent(day.date, policy, today)
   }
 
-  claim every day in result { day.verdict(policy) is :short | :good }
+  claim every day in result { day.verdict(policy, paused) is :short | :good }
   claim result.size <= policy.clear_days and is_in_order(result)
 
   // A recent clear day is only left out if there are enough later ones.
   claim every day in @days {
-    if day.verdict(policy) is :short | :good and is_recent(day.date, policy, today) {
+    if day.verdict(policy, paused) is :short | :good and is_recent(day.date, policy, today) {
       result.has(day) or (result.size == policy.clear_days and day.date < result[0].date)
     }
   }
 
   prove is_in_order(@days)
   clear = @days.filter(
-    day => day.verdict(policy) is :short | :good and is_recent(day.date, policy, today)
+    day => is_recent(day.date, policy, today) and day.verdict(policy, paused) is :short | :good
   )
   copy clear.last_items(policy.clear_days)
 }
 
 // A recovery starts the count again, so that one episode's days aren't held against the next.
-pub fn History.counted_days(self, policy: Policy, today: time.Date) -> List<Day> {
-  spec latest = @latest_clear_days(policy, today)
+pub fn History.counted_days(self, policy: Policy, paused: [Span], today: time.Date) -> List<Day> {
+  spec latest = @latest_clear_days(policy, paused, today)
   claim is_in_order(result) and every day in result { latest.has(day) }
 
   // A day is only left out if the system hadn't yet recovered from the last episode.
@@ -125,7 +131,8 @@ pub fn History.counted_days(self, policy: Policy, today: time.Date) -> List<Day>
   }
 
   recovery = @recovery(policy)
-  @latest_clear_days(policy, today).filter(day => not (recovery is some(date) and day.date <= date))
+  @latest_clear_days(policy, paused, today)
+    .filter(day => not (recovery is some(date) and day.date <= date))
 }
 
 // Whether a notice may go out about these days: no episode has had one, or a recovery lies between
@@ -140,11 +147,11 @@ pub spec fn History.is_new_episode(self, policy: Policy, counted: [Day]) -> Bool
 }
 
 // Returns the clear days that a notice is due about, or none if no notice is due.
-pub fn History.notice_due(self, policy: Policy, today: time.Date) -> List<Day>? {
-  spec latest = @counted_days(policy, today)
+pub fn History.notice_due(self, policy: Policy, paused: [Span], today: time.Date) -> List<Day>? {
+  spec latest = @counted_days(policy, paused, today)
   claim (result is not none)
-    == (latest.count(day => day.verdict(policy) is :short) >= policy.short_days
-      and latest[latest.size - 1].verdict(policy) is :short
+    == (latest.count(day => day.verdict(policy, paused) is :short) >= policy.short_days
+      and latest[latest.size - 1].verdict(policy, paused) is :short
       and @is_new_episode(policy, latest))
   claim if result is some(counted) { counted == latest and is_in_order(counted) }
   claim if result is some(counted) {
@@ -156,10 +163,10 @@ pub fn History.notice_due(self, policy: Policy, today: time.Date) -> List<Day>? 
   }
 
   if @notice is not none and @recovery(policy) is none { return none }
-  counted = @counted_days(policy, today)
+  counted = @counted_days(policy, paused, today)
 
   // Nobody is told of a fault that has already cleared.
-  if (try counted.last()).verdict(policy) is not :short { return none }
-  if counted.count(day => day.verdict(policy) is :short) < policy.short_days { return none }
+  if (try counted.last()).verdict(policy, paused) is not :short { return none }
+  if counted.count(day => day.verdict(policy, paused) is :short) < policy.short_days { return none }
   counted
 }

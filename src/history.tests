@@ -1,6 +1,7 @@
 import time
 import ./days { Day, Policy, Verdict }
-import ./samples { on }
+import ./pauses { Span }
+import ./samples { on, snow }
 
 // A notice takes three short days among the last four clear ones, within ten days.
 const three_of_four = Policy { short_days: 3, clear_days: 4, recent_days: 10 }
@@ -25,18 +26,19 @@ fn day_of(number: Int, verdict: Verdict) -> Day {
 }
 
 // Sends the notice that's due, if there is one.
-fn History.notify(edit self, today: time.Date) -> Bool {
-  counted = @notice_due(three_of_four, today) else return false
+fn History.notify(edit self, today: time.Date, paused: [Span] = []) -> Bool {
+  counted = @notice_due(three_of_four, paused, today) else return false
   last_day_counted = counted[counted.size - 1].date
   self = @with_notice(Notice { last_day_counted, date: today, delivery: :sent })
   true
 }
 
 fn notified_on(verdicts: [Verdict]) -> List<Int> {
-  var history = History.new(), numbers = List<Int>()
+  var history = History.new(), paused = List<Span>(), numbers = List<Int>()
   for number, verdict in verdicts {
     history.record(day_of(number, verdict))
-    if history.notify(date_of(number)) { numbers.push(number) }
+    if verdict is :paused { paused.push(snow(date_of(number), date_of(number))) }
+    if history.notify(date_of(number), paused) { numbers.push(number) }
   }
 
   numbers
@@ -83,12 +85,12 @@ test "a good day only ends an episode if it's a recovery" {
   (produced_wh, is_due) = each((15_200, false), (16_999, false), (17_000, true))
   var history = History.new()
   history.add_days(List.filled(5, 13_000))
-  expect history.notice_due(Policy {}, date_of(4)) == history.days
+  expect history.notice_due(Policy {}, [], date_of(4)) == history.days
   history =
     history.with_notice(Notice { last_day_counted: date_of(4), date: date_of(4), delivery: :sent })
 
   history.add_days([produced_wh, 13_000, 13_000, 13_000, 13_000, 13_000])
-  due = history.notice_due(Policy {}, date_of(10))
+  due = history.notice_due(Policy {}, [], date_of(10))
   expect if is_due { due == copy history.days[6..] } else { due is none }
 }
 

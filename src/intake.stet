@@ -129,7 +129,10 @@ fn Intake.read_site(
   }
 
   @store.save(id, history)
-  for day in new_days { log_verdict(id, day, day.verdict(@config.settings.policy)) }
+  paused = @config.settings.pauses_for(id)
+  for day in new_days {
+    log_verdict(id, day, day.verdict(@config.settings.policy, paused))
+  }
 }
 
 fn is_same_log(a: Day, b: Day) -> Bool {

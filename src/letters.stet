@@ -33,16 +33,17 @@ fn kwh(watt_hours: Int) -> Text { "{(F64(watt_hours) / 1000.0).to_fixed(1)} kWh"
 pub fn percent(part: Int, whole: Int) -> Text { "{(F64(part) * 100.0 / F64(whole)).to_fixed(0)}%" }
 
 // `counted` is the clear days that the notice is about. The shortfall is that of the short ones.
+// No clear day is paused, so pauses make no difference to their verdicts.
 pub fn notice(settings: Settings, array: Site, counted: [Day]) -> smtp.Mail {
   claim is_only_to(result, array.email)
 
-  short = counted.filter(day => day.verdict(settings.policy) is :short)
+  short = counted.filter(day => day.verdict(settings.policy, []) is :short)
   expected = short.sum(day => Int(day.expected_wh))
   shortfall = expected - short.sum(day => Int(day.produced_wh))
 
   var rows: List<List<Text>> = [["Clear day", "Produced", "Expected"]]
   for day in counted {
-    remark = if day.verdict(settings.policy) is :short { "short" } else { "normal" }
+    remark = if day.verdict(settings.policy, []) is :short { "short" } else { "normal" }
     rows.push(["{day.date}", kwh(day.produced_wh), kwh(day.expected_wh), remark])
   }
 

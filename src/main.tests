@@ -7,7 +7,8 @@ import server/scenarios {
   move_clock, read_file, remove_file, run_command, set_disk_fault, set_peer, start_command, wait,
   write_file,
 }
-import ./days { Verdict }
+import ./days { Day, Verdict }
+import ./history { History }
 import ./samples { even_row, flat_log, log_file, on, settings_file, site_file }
 import ./site
 import ./sun
@@ -980,5 +981,152 @@ test "a name in a pause that isn't exactly a site's is a problem" with scenarios
     result = run_once()
     expect result.exit_code == 1 and result.stderr.contains(`not paused subject="Bo"`)
     expect summaries()[0].contains("- Bo: not paused: a pause names it, but there's no such site")
+  })
+}
+
+// Adds days to a site's history, as if their logs had been read. Unlike a log, this can give a day
+// round figures: it expects 20,000 Wh, and a clear sky gives 5,000 Wh/m².
+fn save_days(id: Str, first: Int, last: Int, produced_wh: Int, light_wh_m2: Int = 5000) {
+  file = "state/sites/{id}.json"
+  var past = if read_file(file) is some(saved) {
+    json.decode<History>(saved)
+  } else {
+    History.new()
+  }
+
+  for date in days_ago(first).through(days_ago(last)) {
+    past.record(Day { date, produced_wh, expected_wh: 20_000, light_wh_m2, clear_sky_wh_m2: 5000 })
+  }
+
+  write_file(file, json.encode(past))
+}
+
+// Returns the days that a notice has rows for, oldest first.
+fn days_listed(letter: OutgoingCall) -> List<Int> {
+  List.filled_by(30, at => 29 - at).filter(age => letter.contains("\n{days_ago(age)} "))
+}
+
+test "snow in a pause brings no notice, until the pause is removed" with scenarios {
+  with_two_sites(() => {
+    remove_file("etc/sites/bo.json")
+    set_pauses([pause(8, 2)])
+    upload_clear_days(20, 20, 1.0)
+    upload_clear_days(21, 27, 0.03)
+    result = run_once()
+    expect result.exit_code == 0 and result.stderr.count(`verdict="paused"`) == 7
+    expect notices_to("ann") == 0
+    expect printed_summary().contains("0 of 1 site to look at")
+    expect printed_summary().contains("ann   2027-02-27      0 of 1    100%  ")
+
+    set_pauses([])
+    expect not run_once().stderr.contains("day classified") and notices_to("ann") == 1
+    expect mail_to("ann@example.com")[0].contains("on 7 of the last")
+    expect days_listed(mail_to("ann@example.com")[0]) == [8, 7, 6, 5, 4, 3, 2]
+  })
+}
+
+fn save_short_days_around_snow() {
+  save_days("ann", 12, 2, 10_000)
+  save_days("ann", 9, 4, 600)
+}
+
+test "short days on either side of a pause count together" with scenarios {
+  with_two_sites(() => {
+    save_short_days_around_snow()
+    set_pauses([pause(9, 3)])
+    expect run_once().exit_code == 0 and notices_to("ann") == 0
+
+    set_pauses([pause(9, 4)])
+    expect run_once().exit_code == 0 and notices_to("ann") == 1
+    letter = copy mail_to("ann@example.com")[0]
+    expect days_listed(letter) == [12, 11, 10, 3, 2] and letter.contains("short by 50.0 kWh")
+  })
+}
+
+// Days 20 to 16 bring a notice. Then comes a pause, and then five more short days.
+fn save_snow_between_faults(day_12_wh: Int) {
+  set_pauses([])
+  save_days("ann", 20, 16, 10_000)
+  expect run_once().exit_code == 0 and notices_to("ann") == 1
+
+  set_pauses([pause(15, 8)])
+  save_days("ann", 15, 8, 600)
+  save_days("ann", 12, 12, day_12_wh)
+  save_days("ann", 7, 3, 10_000)
+}
+
+test "a good day in a pause may be a recovery" with scenarios {
+  with_two_sites(() => {
+    save_snow_between_faults(day_12_wh: 20_000)
+    expect run_once().exit_code == 0 and notices_to("ann") == 2
+    expect days_listed(mail_to("ann@example.com")[1]) == [7, 6, 5, 4, 3]
+  })
+}
+
+test "no change to the pauses ends an episode" with scenarios {
+  with_two_sites(() => {
+    save_snow_between_faults(day_12_wh: 600)
+    changes: List<List<Text>> = [[pause(15, 8)], [pause(20, 8)], []]
+    for listed in changes {
+      set_pauses(listed)
+      expect run_once().exit_code == 0 and notices_to("ann") == 1
+    }
+  })
+}
+
+test "a pause doesn't hide the good day that shows a fault has cleared" with scenarios {
+  with_two_sites(() => {
+    set_pauses([])
+    upload_clear_days(23, 27, 0.5)
+    upload_clear_days(28, 28, 1.0)
+    expect run_once().exit_code == 0 and notices_to("ann") == 0
+    set_pauses([pause(1, 1)])
+    expect run_once().exit_code == 0 and notices_to("ann") == 0
+  })
+}
+
+test "a notice that's due goes out during a pause" with scenarios {
+  with_two_sites(() => {
+    set_pauses([pause(1, -5, sites: `["bo"]`)])
+    save_days("bo", 6, 2, 10_000)
+    expect run_once().exit_code == 0 and notices_to("bo") == 1
+  })
+}
+
+test "a pause covers just the sites that it names exactly" with scenarios {
+  with_two_sites(() => {
+    set_pauses([pause(5, 1, sites: `["elm", "Elm-2"]`)])
+    for id in ["elm", "elm-2"] {
+      write_file("etc/sites/{id}.json", site_file(id))
+      for age in 1..=5 {
+        write_file("uploads/{id}_{days_ago(age)}.csv", log_file(600, 4400))
+      }
+    }
+
+    move_clock(5h)
+    for result in [run_command("check --config etc"), run_once()] {
+      expect result.exit_code == 1 and (result.stdout + result.stderr).contains("Elm-2")
+    }
+
+    expect notices_to("elm") == 0 and notices_to("elm-2") == 1
+    expect summaries()[0].contains("- Elm-2: not paused")
+  })
+}
+
+test "SIGHUP takes up a new pause, and the removal of one" with scenarios {
+  with_two_sites(() => {
+    process = start_watching()
+    set_pauses([pause(9, -1)])
+    process.signal(:hup)
+    wait(5s)
+    upload_clear_days(24, 28, 0.03)
+    wait(1m)
+    expect process.stderr().count(`verdict="paused"`) == 5 and notices_to("ann") == 0
+
+    set_pauses([])
+    wait(1m)
+    expect notices_to("ann") == 0
+    process.signal(:hup)
+    expect becomes_true(5s, () => notices_to("ann") == 1)
   })
 }

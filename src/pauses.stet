@@ -19,3 +19,18 @@ pub data Pause {
 
 // Some programs write an empty list as null, which mustn't pause every site.
 pub Pause is Json { null_is_none = false }
+
+// A pause that's known to cover the site in hand.
+pub data Span { from: time.Date, through: time.Date, reason: Label }
+
+// Returns the pauses that cover a site, in the order that they're listed.
+pub fn for_site(listed: [Pause], site_id: Str) -> List<Span> {
+  listed.filter_map(pause => {
+    if pause.sites is some(ids) and not ids.any(id => id == site_id) { return none }
+    Span { from: pause.from, through: pause.through, reason: pause.reason }
+  })
+}
+
+pub fn is_covered(date: time.Date, spans: [Span]) -> Bool {
+  spans.any(span => span.from <= date <= span.through)
+}

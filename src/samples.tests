@@ -1,7 +1,10 @@
 // Sample input that several modules' tests share.
 import time
+import ./pauses { Span }
 
 pub fn on(text: Str) -> time.Date { time.Date.parse(text) else panic("that's a date") }
+
+pub fn snow(from: time.Date, through: time.Date) -> Span { Span { from, through, reason: "snow" } }
 
 // Returns a row of a shading table that has the same fraction for every hour.
 pub fn even_row(fraction: Str) -> Text { "[{List.filled_by(24, _ => "{fraction}").join(",")}]" }

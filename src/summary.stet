@@ -6,6 +6,7 @@ import ./config { Config }
 import ./days { Policy }
 import ./history { History }
 import ./letters
+import ./pauses { Span }
 import ./store { Store }
 
 // Yesterday's log may simply be on its way.
@@ -23,16 +24,16 @@ data Row {
 pub data Summary { subject: Text, text: Text }
 
 // Whether the owner has a fault that they may not know of.
-spec fn is_owner_untold(past: History, policy: Policy, today: time.Date) -> Bool {
-  past.notice_due(policy, today) is not none
+spec fn is_owner_untold(past: History, policy: Policy, paused: [Span], today: time.Date) -> Bool {
+  past.notice_due(policy, paused, today) is not none
     or (past.notice?.delivery == :unconfirmed and past.recovery(policy) is none)
 }
 
 // Returns where a site stands, or none if all is well.
-fn trouble(past: History, policy: Policy, today: time.Date) -> Text? {
-  claim if is_owner_untold(past, policy, today) { result is not none }
+fn trouble(past: History, policy: Policy, paused: [Span], today: time.Date) -> Text? {
+  claim if is_owner_untold(past, policy, paused, today) { result is not none }
 
-  if past.notice_due(policy, today) is not none { return "notice due, but not sent yet" }
+  if past.notice_due(policy, paused, today) is not none { return "notice due, but not sent yet" }
   if past.notice is some(notice) and past.recovery(policy) is none {
     return match notice.delivery {
       :sent => "owner notified on {notice.date}"
@@ -41,33 +42,34 @@ fn trouble(past: History, policy: Policy, today: time.Date) -> Text? {
   }
 
   if past.days.is_empty() { return "no logs yet" }
-  latest = copy past.latest_clear_days(policy, today).last() else return "no recent clear day"
-  if latest.verdict(policy) is :short { "short on its last clear day" } else { none }
+  latest =
+    copy past.latest_clear_days(policy, paused, today).last() else return "no recent clear day"
+  if latest.verdict(policy, paused) is :short { "short on its last clear day" } else { none }
 }
 
-fn row_for(id: Str, past: History, policy: Policy, today: time.Date) -> Row {
+fn row_for(id: Str, past: History, policy: Policy, paused: [Span], today: time.Date) -> Row {
   // A site only passes for healthy on fresh evidence from a sensor that works.
   claim result.needs_attention
     or (past.days.last() is some(newest)
       and today.day_number() - newest.date.day_number() < 3
       and newest.light_wh_m2 * 100 >= newest.clear_sky_wh_m2
-      and newest.verdict(policy) is not :too_bright)
+      and newest.verdict(policy, paused) is not :too_bright)
 
   var row = Row { id, status: "" }, remarks = List<Text>()
-  if trouble(past, policy, today) is some(remark) { remarks.push(remark) }
+  if trouble(past, policy, paused, today) is some(remark) { remarks.push(remark) }
   if past.days.last() is some(last) {
     row.last_log = "{last.date}"
     age = time.days_between(last.date, today)
-    if last.verdict(policy) is :too_bright { remarks.push("its sensor reads too high") }
+    if last.verdict(policy, paused) is :too_bright { remarks.push("its sensor reads too high") }
 
     // Even the heaviest cloud lets through more than a hundredth of a clear sky's light.
     if last.light_wh_m2 * 100 < last.clear_sky_wh_m2 { remarks.push("its sensor reads no light") }
     if age >= silent_after_days { remarks.push("no log for {age} days") }
   }
 
-  clear = past.latest_clear_days(policy, today)
+  clear = past.latest_clear_days(policy, paused, today)
   if not clear.is_empty() {
-    row.short_days = "{clear.count(day => day.verdict(policy) is :short)} of {clear.size}"
+    row.short_days = "{clear.count(day => day.verdict(policy, paused) is :short)} of {clear.size}"
     produced = clear.sum(day => Int(day.produced_wh))
     row.output = letters.percent(produced, clear.sum(day => Int(day.expected_wh)))
   }
@@ -77,19 +79,26 @@ fn row_for(id: Str, past: History, policy: Policy, today: time.Date) -> Row {
   row
 }
 
-fn load_row(id: Str, entry: config.Entry, policy: Policy, store: Store, today: time.Date) -> Row {
+fn load_row(
+  id: Str,
+  entry: config.Entry,
+  policy: Policy,
+  paused: [Span],
+  store: Store,
+  today: time.Date,
+) -> Row {
   claim result.id == id
 
   // A site only passes for healthy if its history was read, and its owner is owed no news.
   claim result.needs_attention
     or (entry is :loaded(_)
       and last Store.load(_, id) returned past
-      and not is_owner_untold(past, policy, today)
-      and row_for(_, past, policy, today) returned result)
+      and not is_owner_untold(past, policy, paused, today)
+      and row_for(_, past, policy, paused, today) returned result)
 
   if entry is :rejected(reason) { return Row { id, status: "site rejected: {reason}" } }
   past = store.load(id) catch e { return Row { id, status: "history not usable: {e}" } }
-  row_for(id, past, policy, today)
+  row_for(id, past, policy, paused, today)
 }
 
 // Returns a row for each site, with those that need attention first.
@@ -101,7 +110,8 @@ fn load_rows(loaded: Config, store: Store, today: time.Date) -> List<Row> {
 
   var rows = List<Row>()
   for id, entry in loaded.sites {
-    rows.push(load_row(id, entry, loaded.settings.policy, store, today))
+    paused = loaded.settings.pauses_for(id)
+    rows.push(load_row(id, entry, loaded.settings.policy, paused, store, today))
   }
 
   rows.sort_by(row => not row.needs_attention)

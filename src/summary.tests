@@ -30,13 +30,13 @@ fn notified(verdicts: [Verdict], delivery: Delivery) -> History {
 }
 
 fn status(past: History, today: Str = "2027-03-03") -> Text {
-  row = row_for("ann", past, two_short, on(today))
+  row = row_for("ann", past, two_short, [], on(today))
   expect row.needs_attention == (row.status != "ok")
   row.status
 }
 
 test "a row's figures leave out cloudy days" {
-  row = row_for("ann", history_of([:short, :cloudy, :good]), two_short, on("2027-03-04"))
+  row = row_for("ann", history_of([:short, :cloudy, :good]), two_short, [], on("2027-03-04"))
   expect (row.last_log, row.short_days, row.output) == ("2027-03-03", "1 of 2", "70%")
 }
 

@@ -6,25 +6,26 @@ part of history
 pub proof fn lasting_fault_is_due(
   past: History,
   policy: Policy,
+  paused: [Span],
   today: time.Date,
   since: time.Date,
 ) {
   spec short = past.days.filter(
     day => day.date >= since
-      and day.verdict(policy) is :short
+      and day.verdict(policy, paused) is :short
       and is_recent(day.date, policy, today)
   )
 
   require every day in past.days {
-    if day.date >= since { day.verdict(policy) is not :good }
+    if day.date >= since { day.verdict(policy, paused) is not :good }
   }
 
   require short.size >= policy.short_days and past.is_new_episode(policy, short)
 
-  claim past.notice_due(policy, today) is not none
+  claim past.notice_due(policy, paused, today) is not none
 
-  latest = past.latest_clear_days(policy, today)
-  counted = past.counted_days(policy, today)
+  latest = past.latest_clear_days(policy, paused, today)
+  counted = past.counted_days(policy, paused, today)
   prove is_in_order(past.days)
   prove is_in_order(short)
   prove every day in latest {
@@ -32,16 +33,16 @@ pub proof fn lasting_fault_is_due(
   }
 
   prove every day in latest {
-    if short[0].date <= day.date { counted.has(day) and day.verdict(policy) is :short }
+    if short[0].date <= day.date { counted.has(day) and day.verdict(policy, paused) is :short }
   }
 
-  counted_short = counted.filter(day => day.verdict(policy) is :short)
+  counted_short = counted.filter(day => day.verdict(policy, paused) is :short)
 
   // Either all of those days are counted, or later short ones have taken every place.
   if latest.has(short[0]) {
     prove every day in short { latest.has(day) }
     prove every day in short { short[0].date <= day.date }
-    prove every day in short { counted.has(day) and day.verdict(policy) is :short }
+    prove every day in short { counted.has(day) and day.verdict(policy, paused) is :short }
     prove every day in short { counted_short.has(day) }
     pigeonhole(short, day => day, counted_short)
     prove counted.has(short[0])
@@ -58,16 +59,27 @@ pub proof fn lasting_fault_is_due(
 }
 
 // No notice is due about a history that has just been marked with one.
-pub proof fn marked_is_not_due(was: History, marked: History, policy: Policy, today: time.Date) {
-  require was.notice_due(policy, today) is some(due) and marked.has_notice_about(due)
+pub proof fn marked_is_not_due(
+  was: History,
+  marked: History,
+  policy: Policy,
+  paused: [Span],
+  today: time.Date,
+) {
+  require was.notice_due(policy, paused, today) is some(due) and marked.has_notice_about(due)
   require marked.days == was.days
 
-  claim marked.notice_due(policy, today) is none
+  claim marked.notice_due(policy, paused, today) is none
 }
 
 // A fault that's never repaired gets one notice, whatever the weather. Such an array stays below a
 // working one's share of what the measured light should have given.
-pub proof fn lasting_fault_has_one_notice(past: History, policy: Policy, today: time.Date) {
+pub proof fn lasting_fault_has_one_notice(
+  past: History,
+  policy: Policy,
+  paused: [Span],
+  today: time.Date,
+) {
   require past.notice is not none
   require every day in past.days {
     if past.notice is some(notice) and notice.last_day_counted < day.date {
@@ -76,7 +88,7 @@ pub proof fn lasting_fault_has_one_notice(past: History, policy: Policy, today: 
     }
   }
 
-  claim past.notice_due(policy, today) is none
+  claim past.notice_due(policy, paused, today) is none
 }
 
 // Whatever logs come later, and whatever the date or the policy is by then, a good day lies between
@@ -85,13 +97,14 @@ pub proof fn recovery_parts_notices(
   first: [Day],
   later: History,
   policy: Policy,
+  paused: [Span],
   today: time.Date,
 ) {
   require is_in_order(first) and later.has_notice_about(first)
 
-  claim if later.notice_due(policy, today) is some(second) {
+  claim if later.notice_due(policy, paused, today) is some(second) {
     any good in later.days {
-      good.verdict(policy) is :good
+      good.verdict(policy, paused) is :good
         and not good.is_below_cloud_threshold(policy)
         and (every day in first { day.date < good.date })
         and every day in second { good.date < day.date }

@@ -170,3 +170,10 @@ pub fn History.notice_due(self, policy: Policy, paused: [Span], today: time.Date
   if counted.count(day => day.verdict(policy, paused) is :short) < policy.short_days { return none }
   counted
 }
+
+// Whether a paused day lies between the first and the last of these days.
+pub fn History.has_paused_day_among(self, policy: Policy, paused: [Span], counted: [Day]) -> Bool {
+  first = counted.first() else return false
+  last = counted[counted.size - 1]
+  @days.any(day => first.date < day.date < last.date and day.verdict(policy, paused) is :paused)
+}

@@ -34,7 +34,12 @@ pub fn percent(part: Int, whole: Int) -> Text { "{(F64(part) * 100.0 / F64(whole
 
 // `counted` is the clear days that the notice is about. The shortfall is that of the short ones.
 // No clear day is paused, so pauses make no difference to their verdicts.
-pub fn notice(settings: Settings, array: Site, counted: [Day]) -> smtp.Mail {
+pub fn notice(
+  settings: Settings,
+  array: Site,
+  counted: [Day],
+  skips_paused_days: Bool,
+) -> smtp.Mail {
   claim is_only_to(result, array.email)
 
   short = counted.filter(day => day.verdict(settings.policy, []) is :short)
@@ -47,6 +52,13 @@ pub fn notice(settings: Settings, array: Site, counted: [Day]) -> smtp.Mail {
     rows.push(["{day.date}", kwh(day.produced_wh), kwh(day.expected_wh), remark])
   }
 
+  var left_out = "Cloudy days aren't counted, and we allow for the usual shade on your roof."
+
+  // A pause's reason is the installer's own note, and isn't for the owner to read.
+  if skips_paused_days {
+    left_out.add("\nWe also left out days with a cause that we already knew of.")
+  }
+
   text = """
     Dear {array.owner},
 
@@ -56,7 +68,7 @@ pub fn notice(settings: Settings, array: Site, counted: [Day]) -> smtp.Mail {
 
     {unicode.format_table(rows, [:left, :right, :right]).trim_end()}
 
-    Cloudy days aren't counted, and we allow for the usual shade on your roof.
+    {left_out}
 
     Please call us on {settings.phone}, so that we can find the cause.
 

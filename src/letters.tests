@@ -15,7 +15,8 @@ test "a notice has the shortfall, the days counted and a number to call" {
     clear_day("2027-02-23", 12_340),
     clear_day("2027-02-27", 0),
   ]
-  letter = notice(json.decode<Settings>(settings_file), site.parse(site_file("Ann"), -7.0), counted)
+  array = site.parse(site_file("Ann"), -7.0)
+  letter = notice(json.decode<Settings>(settings_file), array, counted, skips_paused_days: false)
   expect letter.to.map(to => "{to.address.as_str()}") == ["ann@example.com"]
   expect letter.text == """
     Dear Ann,

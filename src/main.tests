@@ -1025,6 +1025,8 @@ test "snow in a pause brings no notice, until the pause is removed" with scenari
   })
 }
 
+const added_sentence: Str = "We also left out days with a cause that we already knew of."
+
 fn save_short_days_around_snow() {
   save_days("ann", 12, 2, 10_000)
   save_days("ann", 9, 4, 600)
@@ -1040,6 +1042,21 @@ test "short days on either side of a pause count together" with scenarios {
     expect run_once().exit_code == 0 and notices_to("ann") == 1
     letter = copy mail_to("ann@example.com")[0]
     expect days_listed(letter) == [12, 11, 10, 3, 2] and letter.contains("short by 50.0 kWh")
+    expect letter.contains(added_sentence) and not letter.contains("snow")
+  })
+}
+
+test "a notice only mentions a pause that set aside a day between its own" with scenarios {
+  with_two_sites(() => {
+    // Days 12 and 1 are paused. Day 7 is cloudy, day 6 is good and day 5 has no log.
+    set_pauses([pause(12, 12), pause(7, 5), pause(1, 1)])
+    save_days("ann", 12, 8, 10_000)
+    save_days("ann", 7, 7, 600, light_wh_m2: 1000)
+    save_days("ann", 6, 6, 20_000)
+    save_days("ann", 2, 1, 10_000)
+    expect run_once().exit_code == 0
+    letter = copy mail_to("ann@example.com")[0]
+    expect days_listed(letter) == [11, 10, 9, 8, 6, 2] and not letter.contains(added_sentence)
   })
 }
 
@@ -1060,6 +1077,7 @@ test "a good day in a pause may be a recovery" with scenarios {
     save_snow_between_faults(day_12_wh: 20_000)
     expect run_once().exit_code == 0 and notices_to("ann") == 2
     expect days_listed(mail_to("ann@example.com")[1]) == [7, 6, 5, 4, 3]
+    expect not mail_to("ann@example.com")[1].contains(added_sentence)
   })
 }
 

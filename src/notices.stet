@@ -32,7 +32,15 @@ pub fn Notifier.notify(self, id: Str, array: Site, edit problems: Problems) -> O
   claim before Relay.offer(_, mail) {
     last Store.load(_, id) returned loaded
       and loaded.notice_due(@settings.policy, paused, @today) is some(due)
-      and identical(mail, letters.notice(@settings, array, due))
+      and identical(
+        mail,
+        letters.notice(
+          @settings,
+          array,
+          due,
+          loaded.has_paused_day_among(@settings.policy, paused, due),
+        ),
+      )
       and letters.is_only_to(mail, array.email)
   }
 
@@ -88,8 +96,10 @@ pub fn Notifier.notify(self, id: Str, array: Site, edit problems: Problems) -> O
       and saved == loaded)
 
   was = @store.load(id)
-  counted = try was.notice_due(@settings.policy, @settings.pauses_for(id), @today)
-  offer = @relay.offer(letters.notice(@settings, array, counted)) catch e {
+  spans = @settings.pauses_for(id)
+  counted = try was.notice_due(@settings.policy, spans, @today)
+  skips_paused_days = was.has_paused_day_among(@settings.policy, spans, counted)
+  offer = @relay.offer(letters.notice(@settings, array, counted, skips_paused_days)) catch e {
     problems.report_mail("notice", array.email, :not_sent(e))
     return :not_sent(e)
   }

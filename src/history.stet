@@ -5,7 +5,7 @@
 import json { Json }
 import time
 import ./days { Day, Policy }
-import ./pauses { Span }
+import ./pauses { Span, shown_on }
 
 part proofs/episodes
 
@@ -176,4 +176,19 @@ pub fn History.has_paused_day_among(self, policy: Policy, paused: [Span], counte
   first = counted.first() else return false
   last = counted[counted.size - 1]
   @days.any(day => first.date < day.date < last.date and day.verdict(policy, paused) is :paused)
+}
+
+// If a notice would be due but for the pauses, returns the pause of the latest paused day.
+pub fn History.pause_holding_notice(
+  self,
+  policy: Policy,
+  paused: [Span],
+  today: time.Date,
+) -> Span? {
+  latest = try @days.last_where(
+    day => is_recent(day.date, policy, today) and day.verdict(policy, paused) is :paused
+  )
+  if @notice_due(policy, paused, today) is not none { return none }
+  if @notice_due(policy, [], today) is none { return none }
+  shown_on(latest.date, paused)
 }

@@ -1016,7 +1016,7 @@ test "snow in a pause brings no notice, until the pause is removed" with scenari
     expect result.exit_code == 0 and result.stderr.count(`verdict="paused"`) == 7
     expect notices_to("ann") == 0
     expect printed_summary().contains("0 of 1 site to look at")
-    expect printed_summary().contains("ann   2027-02-27      0 of 1    100%  ")
+    expect printed_summary().contains("ann   2027-02-27      0 of 1    100%  notice held: snow\n")
 
     set_pauses([])
     expect not run_once().stderr.contains("day classified") and notices_to("ann") == 1
@@ -1037,6 +1037,8 @@ test "short days on either side of a pause count together" with scenarios {
     save_short_days_around_snow()
     set_pauses([pause(9, 3)])
     expect run_once().exit_code == 0 and notices_to("ann") == 0
+    expect printed_summary().contains("  short on its last clear day; notice held: snow\n")
+    expect printed_summary().contains("2 of 2 sites to look at")
 
     set_pauses([pause(9, 4)])
     expect run_once().exit_code == 0 and notices_to("ann") == 1
@@ -1108,6 +1110,28 @@ test "a notice that's due goes out during a pause" with scenarios {
     set_pauses([pause(1, -5, sites: `["bo"]`)])
     save_days("bo", 6, 2, 10_000)
     expect run_once().exit_code == 0 and notices_to("bo") == 1
+    status = "owner notified on 2027-03-01; paused through 2027-03-06: snow"
+    expect printed_summary().contains("  {status}\n") and printed_summary().count("paused") == 1
+  })
+}
+
+test "the summary shows the pause that ends last, or the first of those" with scenarios {
+  with_two_sites(() => {
+    remove_file("etc/sites/bo.json")
+    set_pauses([pause(3, -2), pause(0, -9, "roof work"), pause(1, -9, "scaffold"), pause(-1, -20)])
+    save_days("ann", 1, 1, 20_000)
+    expect printed_summary().contains("100%  paused through 2027-03-10: roof work\n")
+    expect printed_summary().contains("0 of 1 site to look at")
+  })
+}
+
+test "a site that can't be used still shows its pause, and is one to look at" with scenarios {
+  with_two_sites(() => {
+    set_pauses([pause(0, 0, sites: `["ann", "bo"]`)])
+    for file in ["etc/sites/ann.json", "state/sites/bo.json"] { write_file(file, "") }
+    expect printed_summary().count("but is empty; paused through 2027-03-01: snow\n") == 2
+    expect printed_summary().contains("2 of 2 sites to look at")
+    expect not run_command("check --config etc").stdout.contains("no such site")
   })
 }
 

@@ -31,6 +31,12 @@ pub fn for_site(listed: [Pause], site_id: Str) -> List<Span> {
   })
 }
 
-pub fn is_covered(date: time.Date, spans: [Span]) -> Bool {
-  spans.any(span => span.from <= date <= span.through)
+fn Span.covers(self, date: time.Date) -> Bool { @from <= date <= @through }
+
+pub fn is_covered(date: time.Date, spans: [Span]) -> Bool { spans.any(span => span.covers(date)) }
+
+// Of the pauses that cover a date, returns the one that ends last, or the first of those that tie.
+pub fn shown_on(date: time.Date, spans: [Span]) -> Span? {
+  covering = spans.filter(span => span.covers(date))
+  copy covering.max_by(span => span.through)
 }

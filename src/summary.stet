@@ -14,11 +14,15 @@ const silent_after_days = 3
 
 data Row {
   id: Text,
-  status: Text,
+  remarks: List<Text> = [],
   needs_attention: Bool = true,
   last_log: Text = "-",
   short_days: Text = "-",
   output: Text = "-",
+}
+
+fn Row.status(self) -> Text {
+  if @remarks.is_empty() { "ok" } else { @remarks.join("; ") }
 }
 
 pub data Summary { subject: Text, text: Text }
@@ -55,7 +59,7 @@ fn row_for(id: Str, past: History, policy: Policy, paused: [Span], today: time.D
       and newest.light_wh_m2 * 100 >= newest.clear_sky_wh_m2
       and newest.verdict(policy, paused) is not :too_bright)
 
-  var row = Row { id, status: "" }, remarks = List<Text>()
+  var row = Row { id }, remarks = List<Text>()
   if trouble(past, policy, paused, today) is some(remark) { remarks.push(remark) }
   if past.days.last() is some(last) {
     row.last_log = "{last.date}"
@@ -74,9 +78,26 @@ fn row_for(id: Str, past: History, policy: Policy, paused: [Span], today: time.D
     row.output = letters.percent(produced, clear.sum(day => Int(day.expected_wh)))
   }
 
+  // The installer knows of the pauses, so they don't make a site one to look at.
   row.needs_attention = not remarks.is_empty()
-  row.status = if remarks.is_empty() { "ok" } else { remarks.join("; ") }
+  if past.pause_holding_notice(policy, paused, today) is some(pause) {
+    remarks.push("notice held: {pause.reason}")
+  }
+
+  row.remarks = remarks + pause_remarks(paused, today)
   row
+}
+
+// Returns a remark if a pause covers today.
+fn pause_remarks(paused: [Span], today: time.Date) -> List<Text> {
+  pause = pauses.shown_on(today, paused) else return []
+  ["paused through {pause.through}: {pause.reason}"]
+}
+
+fn unusable_row(id: Str, why: Str, paused: [Span], today: time.Date) -> Row {
+  var remarks = pause_remarks(paused, today)
+  remarks.insert(0, why)
+  Row { id, remarks }
 }
 
 fn load_row(
@@ -96,8 +117,14 @@ fn load_row(
       and not is_owner_untold(past, policy, paused, today)
       and row_for(_, past, policy, paused, today) returned result)
 
-  if entry is :rejected(reason) { return Row { id, status: "site rejected: {reason}" } }
-  past = store.load(id) catch e { return Row { id, status: "history not usable: {e}" } }
+  if entry is :rejected(reason) {
+    return unusable_row(id, "site rejected: {reason}", paused, today)
+  }
+
+  past = store.load(id) catch e {
+    return unusable_row(id, "history not usable: {e}", paused, today)
+  }
+
   row_for(id, past, policy, paused, today)
 }
 
@@ -134,7 +161,7 @@ pub fn write(loaded: Config, store: Store, today: time.Date, problems: [Text]) -
 
   var cells: List<List<Text>> = [["Site", "Last log", "Short days", "Output", "Status"]]
   for row in rows {
-    cells.push([row.id, row.last_log, row.short_days, row.output, row.status])
+    cells.push([row.id, row.last_log, row.short_days, row.output, row.status()])
   }
 
   var text = """

@@ -1,5 +1,6 @@
 import ./days { Day, Policy, Verdict }
 import ./history { Delivery, History, Notice }
+import ./pauses { Span }
 import ./samples { on }
 
 const two_short = Policy { short_days: 2 }
@@ -31,8 +32,8 @@ fn notified(verdicts: [Verdict], delivery: Delivery) -> History {
 
 fn status(past: History, today: Str = "2027-03-03") -> Text {
   row = row_for("ann", past, two_short, [], on(today))
-  expect row.needs_attention == (row.status != "ok")
-  row.status
+  expect row.needs_attention == (row.status() != "ok")
+  row.status()
 }
 
 test "a row's figures leave out cloudy days" {
@@ -54,4 +55,37 @@ test "a silent inverter or a dead sensor doesn't pass for a healthy site" {
   expect status(history_of([:good, :too_bright])) == "its sensor reads too high"
   expect status(history_of([:good]), "2027-03-03") == "ok"
   expect status(history_of([:good]), "2027-03-04") == "no log for 3 days"
+}
+
+fn pause(from: Int, through: Int, reason: Str) -> Span {
+  Span { from: on("2027-03-0{from}"), through: on("2027-03-0{through}"), reason }
+}
+
+// Returns the status on the fifth of March, and whether the site is one to look at.
+fn standing(verdicts: [Verdict], paused: [Span]) -> (Text, Bool) {
+  row = row_for("ann", history_of(verdicts), two_short, paused, on("2027-03-05"))
+  (row.status(), row.needs_attention)
+}
+
+test "a held notice has the reason of the latest paused day" {
+  paused = [pause(2, 2, "snow"), pause(3, 3, "ice"), pause(3, 4, "roof"), pause(4, 4, "scaffold")]
+  expect standing([:good, :short, :short, :cloudy], paused) == ("notice held: roof", false)
+  expect standing([:good, :short, :cloudy, :short], [pause(2, 2, "snow"), pause(4, 4, "ice")])
+    == ("notice held: ice", false)
+}
+
+test "a notice is only held if it isn't due, and would be without the pauses" {
+  paused = [pause(2, 3, "snow")]
+  expect standing([:good, :short, :cloudy], paused) == ("ok", false)
+  expect standing([:short, :short, :short, :good], paused) == ("ok", false)
+  expect standing([:short, :short, :short, :short], paused)
+    == ("notice due, but not sent yet", true)
+}
+
+test "what's said of pauses comes after the other remarks" {
+  expect standing([:short, :short], [pause(1, 5, "snow")])
+    == (
+      "no recent clear day; no log for 3 days; notice held: snow; paused through 2027-03-05: snow",
+      true,
+    )
 }

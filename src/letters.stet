@@ -27,7 +27,7 @@ pub fn mail(settings: Settings, to: smtp.Mailbox, subject: Str, text: Str) -> sm
   }
 }
 
-fn kwh(watt_hours: Int) -> Text { "{(F64(watt_hours) / 1000.0).to_fixed(1)} kWh" }
+pub fn kwh(watt_hours: Int) -> Text { "{(F64(watt_hours) / 1000.0).to_fixed(1)} kWh" }
 
 // Returns `part` as a share of `whole`, to the nearest percent.
 pub fn percent(part: Int, whole: Int) -> Text { "{(F64(part) * 100.0 / F64(whole)).to_fixed(0)}%" }

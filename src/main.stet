@@ -5,8 +5,10 @@ import io
 import printf
 import settings
 import sockets
+import time
 import ./config
 import ./daemon
+import ./day_table
 import ./intake
 import ./monitor { Monitor }
 import ./notices
@@ -35,13 +37,21 @@ data Options {
 Options is cli.Cli { config as "--config FOLDER", command as "COMMAND" }
 
 type Command =
-  | check           // say whether the settings and every site can be loaded
-  | watch(Work)     // keep running, and read each log as it arrives
-  | once(Work)      // do all that's waiting, and exit
-  | summary(Saved)  // print the summary of every site
+  | check                     // say whether the settings and every site can be loaded
+  | watch(Work)               // keep running, and read each log as it arrives
+  | once(Work)                // do all that's waiting, and exit
+  | summary(Saved)            // print the summary of every site
+  | days(site: Text, Period)  // print one site's days
 
 data Saved { state: cli.File }
 Saved is cli.Cli { state as "--state FOLDER" }
+
+data Period {
+  state: cli.File,
+  from: time.Date?,  // start on this date, and not on the oldest recent one
+}
+
+Period is cli.Cli { state as "--state FOLDER", from as "--from DATE" }
 
 data Work {
   uploads: cli.File,               // the folder that the inverters upload to
@@ -107,10 +117,22 @@ fn once(take monitor: Monitor) -> u8 {
   if monitor.run_round(:whole_folder).lines.is_empty() { 0 } else { 1 }
 }
 
-fn print_summary(loaded: config.Config, state: Path) -> u8 {
+// A misspelled state folder would otherwise look like one with no logs yet.
+fn existing_store(state: Path) -> Store {
   if not io.exists(state) { fail io.error(state, :missing) }
+  Store.new(state)
+}
+
+fn print_summary(loaded: config.Config, state: Path) -> u8 {
   today = loaded.settings.date_at(Clock.now())
-  io.write_stdout(summary.write(loaded, Store.new(state), today, []).text)
+  io.write_stdout(summary.write(loaded, existing_store(state), today, []).text)
+  0
+}
+
+fn print_days(loaded: config.Config, site_id: Str, period: Period) -> u8 {
+  store = existing_store(period.state.path())
+  today = loaded.settings.date_at(Clock.now())
+  io.write_stdout(day_table.write(loaded, store, site_id, period.from, today))
   0
 }
 
@@ -121,6 +143,7 @@ fn run(options: Options) -> u8 {
     :watch(work) => watch(work.to_monitor(loaded), options.config.path())
     :once(work) => once(work.to_monitor(loaded))
     :summary(saved) => print_summary(loaded, saved.state.path())
+    :days(site_id, period) => print_days(loaded, site_id, period)
   }
 }
 

@@ -100,6 +100,11 @@ fn unusable_row(id: Str, why: Str, paused: [Span], today: time.Date) -> Row {
   Row { id, remarks }
 }
 
+// Returns what the summary says of a site whose history has been read.
+pub fn status_of(id: Str, past: History, policy: Policy, paused: [Span], today: time.Date) -> Text {
+  row_for(id, past, policy, paused, today).status()
+}
+
 fn load_row(
   id: Str,
   entry: config.Entry,

@@ -1,0 +1,107 @@
+// One site's days, for the installer to look at when its owner calls.
+import error
+import time
+import unicode
+import ./config { Config }
+import ./days { Day, Policy, Verdict }
+import ./history { History }
+import ./letters { kwh }
+import ./pauses { Span }
+import ./store { Store }
+import ./summary
+
+table words(verdict: Verdict) -> Str {
+  :cloudy        => "cloudy"
+  :dark          => "dark"
+  :too_bright    => "too bright"
+  :partly_cloudy => "partly cloudy"
+  :paused        => "paused"
+  :short         => "short"
+  :good          => "good"
+}
+
+fn share(part: Int, whole: Int) -> Text {
+  if whole == 0 { "-" } else { letters.percent(part, whole) }
+}
+
+// Returns the dates that get a row, oldest first.
+fn dates_shown(
+  past: History,
+  policy: Policy,
+  from: time.Date?,
+  today: time.Date,
+) -> List<time.Date> {
+  first_saved = past.days.first() else return []
+
+  // These are numbers, since `recent_days` may reach back further than any date.
+  start = from?.day_number() else (today.day_number() - policy.recent_days + 1)
+  time.Date.from_day_number(max(start, first_saved.date.day_number())).through(today)
+}
+
+// The dates that are pointed out at the ends of their rows.
+data Marks { counted: Set<time.Date>, notice: time.Date?, recovery: time.Date? }
+
+fn row_for(day: Day, policy: Policy, paused: [Span], marks: Marks) -> List<Text> {
+  verdict = day.verdict(policy, paused)
+  var remarks = List<Text>()
+  if marks.counted.has(day.date) { remarks.push("counted") }
+  if marks.notice == day.date { remarks.push("notice") }
+  if marks.recovery == day.date { remarks.push("recovery") }
+  if verdict is :paused and pauses.shown_on(day.date, paused) is some(pause) {
+    remarks.push(pause.reason)
+  }
+
+  [
+    "{day.date}",
+    kwh(day.produced_wh),
+    kwh(day.expected_wh),
+    share(day.produced_wh, day.expected_wh),
+    share(day.light_wh_m2, day.clear_sky_wh_m2),
+    words(verdict),
+    remarks.join(", "),
+  ]
+}
+
+fn rows_for(
+  dates: [time.Date],
+  past: History,
+  policy: Policy,
+  paused: [Span],
+  today: time.Date,
+) -> List<List<Text>> {
+  marks = Marks {
+    counted: Set.of(past.latest_clear_days(policy, paused, today).map(day => day.date)),
+    notice: past.notice?.last_day_counted,
+    recovery: past.recovery(policy),
+  }
+
+  saved = Map.of(past.days, day => (day.date, day))
+  dates.map(date => {
+    day = saved.get(date) else return ["{date}", "", "", "", "", "no log"]
+    row_for(day, policy, paused, marks)
+  })
+}
+
+// The table starts with the oldest recent date, unless `from` gives another.
+pub fn write(loaded: Config, store: Store, id: Str, from: time.Date?, today: time.Date) -> Text {
+  if from is some(date) and date > today { fail error.other("--from {date} is in the future") }
+  array = match loaded.sites.get(id) {
+    some(:loaded(array)) => array
+    some(:rejected(reason)) => fail error.other("site {id} is rejected: {reason}")
+    none => fail error.other("there's no site named {id}")
+  }
+
+  past = store.load(id) catch e { fail error.other("the history of {id} isn't usable: {e}") }
+  policy = loaded.settings.policy
+  paused = loaded.settings.pauses_for(id)
+  var cells: List<List<Text>> = [["Date", "Produced", "Expected", "Output", "Light", "Verdict"]]
+  cells.append(rows_for(dates_shown(past, policy, from, today), past, policy, paused, today))
+  """
+    Owner: {array.owner}
+    Email: {array.email}
+    Status: {summary.status_of(id, past, policy, paused, today)}
+
+    {unicode.format_table(cells, [:left, :right, :right, :right, :right]).trim_end()}
+
+    """
+}

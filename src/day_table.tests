@@ -1,0 +1,17 @@
+import ./days { Day, Policy }
+import ./samples { on }
+
+fn figures(produced_wh: Int, expected_wh: Int, light_wh_m2: Int, clear_sky_wh_m2: Int) -> Text {
+  day = Day { date: on("2027-03-01"), produced_wh, expected_wh, light_wh_m2, clear_sky_wh_m2 }
+  row = row_for(day, Policy {}, [], Marks { counted: Set(), notice: none, recovery: none })
+  row[1..6].join(" | ")
+}
+
+test "a share of nothing is a dash" {
+  expect figures(40, 0, 5000, 5000) == "0.0 kWh | 0.0 kWh | - | 100% | dark"
+  expect figures(0, 200, 10, 0) == "0.0 kWh | 0.2 kWh | 0% | - | dark"
+}
+
+test "figures are rounded to the nearest" {
+  expect figures(12_360, 20_040, 7780, 5000) == "12.4 kWh | 20.0 kWh | 62% | 156% | too bright"
+}

@@ -86,11 +86,11 @@ def write(path, text):
     pathlib.Path(path).write_text(text)
 
 
-def write_settings():
-    os.makedirs("uploads")
+def write_settings(**others):
+    os.makedirs("uploads", exist_ok=True)
     write("etc/settings.json", json.dumps({
         "company": "Peak Solar", "email": "office@peak.example", "phone": "555-0100",
-        "utc_offset_hours": 0, "summary_hour": 0}))
+        "utc_offset_hours": 0, "summary_hour": 0, **others}))
 
 
 def write_site(name, address=None):
@@ -100,9 +100,13 @@ def write_site(name, address=None):
         "longitude": 0, "tilt": 5, "azimuth": 180, "peak_watts": 4000, "shading": [[0] * 24]}))
 
 
-def log_path(name, days_ago):
+def date(days_ago):
     today = datetime.datetime.now(datetime.timezone.utc).date()
-    return f"uploads/{name}_{today - datetime.timedelta(days_ago)}.csv"
+    return str(today - datetime.timedelta(days_ago))
+
+
+def log_path(name, days_ago):
+    return f"uploads/{name}_{date(days_ago)}.csv"
 
 
 def clear_day(produced_wh):

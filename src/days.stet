@@ -80,6 +80,7 @@ pub fn Day.verdict(self, policy: Policy, paused: [Span]) -> Verdict {
   if @expected_wh < policy.dark_below_wh or @clear_sky_wh_m2 == 0 { return :dark }
   if @light_wh_m2 * 2 > @clear_sky_wh_m2 * 3 { return :too_bright }
   if @produced_wh * 100 >= @expected_wh * policy.shortfall_percent { return :good }
+  proof shortfall_lags_the_light(self, policy)
 
   // A roof may get its sun in just a few hours, which count for little in the sensor's total.
   left_wh = @expected_wh - @cloud_loss_wh
@@ -87,6 +88,27 @@ pub fn Day.verdict(self, policy: Policy, paused: [Span]) -> Verdict {
   used_what_was_left = @produced_wh * 100 >= left_wh * policy.shortfall_percent
   if had_heavy_cloud and used_what_was_left { return :partly_cloudy }
   if is_covered(@date, paused) { :paused } else { :short }
+}
+
+// On a day that isn't cloudy, an array that falls short hasn't made full use of the light.
+proof fn shortfall_lags_the_light(day: Day, policy: Policy) {
+  require not day.is_below_cloud_threshold(policy) and day.clear_sky_wh_m2 > 0
+  require day.produced_wh * 100 < day.expected_wh * policy.shortfall_percent
+
+  claim day.produced_wh * day.clear_sky_wh_m2 < day.expected_wh * day.light_wh_m2
+
+  spec least_light = day.clear_sky_wh_m2 * policy.shortfall_percent
+  prove least_light <= day.light_wh_m2 * 100
+  prove day.produced_wh * 100 * day.clear_sky_wh_m2 < day.expected_wh * least_light
+  prove day.expected_wh * least_light <= day.expected_wh * day.light_wh_m2 * 100
+}
+
+// A day is paused just if it's in a pause and would be short. Every other verdict stands.
+pub proof fn pause_only_sets_aside_short_days(day: Day, policy: Policy, paused: [Span]) {
+  spec unpaused = day.verdict(policy, [])
+  claim unpaused is not :paused
+  claim day.verdict(policy, paused)
+    == if unpaused is :short and is_covered(day.date, paused) { :paused } else { unpaused }
 }
 
 // Whether the day shows that the array works again. A failing array can have a good day, so the

@@ -5,9 +5,9 @@
 import json { Json }
 import time
 import ./days { Day, Policy }
-import ./pauses { Span, shown_on }
+import ./pauses { Span, is_covered, shown_on }
 
-part proofs/episodes
+part proofs/episodes, proofs/pausing
 
 // A notice is unconfirmed from just before the relay can accept it, until the relay says it has.
 pub type Delivery = unconfirmed | sent
@@ -104,6 +104,12 @@ pub fn History.latest_clear_days(
   }
 
   claim every day in result { day.verdict(policy, paused) is :short | :good }
+
+  // A day in a pause never counts against a system.
+  claim every day in result {
+    if is_covered(day.date, paused) { day.verdict(policy, []) is :good }
+  }
+
   claim result.size <= policy.clear_days and is_in_order(result)
 
   // A recent clear day is only left out if there are enough later ones.
@@ -178,6 +184,16 @@ pub fn History.has_paused_day_among(self, policy: Policy, paused: [Span], counte
   @days.any(day => first.date < day.date < last.date and day.verdict(policy, paused) is :paused)
 }
 
+// Whether no notice is due, but one would be without any pauses.
+pub spec fn History.has_held_notice(
+  self,
+  policy: Policy,
+  paused: [Span],
+  today: time.Date,
+) -> Bool {
+  @notice_due(policy, paused, today) is none and @notice_due(policy, [], today) is not none
+}
+
 // If a notice would be due but for the pauses, returns the pause of the latest paused day.
 pub fn History.pause_holding_notice(
   self,
@@ -185,6 +201,9 @@ pub fn History.pause_holding_notice(
   paused: [Span],
   today: time.Date,
 ) -> Span? {
+  claim (result is not none) == @has_held_notice(policy, paused, today)
+
+  proof held_notice_has_a_paused_day(self, policy, paused, today)
   latest = try @days.last_where(
     day => is_recent(day.date, policy, today) and day.verdict(policy, paused) is :paused
   )

@@ -23,20 +23,55 @@ pub Pause is Json { null_is_none = false }
 // A pause that's known to cover the site in hand.
 pub data Span { from: time.Date, through: time.Date, reason: Label }
 
+spec fn Pause.is_for(self, site_id: Str) -> Bool {
+  ids = @sites else return true
+  any id in ids { id == site_id }
+}
+
+spec fn Pause.has_span(self, span: Span) -> Bool {
+  span.from == @from and span.through == @through and span.reason == @reason
+}
+
 // Returns the pauses that cover a site, in the order that they're listed.
 pub fn for_site(listed: [Pause], site_id: Str) -> List<Span> {
+  // No other site's pause is among them, and none of this site's is missing.
+  claim every span in result {
+    any pause in listed { pause.is_for(site_id) and pause.has_span(span) }
+  }
+
+  claim every pause in listed {
+    if pause.is_for(site_id) {
+      any span in result { pause.has_span(span) }
+    }
+  }
+
   listed.filter_map(pause => {
     if pause.sites is some(ids) and not ids.any(id => id == site_id) { return none }
     Span { from: pause.from, through: pause.through, reason: pause.reason }
   })
 }
 
-fn Span.covers(self, date: time.Date) -> Bool { @from <= date <= @through }
+fn Span.covers(self, date: time.Date) -> Bool {
+  claim result == (@from.day_number() <= date.day_number() <= @through.day_number())
 
-pub fn is_covered(date: time.Date, spans: [Span]) -> Bool { spans.any(span => span.covers(date)) }
+  @from <= date <= @through
+}
+
+pub fn is_covered(date: time.Date, spans: [Span]) -> Bool {
+  claim result == any span in spans { span.covers(date) }
+
+  spans.any(span => span.covers(date))
+}
 
 // Of the pauses that cover a date, returns the one that ends last, or the first of those that tie.
 pub fn shown_on(date: time.Date, spans: [Span]) -> Span? {
+  claim (result is not none) == is_covered(date, spans)
+  claim if result is some(shown) {
+    spans.has(shown) and shown.covers(date) and every span in spans {
+      if span.covers(date) { span.through <= shown.through }
+    }
+  }
+
   covering = spans.filter(span => span.covers(date))
   copy covering.max_by(span => span.through)
 }

@@ -58,18 +58,19 @@ pub proof fn lasting_fault_is_due(
   prove past.is_new_episode(policy, counted)
 }
 
-// No notice is due about a history that has just been marked with one.
+// No notice is due about a history that has just been marked with one, however the pauses change.
 pub proof fn marked_is_not_due(
   was: History,
   marked: History,
   policy: Policy,
   paused: [Span],
+  changed: [Span],
   today: time.Date,
 ) {
   require was.notice_due(policy, paused, today) is some(due) and marked.has_notice_about(due)
   require marked.days == was.days
 
-  claim marked.notice_due(policy, paused, today) is none
+  claim marked.notice_due(policy, changed, today) is none
 }
 
 // A fault that's never repaired gets one notice, whatever the weather. Such an array stays below a

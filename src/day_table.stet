@@ -41,7 +41,13 @@ fn dates_shown(
 // The dates that are pointed out at the ends of their rows.
 data Marks { counted: Set<time.Date>, notice: time.Date?, recovery: time.Date? }
 
+spec fn shows(row: [Text], day: Day, verdict: Verdict) -> Bool {
+  row.size == 7 and row[0] == "{day.date}" and row[5] == words(verdict)
+}
+
 fn row_for(day: Day, policy: Policy, paused: [Span], marks: Marks) -> List<Text> {
+  claim shows(result, day, day.verdict(policy, paused))
+
   verdict = day.verdict(policy, paused)
   var remarks = List<Text>()
   if marks.counted.has(day.date) { remarks.push("counted") }
@@ -69,6 +75,13 @@ fn rows_for(
   paused: [Span],
   today: time.Date,
 ) -> List<List<Text>> {
+  claim result.size == dates.size
+  claim every i in 0..dates.size {
+    every day in past.days {
+      if day.date == dates[i] { shows(result[i], day, day.verdict(policy, paused)) }
+    }
+  }
+
   marks = Marks {
     counted: Set.of(past.latest_clear_days(policy, paused, today).map(day => day.date)),
     notice: past.notice?.last_day_counted,
@@ -84,6 +97,15 @@ fn rows_for(
 
 // The table starts with the oldest recent date, unless `from` gives another.
 pub fn write(loaded: Config, store: Store, id: Str, from: time.Date?, today: time.Date) -> Text {
+  claim never uses files except [files.read]
+
+  // The rows go by the same history, policy and pauses as the site's notices.
+  claim before rows_for(_, past, policy, paused, _) {
+    last Store.load(_, id) returned past
+      and policy == loaded.settings.policy
+      and paused == loaded.settings.pauses_for(id)
+  }
+
   if from is some(date) and date > today { fail error.other("--from {date} is in the future") }
   array = match loaded.sites.get(id) {
     some(:loaded(array)) => array

@@ -59,6 +59,12 @@ fn row_for(id: Str, past: History, policy: Policy, paused: [Span], today: time.D
       and newest.light_wh_m2 * 100 >= newest.clear_sky_wh_m2
       and newest.verdict(policy, paused) is not :too_bright)
 
+  // Every notice that pauses hold back is pointed out.
+  claim if past.has_held_notice(policy, paused, today) {
+    past.pause_holding_notice(policy, paused, today) is some(pause)
+      and result.remarks.has(held_remark(pause))
+  }
+
   var row = Row { id }, remarks = List<Text>()
   if trouble(past, policy, paused, today) is some(remark) { remarks.push(remark) }
   if past.days.last() is some(last) {
@@ -81,12 +87,14 @@ fn row_for(id: Str, past: History, policy: Policy, paused: [Span], today: time.D
   // The installer knows of the pauses, so they don't make a site one to look at.
   row.needs_attention = not remarks.is_empty()
   if past.pause_holding_notice(policy, paused, today) is some(pause) {
-    remarks.push("notice held: {pause.reason}")
+    remarks.push(held_remark(pause))
   }
 
   row.remarks = remarks + pause_remarks(paused, today)
   row
 }
+
+fn held_remark(pause: Span) -> Text { "notice held: {pause.reason}" }
 
 // Returns a remark if a pause covers today.
 fn pause_remarks(paused: [Span], today: time.Date) -> List<Text> {
@@ -122,6 +130,13 @@ fn load_row(
       and not is_owner_untold(past, policy, paused, today)
       and row_for(_, past, policy, paused, today) returned result)
 
+  // If its history can be read, that's what its row is about.
+  claim if entry is :loaded(_) {
+    Store.load failed
+      or (last Store.load(_, id) returned past
+        and row_for(_, past, policy, paused, today) returned result)
+  }
+
   if entry is :rejected(reason) {
     return unusable_row(id, "site rejected: {reason}", paused, today)
   }
@@ -138,6 +153,11 @@ fn load_rows(loaded: Config, store: Store, today: time.Date) -> List<Row> {
   claim result.size == loaded.sites.size
   claim every id, _ in loaded.sites {
     any row in result { row.id == id }
+  }
+
+  // A site's row goes by the same policy and pauses as its notices.
+  claim before load_row(id, _, policy, paused, _, _) {
+    policy == loaded.settings.policy and paused == loaded.settings.pauses_for(id)
   }
 
   var rows = List<Row>()

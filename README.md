@@ -7,28 +7,42 @@ Build it with `stet release -o out/solar-notices`. Then, to try the example:
     out/solar-notices check --config example/config
     out/solar-notices once --config example/config --uploads example/uploads --state data --relay localhost:25 --security plain
     out/solar-notices summary --config example/config --state data
+    out/solar-notices days elm-12 --config example/config --state data --from 2026-06-21
 
 | Command | What it does |
 |-|-|
 | `watch` | Keeps running, and reads each log as it arrives. It takes the same options as `once`. SIGHUP reloads the config, and SIGTERM stops it |
 | `once` | Reads the new logs, sends the mail that's due and exits, as from cron |
 | `summary` | Prints the summary. It can run beside `watch` |
-| `check` | Says whether the settings and every site can be loaded |
+| `days SITE` | Prints one site's days. It takes the options of `summary` and `--from DATE`, changes nothing, and can run beside `watch` |
+| `check` | Says whether the settings and every site can be loaded, and reports any name in a pause that isn't a site's |
 
 `--security` is `starttls` (the default), `tls` or `plain`. To sign in to the relay, which needs TLS, set SMTP_USER and SMTP_PASSWORD. For a private certificate authority, set SSL_CERT_FILE.
 
-Each day's classification and each mail's outcome is logged to standard error. The exit code is 1 if `check` or `once` met a problem with a site, a log or a mail, and 2 if the program couldn't do its work at all. Keep the state folder, since it's the only record of who has been notified.
+Each day's classification and each mail's outcome is logged to standard error. The exit code is 1 if `check` or `once` met a problem with a site, a name in a pause, a log or a mail, and 2 if the program couldn't do its work at all. Keep the state folder, since it's the only record of who has been notified.
+
+### A site's days
+`days SITE` prints the owner, their email and the site's status in the summary's words. Then comes a row for each recent date through today, or for each date since `--from`, but never for one before the site's first saved day.
+
+    Date        Produced  Expected  Output  Light  Verdict
+    2027-02-24  10.0 kWh  20.0 kWh     50%   100%  short    counted, notice
+    2027-02-25   3.0 kWh  20.0 kWh     15%    20%  cloudy
+    2027-02-26                                     no log
+    2027-02-27   0.6 kWh  20.0 kWh      3%   100%  paused   snow
+    2027-02-28  19.0 kWh  20.0 kWh     95%   100%  good     counted, recovery
+
+Output is a share of what was expected, and light is a share of a clear sky's. A share of nothing is "-". A day is *counted* if the summary's figures cover it. *Notice* marks the last day that the latest notice listed, and *recovery* the day that ended that episode. A paused day has its reason. An unknown or rejected site, a damaged history, or a bad or future `--from` exits with 2.
 
 ## Its files
 All dates and hours are in local standard time, all year round. example/ has a sample of each file.
 
-**settings.json** has the installer's `company`, `email`, `phone` and `utc_offset_hours`. It may have a `summary_hour` (7 by default), and a `policy` with any of these:
+**settings.json** has the installer's `company`, `email`, `phone` and `utc_offset_hours`. It may have a `summary_hour` (7 by default), `pauses` (see below), and a `policy` with any of these:
 
 | Field | Default | Meaning |
 |-|-|-|
 | `cloud_percent` | 80 | A day is *cloudy* if the sensor measured less than this share of a clear sky's light |
 | `dark_below_wh` | 100 | Otherwise it's *dark*, and also set aside, if it expects less energy than this |
-| `shortfall_percent` | 70 | Any other day is clear. It's *short* below this share of its expected energy, or else *good* |
+| `shortfall_percent` | 70 | Any other day is clear, unless it's set aside as described below. It's *short* below this share of its expected energy, or else *good* |
 | `recovery_percent` | 85 | A good day is a *recovery* if it produced at least this share of what its measured light should have given. `shortfall_percent` is used instead if it's higher |
 | `short_days`, `clear_days` | 5, 7 | A notice takes 5 short days among the latest 7 clear ones, including the very latest |
 | `recent_days` | 45 | Days this old or older don't count |
@@ -40,6 +54,18 @@ A roof may get its sun in just a few hours, so cloud is also weighed hour by hou
 A recovery after the days in a notice ends the episode, and the count starts again from nothing. What a day's light should have given is its expected energy, times its measured light, over a clear sky's light, on bright and dull days alike. A good day that isn't a recovery still counts as a clear day, but the episode goes on, and the summary still shows its notice.
 
 Verdicts follow the present policy, but a day is only a recovery if it also was one under the policy in force when its log was read. So a stricter policy may undo a recovery, and a looser one makes no new one, unless the log is replaced or touched. There's one limit: days that were saved by a release without `recovery_percent` are judged under the present policy alone, so loosening it can make one of those a recovery, and send a second notice.
+
+**Pauses** are for snow, roof work and other causes that the installer already knows of. `pauses` is a list of these:
+
+    {"from": "2027-01-04", "through": "2027-01-17", "reason": "snow", "sites": ["elm-12", "oak-7"]}
+
+Both dates are included, and may be past or future. A pause covers at most 200 days, and its reason is one line of text. Without `sites` it covers every site, and an empty list is refused. A wrong pause gets the settings refused, with its place in the list, where `pauses[0]` is the first. A name that isn't exactly a site's is a problem, which `check`, `once` and the mailed summary report, and that pause still covers its other sites.
+
+A day in a pause that would be short is *paused* instead, and set aside. Every other verdict stands, so a good day in a pause still counts, and may be a recovery. Short days on either side of a pause count together, and a notice that's due goes out even during one. It never shows a reason, but it says that days with a known cause were left out, if a paused day lies between its first and last days.
+
+A pause also covers days that have already been read, and removing it brings them back. So keep a pause until its days are no longer recent, or they may bring a notice after all. Neither change ends an episode. `watch` takes up pauses on SIGHUP.
+
+The summary says "notice held: REASON" if no notice is due, but one would be without any pauses, with the latest paused day's reason. It says "paused through DATE: REASON" if a pause covers today. Neither makes a site one to look at. Where several pauses cover a date, the one that ends last is shown, or the first listed on a tie.
 
 **sites/SITE.json** has the `owner`, their `email`, `latitude`, `longitude` (west is negative), `tilt`, `azimuth` (180 is south), `peak_watts` and `shading`. It may have `losses_percent` (20 by default), for heat, dirt, wiring and the inverter. `shading` has one row, or one for each month, of 24 fractions. The first is for the hour from midnight, and 1 is full shade.
 
@@ -67,6 +93,13 @@ A reading below -50, in either column, is taken for a logger's code for a missin
 - No notice is due about a history that has just been marked with one. Whatever logs come later, another is only due if a good day lies between that notice's days and all of the new one's.
 - An array that stays below `recovery_percent`, or below `shortfall_percent`, of what each day's total light should have given gets no second notice, whatever the weather.
 
+**Pauses**
+- A site goes by just the pauses that name it exactly or have no `sites`, and each includes both of its dates.
+- A day is paused just if it's in a pause and would be short. Every other verdict stands. The only days in a pause that are counted, in a notice or among the latest clear days, are good ones.
+- Adding or lengthening a pause never makes a notice due that wasn't. What's proved above of a second notice holds however the pauses change.
+- A site's row in the summary has the remark "notice held" whenever its history can be used, no notice is due, and one would be without any pauses. Which reason it gives, "paused through", and printing the remarks are only tested.
+- The row that `days` makes for a saved day has the verdict that notices go by, from that site's history, policy and pauses, and making the rows writes no file. Which dates get a row, the rest of the row and the layout are only tested.
+
 **Sending it**
 - A notice is only sent if it's due, and after it has been saved in the site's history. Sending only takes that record back if the outcome was "not sent". Reading that outcome from the relay's replies is only tested.
 - It's written from the days that are due, and addressed to that site's owner alone. Its wording and figures are only tested. The only other mail is the summary, which is addressed to the installer alone.
@@ -84,4 +117,4 @@ A reading below -50, in either column, is taken for a logger's code for a missin
 
 Checked at run time: a shading fraction outside zero to one is rejected as its file is loaded.
 
-Also only tested: the clear-sky model (against a published sun position and a second model, and not against real arrays), refusing a log that's cut off or has a stuck sensor, the local date, watching and signals. So is that no notice is repeated after a crash, a power cut, a full disk, a lost reply or two runs at once. test/ runs the built program, and needs Python 3 and openssl.
+Also only tested: refusing a wrong pause, reporting a name in one that isn't a site's, the clear-sky model (against a published sun position and a second model, and not against real arrays), refusing a log that's cut off or has a stuck sensor, the local date, watching and signals. So is that no notice is repeated after a crash, a power cut, a full disk, a lost reply or two runs at once. test/ runs the built program, and needs Python 3 and openssl.

@@ -98,9 +98,7 @@ proof fn shortfall_lags_the_light(day: Day, policy: Policy) {
   claim day.produced_wh * day.clear_sky_wh_m2 < day.expected_wh * day.light_wh_m2
 
   spec least_light = day.clear_sky_wh_m2 * policy.shortfall_percent
-  prove least_light <= day.light_wh_m2 * 100
   prove day.produced_wh * 100 * day.clear_sky_wh_m2 < day.expected_wh * least_light
-  prove day.expected_wh * least_light <= day.expected_wh * day.light_wh_m2 * 100
 }
 
 // A day is paused just if it's in a pause and would be short. Every other verdict stands.

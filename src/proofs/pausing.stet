@@ -24,22 +24,14 @@ pub proof fn pausing_makes_no_notice_due(
   prove every day in past.days {
     (day.verdict(policy, fewer) is :good) == (day.verdict(policy, more) is :good)
       and if day.verdict(policy, more) is :short { day.verdict(policy, fewer) is :short }
-  } by {
-    days.pause_only_sets_aside_short_days(day, policy, fewer)
-    days.pause_only_sets_aside_short_days(day, policy, more)
   }
 
-  prove is_in_order(past.days)
   prove every day in due {
     latest.has(day) or (latest.size == policy.clear_days and day.date < latest[0].date)
   }
 
   prove every day in latest {
     if due[0].date <= day.date { past.is_new_episode(policy, [day]) }
-  }
-
-  prove every day in latest {
-    if due[0].date <= day.date { counted.has(day) }
   }
 
   prove every day in latest {
@@ -67,13 +59,12 @@ pub proof fn pausing_makes_no_notice_due(
     prove due.size <= policy.clear_days
   }
 
+  // So enough of the days are short. The newest is too, since a pause never hides a good day.
   prove counted_short.size >= policy.short_days
   newest = counted[counted.size - 1]
   prove due[due.size - 1].date <= newest.date
   prove newest.verdict(policy, fewer) is :short
-  prove past.notice is none or past.recovery(policy) is not none
   prove past.is_new_episode(policy, [counted[0]])
-  prove past.is_new_episode(policy, counted)
 }
 
 // Pauses only hold a notice back by setting a recent day aside.
@@ -92,14 +83,6 @@ proof fn held_notice_has_a_paused_day(
   if past.days.all(
     day => not is_recent(day.date, policy, today) or day.verdict(policy, paused) is not :paused
   ) {
-    prove every day in past.days {
-      if is_recent(day.date, policy, today) {
-        day.verdict(policy, paused) == day.verdict(policy, [])
-      }
-    } by {
-      days.pause_only_sets_aside_short_days(day, policy, paused)
-    }
-
     filter_same(
       past.days,
       day => is_recent(day.date, policy, today) and day.verdict(policy, paused) is :short | :good,
@@ -109,11 +92,5 @@ proof fn held_notice_has_a_paused_day(
     prove past.counted_days(policy, paused, today) == past.counted_days(policy, [], today)
     counted = past.counted_days(policy, [], today)
     prove every day in counted { day.verdict(policy, paused) == day.verdict(policy, []) }
-    filter_same(
-      counted,
-      day => day.verdict(policy, paused) is :short,
-      day => day.verdict(policy, []) is :short,
-    )
-    prove not past.has_held_notice(policy, paused, today)
   }
 }

@@ -97,8 +97,8 @@ A reading below -50, in either column, is taken for a logger's code for a missin
 - A site goes by just the pauses that name it exactly or have no `sites`, and each includes both of its dates.
 - A day is paused just if it's in a pause and would be short. Every other verdict stands. The only days in a pause that are counted, in a notice or among the latest clear days, are good ones.
 - Adding or lengthening a pause never makes a notice due that wasn't. What's proved above of a second notice holds however the pauses change.
-- A site's row in the summary has the remark "notice held" whenever its history can be used, no notice is due, and one would be without any pauses. Which reason it gives, "paused through", and printing the remarks are only tested.
-- The row that `days` makes for a saved day has the verdict that notices go by, from that site's history, policy and pauses, and making the rows writes no file. Which dates get a row, the rest of the row and the layout are only tested.
+- A site's row in the summary has the remark "notice held" whenever its history can be used, no notice is due, and one would be without any pauses. Which reason it gives, "paused through", and getting the remarks into the table are only tested.
+- The row that `days` makes for a saved day has the verdict that notices go by, from that site's history, policy and pauses, and making the rows writes no file. Which dates get a row, each verdict's wording, the rest of the row and the layout are only tested.
 
 **Sending it**
 - A notice is only sent if it's due, and after it has been saved in the site's history. Sending only takes that record back if the outcome was "not sent". Reading that outcome from the relay's replies is only tested.

@@ -20,7 +20,11 @@ pub data Settings {
 
 pub Settings is Json
 
-pub fn Settings.pauses_for(self, site_id: Str) -> List<Span> { pauses.for_site(@pauses, site_id) }
+pub fn Settings.pauses_for(self, site_id: Str) -> List<Span> {
+  claim result == pauses.for_site(@pauses, site_id)
+
+  pauses.for_site(@pauses, site_id)
+}
 
 // Returns a moment whose date and time in UTC are those of `now` in local standard time.
 fn Settings.local(self, now: Moment) -> Moment {

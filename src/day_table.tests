@@ -1,4 +1,4 @@
-import ./days { Day, Policy }
+import ./days { Day, Policy, Verdict }
 import ./samples { on }
 
 fn figures(produced_wh: Int, expected_wh: Int, light_wh_m2: Int, clear_sky_wh_m2: Int) -> Text {
@@ -14,4 +14,9 @@ test "a share of nothing is a dash" {
 
 test "figures are rounded to the nearest" {
   expect figures(12_360, 20_040, 7780, 5000) == "12.4 kWh | 20.0 kWh | 62% | 156% | too bright"
+}
+
+test "each verdict is shown by its own name" {
+  verdict = each(Verdict.all)
+  expect words(verdict) == verdict.name.replace("_", " ")
 }

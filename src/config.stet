@@ -21,7 +21,7 @@ pub data Settings {
 pub Settings is Json
 
 pub fn Settings.pauses_for(self, site_id: Str) -> List<Span> {
-  claim result == pauses.for_site(@pauses, site_id)
+  claim pauses.are_just_for_site(result, @pauses, site_id)
 
   pauses.for_site(@pauses, site_id)
 }

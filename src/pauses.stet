@@ -32,18 +32,21 @@ spec fn Pause.has_span(self, span: Span) -> Bool {
   span.from == @from and span.through == @through and span.reason == @reason
 }
 
+// Whether no other site's pause is among the spans, and none of this site's is missing.
+pub spec fn are_just_for_site(spans: [Span], listed: [Pause], site_id: Str) -> Bool {
+  (every span in spans {
+    any pause in listed { pause.is_for(site_id) and pause.has_span(span) }
+  })
+    and every pause in listed {
+      if pause.is_for(site_id) {
+        any span in spans { pause.has_span(span) }
+      }
+    }
+}
+
 // Returns the pauses that cover a site, in the order that they're listed.
 pub fn for_site(listed: [Pause], site_id: Str) -> List<Span> {
-  // No other site's pause is among them, and none of this site's is missing.
-  claim every span in result {
-    any pause in listed { pause.is_for(site_id) and pause.has_span(span) }
-  }
-
-  claim every pause in listed {
-    if pause.is_for(site_id) {
-      any span in result { pause.has_span(span) }
-    }
-  }
+  claim are_just_for_site(result, listed, site_id)
 
   listed.filter_map(pause => {
     if pause.sites is some(ids) and not ids.any(id => id == site_id) { return none }

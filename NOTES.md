@@ -1,5 +1,9 @@
 # Notes
 
+## Open questions
+- Should a change of policy reach a forgotten day? A stricter policy can undo a recovery, but only by looking at its figures, and those have to go. So for now a day is judged for the last time as it's forgotten, under the policy then in force. Rule 8 goes by that policy for such a day.
+- Should a log that's too old when it arrives be able to end an episode? It's skipped, as `keep_days` asks. If it was the only recovery, the episode goes on, the summary still shows its notice, and the owner isn't told of a later fault.
+
 ## Rules that must always hold
 1. A day whose measured irradiance is below the cloud threshold never counts as a shortfall, or as a clear day.
 2. An owner is notified at most once per episode, and again only after the system has recovered on a clear day.
@@ -9,31 +13,37 @@
 6. A log that's damaged or only partly uploaded never counts against a system.
 7. The installer's summary has every site in it.
 8. An array that stays below `recovery_percent` of what its light should have given gets no second notice, whatever the weather.
-9. Loosening the policy never makes a recovery of a day that wasn't one when it was read. README.md gives the limit for older histories.
+9. Loosening the policy never makes a recovery of a day that wasn't one when it was read, even if it's forgotten and read again. README.md gives the limit for older histories.
 10. One site's logs and notices never count for another.
 11. Adding or lengthening a pause never makes a notice due that wasn't, and no change to the pauses brings a second notice in one episode.
 12. A paused day never counts against a system, and the summary shows every notice that pauses hold back.
 13. `days` shows the verdicts that notices go by.
+14. A recent day is never forgotten, and nor is a site's newest.
+15. Once a day is forgotten, none of its figures is left in the state folder.
+16. Forgetting days never ends an episode or reopens one, and never changes whether a notice is due.
 
 ## Other rules
-- Logs are never moved or changed, and may be deleted once they've been read. Subfolders, hidden files and names that don't end in .csv are ignored, and symbolic links are rejected.
+- Logs are never moved or changed, and may be deleted once they've been read, though a forgotten day can then never come back. Subfolders, hidden files and names that don't end in .csv are ignored, and symbolic links are rejected.
 - A log is rejected if an hour is missing or repeated, its date is in the future, it's over 1 MiB, or a reading is impossible: below -50, over 2,000 Wh/m², or over twice the array's rating.
 - A log is also rejected if its sensor reads the same, above zero, in all 24 hours, or reads over 25 Wh/m² in an hour of the night. The hour before sunrise's and the one after sunset's don't count as night, so a logger's clock may be an hour out. Cloud is matched to the array's hours by the clock that best fits the day's light.
 - The limits on a sensor haven't been tried on real ones, and one that's wrong only by day, with a believable total, passes. If it reads 40% high, a sound array is short on dull days. If it reads low, as a dirty one does, every day is cloudy, and the summary says "ok" until the last clear day is `recent_days` old.
 - A log has to end with a line ending, unless its last row is for an hour of the night.
-- A new log for a date replaces the old one, unless it's rejected. Rejected logs, and those of an unknown site, are tried again and listed in each mailed summary until they're mended or removed.
-- A day keeps the expectation that it was read with. After correcting a site's file, touch its logs to have them read again. A change of a log's mode or owner doesn't do that. A log that's touched, or copied without its time, is judged against the site's present file, so if the array has been enlarged since, its owner may get a false notice.
+- A new log for a date replaces the old one, unless it's rejected. Rejected logs, and those of an unknown site, are tried again and listed in each mailed summary until they're mended or removed, or until a loaded site's are `keep_days` old.
+- A day keeps the expectation that it was read with. After correcting a site's file, touch its logs to have them read again. A change of a log's mode or owner doesn't do that. A log that's touched, copied without its time, or read again after its day was forgotten, is judged against the site's present file, so if the array has been enlarged since, its owner may get a false notice.
 - Settings with `shortfall_percent` above `cloud_percent` are refused, since they would blame haze on the array.
 - A dark day is never a recovery, since a dead array meets its target too.
 - A site whose file is rejected gets no notices, and the other sites carry on. A longitude more than four hours from the installer's time zone is rejected as a mistake.
 - A site is known by its file's name, and its history is the only record of its notice. So its owner may be notified again if it's renamed, or if its history is restored from a backup that was made before the notice.
-- A damaged history is reported and left alone, and its owner gets no notice until it's restored or removed. That includes one that has no days, has an unknown field, or lacks the day that its notice ended with. One that has lost only its notice, as an old backup has, can't be told from a sound one.
+- A damaged history is reported and left alone, and its owner gets no notice until it's restored or removed. That includes one that has no days, has an unknown field, or lacks the day that its notice ended with and doesn't say that it was forgotten. One that has lost only its notice, as an old backup has, can't be told from a sound one.
 - A day with no log counts neither way. The summary points out a site that has had none for three days.
 - The shortfall in a notice is the total over its short days.
 - A pause whose `sites` is null is refused, like one whose list is empty, and isn't taken to cover every site.
 - A site whose file is rejected is still a site that a pause may name. The summary says "paused through" for it too, and for one whose history is damaged.
 - Paused days aren't clear days, so a site that has no others gets "no recent clear day", and is one to look at.
 - A day is logged with the verdict that it had when it was read. It isn't logged again when the pauses change.
+- A `keep_days` of null is the same as none.
+- `watch` also forgets days whenever else it looks at the whole upload folder, as when it tries something again. A site whose days can't be forgotten, as on a full disk or with a damaged history, is a problem, and is tried again after 15 minutes.
+- A new site whose logs are all `keep_days` old has "no logs yet".
 - A notice that wasn't sent stays due, unless a good day comes, a pause sets its days aside or they grow too old first. `watch` tries again after 15 minutes. If the relay refused it outright, it's tried again at the site's next log, the next summary or SIGHUP.
 - If the relay's last reply to a notice is lost, or the program dies at that moment, the notice isn't sent again. The summary tells the installer to call that owner.
 - If the relay fails before it has accepted the sender, the other notices wait for the next try. After any later failure they're still tried, and each may take two minutes if the relay stalls.

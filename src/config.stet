@@ -14,9 +14,12 @@ pub data Settings {
   phone: Label,
   utc_offset_hours: sun.UtcOffset,
   summary_hour: time.Hour = 7,
+  keep_days: Int? = none,  // A day that's this old or older is forgotten.
   policy: Policy = Policy {},
   pauses: List<Pause> = [],
 }
+  where (keep_days else policy.recent_days) >= policy.recent_days,
+    "keep_days can't be below recent_days"
 
 pub Settings is Json
 

@@ -1292,3 +1292,33 @@ test "days can run beside watch" with scenarios {
     expect becomes_true(5s, () => notices_to("ann") == 1)
   })
 }
+
+// Replaces the settings. `keep_days` is its JSON, and `policy` is the fields of the policy.
+fn set_keep_days(keep_days: Str, policy: Str = "") {
+  settings = settings_file.replace(`"short_days": 3, "clear_days": 4`, policy)
+  write_file(
+    "etc/settings.json",
+    settings.replace(`"policy"`, "\"keep_days\": {keep_days}, \"policy\""),
+  )
+}
+
+test "keep_days has to be a whole number, and at least recent_days" with scenarios {
+  with_two_sites(() => {
+    (keep_days, policy, exit_code) = each(
+      ("45", "", 0),
+      ("44", "", 2),
+      ("0", "", 2),
+      ("-60", "", 2),
+      ("45.5", "", 2),
+      (`"sixty"`, "", 2),
+      ("null", "", 0),
+      ("60", `"recent_days": 90`, 2),
+      ("90", `"recent_days": 90`, 0),
+      ("10", `"recent_days": 10`, 0),
+    )
+    set_keep_days(keep_days, policy)
+    result = run_command("check --config etc")
+    expect result.exit_code == exit_code
+    expect result.stderr.contains("keep_days") == (exit_code == 2)
+  })
+}

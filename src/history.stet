@@ -84,6 +84,12 @@ pub fn is_recent(date: time.Date, policy: Policy, today: time.Date) -> Bool {
   0 <= time.days_between(date, today) < policy.recent_days
 }
 
+pub fn is_too_old(date: time.Date, keep_days: Int, today: time.Date) -> Bool {
+  claim result == (today.day_number() - date.day_number() >= keep_days)
+
+  time.days_between(date, today) >= keep_days
+}
+
 spec fn is_in_order(list: [Day]) -> Bool {
   every i in 0..list.size {
     every j in 0..i { list[j].date < list[i].date }

@@ -10,6 +10,7 @@ import time
 import ./config { Config }
 import ./days { Day, Policy }
 import ./energy_log
+import ./history { is_too_old }
 import ./problems { Problems }
 import ./site { Site }
 import ./store { Store }
@@ -39,7 +40,7 @@ pub fn Intake.read_logs(self, selection: Selection, edit problems: Problems) -> 
     :just_written(names) => names.keys().sorted()
   }
 
-  by_site = group_by_site(file_names, edit problems)
+  by_site = @group_by_site(file_names, edit problems)
   for id, uploads in by_site {
     if not tasks.yield_now() { break }
     match @config.sites.get(id) {
@@ -56,7 +57,17 @@ pub fn Intake.read_logs(self, selection: Selection, edit problems: Problems) -> 
   by_site.keys()
 }
 
-fn group_by_site(file_names: [Text], edit problems: Problems) -> Map<Text, List<Upload>> {
+// A log that's too old to keep is only skipped for a loaded site, and is still a problem otherwise.
+fn Intake.skips(self, name: energy_log.Name) -> Bool {
+  keep_days = @config.settings.keep_days else return false
+  is_too_old(name.date, keep_days, @today) and @config.sites.get(name.site_id) is some(:loaded(_))
+}
+
+fn Intake.group_by_site(
+  self,
+  file_names: [Text],
+  edit problems: Problems,
+) -> Map<Text, List<Upload>> {
   claim every id, uploads in result {
     every upload in uploads { energy_log.is_named_for(upload.file_name, id) }
   }
@@ -65,6 +76,7 @@ fn group_by_site(file_names: [Text], edit problems: Problems) -> Map<Text, List<
   for file_name in file_names {
     if not energy_log.is_log(file_name) { continue }
     if energy_log.parse_name(file_name) is some(name) {
+      if @skips(name) { continue }
       by_site.get_or_insert(name.site_id, []).push(Upload { file_name, date: name.date })
     } else {
       problems.add("log rejected", file_name, "its name isn't SITE_YYYY-MM-DD.csv")

@@ -1322,3 +1322,57 @@ test "keep_days has to be a whole number, and at least recent_days" with scenari
     expect result.stderr.contains("keep_days") == (exit_code == 2)
   })
 }
+
+fn log_path(id: Str, age: Int) -> Text { "uploads/{id}_{days_ago(age)}.csv" }
+
+// Uploads logs that have a clear sky's light. `produced` is given the energy that's expected.
+fn upload_days(id: Str, first: Int, last: Int, produced: fn(Int) -> Int) {
+  array = site.parse(site_file(id), -7.0)
+  for age in last..=first {
+    light_wh_m2 = site.whole_watt_hours(array.clear_sky_light(-7.0, days_ago(age)).sum())
+    produced_wh = produced(array.expected_wh(-7.0, days_ago(age)))
+    write_file(log_path(id, age), log_file(produced_wh, light_wh_m2))
+  }
+}
+
+test "a new site's old logs are skipped, and the rest may bring a notice" with scenarios {
+  with_two_sites(() => {
+    set_keep_days("45")
+    upload_days("ann", 50, 40, expected => expected - 10_000)
+    result = run_once()
+    expect result.exit_code == 0 and result.stderr.count("day classified") == 5
+    expect notices_to("ann") == 1
+    letter = copy mail_to("ann@example.com")[0]
+    expect letter.contains("short by 50.0 kWh")
+    for age in 40..=50 {
+      expect result.stderr.contains("{days_ago(age)}") == (age < 45)
+      expect letter.contains("\n{days_ago(age)} ") == (age < 45)
+    }
+  })
+}
+
+test "an old log is still a problem if its site isn't loaded" with scenarios {
+  with_two_sites(() => {
+    set_keep_days("45")
+    write_file("etc/sites/bo.json", "")
+    for id in ["ann", "bo", "cy"] { write_file(log_path(id, 45), "nonsense") }
+    result = run_once()
+    expect result.exit_code == 1 and not result.stderr.contains("ann")
+    expect result.stderr.contains(`logs not read subject="bo"`)
+    expect result.stderr.contains(`logs not read subject="cy"`)
+  })
+}
+
+test "watch says nothing of an old log that arrives" with scenarios {
+  with_two_sites(() => {
+    set_keep_days("45")
+    process = start_watching()
+    wait(1m)
+    before = process.stderr()
+    write_file("state/sites/bo.json", "\{")
+    upload_days("ann", 45, 45, _ => 20_000)
+    for id in ["ann", "bo"] { write_file(log_path(id, 46), "nonsense") }
+    wait(1m)
+    expect process.stderr() == before and read_file("state/sites/ann.json") is none
+  })
+}

@@ -1,7 +1,7 @@
 // One site's days and its latest notice, which together say whether its owner is due a notice.
 //
 // Episodes aren't stored. They're worked out from the days, so logs may come late, twice or in any
-// order.
+// order. Only when its days are forgotten does the notice keep what they said of its episode.
 import json { Json }
 import time
 import ./days { Day, Policy }
@@ -12,7 +12,17 @@ part proofs/episodes, proofs/pausing
 // A notice is unconfirmed from just before the relay can accept it, until the relay says it has.
 pub type Delivery = unconfirmed | sent
 
-pub data Notice { last_day_counted: time.Date, date: time.Date, delivery: Delivery }
+// What the forgotten days said of a notice's episode. It has none of their figures.
+pub type Forgotten = no_recovery | recovery(time.Date)
+
+pub data Notice {
+  last_day_counted: time.Date,
+  date: time.Date,
+  delivery: Delivery,
+  forgotten: Forgotten? = none,  // This is none until the last day counted is forgotten.
+}
+  where not (forgotten is some(:recovery(recovered)) and recovered <= last_day_counted),
+    "a recovery comes after its notice's days"
 
 pub type History { pub readonly days: List<Day> = [], pub readonly notice: Notice? = none }
   // No date is counted twice.
@@ -22,11 +32,12 @@ pub History is Json { is_saved = true }
 
 pub fn History.new() -> History { History {} }
 
-// Whether this program could have saved the history. It saves none before the first day, and never
-// drops a date.
+// Whether this program could have saved the history. It saves none before the first day, always
+// keeps the newest, and says so if it has forgotten the last day of the notice.
 pub fn History.is_whole(self) -> Bool {
-  notice = @notice else return not @days.is_empty()
-  @days.any(day => day.date == notice.last_day_counted)
+  if @days.is_empty() { return false }
+  notice = @notice else return true
+  notice.forgotten is not none or @days.any(day => day.date == notice.last_day_counted)
 }
 
 pub spec fn History.has_dates_of(self, earlier: History) -> Bool {
@@ -63,10 +74,21 @@ spec fn History.shows_recovery(self, policy: Policy, day: Day) -> Bool {
   @notice is some(notice) and notice.last_day_counted < day.date and day.is_recovery(policy)
 }
 
-// Returns the first recovery since the days that the latest notice was about.
+fn History.forgotten_recovery(self) -> time.Date? {
+  some(:recovery(date)) = (try @notice).forgotten else return none
+  date
+}
+
+// Returns the first recovery since the days that the latest notice was about. One that has been
+// forgotten can't be judged again, so it stands.
 pub fn History.recovery(self, policy: Policy) -> time.Date? {
-  claim (result is not none) == any day in @days { @shows_recovery(policy, day) }
-  claim if result is some(date) {
+  claim if @forgotten_recovery() is some(date) {
+    result == date
+  } else {
+    (result is not none) == any day in @days { @shows_recovery(policy, day) }
+  }
+
+  claim if @forgotten_recovery() is none and result is some(date) {
     (any day in @days { day.date == date and @shows_recovery(policy, day) })
       and every day in @days {
         if @shows_recovery(policy, day) { date <= day.date }
@@ -74,6 +96,7 @@ pub fn History.recovery(self, policy: Policy) -> time.Date? {
   }
 
   prove is_in_order(@days)
+  if @forgotten_recovery() is some(date) { return date }
   notice = try @notice
   @days.first_where(day => day.date > notice.last_day_counted and day.is_recovery(policy))?.date
 }
@@ -88,6 +111,28 @@ pub fn is_too_old(date: time.Date, keep_days: Int, today: time.Date) -> Bool {
   claim result == (today.day_number() - date.day_number() >= keep_days)
 
   time.days_between(date, today) >= keep_days
+}
+
+// Returns the history without the days that are too old, though the newest always stays.
+pub fn History.without_old_days(self, keep_days: Int, policy: Policy, today: time.Date) -> History {
+  newest = @days.last() else return self
+  first_kept =
+    (@days.first_where(day => not is_too_old(day.date, keep_days, today)) else newest).date
+  History {
+    days: @days.filter(day => day.date >= first_kept),
+    notice: @notice_keeping_episode(first_kept, policy),
+  }
+}
+
+// Returns the notice, with what the days before `first_kept` say of its episode.
+fn History.notice_keeping_episode(self, first_kept: time.Date, policy: Policy) -> Notice? {
+  notice = try @notice
+  if notice.last_day_counted >= first_kept or @forgotten_recovery() is not none { return notice }
+  if @recovery(policy) is some(date) and date < first_kept {
+    return Notice { ..notice, forgotten: :recovery(date) }
+  }
+
+  Notice { ..notice, forgotten: :no_recovery }
 }
 
 spec fn is_in_order(list: [Day]) -> Bool {
@@ -151,6 +196,10 @@ pub fn History.counted_days(self, policy: Policy, paused: [Span], today: time.Da
 // the last notice's days and all of these.
 pub spec fn History.is_new_episode(self, policy: Policy, counted: [Day]) -> Bool {
   notice = @notice else return true
+  if @forgotten_recovery() is some(date) {
+    return every day in counted { date < day.date }
+  }
+
   any good in @days {
     good.is_recovery(policy)
       and notice.last_day_counted < good.date

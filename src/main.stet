@@ -9,6 +9,7 @@ import time
 import ./config
 import ./daemon
 import ./day_table
+import ./forgetting
 import ./intake
 import ./monitor { Monitor }
 import ./notices
@@ -16,11 +17,17 @@ import ./relay { Login, Relay, Security }
 import ./store { Store }
 import ./summary
 
-// A history has just two writers, whose claims say what they keep, and nothing else writes a file.
-claim never uses Store.save except [intake.Intake.read_site, notices.Notifier.notify]
+// A history has just three writers, whose claims say what they keep, and nothing else writes a
+// file.
+claim never uses Store.save except [
+  intake.Intake.read_site,
+  forgetting.forget_site,
+  notices.Notifier.notify,
+]
+
 claim never uses files except [files.read, Store.lock, Store.save, Store.save_last_summary]
 
-// Neither of them runs until other runs have been locked out.
+// None of them runs until other runs have been locked out.
 claim before Monitor.run_round(_, _) { Store.lock returned _ }
 claim never uses Store.save except [Monitor.run_round]
 

@@ -3,9 +3,9 @@ import json
 import tasks
 import time
 import server/scenarios {
-  Checkpoint, CommandResult, HostProcess, OutgoingCall, becomes_true, mail_relay_address,
-  move_clock, read_file, remove_file, run_command, set_disk_fault, set_peer, start_command, wait,
-  write_file,
+  Checkpoint, CommandResult, HostProcess, OutgoingCall, becomes_true, count_files_containing,
+  mail_relay_address, move_clock, read_file, remove_file, run_command, set_disk_fault, set_peer,
+  start_command, wait, write_file,
 }
 import ./days { Day, Verdict }
 import ./history { History }
@@ -1374,5 +1374,185 @@ test "watch says nothing of an old log that arrives" with scenarios {
     for id in ["ann", "bo"] { write_file(log_path(id, 46), "nonsense") }
     wait(1m)
     expect process.stderr() == before and read_file("state/sites/ann.json") is none
+  })
+}
+
+fn all_rows(id: Str) -> List<Text> { day_rows("{id} --from {days_ago(400)}") }
+fn first_row_is(id: Str, age: Int) -> Bool { all_rows(id)[0].starts_with("{days_ago(age)}") }
+
+// Reads days 62 to 1, and then sets `keep_days` to 60. Only day 60 has 19,876 Wh.
+fn read_62_days() {
+  set_policy("")
+  upload_days("ann", 62, 1, _ => 20_000)
+  upload_days("ann", 60, 60, _ => 19_876)
+  expect run_once().stderr.count("day classified") == 62
+  set_keep_days("60")
+}
+
+test "once forgets the old days, and leaves their logs" with scenarios {
+  with_two_sites(() => {
+    read_62_days()
+    summary = printed_summary()
+    expect run_command("check --config etc").exit_code == 0
+    expect all_rows("ann").size == 63 and count_files_containing("19876") == 1
+
+    expect run_once() == CommandResult {}
+    expect all_rows("ann").size == 60 and first_row_is("ann", 59)
+    expect count_files_containing("19876") == 0 and printed_summary() == summary
+    for age in 1..=62 { expect read_file(log_path("ann", age)) is not none }
+    expect read_file("state/sites/bo.json") is none
+  })
+}
+
+test "a forgotten day's log is skipped, even if it's touched or damaged" with scenarios {
+  with_two_sites(() => {
+    read_62_days()
+    _ = run_once()
+    upload_days("ann", 61, 61, _ => 20_000)
+    write_file(log_path("ann", 70), "nonsense")
+    expect run_once() == CommandResult {}
+
+    write_file(log_path("ann", 59), "nonsense")
+    result = run_once()
+    expect result.exit_code == 1 and result.stderr.count("log rejected") == 1
+  })
+}
+
+test "raising or removing keep_days has the logs read again" with scenarios {
+  with_two_sites(() => {
+    read_62_days()
+    _ = run_once()
+    oldest = each(61, 62)
+    if oldest == 61 { set_keep_days("62") } else { set_policy("") }
+    logged = run_once().stderr
+    expect logged.count("day classified") == oldest - 59 and all_rows("ann").size == oldest + 1
+    for age in 60..=oldest {
+      expect logged.contains("date=\"{days_ago(age)}\" verdict=\"good\"")
+    }
+  })
+}
+
+test "a silent site keeps its newest day, until it has a newer one" with scenarios {
+  with_two_sites(() => {
+    upload_days("ann", 100, 98, _ => 20_000)
+    _ = run_once()
+    set_keep_days("60")
+    expect run_once() == CommandResult {}
+    expect first_row_is("ann", 98) and all_rows("ann").count(row => row.ends_with("no log")) == 98
+    expect run_days("ann").stdout.contains("Status: no recent clear day; no log for 98 days\n")
+
+    upload_days("ann", 1, 1, _ => 20_000)
+    expect run_once().exit_code == 0 and all_rows("ann").size == 2
+    expect run_days("ann").stdout.contains("Status: ok\n")
+  })
+}
+
+test "SIGHUP forgets days, but not of a site that's damaged or isn't loaded" with scenarios {
+  with_two_sites(() => {
+    for id in ["ann", "bo", "cy", "di"] {
+      write_file("etc/sites/{id}.json", site_file(id))
+      save_days(id, 62, 1, 20_000)
+    }
+
+    process = start_watching()
+    wait(1m)
+    whole = read_file("state/sites/ann.json") else panic("it has been saved")
+    half = whole.first_bytes(whole.size / 2)
+    write_file("state/sites/ann.json", half)
+    remove_file("etc/sites/bo.json")
+    write_file("etc/sites/cy.json", "")
+    set_keep_days("60")
+    process.signal(:hup)
+    expect becomes_true(5s, () => first_row_is("di", 59))
+    expect read_file("state/sites/ann.json") == "{half}"
+    expect read_file("state/sites/bo.json") == whole and read_file("state/sites/cy.json") == whole
+  })
+}
+
+test "watch forgets days as it starts and at each summary hour, with no relay" with scenarios {
+  with_two_sites(() => {
+    set_keep_days("60")
+    save_days("ann", 62, 1, 10_000)
+    save_days("bo", 62, 1, 20_000)
+    _ = mail_relay_address("smtp")
+    is_down = each(true, false)
+    if is_down { set_peer("smtp", :down) }
+    _ = start_watching()
+    expect becomes_true(5s, () => first_row_is("ann", 59) and first_row_is("bo", 59))
+    wait(29h + 1m)
+    expect first_row_is("ann", 58) and first_row_is("bo", 58)
+  })
+}
+
+test "days are forgotten even if the upload folder is gone" with scenarios {
+  with_two_sites(() => {
+    set_keep_days("60")
+    save_days("ann", 62, 1, 20_000)
+    result = run_command(command("once").replace("--uploads uploads", "--uploads nowhere"))
+    expect result.exit_code == 1 and first_row_is("ann", 59)
+  })
+}
+
+test "days that can't be forgotten are a problem, and watch tries again" with scenarios {
+  with_two_sites(() => {
+    set_keep_days("60")
+    save_days("ann", 62, 1, 20_000)
+    set_disk_fault(:full)
+    process = start_watching()
+    expect becomes_true(5s, () => process.stderr().contains(`days not forgotten subject="ann"`))
+    set_disk_fault(:ok)
+    wait(16m)
+    expect first_row_is("ann", 59)
+  })
+}
+
+// Days 70 to 66 bring a notice at the time. Day 65 has this share of its expected energy, and day
+// 64 is short again. Then a `keep_days` of 45 forgets all but that one.
+fn forget_an_episode(day_65_percent: Int) {
+  set_policy("")
+  move_clock(24h * -63)
+  upload_days("ann", 70, 66, expected => expected / 2)
+  expect run_once().exit_code == 0 and notices_to("ann") == 1
+  upload_days("ann", 65, 65, expected => expected * day_65_percent / 100)
+  upload_days("ann", 64, 64, expected => expected / 2)
+  _ = run_once()
+
+  move_clock(24h * 63)
+  summary = printed_summary()
+  set_keep_days("45")
+  expect run_once().exit_code == 0 and first_row_is("ann", 64) and printed_summary() == summary
+}
+
+test "an episode goes on after its days are forgotten, unless one was a recovery" with scenarios {
+  with_two_sites(() => {
+    (percent, notices) = each((50, 1), (76, 1), (100, 2))
+    forget_an_episode(day_65_percent: percent)
+    upload_days("ann", 9, 5, expected => expected / 2)
+    for _ in 0..2 {
+      expect run_once().exit_code == 0 and notices_to("ann") == notices
+    }
+
+    expect first_row_is("ann", 9) and printed_summary().contains("owner notified")
+
+    upload_days("ann", 4, 0, expected => expected / 2)
+    expect run_once().exit_code == 0 and notices_to("ann") == notices
+  })
+}
+
+test "a later recovery ends an episode whose days are forgotten" with scenarios {
+  with_two_sites(() => {
+    forget_an_episode(day_65_percent: 50)
+    upload_days("ann", 6, 6, expected => expected)
+    upload_days("ann", 5, 1, expected => expected / 2)
+    expect run_once().exit_code == 0 and notices_to("ann") == 2
+  })
+}
+
+test "with keep_days, a history that has lost its notice's day is still damaged" with scenarios {
+  with_two_sites(() => {
+    damaged = older_history(13_000).replace(`counted":"2027`, `counted":"2026`)
+    write_file("state/sites/ann.json", damaged)
+    set_keep_days("10", `"recent_days": 10`)
+    expect run_once().exit_code == 1 and read_file("state/sites/ann.json") == damaged
   })
 }

@@ -1,8 +1,10 @@
-// One round of work, which reads the new logs, and sends the notices and the summary that are due.
+// One round of work, which reads the new logs, forgets old days, and sends the notices and the
+// summary that are due.
 import io
 import tasks
 import time
 import ./config { Config }
+import ./forgetting
 import ./intake { Intake, Selection }
 import ./letters
 import ./notices { Notifier }
@@ -41,6 +43,12 @@ pub fn Monitor.run_round(edit self, selection: Selection) -> Problems {
   uploaded = @read_logs(selection, edit problems) catch e {
     problems.add_temporary("logs not read", "uploads", "{e}")
     []
+  }
+
+  // A new log may have displaced a site's newest day. The mail comes later, since it may stall.
+  if selection is :whole_folder {
+    today = @config.settings.date_at(Clock.now())
+    forgetting.forget_old_days(@config, @store, today, edit problems)
   }
 
   @send_notices(

@@ -13,7 +13,9 @@ part proofs/episodes, proofs/pausing
 pub type Delivery = unconfirmed | sent
 
 // What the forgotten days said of a notice's episode. It has none of their figures.
-pub type Forgotten = no_recovery | recovery(time.Date)
+pub type Forgotten =
+  | no_recovery(log_stamps: Map<time.Date, Text>)  // of those that weren't one when they were read
+  | recovery(time.Date)
 
 pub data Notice {
   last_day_counted: time.Date,
@@ -79,6 +81,12 @@ fn History.forgotten_recovery(self) -> time.Date? {
   date
 }
 
+// Whether this log wasn't a recovery when it was read, and its day has been forgotten since.
+pub fn History.rules_out_recovery(self, date: time.Date, log_stamp: Str) -> Bool {
+  notice = @notice else return false
+  notice.forgotten is some(:no_recovery(log_stamps)) and log_stamps.get(date) == log_stamp
+}
+
 // Returns the first recovery since the days that the latest notice was about. One that has been
 // forgotten can't be judged again, so it stands.
 pub fn History.recovery(self, policy: Policy) -> time.Date? {
@@ -132,7 +140,14 @@ fn History.notice_keeping_episode(self, first_kept: time.Date, policy: Policy) -
     return Notice { ..notice, forgotten: :recovery(date) }
   }
 
-  Notice { ..notice, forgotten: :no_recovery }
+  var log_stamps = if notice.forgotten is some(:no_recovery(earlier)) { earlier } else { Map() }
+  for day in @days {
+    if notice.last_day_counted < day.date < first_kept and day.was_recovery != true {
+      log_stamps[day.date] = day.log_stamp
+    }
+  }
+
+  Notice { ..notice, forgotten: :no_recovery(log_stamps) }
 }
 
 spec fn is_in_order(list: [Day]) -> Bool {

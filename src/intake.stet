@@ -108,7 +108,7 @@ fn Intake.read_site(
       and every day in saved.days { loaded.days.has(day) or Intake.read_day returned day }
   }
 
-  claim before Intake.read_day(_, _, upload, _) { uploads.has(upload) }
+  claim before Intake.read_day(_, _, upload, _, _) { uploads.has(upload) }
 
   var history = @store.load(id), new_days = List<Day>()
   known = Map.of(history.days, day => (day.date, day))
@@ -120,7 +120,8 @@ fn Intake.read_site(
     stamp = "{file.size}@{file.modified}"
     if skips_unchanged and known.get(upload.date)?.log_stamp == stamp { continue }
 
-    day = @read_day(array, upload, stamp) catch e {
+    may_be_recovery = not history.rules_out_recovery(upload.date, stamp)
+    day = @read_day(array, upload, stamp, may_be_recovery) catch e {
       // A log that's still being written is read again when it's closed.
       is_open = @uploads.is_open_for_writing(upload.file_name) catch _ { none }
       if is_open != true { problems.add("log rejected", upload.file_name, "{e}") }
@@ -151,7 +152,7 @@ fn is_same_log(a: Day, b: Day) -> Bool {
   a.log_stamp == b.log_stamp and a.produced_wh == b.produced_wh and a.light_wh_m2 == b.light_wh_m2
 }
 
-fn Intake.read_day(self, array: Site, upload: Upload, stamp: Str) -> Day {
+fn Intake.read_day(self, array: Site, upload: Upload, stamp: Str, may_be_recovery: Bool) -> Day {
   spec offset = @config.settings.utc_offset_hours
 
   // A day has its log's totals, and is compared with its own date's sky and shade.
@@ -169,10 +170,11 @@ fn Intake.read_day(self, array: Site, upload: Upload, stamp: Str) -> Day {
 
   claim before io.Folder.read_text(_, name, _) { name == upload.file_name }
 
-  // It's a recovery now just if its figures make it one.
+  // It's a recovery now just if it may be one, and its figures make it one.
   claim if succeeds {
     result.is_recovery(@config.settings.policy)
-      == Day { ..result, was_recovery: none }.is_recovery(@config.settings.policy)
+      == (may_be_recovery
+        and Day { ..result, was_recovery: none }.is_recovery(@config.settings.policy))
   }
 
   // No later policy makes a recovery of a day that isn't one now.
@@ -197,7 +199,7 @@ fn Intake.read_day(self, array: Site, upload: Upload, stamp: Str) -> Day {
     cloud_loss_wh: array.part_of_expected_wh(utc_offset, upload.date, totals.cloud),
   }
 
-  Day { ..day, was_recovery: day.is_recovery(@config.settings.policy) }
+  Day { ..day, was_recovery: may_be_recovery and day.is_recovery(@config.settings.policy) }
 }
 
 fn log_verdict(id: Str, day: Day, verdict: days.Verdict) {

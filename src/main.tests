@@ -1556,3 +1556,44 @@ test "with keep_days, a history that has lost its notice's day is still damaged"
     expect run_once().exit_code == 1 and read_file("state/sites/ann.json") == damaged
   })
 }
+
+test "a looser policy makes no recovery of a forgotten day that's read again" with scenarios {
+  with_two_sites(() => {
+    forget_an_episode(day_65_percent: 76)
+    upload_days("ann", 5, 1, expected => expected / 2)
+    for keep_days in ["45", "90", "45", "90"] {
+      set_keep_days(keep_days, `"recovery_percent": 70`)
+      expect run_once().exit_code == 0 and notices_to("ann") == 1
+      expect first_row_is("ann", if keep_days == "90" { 70 } else { 5 })
+    }
+
+    // As with any day, a log that's touched is judged afresh.
+    upload_days("ann", 65, 65, expected => expected * 76 / 100)
+    expect run_once().exit_code == 0 and notices_to("ann") == 2
+  })
+}
+
+test "a log that was skipped may be a recovery once keep_days is raised" with scenarios {
+  with_two_sites(() => {
+    forget_an_episode(day_65_percent: 50)
+    age = each(65, 60)
+    upload_days("ann", age, age, expected => expected)
+    upload_days("ann", 5, 1, expected => expected / 2)
+    expect run_once().exit_code == 0 and notices_to("ann") == 1
+    set_keep_days("90")
+    expect run_once().exit_code == 0 and notices_to("ann") == 2
+  })
+}
+
+test "a forgotten recovery stands when its log is read again" with scenarios {
+  with_two_sites(() => {
+    forget_an_episode(day_65_percent: 100)
+
+    // The array has since been enlarged, so none of its old logs measures up.
+    write_file("etc/sites/ann.json", site_file("Ann").replace("4000", "8000"))
+    set_keep_days("90")
+    expect run_once().stderr.count(`verdict="short"`) == 6
+    expect all_rows("ann")[5].ends_with("recovery")
+    expect not printed_summary().contains("owner notified")
+  })
+}

@@ -43,6 +43,7 @@
 - A day is logged with the verdict that it had when it was read. It isn't logged again when the pauses change.
 - A `keep_days` of null is the same as none.
 - `watch` also forgets days whenever else it looks at the whole upload folder, as when it tries something again. A site whose days can't be forgotten, as on a full disk or with a damaged history, is a problem, and is tried again after 15 minutes.
+- With `keep_days`, the hidden files that a crash leaves in the state folder are removed, whichever site they're for, since they may hold figures.
 - A new site whose logs are all `keep_days` old has "no logs yet".
 - A notice that wasn't sent stays due, unless a good day comes, a pause sets its days aside or they grow too old first. `watch` tries again after 15 minutes. If the relay refused it outright, it's tried again at the site's next log, the next summary or SIGHUP.
 - If the relay's last reply to a notice is lost, or the program dies at that moment, the notice isn't sent again. The summary tells the installer to call that owner.

@@ -8,6 +8,10 @@ import ./store { Store }
 
 pub fn forget_old_days(loaded: Config, store: Store, today: time.Date, edit problems: Problems) {
   keep_days = loaded.settings.keep_days else return
+  store.remove_unfinished_saves() catch e {
+    problems.add_temporary("unfinished saves not removed", "state", "{e}")
+  }
+
   for id, entry in loaded.sites {
     if not tasks.yield_now() { return }
     if entry is not :loaded(_) { continue }

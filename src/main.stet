@@ -25,7 +25,13 @@ claim never uses Store.save except [
   notices.Notifier.notify,
 ]
 
-claim never uses files except [files.read, Store.lock, Store.save, Store.save_last_summary]
+claim never uses files except [
+  files.read,
+  Store.lock,
+  Store.save,
+  Store.save_last_summary,
+  Store.remove_unfinished_saves,
+]
 
 // None of them runs until other runs have been locked out.
 claim before Monitor.run_round(_, _) { Store.lock returned _ }

@@ -1597,3 +1597,39 @@ test "a forgotten recovery stands when its log is read again" with scenarios {
     expect not printed_summary().contains("owner notified")
   })
 }
+
+test "whatever fails while days are forgotten, the next run finishes the job" with scenarios {
+  with_two_sites(() => {
+    save_days("ann", 62, 61, 19_876)
+    save_days("ann", 5, 1, 10_000)
+    expect run_once().exit_code == 0 and notices_to("ann") == 1
+    set_keep_days("60")
+    _ = simulate(() => run_once())
+    expect run_once().exit_code == 0 and notices_to("ann") == 1
+    expect count_files_containing("19876") == 0 and all_rows("ann").size == 6
+  })
+}
+
+test "a save that was cut short leaves no old figures behind" with scenarios {
+  with_two_sites(() => {
+    upload_days("ann", 62, 62, _ => 19_876)
+    upload_days("ann", 61, 61, _ => 20_000)
+    _ = simulate(() => run_once())
+    set_keep_days("60")
+    expect run_once().exit_code == 0
+
+    // If only the older log could be read, that day is the site's newest.
+    saved = all_rows("ann").filter(row => not row.ends_with("no log"))
+    is_newest = saved.size == 1 and first_row_is("ann", 62)
+    expect count_files_containing("19876") == if is_newest { 1 } else { 0 }
+  })
+}
+
+test "no history is taken for an unfinished save, whatever its site's name" with scenarios {
+  with_two_sites(() => {
+    set_keep_days("60")
+    ids: List<Text> = ["tmp", "ann.tmp", "partial-tree-of-ann", "ann.json.05c570afb25af3dc.saving~"]
+    for id in ids { save_days(id, 62, 61, 19_876) }
+    expect run_once().exit_code == 0 and count_files_containing("19876") == ids.size
+  })
+}

@@ -1,5 +1,6 @@
 // The state folder, which has a file for each site's history, and one for the last summary's date.
 import error
+import file_changes
 import io
 import json
 import time
@@ -74,6 +75,12 @@ pub fn Store.save(self, site_id: Str, saved: History) {
   claim if succeeds { io.save returned _ }
 
   io.save(@file(site_id), json.encode(saved))
+}
+
+// A save that was cut short leaves a hidden file, with some of the history in it. No site's name
+// starts with a dot, so a history is never taken for one.
+pub fn Store.remove_unfinished_saves(self) {
+  if file_changes.remove_temps("{@folder}/sites") > 0 { io.sync("{@folder}/sites") }
 }
 
 // A damaged date reads as none, which only costs a second summary.

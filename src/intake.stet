@@ -110,6 +110,12 @@ fn Intake.read_site(
 
   claim before Intake.read_day(_, _, upload, _, _) { uploads.has(upload) }
 
+  // A log may be a recovery, unless it wasn't one before its day was forgotten.
+  claim before Intake.read_day(_, _, upload, stamp, may_be_recovery) {
+    last Store.load(_, id) returned loaded
+      and may_be_recovery == not loaded.rules_out_recovery(upload.date, stamp)
+  }
+
   var history = @store.load(id), new_days = List<Day>()
   known = Map.of(history.days, day => (day.date, day))
   for upload in uploads {

@@ -9,7 +9,6 @@ import time
 import ./config
 import ./daemon
 import ./day_table
-import ./forgetting
 import ./intake
 import ./monitor { Monitor }
 import ./notices
@@ -21,7 +20,7 @@ import ./summary
 // file.
 claim never uses Store.save except [
   intake.Intake.read_site,
-  forgetting.forget_site,
+  Monitor.forget_site,
   notices.Notifier.notify,
 ]
 
@@ -36,6 +35,9 @@ claim never uses files except [
 // None of them runs until other runs have been locked out.
 claim before Monitor.run_round(_, _) { Store.lock returned _ }
 claim never uses Store.save except [Monitor.run_round]
+
+// Days are only forgotten as the settings say.
+claim never uses Monitor.forget_site except [Monitor.forget_old_days]
 
 // The only mail is a notice or the summary.
 claim never uses Relay.offer except [notices.Notifier.notify, Monitor.send_summary]

@@ -4,7 +4,6 @@ import io
 import tasks
 import time
 import ./config { Config }
-import ./forgetting
 import ./intake { Intake, Selection }
 import ./letters
 import ./notices { Notifier }
@@ -28,6 +27,8 @@ pub fn Monitor.run_round(edit self, selection: Selection) -> Problems {
     any Monitor.send_notices(_, site_ids, _) returned _ { site_ids == (old @config).sites.keys() }
   }
 
+  claim selection is not :whole_folder or Monitor.forget_old_days returned _
+
   var problems = Problems.new()
   if selection is :whole_folder {
     for id, entry in @config.sites {
@@ -46,10 +47,7 @@ pub fn Monitor.run_round(edit self, selection: Selection) -> Problems {
   }
 
   // A new log may have displaced a site's newest day. The mail comes later, since it may stall.
-  if selection is :whole_folder {
-    today = @config.settings.date_at(Clock.now())
-    forgetting.forget_old_days(@config, @store, today, edit problems)
-  }
+  if selection is :whole_folder { @forget_old_days(edit problems) }
 
   @send_notices(
     if selection is :whole_folder { @config.sites.keys() } else { uploaded },
@@ -75,6 +73,56 @@ fn Monitor.read_logs(self, selection: Selection, edit problems: Problems) -> Lis
 
 // Gives a signal the chance to arrive, and returns whether one has canceled the work.
 fn is_stopping() -> Bool { not tasks.yield_now() }
+
+fn Monitor.forget_old_days(self, edit problems: Problems) {
+  // Only a loaded site's days are forgotten, and by settings that keep every recent day.
+  claim before Monitor.forget_site(monitor, id, keep_days, _) {
+    @config.sites.get(id) is some(:loaded(_))
+      and @config.settings.keep_days == keep_days
+      and keep_days >= monitor.config.settings.policy.recent_days
+  }
+
+  // No site is passed over, unless the program is stopping.
+  claim @config.settings.keep_days is none
+    or is_stopping returned true
+    or every id, entry in @config.sites {
+      entry is not :loaded(_) or Monitor.forget_site(_, id) called
+    }
+
+  keep_days = @config.settings.keep_days else return
+  @store.remove_unfinished_saves() catch e {
+    problems.add_temporary("unfinished saves not removed", "state", "{e}")
+  }
+
+  today = @config.settings.date_at(Clock.now())
+  for id, entry in @config.sites {
+    if is_stopping() { return }
+    if entry is not :loaded(_) { continue }
+    @forget_site(id, keep_days, today) catch e {
+      problems.add_temporary("days not forgotten", id, "{e}")
+    }
+  }
+}
+
+fn Monitor.forget_site(self, id: Str, keep_days: Int, today: time.Date) {
+  claim before Store.save(_, saved_id, saved) {
+    saved_id == id
+      and last Store.load(_, id) returned was
+      and identical(saved, was.without_old_days(keep_days, @config.settings.policy, today))
+  }
+
+  // The history is saved unless it has nothing to forget.
+  claim if succeeds {
+    last Store.load(_, id) returned was
+      and (Store.save returned _ or every day in was.days {
+        today.day_number() - day.date.day_number() < keep_days or day == was.days.last()
+      })
+  }
+
+  was = @store.load(id)
+  kept = was.without_old_days(keep_days, @config.settings.policy, today)
+  if kept.days.size < was.days.size { @store.save(id, kept) }
+}
 
 spec fn is_looked_at(loaded: Config, id: Text) -> Bool {
   loaded.sites.get(id) is not some(:loaded(_)) or Notifier.notify(_, id) called

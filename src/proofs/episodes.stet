@@ -71,6 +71,23 @@ pub proof fn marked_is_not_due(
   require marked.days == was.days
 
   claim marked.notice_due(policy, changed, today) is none
+
+  // Another would take a recent good day after the notice's last, which would have been counted.
+  counted = was.counted_days(policy, paused, today)
+  last = counted[counted.size - 1]
+  prove marked.forgotten_recovery() is none
+  prove every day in was.days {
+    if last.date < day.date and is_recent(day.date, policy, today) {
+      day.verdict(policy, paused) is not :good
+    }
+  }
+
+  if marked.notice_due(policy, changed, today) is some(again) {
+    prove is_recent(last.date, policy, today) and is_recent(again[0].date, policy, today)
+    prove any good in was.days {
+      good.is_recovery(policy) and last.date < good.date and good.date < again[0].date
+    }
+  }
 }
 
 // A fault that's never repaired gets one notice, whatever the weather. Such an array stays below a
@@ -81,7 +98,7 @@ pub proof fn lasting_fault_has_one_notice(
   paused: [Span],
   today: time.Date,
 ) {
-  require past.notice is not none
+  require past.notice is not none and past.forgotten_recovery() is none
   require every day in past.days {
     if past.notice is some(notice) and notice.last_day_counted < day.date {
       day.produced_wh * day.clear_sky_wh_m2 * 100
@@ -93,7 +110,7 @@ pub proof fn lasting_fault_has_one_notice(
 }
 
 // Whatever logs come later, and whatever the date or the policy is by then, a good day lies between
-// all the days of one notice and all those of the next.
+// all the days of one notice and all those of the next. If it's been forgotten, its date does.
 pub proof fn recovery_parts_notices(
   first: [Day],
   later: History,
@@ -101,14 +118,18 @@ pub proof fn recovery_parts_notices(
   paused: [Span],
   today: time.Date,
 ) {
-  require is_in_order(first) and later.has_notice_about(first)
+  require is_in_order(first) and later.notice is some(notice) and notice.ends_with(first)
 
   claim if later.notice_due(policy, paused, today) is some(second) {
-    any good in later.days {
-      good.verdict(policy, paused) is :good
-        and not good.is_below_cloud_threshold(policy)
-        and (every day in first { day.date < good.date })
-        and every day in second { good.date < day.date }
+    if later.forgotten_recovery() is some(date) {
+      (every day in first { day.date < date }) and every day in second { date < day.date }
+    } else {
+      any good in later.days {
+        good.verdict(policy, paused) is :good
+          and not good.is_below_cloud_threshold(policy)
+          and (every day in first { day.date < good.date })
+          and every day in second { good.date < day.date }
+      }
     }
   }
 }

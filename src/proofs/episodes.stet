@@ -55,7 +55,6 @@ pub proof fn lasting_fault_is_due(
   prove past.notice is none or past.recovery(policy) is not none
   prove every day in counted { past.is_new_episode(policy, [day]) }
   prove past.is_new_episode(policy, [counted[0]])
-  prove past.is_new_episode(policy, counted)
 }
 
 // No notice is due about a history that has just been marked with one, however the pauses change.

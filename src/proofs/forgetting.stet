@@ -22,15 +22,8 @@ pub proof fn forgetting_changes_no_notice(
   // The forgotten days come first, and none of them is recent.
   gone = past.days[..past.days.size - kept.days.size]
   prove is_in_order(past.days)
-  prove past.days == gone + kept.days
-  prove every day in gone { not kept.days.has(day) }
   filter_none(
     gone,
-    day => is_recent(day.date, policy, today) and day.verdict(policy, paused) is :short | :good,
-  )
-  filter_join(
-    gone,
-    kept.days,
     day => is_recent(day.date, policy, today) and day.verdict(policy, paused) is :short | :good,
   )
   prove kept.latest_clear_days(policy, paused, today)

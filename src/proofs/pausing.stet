@@ -64,7 +64,6 @@ pub proof fn pausing_makes_no_notice_due(
   newest = counted[counted.size - 1]
   prove due[due.size - 1].date <= newest.date
   prove newest.verdict(policy, fewer) is :short
-  prove past.is_new_episode(policy, [counted[0]])
 }
 
 // Pauses only hold a notice back by setting a recent day aside.
@@ -88,7 +87,6 @@ proof fn held_notice_has_a_paused_day(
       day => is_recent(day.date, policy, today) and day.verdict(policy, paused) is :short | :good,
       day => is_recent(day.date, policy, today) and day.verdict(policy, []) is :short | :good,
     )
-    prove past.latest_clear_days(policy, paused, today) == past.latest_clear_days(policy, [], today)
     prove past.counted_days(policy, paused, today) == past.counted_days(policy, [], today)
     counted = past.counted_days(policy, [], today)
     prove every day in counted { day.verdict(policy, paused) == day.verdict(policy, []) }

@@ -12,17 +12,17 @@ Build it with `stet release -o out/solar-notices`. Then, to try the example:
 | Command | What it does |
 |-|-|
 | `watch` | Keeps running, and reads each log as it arrives. It takes the same options as `once`. SIGHUP reloads the config, and SIGTERM stops it |
-| `once` | Reads the new logs, sends the mail that's due and exits, as from cron |
+| `once` | Reads the new logs, forgets old days, sends the mail that's due and exits, as from cron |
 | `summary` | Prints the summary. It can run beside `watch` |
 | `days SITE` | Prints one site's days. It takes the options of `summary` and `--from DATE`, changes nothing, and can run beside `watch` |
 | `check` | Says whether the settings and every site can be loaded, and reports any name in a pause that isn't a site's |
 
 `--security` is `starttls` (the default), `tls` or `plain`. To sign in to the relay, which needs TLS, set SMTP_USER and SMTP_PASSWORD. For a private certificate authority, set SSL_CERT_FILE.
 
-Each day's classification and each mail's outcome is logged to standard error. The exit code is 1 if `check` or `once` met a problem with a site, a name in a pause, a log or a mail, and 2 if the program couldn't do its work at all. Keep the state folder, since it's the only record of who has been notified.
+Each day's classification and each mail's outcome is logged to standard error. The exit code is 1 if `check` or `once` met a problem with a site, a name in a pause, a log, forgetting or a mail, and 2 if the program couldn't do its work at all. Keep the state folder, since it's the only record of who has been notified.
 
 ### A site's days
-`days SITE` prints the owner, their email and the site's status in the summary's words. Then comes a row for each recent date through today, or for each date since `--from`, but never for one before the site's first saved day.
+`days SITE` prints the owner, their email and the site's status in the summary's words. Then comes a row for each recent date through today, or for each date since `--from`, but never for one before the oldest day that's saved.
 
     Date        Produced  Expected  Output  Light  Verdict
     2027-02-24  10.0 kWh  20.0 kWh     50%   100%  short    counted, notice
@@ -36,7 +36,7 @@ Output is a share of what was expected, and light is a share of a clear sky's. A
 ## Its files
 All dates and hours are in local standard time, all year round. example/ has a sample of each file.
 
-**settings.json** has the installer's `company`, `email`, `phone` and `utc_offset_hours`. It may have a `summary_hour` (7 by default), `pauses` (see below), and a `policy` with any of these:
+**settings.json** has the installer's `company`, `email`, `phone` and `utc_offset_hours`. It may have a `summary_hour` (7 by default), `keep_days` and `pauses` (see below), and a `policy` with any of these:
 
 | Field | Default | Meaning |
 |-|-|-|
@@ -67,6 +67,14 @@ A pause also covers days that have already been read, and removing it brings the
 
 The summary says "notice held: REASON" if no notice is due, but one would be without any pauses, with the latest paused day's reason. It says "paused through DATE: REASON" if a pause covers today. Neither makes a site one to look at. Where several pauses cover a date, the one that ends last is shown, or the first listed on a tie.
 
+**`keep_days`** limits how long each household's figures are kept. It's a whole number, and the settings are refused if it's below `recent_days`. Without it, nothing is forgotten. With it, a day that's `keep_days` old or older is *forgotten*, and its energy and light figures leave the state folder. A site's newest day is always kept, however old, so that the summary can say how long the site has been silent.
+
+Days are forgotten at each `once`, and by `watch` when it starts, on SIGHUP and at each summary hour, even if there's no new log or the relay is down. `check`, `summary` and `days` show what's saved. A history that's damaged, or whose site is rejected or has no file, is left alone, so remove a former customer's yourself. The figures are also in the uploaded logs, in what's logged to standard error and in the mail, none of which the program removes.
+
+A loaded site's log whose date is `keep_days` old or older is skipped without a word, even if it's new, touched or damaged. If you raise or remove `keep_days`, the logs that are still in the folder, and no longer too old, are read again, against the site's present file.
+
+Forgetting doesn't end an episode or reopen one. A history keeps its latest notice's dates, and the date of the recovery that followed. That day is judged for the last time as it's forgotten, so no later policy or log undoes it. While an episode goes on, the history also keeps the date, size and time of each forgotten log since the notice, so that one that wasn't a recovery can't be read again as one. Earlier releases refuse settings that have `keep_days`, and take a history for damaged once its notice's days have been forgotten.
+
 **sites/SITE.json** has the `owner`, their `email`, `latitude`, `longitude` (west is negative), `tilt`, `azimuth` (180 is south), `peak_watts` and `shading`. It may have `losses_percent` (20 by default), for heat, dirt, wiring and the inverter. `shading` has one row, or one for each month, of 24 fractions. The first is for the hour from midnight, and 1 is full shade.
 
 **A log** is named SITE_YYYY-MM-DD.csv, and has one row for each hour from 0 to 23. The irradiance comes from a level, unshaded sensor.
@@ -85,13 +93,13 @@ A reading below -50, in either column, is taken for a logger's code for a missin
 - A day with every hour fully shaded expects zero energy. What any other day expects, and how much light a clear sky gives, is only tested.
 - A day is only saved if its log was accepted, and it has that log's totals and its own date's clear sky. Which logs are accepted, and adding them up, is only tested.
 - A recovery is a good day that has `recovery_percent`, and `shortfall_percent`, of what its light should have given. Every such day is one, unless it wasn't when its log was read.
-- A day that wasn't a recovery when its log was read isn't one under any later policy, apart from days saved by a release without `recovery_percent`. That a log is only judged afresh if it's replaced or touched is only tested.
+- A day that wasn't a recovery when its log was read isn't one under any later policy, apart from days saved by a release without `recovery_percent`. That a log is only judged afresh if it's replaced or touched is only tested, and so is that the rule holds for a forgotten day that's read again.
 
 **When a notice is due**
 - The count has the latest recent clear days since the last recovery, and leaves none out. A notice is due just when enough of those are short, the latest is, and the episode has had no notice.
 - So if every clear day since some date has been short, and enough of them are recent, a notice is due unless that episode has had one.
-- No notice is due about a history that has just been marked with one. Whatever logs come later, another is only due if a good day lies between that notice's days and all of the new one's.
-- An array that stays below `recovery_percent`, or below `shortfall_percent`, of what each day's total light should have given gets no second notice, whatever the weather.
+- No notice is due about a history that has just been marked with one. Whatever logs come later, another is only due if a good day, or the date of a forgotten recovery, lies between that notice's days and all of the new one's.
+- An array that stays below `recovery_percent`, or below `shortfall_percent`, of what each day's total light should have given gets no second notice, whatever the weather. A day that's been forgotten goes by the policy that was in force then.
 
 **Pauses**
 - A site goes by just the pauses that name it exactly or have no `sites`, and each includes both of its dates.
@@ -100,16 +108,21 @@ A reading below -50, in either column, is taken for a logger's code for a missin
 - A site's row in the summary has the remark "notice held" whenever its history can be used, no notice is due, and one would be without any pauses. Which reason it gives, "paused through", and getting the remarks into the table are only tested.
 - The row that `days` makes for a saved day has the verdict that notices go by, from that site's history, policy and pauses, and making the rows writes no file. Which dates get a row, each verdict's wording, the rest of the row and the layout are only tested.
 
+**Forgetting**
+- Forgetting takes just the days that are `keep_days` old or older out of a history, apart from the newest, and never a recent one. The others stay as they were.
+- Under the policy in force, it never changes whether a notice is due, which days that's about, or the date of the recovery. The latest notice stays, and a sound history is still sound.
+- A look at the whole upload folder tries each loaded site and no other, unless the program is stopping. Unless reading or saving fails, that site's history is saved without its old days. When `watch` takes such a look, skipping old logs, and that no figure is left anywhere else in the state folder, even after a crash, are only tested.
+
 **Sending it**
 - A notice is only sent if it's due, and after it has been saved in the site's history. Sending only takes that record back if the outcome was "not sent". Reading that outcome from the relay's replies is only tested.
 - It's written from the days that are due, and addressed to that site's owner alone. Its wording and figures are only tested. The only other mail is the summary, which is addressed to the installer alone.
 - A look at the whole upload folder goes on to try each loaded site for a notice, unless the program is stopping or the relay can't be used. A notice that's due is offered to the relay. If the history can be saved, and the relay doesn't confirm the notice, that's recorded as a problem. When `watch` takes such a look, and that problems reach the installer, is only tested.
 
 **Keeping the record**
-- Only reading logs and sending a notice write a history. Reading logs saves the notice that it loaded, and neither loses a date.
+- Only reading logs, forgetting and sending a notice write a history. Reading logs saves the notice that it loaded, and only forgetting loses a date.
 - A site's days only come from logs that have its exact name. Pairing that name with its file in sites/ is only tested.
 - A history's file has its site's exact name, so no two sites share one. On a disk that ignores case, names that differ only by case would, so don't keep the state folder on one.
-- A saved history reads back the same. A history only starts afresh if its file is missing, and a file that has no days, or lacks the last day of its notice, is refused.
+- A saved history reads back the same. A history only starts afresh if its file is missing, and a file that has no days, or lacks the last day of its notice and doesn't say that it was forgotten, is refused.
 - These proofs are about one read and write at a time, and can't see what else changes the state folder. Its lock is taken first, but that the lock stays held and keeps other runs out is only tested.
 
 **The summary**

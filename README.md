@@ -87,47 +87,51 @@ Forgetting doesn't end an episode or reopen one. A history keeps its latest noti
 A reading below -50, in either column, is taken for a logger's code for a missing reading, such as -99, and the log is rejected. One from -50 to 0 counts as zero. So a code in that range, such as -1, can't be told from a real reading, and the array may be blamed for those hours. Earlier releases accepted readings down to -100, and a day that was saved from such a log counts until a sound log replaces it or it's no longer recent.
 
 ## What's proved
+The proofs take today's date as given. Working it out is only tested, and a server's clock that's far ahead makes recent days old enough to forget. Some rules below are about a *sweep*, which is a look at the whole upload folder. When `once` and `watch` make one is only tested.
+
 **Days**
 - A day below the cloud threshold is never short or good, so it's never counted in a notice, and is never a recovery. Nor is a day that's too bright or partly cloudy.
 - An array whose output keeps pace with the day's total light is never short, and nor is one that only lost what cloud took. Working out what cloud took is only tested. One that produces nothing is never good.
 - A day with every hour fully shaded expects zero energy. What any other day expects, and how much light a clear sky gives, is only tested.
 - A day is only saved if its log was accepted, and it has that log's totals and its own date's clear sky. Which logs are accepted, and adding them up, is only tested.
-- A recovery is a good day that has `recovery_percent`, and `shortfall_percent`, of what its light should have given. Every such day is one, unless it wasn't when its log was read.
+- A recovery is a good day that has `recovery_percent`, and `shortfall_percent`, of what the day's total light should have given. Every such day is one, unless it wasn't when its log was read.
 - A day that wasn't a recovery when its log was read isn't one under any later policy, apart from days saved by a release without `recovery_percent`. That a log is only judged afresh if it's replaced or touched is only tested, and so is that the rule holds for a forgotten day that's read again.
 
 **When a notice is due**
-- The count has the latest recent clear days since the last recovery, and leaves none out. A notice is due just when enough of those are short, the latest is, and the episode has had no notice.
+- The days counted are the latest recent clear days since the last episode ended, and none is left out. A notice is due just when enough of them are short, the very latest is short, and this episode has had no notice.
 - So if every clear day since some date has been short, and enough of them are recent, a notice is due unless that episode has had one.
-- No notice is due about a history that has just been marked with one. Whatever logs come later, another is only due if a good day, or the date of a forgotten recovery, lies between that notice's days and all of the new one's.
-- An array that stays below `recovery_percent`, or below `shortfall_percent`, of what each day's total light should have given gets no second notice, whatever the weather. A day that's been forgotten goes by the policy that was in force then.
+- Once a notice is recorded, it's no longer due. Whatever logs come later, another is only due if a good day, or a forgotten recovery, lies between the two notices' days.
+- An array that stays below `recovery_percent`, or below `shortfall_percent`, of what each day's total light should have given gets no second notice. A forgotten day goes by the policy that was in force when it was forgotten.
+- That doesn't prove that a fault which is never repaired gets just one notice. Cloud in the hours when a roof is shaded lowers the day's total light, but not the array's output, so a weak array can seem to have recovered (see REVIEWS.md).
 
 **Pauses**
 - A site goes by just the pauses that name it exactly or have no `sites`, and each includes both of its dates.
 - A day is paused just if it's in a pause and would be short. Every other verdict stands. The only days in a pause that are counted, in a notice or among the latest clear days, are good ones.
 - Adding or lengthening a pause never makes a notice due that wasn't. What's proved above of a second notice holds however the pauses change.
-- A site's row in the summary has the remark "notice held" whenever its history can be used, no notice is due, and one would be without any pauses. Which reason it gives, "paused through", and getting the remarks into the table are only tested.
+- A site's row in the summary has the remark "notice held" whenever its history can be used, no notice is due, and one would be without any pauses. Which reason it gives, and "paused through", are only tested.
 - The row that `days` makes for a saved day has the verdict that notices go by, from that site's history, policy and pauses, and making the rows writes no file. Which dates get a row, each verdict's wording, the rest of the row and the layout are only tested.
 
 **Forgetting**
 - Forgetting takes just the days that are `keep_days` old or older out of a history, apart from the newest, and never a recent one. The others stay as they were.
-- Under the policy in force, it never changes whether a notice is due, which days that's about, or the date of the recovery. The latest notice stays, and a sound history is still sound.
-- A look at the whole upload folder tries each loaded site and no other, unless the program is stopping. Unless reading or saving fails, that site's history is saved without its old days. When `watch` takes such a look, skipping old logs, and that no figure is left anywhere else in the state folder, even after a crash, are only tested.
+- Under the policy in force, forgetting never changes whether a notice is due, which days that's about, or the date of the recovery. The latest notice stays, and a sound history is still sound. This covers only days that were saved: a recovery whose log is skipped as too old ends no episode.
+- A sweep takes the old days out of every loaded site's history, unless the program is stopping or that history can't be read or saved. No other site's days are forgotten. Skipping old logs is only tested, and so is that no figure is left anywhere else in the state folder, even after a crash.
 
 **Sending it**
-- A notice is only sent if it's due, and after it has been saved in the site's history. Sending only takes that record back if the outcome was "not sent". Reading that outcome from the relay's replies is only tested.
+- A notice is only sent if it's due, and after it has been saved in the site's history. That record is only taken back if the notice certainly wasn't sent. Telling that from the relay's replies is only tested.
 - It's written from the days that are due, and addressed to that site's owner alone. Its wording and figures are only tested. The only other mail is the summary, which is addressed to the installer alone.
-- A look at the whole upload folder goes on to try each loaded site for a notice, unless the program is stopping or the relay can't be used. A notice that's due is offered to the relay. If the history can be saved, and the relay doesn't confirm the notice, that's recorded as a problem. When `watch` takes such a look, and that problems reach the installer, is only tested.
+- A sweep offers the relay every notice that's due at a loaded site, unless the program is stopping, the relay can't be used or that site's history can't be read.
+- If the relay doesn't confirm a notice, and the history can be saved, a problem is recorded. Getting it to the installer is only tested. What it says isn't proved, and at present it leaves out the relay's reason (see REVIEWS.md).
 
 **Keeping the record**
-- Only reading logs, forgetting and sending a notice write a history. Reading logs saves the notice that it loaded, and only forgetting loses a date.
+- Only reading logs, forgetting and sending a notice write a history. Reading logs never changes the record of a notice, and only forgetting removes a day.
 - A site's days only come from logs that have its exact name. Pairing that name with its file in sites/ is only tested.
 - A history's file has its site's exact name, so no two sites share one. On a disk that ignores case, names that differ only by case would, so don't keep the state folder on one.
 - A saved history reads back the same. A history only starts afresh if its file is missing, and a file that has no days, or lacks the last day of its notice and doesn't say that it was forgotten, is refused.
-- These proofs are about one read and write at a time, and can't see what else changes the state folder. Its lock is taken first, but that the lock stays held and keeps other runs out is only tested.
+- These proofs are about one read and write at a time, and can't see what else changes the state folder. Its lock is taken first, but that the lock stays held and keeps other runs out is only tested. The lock doesn't cover a folder that's put in its place, so stop `watch` before you restore one.
 
 **The summary**
-- Its table has a line for every site that was found in sites/. A site is marked as one to look at if its file or its history can't be used, a notice is due, or the notice of its present episode is unconfirmed. So is one that has had no log for three days, or whose latest day is too bright or has under 1% of a clear sky's light. Finding the sites, the wording, the layout and mailing it each day are only tested.
+- Its table has a line for every site that was found in sites/. A site is marked as one to look at if its file or its history can't be used, a notice is due, or the notice of its present episode is unconfirmed. So is one that has had no log for three days, or whose latest day is too bright or has under 1% of a clear sky's light. Finding the sites, getting each one's mark and remarks into the printed summary, the wording, the layout and mailing it each day are only tested.
 
 Checked at run time: a shading fraction outside zero to one is rejected as its file is loaded.
 
-Also only tested: refusing a wrong pause, reporting a name in one that isn't a site's, the clear-sky model (against a published sun position and a second model, and not against real arrays), refusing a log that's cut off or has a stuck sensor, the local date, watching and signals. So is that no notice is repeated after a crash, a power cut, a full disk, a lost reply or two runs at once. test/ runs the built program, and needs Python 3 and openssl.
+Also only tested: refusing a wrong pause, reporting a name in one that isn't a site's, the clear-sky model (against a published sun position and a second model, and not against real arrays), refusing a log that's cut off or has a stuck sensor, watching and signals. So is that no notice is repeated after a crash, a power cut, a full disk, a lost reply or two runs at once. test/ runs the built program, and needs Python 3 and openssl.

@@ -219,6 +219,71 @@ test "under an even sky a failing array is short, whatever its roof and its cloc
   })
 }
 
+// The readings of a January day at 40° north, for the ten hours from 7:00.
+data Readings { energy: [Int; 10], light: [Int; 10] }
+
+const fog = Readings {
+  energy: [54, 349, 734, 1038, 1183, 0, 0, 0, 0, 0],
+  light: [5, 51, 146, 260, 365, 411, 382, 283, 148, 22],
+}
+
+const late_cloud = Readings {
+  energy: [0, 0, 0, 0, 0, 1159, 1038, 755, 384, 86],
+  light: [13, 127, 265, 371, 429, 368, 268, 156, 59, 9],
+}
+
+const half_output = Readings {
+  energy: [68, 436, 667, 741, 696, 0, 0, 0, 0, 0],
+  light: [13, 127, 265, 371, 429, 433, 382, 283, 148, 22],
+}
+
+// It's 2027-01-07, the policy is the default, and Ann has this roof, at 40° north and 0° east.
+fn with_january_roof(site_text: Str, scene: fn()) {
+  with_two_sites(() => {
+    move_clock(24h * -53)
+    settings = settings_file.replace(`"short_days": 3, "clear_days": 4`, "")
+    write_file("etc/settings.json", settings.replace("-7", "0"))
+    write_file("etc/sites/ann.json", site_text.replace("39.7", "40").replace("-105.0", "0"))
+    remove_file("etc/sites/bo.json")
+    scene()
+  })
+}
+
+fn east_roof() -> Text { roof("Ann", 90, 0, 12) }
+fn west_roof() -> Text { roof("Ann", 270, 12, 24) }
+
+fn upload_readings(first: Str, last: Str, readings: Readings, fast: Int = 0) {
+  var text = "hour,energy_wh,irradiance_wh_m2\n"
+  for hour in 0..24 {
+    at = hour - 7 - fast
+    text.add("{hour},{readings.energy.get(at) else 0},{readings.light.get(at) else 0}\n")
+  }
+
+  for date in on(first).through(on(last)) { write_file("uploads/ann_{date}.csv", text) }
+}
+
+test "fog that clears, or cloud that builds, isn't taken for a wrong clock" with scenarios {
+  (array, readings, fast) =
+    each((east_roof(), fog, 0), (west_roof(), late_cloud, 0), (east_roof(), fog, 1))
+  with_january_roof(array, () => {
+    upload_readings("2027-01-02", "2027-01-06", readings, fast)
+    expect run_once().stderr.count(`verdict="partly_cloudy"`) == 5 and notices_to("ann") == 0
+  })
+}
+
+test "a real fault is still told, in fog or with a wrong clock" with scenarios {
+  (readings, fast, shortfall) = each(
+    (half_output, 0, "13.1 kWh"),
+    (half_output, 1, "13.1 kWh"),
+    (Readings { ..fog, energy: [27, 174, 367, 519, 591, 0, 0, 0, 0, 0] }, 0, "17.7 kWh"),
+  )
+  with_january_roof(east_roof(), () => {
+    upload_readings("2027-01-02", "2027-01-06", readings, fast)
+    expect run_once().stderr.count(`verdict="short"`) == 5 and notices_to("ann") == 1
+    expect mail_to("ann@example.com")[0].contains("short by {shortfall}")
+  })
+}
+
 test "a log is read again if it's replaced by one of the same size" with scenarios {
   with_two_sites(() => {
     write_file("uploads/ann_2027-02-20.csv", log_file(10_000, 4400))

@@ -1,5 +1,6 @@
 // These tests run the real main on a simulated machine, where it's 2:00 on 2027-03-01 in Denver.
 import json
+import random
 import tasks
 import time
 import server/scenarios {
@@ -7,7 +8,7 @@ import server/scenarios {
   mail_relay_address, move_clock, read_file, remove_file, run_command, set_disk_fault, set_peer,
   start_command, wait, write_file,
 }
-import ./days { Day, Verdict }
+import ./days { Day, Policy, Verdict }
 import ./history { History }
 import ./samples { even_row, flat_log, log_file, on, settings_file, site_file }
 import ./site
@@ -198,6 +199,47 @@ test "whenever the cloud comes, a sound array is never short and a dead one is" 
     expect dead.size == 48
     expect dead.filter(line => not line.contains(`"short"`) and not line.contains(`"cloudy"`)) == []
     expect notices_to("ann") == 0 and notices_to("bo") == 1
+  })
+}
+
+// Returns each hour's share of a clear sky's light. It drifts from one level to another over a few
+// hours, and may have patches of cloud too. No hour has over half as much again as a clear sky.
+fn draw_weather(edit rng: random.Rng) -> List<F64> {
+  bright = if rng.chance(0.7) { 0.9 + 0.2 * rng.float() } else { 1.0 + 0.5 * rng.float() }
+  dull = 0.2 + 0.6 * rng.float()
+  (early, late) = if rng.chance(0.5) { (dull, bright) } else { (bright, dull) }
+  (start, hours) = (rng.between(5, 14), rng.between(1, 7))
+  is_patchy = rng.chance(0.3)
+  List.filled_by(24, hour => {
+    level = early + (late - early) * (F64(hour - start) / F64(hours)).clamp(0.0, 1.0)
+    if is_patchy and rng.chance(0.3) { level * rng.float() } else { level }
+  })
+}
+
+// Gives Ann each kind of roof in turn, and reads 200 days of drawn weather and clocks, in which her
+// array has `health` of what each hour's light should give. Returns the days that were saved.
+fn read_drawn_days(health: F64) -> List<Day> {
+  (azimuth, from, to) = each((90, 0, 12), (270, 12, 24), (90, 0, 24), (180, 0, 24), (180, 9, 11))
+  latitude = each(0, 40, 60)
+  array = roof("Ann", azimuth, from, to).replace("39.7", "{latitude}")
+  write_file("etc/sites/ann.json", array)
+  var rng = random.new(u64(azimuth + to + latitude))
+  for age in 1..=200 {
+    log = weather_log(array, days_ago(age), draw_weather(edit rng), health, rng.between(-1, 1))
+    write_file(log_path("ann", age), log)
+  }
+
+  expect run_once().stderr.count("day classified") == 200
+  json.decode<History>(read_file("state/sites/ann.json") else panic("it has been saved")).days
+}
+
+test "an array that makes full use of each hour's light is never short" with scenarios {
+  with_two_sites(() => {
+    saved = read_drawn_days(health: 1.0)
+    expect saved.filter(day => day.verdict(Policy {}, []) is :short) == []
+
+    // Whatever the policy, all that the array lacks is put down to cloud, apart from rounding.
+    expect saved.filter(day => day.produced_wh + day.cloud_loss_wh < day.expected_wh - 1) == []
   })
 }
 

@@ -21,11 +21,12 @@
 14. A recent day is never forgotten, and nor is a site's newest.
 15. Once a day is forgotten, none of its figures is left in the state folder.
 16. Forgetting days never ends an episode or reopens one, and never changes whether a notice is due.
+17. An array that makes full use of each hour's light is never short, whichever hours the cloud comes in, within the limit that README.md gives.
 
 ## Other rules
 - Logs are never moved or changed, and may be deleted once they've been read, though a forgotten day can then never come back. Subfolders, hidden files and names that don't end in .csv are ignored, and symbolic links are rejected.
 - A log is rejected if an hour is missing or repeated, its date is in the future, it's over 1 MiB, or a reading is impossible: below -50, over 2,000 Wh/m², or over twice the array's rating.
-- A log is also rejected if its sensor reads the same, above zero, in all 24 hours, or reads over 25 Wh/m² in an hour of the night. The hour before sunrise's and the one after sunset's don't count as night, so a logger's clock may be an hour out. Cloud is matched to the array's hours by the clock that best fits the day's light.
+- A log is also rejected if its sensor reads the same, above zero, in all 24 hours, or reads over 25 Wh/m² in an hour of the night. The hour before sunrise's and the one after sunset's don't count as night, so a logger's clock may be an hour out.
 - The limits on a sensor haven't been tried on real ones, and one that's wrong only by day, with a believable total, passes. If it reads 40% high, a sound array is short on dull days. If it reads low, as a dirty one does, every day is cloudy, and the summary says "ok" until the last clear day is `recent_days` old.
 - A log has to end with a line ending, unless its last row is for an hour of the night.
 - A new log for a date replaces the old one, unless it's rejected. Rejected logs, and those of an unknown site, are tried again and listed in each mailed summary until they're mended or removed, or until a loaded site's are `keep_days` old.
@@ -40,6 +41,7 @@
 - A pause whose `sites` is null is refused, like one whose list is empty, and isn't taken to cover every site.
 - A site whose file is rejected is still a site that a pause may name. The summary says "paused through" for it too, and for one whose history is damaged.
 - Paused days aren't clear days, so a site that has no others gets "no recent clear day", and is one to look at.
+- A day's `cloud_loss_wh`, as it's logged, is the most that cloud took under any possible clock.
 - A day is logged with the verdict that it had when it was read. It isn't logged again when the pauses change.
 - A `keep_days` of null is the same as none.
 - `watch` also forgets days whenever else it looks at the whole upload folder, as when it tries something again. A site whose days can't be forgotten, as on a full disk or with a damaged history, is a problem, and is tried again after 15 minutes.

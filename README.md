@@ -51,6 +51,10 @@ A day that's neither cloudy nor dark, but has over one and a half times a clear 
 
 A roof may get its sun in just a few hours, so cloud is also weighed hour by hour, by what the array should produce then. A day that would be short is *partly cloudy*, and set aside, if cloud left less than `cloud_percent` of its expected energy, and the array produced at least `shortfall_percent` of what was left.
 
+Light can't always tell cloud from a wrong clock. A logger's clock may be right, an hour fast or an hour slow, and each is *possible* unless it gives some hour more than one and a half times a clear sky's light, plus 25 Wh/m². If none is possible, all three are taken to be. A day that's partly cloudy under any possible clock isn't short.
+
+So an array that makes full use of each hour's light is never short, whichever hours the cloud comes in. **The limit** is that the logger's true clock has to be a possible one. It may not be if it's out by anything but a whole hour, or if the sensor reads above that margin in some hour. The price is that a weak array's day may be set aside too, if its light could have come from a wrong clock. A day that an earlier release saved keeps the one clock that it was read with, until its log is replaced or touched.
+
 A recovery after the days in a notice ends the episode, and the count starts again from nothing. What a day's light should have given is its expected energy, times its measured light, over a clear sky's light, on bright and dull days alike. A good day that isn't a recovery still counts as a clear day, but the episode goes on, and the summary still shows its notice.
 
 Verdicts follow the present policy, but a day is only a recovery if it also was one under the policy in force when its log was read. So a stricter policy may undo a recovery, and a looser one makes no new one, unless the log is replaced or touched. There's one limit: days that were saved by a release without `recovery_percent` are judged under the present policy alone, so loosening it can make one of those a recovery, and send a second notice.

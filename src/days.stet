@@ -30,7 +30,7 @@ pub data Day {
   light_wh_m2: WattHours,        // what the site's sensor measured
   clear_sky_wh_m2: WattHours,    // what it would have measured under a clear sky
   log_stamp: Text = "",          // the size and time of the file that this came from
-  cloud_loss_wh: WattHours = 0,  // how much of the expected energy cloud took, hour by hour
+  cloud_loss_wh: WattHours = 0,  // the most that cloud took, hour by hour, under any possible clock
 
   // Whether it was a recovery under the policy that it was read with. An older history doesn't say.
   was_recovery: Bool? = none,

@@ -2,7 +2,7 @@
 import csv
 import error
 import time
-import ./site { WattHours }
+import ./site { Sky, WattHours }
 
 pub data Name { site_id: Text, date: time.Date }
 
@@ -31,7 +31,7 @@ type Energy = F64 where it >= lowest_reading
 type Irradiance = F64 where lowest_reading <= it <= 2000.0
 
 const sensor_drift_wh_m2 = 25.0  // A sound sensor may read this much in the dark.
-const twilight_wh_m2 = 50.0      // Less light than this says little about the time of day.
+const brightest_sky = 1.5        // No sky gives more than this share of a clear one's light.
 
 data Row { hour: time.Hour, energy_wh: Energy, irradiance_wh_m2: Irradiance }
 Row is csv.Csv
@@ -39,7 +39,12 @@ Row is csv.Csv
 pub data Totals {
   produced_wh: WattHours,
   light_wh_m2: WattHours,
-  cloud: List<F64>,  // for each hour, the share of a clear sky's light that was missing
+  skies: List<Sky>,  // one for each clock that the logger may have: slow, right or fast
+}
+
+// Returns the most that a figure comes to under any clock that the logger may have.
+pub fn Totals.most(self, figure: fn(Sky) -> WattHours) -> WattHours {
+  @skies.map(figure).max() else panic("some clock is always kept")
 }
 
 // Adds up a log. It has to have every hour, or an upload that was cut off would pass for a bad day.
@@ -69,30 +74,30 @@ pub fn totals(text: Str, peak_watts: site.PeakWatts, clear_sky: [F64]) -> Totals
   Totals {
     produced_wh: site.whole_watt_hours(rows.sum(row => max(row.energy_wh, 0.0))),
     light_wh_m2: site.whole_watt_hours(rows.sum(row => max(row.irradiance_wh_m2, 0.0))),
-    cloud: cloud_by_hour(rows, clear_sky),
+    skies: possible_skies(rows, clear_sky),
   }
 }
 
-fn cloud_by_hour(rows: [Row], clear_sky: [F64]) -> List<F64> {
-  light = rows.sorted_by(row => row.hour).map(row => max(row.irradiance_wh_m2, 0.0))
-  fast = hours_fast(light, clear_sky)
-  List.filled_by(24, hour => {
-    measured = light[(hour + fast).floor_mod(24)]
-    if measured < clear_sky[hour] { 1.0 - measured / clear_sky[hour] } else { 0.0 }
-  })
+// Light can't always tell cloud from a wrong clock, so every clock that's possible is kept.
+fn possible_skies(rows: [Row], clear_sky: [F64]) -> List<Sky> {
+  logged = rows.sorted_by(row => row.hour).map(row => max(row.irradiance_wh_m2, 0.0))
+  by_clock = [-1, 0, 1].map(fast => List.filled_by(24, hour => logged[(hour + fast).floor_mod(24)]))
+  possible = by_clock.filter(light => is_possible(light, clear_sky))
+
+  // Light that fits no clock is no reason to trust one of them over another.
+  kept = if possible.is_empty() { by_clock } else { possible }
+  kept.map(light => List.filled_by(24, hour => {
+    if clear_sky[hour] > 0.0 { light[hour] / clear_sky[hour] } else { 0.0 }
+  }))
 }
 
-// Returns how far the logger's clock is ahead. Cloud only takes light away, but a wrong clock puts
-// too much of it at one end of the day. So it's the clock under which no hour stands out.
-fn hours_fast(light: [F64], clear_sky: [F64]) -> Int {
-  [0, 1, -1].min_by(fast => {
-    var brightest = 0.0
-    for hour, sky in clear_sky {
-      brightest = max(brightest, light[(hour + fast).floor_mod(24)] / (sky + twilight_wh_m2))
-    }
+// Cloud takes light away, but a wrong clock puts too much of it at one end of the day.
+fn is_possible(light: [F64], clear_sky: [F64]) -> Bool {
+  for hour, clear in clear_sky {
+    if light[hour] > clear * brightest_sky + sensor_drift_wh_m2 { return false }
+  }
 
-    brightest
-  }) else panic("there are three to choose from")
+  true
 }
 
 // A sensor that reads too high would make a dull day pass for a clear one that fell short.

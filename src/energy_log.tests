@@ -4,7 +4,8 @@ import ./sun
 // The sun is up for the ten hours from 7:00.
 const sky: List<F64> = List.filled_by(24, hour => if 7 <= hour < 17 { 600.0 } else { 0.0 })
 
-const usual = Totals { produced_wh: 20_000, light_wh_m2: 6000, cloud: List.filled(24, 0.0) }
+const clear: List<F64> = sky.map(light => light / 600.0)
+const usual = Totals { produced_wh: 20_000, light_wh_m2: 6000, skies: [clear] }
 
 fn refusal(text: Str, clear_sky: [F64] = sky) -> Text {
   _ = totals(text, 4000, clear_sky) catch e { return "{e}" }
@@ -29,11 +30,36 @@ test "a log's hours add up" (produced: u16, light: u8) {
   expect found.produced_wh == produced and found.light_wh_m2 == light
 }
 
-test "an hour's cloud is the light that it lacks, and a brighter hour doesn't make up for it" {
+test "an hour's light is a share of a clear sky's, whether it's dull or bright" {
   text = log_file(20_000, 6000)
     .replace("\n8,2000.0,600.0", "\n8,500,150")
     .replace("\n9,2000.0,600.0", "\n9,3000,900")
-  expect totals(text, 4000, sky).cloud == List.filled_by(24, at => if at == 8 { 0.75 } else { 0.0 })
+  var shares = copy clear
+  shares[8] = 0.25
+  shares[9] = 1.5
+  expect totals(text, 4000, sky).skies == [shares]
+}
+
+// Returns the usual log, with this light in these hours, and says how many clocks are kept.
+fn clocks_kept(changes: [(Int, Int)]) -> Int {
+  var text = "hour,energy_wh,irradiance_wh_m2\n"
+  for hour, light in sky {
+    changed = changes.first_where(change => change.0 == hour)
+    text.add("{hour},0,{if changed is some(change) { F64(change.1) } else { light }}\n")
+  }
+
+  totals(text, 4000, sky).skies.size
+}
+
+test "a clock is possible until an hour has half as much again as a clear sky, and 25 more" {
+  // A fast clock would put hour 7's light before dawn, and a slow one hour 16's after dusk.
+  expect clocks_kept([(each(7, 16), 26)]) == 1 and clocks_kept([(each(7, 16), 25)]) == 2
+  expect clocks_kept([(7, 25), (16, 25)]) == 3
+  expect clocks_kept([(12, 925)]) == 1
+}
+
+test "if no clock is possible, all three are kept" {
+  expect clocks_kept([(12, 926)]) == 3 and clocks_kept([(6, 26), (17, 26)]) == 3
 }
 
 test "spaces, other columns and Windows line endings are accepted" {

@@ -160,6 +160,7 @@ fn is_same_log(a: Day, b: Day) -> Bool {
 
 fn Intake.read_day(self, array: Site, upload: Upload, stamp: Str, may_be_recovery: Bool) -> Day {
   spec offset = @config.settings.utc_offset_hours
+  spec clear = array.clear_day(offset, upload.date)
 
   // A day has its log's totals, and is compared with its own date's sky and shade.
   claim if succeeds {
@@ -171,7 +172,13 @@ fn Intake.read_day(self, array: Site, upload: Upload, stamp: Str, may_be_recover
       and last energy_log.totals(_, _, _) returned read_totals
       and result.produced_wh == read_totals.produced_wh
       and result.light_wh_m2 == read_totals.light_wh_m2
-      and result.cloud_loss_wh == array.part_of_expected_wh(offset, upload.date, read_totals.cloud)
+  }
+
+  // Cloud took as much as it did under any clock that's possible.
+  claim if succeeds {
+    last energy_log.totals(_, _, _) returned read_totals
+      and (every sky in read_totals.skies { result.cloud_loss_wh >= clear.cloud_loss_wh(sky) })
+      and any sky in read_totals.skies { result.cloud_loss_wh == clear.cloud_loss_wh(sky) }
   }
 
   claim before io.Folder.read_text(_, name, _) { name == upload.file_name }
@@ -195,6 +202,7 @@ fn Intake.read_day(self, array: Site, upload: Upload, stamp: Str, may_be_recover
   utc_offset = @config.settings.utc_offset_hours
   clear_sky = array.clear_sky_light(utc_offset, upload.date)
   totals = energy_log.totals(text, array.peak_watts, clear_sky)
+  clear_day = array.clear_day(utc_offset, upload.date)
   day = Day {
     date: upload.date,
     produced_wh: totals.produced_wh,
@@ -202,7 +210,7 @@ fn Intake.read_day(self, array: Site, upload: Upload, stamp: Str, may_be_recover
     light_wh_m2: totals.light_wh_m2,
     clear_sky_wh_m2: site.whole_watt_hours(clear_sky.sum()),
     log_stamp: stamp,
-    cloud_loss_wh: array.part_of_expected_wh(utc_offset, upload.date, totals.cloud),
+    cloud_loss_wh: totals.most(sky => clear_day.cloud_loss_wh(sky)),
   }
 
   Day { ..day, was_recovery: may_be_recovery and day.is_recovery(@config.settings.policy) }

@@ -71,32 +71,42 @@ pub fn Site.expected_wh(self, utc_offset: sun.UtcOffset, date: time.Date) -> Wat
   // A day with every hour fully shaded expects zero energy.
   claim if @shading_on(date).all(fraction => fraction == 1.0) { result == 0 }
 
-  @part_of_expected_wh(utc_offset, date, List.filled(24, 1.0))
+  @clear_day(utc_offset, date).part(_ => 1.0)
 }
 
-// Adds up a share of what the array should produce in each hour of a clear day.
-pub fn Site.part_of_expected_wh(
-  self,
-  utc_offset: sun.UtcOffset,
-  date: time.Date,
-  shares: [F64],
-) -> WattHours {
-  require shares.size == 24
-  claim if @shading_on(date).all(fraction => fraction == 1.0) { result == 0 }
+// Each hour's light, as a share of a clear sky's.
+pub type Sky = List<F64> where it.size == 24
 
+// What an array should produce in each hour of a clear day.
+pub type ClearDay { hourly_wh: List<F64> }
+
+pub fn Site.clear_day(self, utc_offset: sun.UtcOffset, date: time.Date) -> ClearDay {
   surface = sun.Surface { tilt: @tilt, azimuth: @azimuth }
   light = sun.hourly_light(@place(utc_offset), surface, date)
 
   // Panels are rated at 1,000 W/m².
   watts_per_light = F64(@peak_watts) / 1000.0 * F64(100 - @losses_percent) / 100.0
+  shading = @shading_on(date)
+  ClearDay {
+    hourly_wh: List.filled_by(24, hour => {
+      if shading[hour] < 1.0 { light[hour] * (1.0 - shading[hour]) * watts_per_light } else { 0.0 }
+    }),
+  }
+}
+
+// Adds up a share of each hour's energy.
+fn ClearDay.part(self, share_of_hour: fn(Int) -> F64) -> WattHours {
   var total = 0.0
-  for hour, fraction in @shading_on(date) {
-    if fraction < 1.0 {
-      total += light[hour] * (1.0 - fraction) * watts_per_light * shares[hour]
-    }
+  for hour, energy in @hourly_wh {
+    if energy > 0.0 { total += energy * share_of_hour(hour) }
   }
 
   whole_watt_hours(total)
+}
+
+// Returns what cloud took. A bright hour doesn't make up for a dull one.
+pub fn ClearDay.cloud_loss_wh(self, sky: Sky) -> WattHours {
+  @part(hour => max(1.0 - sky[hour], 0.0))
 }
 
 // Returns what the site's level, unshaded sensor should measure in each hour of a clear day, in

@@ -50,6 +50,16 @@ test "the sensor's clear sky doesn't depend on the roof or its shade" {
     == parse(site_file("Ann"), -7.0).clear_sky_light(-7.0, date)
 }
 
+test "an hour's cloud is the light that it lacks, and a brighter hour doesn't make up for it" {
+  var hourly_wh = List.filled(24, 0.0), sky = List.filled(24, 1.0)
+  for (hour, energy, share) in [(8, 1000.0, 0.25), (9, 2000.0, 1.5), (10, 0.0, 0.1)] {
+    hourly_wh[hour] = energy
+    sky[hour] = share
+  }
+
+  expect ClearDay { hourly_wh }.cloud_loss_wh(sky) == 750
+}
+
 test "a table of twelve rows has one for each month" {
   rows = List.filled_by(12, index => even_row(if index == 2 { "1" } else { "0" })).join(",")
   expect expected_with(rows, each("2027-03-01", "2027-03-31")) == 0

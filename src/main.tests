@@ -326,6 +326,35 @@ test "a real fault is still told, in fog or with a wrong clock" with scenarios {
   })
 }
 
+const haze = Readings {
+  energy: [93, 593, 904, 1001, 936, 0, 0, 0, 0, 0],
+  light: [13, 121, 251, 349, 403, 405, 356, 260, 132, 18],
+}
+
+const dull_afternoon = Readings {
+  energy: [98, 624, 953, 1057, 989, 0, 0, 0, 0, 0],
+  light: [13, 127, 264, 368, 425, 278, 245, 179, 92, 13],
+}
+
+const bright_morning = Readings {
+  energy: [118, 754, 1151, 1276, 1194, 0, 0, 0, 0, 0],
+  light: [15, 140, 290, 405, 468, 300, 263, 193, 99, 14],
+}
+
+test "cloud while a roof is shaded doesn't make a recovery, or hide one" with scenarios {
+  repaired = Readings { ..dull_afternoon, energy: [136, 867, 1324, 1468, 1374, 0, 0, 0, 0, 0] }
+  (readings, is_recovery) = each((dull_afternoon, false), (bright_morning, false), (repaired, true))
+  with_january_roof(east_roof(), () => {
+    upload_readings("2026-12-27", "2026-12-31", haze)
+    expect run_once().exit_code == 0 and notices_to("ann") == 1
+    upload_readings("2027-01-01", "2027-01-01", readings)
+    expect run_once().stderr.contains(`verdict="good"`)
+    upload_readings("2027-01-02", "2027-01-06", haze)
+    expect run_once().exit_code == 0 and notices_to("ann") == if is_recovery { 2 } else { 1 }
+    expect day_rows("ann --from 2027-01-01")[0].ends_with("recovery") == is_recovery
+  })
+}
+
 test "a log is read again if it's replaced by one of the same size" with scenarios {
   with_two_sites(() => {
     write_file("uploads/ann_2027-02-20.csv", log_file(10_000, 4400))

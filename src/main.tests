@@ -230,7 +230,11 @@ fn read_drawn_days(health: F64) -> List<Day> {
   }
 
   expect run_once().stderr.count("day classified") == 200
-  json.decode<History>(read_file("state/sites/ann.json") else panic("it has been saved")).days
+  saved_days("ann")
+}
+
+fn saved_days(id: Str) -> List<Day> {
+  json.decode<History>(read_file("state/sites/{id}.json") else panic("it has been saved")).days
 }
 
 test "an array that makes full use of each hour's light is never short" with scenarios {
@@ -240,6 +244,33 @@ test "an array that makes full use of each hour's light is never short" with sce
 
     // Whatever the policy, all that the array lacks is put down to cloud, apart from rounding.
     expect saved.filter(day => day.produced_wh + day.cloud_loss_wh < day.expected_wh - 1) == []
+  })
+}
+
+test "an array below recovery_percent of each hour's light never recovers" with scenarios {
+  with_two_sites(() => {
+    saved = read_drawn_days(health: 0.84)
+    expect saved.any(day => day.verdict(Policy {}, []) is :good)
+    expect saved.filter(day => day.is_recovery(Policy {})) == []
+  })
+}
+
+test "under an even sky a sound array recovers, whatever its roof and its clock" with scenarios {
+  with_two_sites(() => {
+    (from, to) = each((0, 24), (0, 12), (12, 24), (9, 11))
+    array = roof("Ann", each(90, 180, 270), from, to)
+    write_file("etc/sites/ann.json", array)
+    var age = 1
+    for fast in [-1, 0, 1] {
+      for sky in [0.85, 1.0, 1.45] {
+        log = weather_log(array, days_ago(age), List.filled(24, sky), 0.86, fast)
+        write_file(log_path("ann", age), log)
+        age += 40
+      }
+    }
+
+    expect run_once().exit_code == 0
+    expect saved_days("ann").count(day => day.is_recovery(Policy {})) == 9
   })
 }
 
@@ -658,13 +689,13 @@ test "a stricter policy undoes a recovery for as long as it's in force" with sce
 // Returns a history as it was saved before days had `was_recovery`. It has a notice about five
 // short days, then a day with this output, and then four more short ones.
 fn older_history(produced_wh: Int) -> Text {
-  saved_days = List.filled_by(10, at => """
+  listed = List.filled_by(10, at => """
     \{"date":"2027-02-{10 + at}","produced_wh":{if at == 5 { produced_wh } else { 13_000 }},
      "expected_wh":20000,"light_wh_m2":5000,"clear_sky_wh_m2":5000,
      "log_stamp":"250@1803000000000000000","cloud_loss_wh":0}
     """)
   notice = `{"last_day_counted":"2027-02-14","date":"2027-02-15","delivery":"sent"}`
-  "\{\"days\":[{saved_days.join(",")}],\"notice\":{notice}}"
+  "\{\"days\":[{listed.join(",")}],\"notice\":{notice}}"
 }
 
 test "an older history keeps its notice, and its days follow the present policy" with scenarios {

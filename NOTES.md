@@ -12,7 +12,7 @@
 5. A day with every hour fully shaded expects zero energy.
 6. A log that's damaged or only partly uploaded never counts against a system.
 7. The installer's summary has every site in it.
-8. An array that stays below `recovery_percent` of what its light should have given gets no second notice, whatever the weather.
+8. An array that stays below `recovery_percent` of what each hour's light should have given gets no second notice, whatever the weather, within the limit that README.md gives.
 9. Loosening the policy never makes a recovery of a day that wasn't one when it was read, even if it's forgotten and read again. README.md gives the limit for older histories.
 10. One site's logs and notices never count for another.
 11. Adding or lengthening a pause never makes a notice due that wasn't, and no change to the pauses brings a second notice in one episode.

@@ -55,9 +55,11 @@ Light can't always tell cloud from a wrong clock. A logger's clock may be right,
 
 So an array that makes full use of each hour's light is never short, whichever hours the cloud comes in. **The limit** is that the logger's true clock has to be a possible one. It may not be if it's out by anything but a whole hour, or if the sensor reads above that margin in some hour. The price is that a weak array's day may be set aside too, if its light could have come from a wrong clock. A day that an earlier release saved keeps the one clock that it was read with, until its log is replaced or touched.
 
-A recovery after the days in a notice ends the episode, and the count starts again from nothing. What a day's light should have given is its expected energy, times its measured light, over a clear sky's light, on bright and dull days alike. A good day that isn't a recovery still counts as a clear day, but the episode goes on, and the summary still shows its notice.
+A recovery after the days in a notice ends the episode, and the count starts again from nothing. What a day's light should have given is worked out in two ways, and a recovery takes its share of both. One is its expected energy, times its measured light, over a clear sky's light. The other is the same for each hour when the roof gets sun, whether dull or bright, added up, and has to be met under every possible clock. So an array that stays below `recovery_percent` of each hour's light gets no second notice, within the limit above. A good day that isn't a recovery still counts as a clear day, but the episode goes on, and the summary still shows its notice.
 
 Verdicts follow the present policy, but a day is only a recovery if it also was one under the policy in force when its log was read. So a stricter policy may undo a recovery, and a looser one makes no new one, unless the log is replaced or touched. There's one limit: days that were saved by a release without `recovery_percent` are judged under the present policy alone, so loosening it can make one of those a recovery, and send a second notice.
+
+A day that an earlier release saved has no hourly figure, so it's a recovery just if it was one before, by its total light. Touch its log to have it judged afresh. Earlier releases take a history for damaged once this one has saved it.
 
 **Pauses** are for snow, roof work and other causes that the installer already knows of. `pauses` is a list of these:
 

@@ -32,6 +32,10 @@ pub data Day {
   log_stamp: Text = "",          // the size and time of the file that this came from
   cloud_loss_wh: WattHours = 0,  // the most that cloud took, hour by hour, under any possible clock
 
+  // The most that the light should have given, hour by hour, under any possible clock. An older
+  // history has 0, so its days go by their total light alone.
+  light_yield_wh: WattHours = 0,
+
   // Whether it was a recovery under the policy that it was read with. An older history doesn't say.
   was_recovery: Bool? = none,
 }
@@ -110,9 +114,10 @@ pub proof fn pause_only_sets_aside_short_days(day: Day, policy: Policy, paused: 
 }
 
 // Whether the day shows that the array works again. A failing array can have a good day, so the
-// output also has to measure up to what the day's own light should have given. A stricter policy
-// can undo a recovery, but a looser one can't make one of a day that has already been read.
-// Pauses have no say in this, so they can't end an episode or prolong one.
+// output also has to measure up to what the day's own light should have given, both in total and
+// in the hours when the roof gets sun. A stricter policy can undo a recovery, but a looser one
+// can't make one of a day that has already been read. Pauses have no say in this, so they can't end
+// an episode or prolong one.
 pub fn Day.is_recovery(self, policy: Policy) -> Bool {
   claim result
     == (@was_recovery != false
@@ -123,9 +128,11 @@ pub fn Day.is_recovery(self, policy: Policy) -> Bool {
   if @was_recovery == false { return false }
   percent = max(policy.recovery_percent, policy.shortfall_percent)
   @verdict(policy, []) is :good
+    and @produced_wh * 100 >= @light_yield_wh * percent
     and i128(@produced_wh) * @clear_sky_wh_m2 * 100 >= i128(@expected_wh) * @light_wh_m2 * percent
 }
 
 spec fn Day.makes_share_of_light(self, percent: Int) -> Bool {
   @produced_wh * @clear_sky_wh_m2 * 100 >= @expected_wh * @light_wh_m2 * percent
+    and @produced_wh * 100 >= @light_yield_wh * percent
 }

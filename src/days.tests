@@ -93,6 +93,12 @@ test "a recovery takes shortfall_percent, if that's the higher share" {
   expect is_least_recovery(19_800, 5500, policy)
 }
 
+test "a recovery also takes its share of what the light should give hour by hour" {
+  (policy, least) = each((Policy {}, 17_850), (Policy { recovery_percent: 50 }, 14_700))
+  day = Day { ..day_with(least, 4000), light_yield_wh: 21_000 }
+  expect day.is_recovery(policy) and not Day { ..day, produced_wh: least - 1 }.is_recovery(policy)
+}
+
 test "a policy that blames haze, or can never be met, is refused" {
   expect json.try_decode<Policy>(`{"cloud_percent": 70}`) is not none
   expect json.try_decode<Policy>(`{"cloud_percent": 69}`) is none

@@ -181,6 +181,13 @@ fn Intake.read_day(self, array: Site, upload: Upload, stamp: Str, may_be_recover
       and any sky in read_totals.skies { result.cloud_loss_wh == clear.cloud_loss_wh(sky) }
   }
 
+  // So too for what the light should have given, which a recovery has to measure up to.
+  claim if succeeds {
+    last energy_log.totals(_, _, _) returned read_totals
+      and (every sky in read_totals.skies { result.light_yield_wh >= clear.light_yield_wh(sky) })
+      and any sky in read_totals.skies { result.light_yield_wh == clear.light_yield_wh(sky) }
+  }
+
   claim before io.Folder.read_text(_, name, _) { name == upload.file_name }
 
   // It's a recovery now just if it may be one, and its figures make it one.
@@ -211,6 +218,7 @@ fn Intake.read_day(self, array: Site, upload: Upload, stamp: Str, may_be_recover
     clear_sky_wh_m2: site.whole_watt_hours(clear_sky.sum()),
     log_stamp: stamp,
     cloud_loss_wh: totals.most(sky => clear_day.cloud_loss_wh(sky)),
+    light_yield_wh: totals.most(sky => clear_day.light_yield_wh(sky)),
   }
 
   Day { ..day, was_recovery: may_be_recovery and day.is_recovery(@config.settings.policy) }

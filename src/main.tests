@@ -380,9 +380,9 @@ test "cloud while a roof is shaded doesn't make a recovery, or hide one" with sc
     expect run_once().exit_code == 0 and notices_to("ann") == 1
     upload_readings("2027-01-01", "2027-01-01", readings)
     expect run_once().stderr.contains(`verdict="good"`)
+    expect day_rows("ann --from 2027-01-01")[0].ends_with("recovery") == is_recovery
     upload_readings("2027-01-02", "2027-01-06", haze)
     expect run_once().exit_code == 0 and notices_to("ann") == if is_recovery { 2 } else { 1 }
-    expect day_rows("ann --from 2027-01-01")[0].ends_with("recovery") == is_recovery
   })
 }
 
@@ -710,6 +710,20 @@ test "an older history keeps its notice, and its days follow the present policy"
     // That still holds now that the history has been saved again.
     set_policy(`"recovery_percent": 76`)
     expect run_once().exit_code == 0 and notices_to("ann") == 1
+  })
+}
+
+test "a day that was saved without light_yield_wh is a recovery just if it was" with scenarios {
+  with_two_sites(() => {
+    was_recovery = each(true, false)
+    set_policy("")
+    figures = `"produced_wh":17000,`
+    saved = older_history(17_000).replace(figures, "{figures}\"was_recovery\":{was_recovery},")
+    write_file("state/sites/ann.json", saved)
+    upload_clear_days(20, 20, 0.65)
+    for _ in 0..2 {
+      expect run_once().exit_code == 0 and notices_to("ann") == if was_recovery { 1 } else { 0 }
+    }
   })
 }
 
@@ -1673,6 +1687,12 @@ test "days that can't be forgotten are a problem, and watch tries again" with sc
   })
 }
 
+// A recovery is judged hour by hour, so this log follows the sun.
+fn upload_day_65(percent: Int) {
+  log = weather_log(site_file("Ann"), days_ago(65), List.filled(24, 1.0), F64(percent) / 100.0)
+  write_file(log_path("ann", 65), log)
+}
+
 // Days 70 to 66 bring a notice at the time. Day 65 has this share of its expected energy, and day
 // 64 is short again. Then a `keep_days` of 45 forgets all but that one.
 fn forget_an_episode(day_65_percent: Int) {
@@ -1680,7 +1700,7 @@ fn forget_an_episode(day_65_percent: Int) {
   move_clock(24h * -63)
   upload_days("ann", 70, 66, expected => expected / 2)
   expect run_once().exit_code == 0 and notices_to("ann") == 1
-  upload_days("ann", 65, 65, expected => expected * day_65_percent / 100)
+  upload_day_65(day_65_percent)
   upload_days("ann", 64, 64, expected => expected / 2)
   _ = run_once()
 
@@ -1735,7 +1755,7 @@ test "a looser policy makes no recovery of a forgotten day that's read again" wi
     }
 
     // As with any day, a log that's touched is judged afresh.
-    upload_days("ann", 65, 65, expected => expected * 76 / 100)
+    upload_day_65(76)
     expect run_once().exit_code == 0 and notices_to("ann") == 2
   })
 }

@@ -104,6 +104,9 @@ fn ClearDay.part(self, share_of_hour: fn(Int) -> F64) -> WattHours {
   whole_watt_hours(total)
 }
 
+// Returns what the light should have given, in dull and bright hours alike.
+pub fn ClearDay.light_yield_wh(self, sky: Sky) -> WattHours { @part(hour => sky[hour]) }
+
 // Returns what cloud took. A bright hour doesn't make up for a dull one.
 pub fn ClearDay.cloud_loss_wh(self, sky: Sky) -> WattHours {
   @part(hour => max(1.0 - sky[hour], 0.0))

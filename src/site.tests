@@ -58,6 +58,7 @@ test "an hour's cloud is the light that it lacks, and a brighter hour doesn't ma
   }
 
   expect ClearDay { hourly_wh }.cloud_loss_wh(sky) == 750
+  expect ClearDay { hourly_wh }.light_yield_wh(sky) == 3250
 }
 
 test "a table of twelve rows has one for each month" {
@@ -99,4 +100,15 @@ test "other mistakes in a site's file are rejected" {
 test "the largest array stays in range on any day" (date: time.Date, tilt: sun.Tilt) {
   site = Site { ..parse(site_file("Ann"), -7.0), peak_watts: 1_000_000_000, tilt }
   expect site.expected_wh(-7.0, date) < 24 * site.peak_watts
+}
+
+test "so does what the brightest log should give it, even at dawn" (
+  date: time.Date,
+  tilt: sun.Tilt,
+) {
+  usual = parse(site_file("Ann"), -7.0)
+  site = Site { ..usual, peak_watts: 1_000_000_000, losses_percent: 0, tilt, azimuth: 90.0 }
+  sky = site.clear_sky_light(-7.0, date)
+    .map(light => if light > 0.0 { 2000.0 / light } else { 0.0 })
+  expect site.clear_day(-7.0, date).light_yield_wh(sky) < 24 * 20 * site.peak_watts
 }

@@ -90,18 +90,20 @@ pub proof fn marked_is_not_due(
 }
 
 // A fault that's never repaired gets one notice, whatever the weather. Such an array stays below a
-// working one's share of what the measured light should have given.
+// working one's share of what the measured light should have given, in total or hour by hour.
 pub proof fn lasting_fault_has_one_notice(
   past: History,
   policy: Policy,
   paused: [Span],
   today: time.Date,
 ) {
+  spec percent = max(policy.recovery_percent, policy.shortfall_percent)
+
   require past.notice is not none and past.forgotten_recovery() is none
   require every day in past.days {
     if past.notice is some(notice) and notice.last_day_counted < day.date {
-      day.produced_wh * day.clear_sky_wh_m2 * 100
-        < day.expected_wh * day.light_wh_m2 * max(policy.recovery_percent, policy.shortfall_percent)
+      day.produced_wh * day.clear_sky_wh_m2 * 100 < day.expected_wh * day.light_wh_m2 * percent
+        or day.produced_wh * 100 < day.light_yield_wh * percent
     }
   }
 

@@ -1354,6 +1354,65 @@ test "SIGHUP takes up a new pause, and the removal of one" with scenarios {
   })
 }
 
+test "a pause holds a notice about a log that was waiting when SIGHUP came" with scenarios {
+  with_two_sites(() => {
+    set_pauses([])
+    upload_clear_days(24, 27, 0.5)
+    process = start_watching()
+    wait(10s)
+    upload_clear_days(28, 28, 0.5)
+    wait(500ms)
+    set_pauses([pause(10, 0)])
+    process.signal(:hup)
+    wait(2m)
+    expect notices_to("ann") == 0 and printed_summary().contains("notice held: snow")
+  })
+}
+
+test "a pause holds a notice about a log that follows SIGHUP on a busy night" with scenarios {
+  with_two_sites(() => {
+    set_pauses([])
+    upload_clear_days(24, 27, 0.5)
+    process = start_watching()
+    for second in 0..90 {
+      upload("bo", "02-28", :good)
+      if second == 5 {
+        set_pauses([pause(10, 0)])
+        process.signal(:hup)
+      }
+
+      if second == 15 { upload_clear_days(28, 28, 0.5) }
+      wait(1s)
+    }
+
+    expect notices_to("ann") == 0 and printed_summary().contains("notice held: snow")
+  })
+}
+
+test "logs on either side of SIGHUP are judged together" with scenarios {
+  with_two_sites(() => {
+    set_pauses([])
+    process = start_watching()
+
+    // The signal finds it waiting for quiet, or else busy with Bo's notice.
+    if each(false, true) {
+      set_peer("smtp", :slow(each(3s, 4s)))
+      upload_days("bo", 5, 1, expected => expected / 2)
+    }
+
+    wait(3s)
+    for day in 19..=28 {
+      upload_clear_days(day, day, if day <= 23 { 0.5 } else { 1.0 })
+      if day == 23 { process.signal(:hup) }
+      wait(500ms)
+    }
+
+    wait(2m)
+    expect process.stderr().count(`site="ann"`) == 10 and notices_to("ann") == 0
+    expect process.stderr().contains("reloaded")
+  })
+}
+
 fn run_days(arguments: Str) -> CommandResult {
   run_command("days {arguments} --config etc --state state")
 }

@@ -53,6 +53,7 @@ class Session(socketserver.BaseRequestHandler):
                 return
             body += line
         self.server.mail.append(email.message_from_bytes(body, policy=email.policy.default))
+        self.server.before_last_reply()
         if not self.server.loses_reply:
             return self.reply("250 queued")
         self.connection.shutdown(2)
@@ -70,6 +71,7 @@ class Relay(socketserver.ThreadingTCPServer):
     def __init__(self, tls=None, is_implicit=False):
         super().__init__(("127.0.0.1", 0), Session)
         self.tls, self.is_implicit, self.loses_reply, self.mail = tls, is_implicit, False, []
+        self.before_last_reply = lambda: None
         threading.Thread(target=self.serve_forever, daemon=True).start()
 
     def mail_to(self, name):

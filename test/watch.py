@@ -5,6 +5,7 @@ import pathlib
 import shutil
 import signal
 import subprocess
+import time
 from harness import *
 
 relay = Relay()
@@ -55,6 +56,13 @@ try:
     write(log_path("ann", 5), clear_day(8000))
     os.utime(log_path("ann", 5), ns=(before.st_atime_ns, before.st_mtime_ns))
     wait_for(lambda: "produced_wh=8000" in log())
+
+    # That's still so if SIGHUP makes a sweep of its round.
+    write(log_path("ann", 5), clear_day(7000))
+    os.utime(log_path("ann", 5), ns=(before.st_atime_ns, before.st_mtime_ns))
+    time.sleep(0.5)
+    process.send_signal(signal.SIGHUP)
+    wait_for(lambda: "produced_wh=7000" in log())
 
     write_site("bo")
     write_short_days("bo", range(1, 6))

@@ -1389,6 +1389,43 @@ test "a pause holds a notice about a log that follows SIGHUP on a busy night" wi
   })
 }
 
+test "whenever SIGHUP comes, no notice begins under the old config, and none is lost"
+    with scenarios {
+  with_two_sites(() => {
+    set_pauses([])
+    ids: List<Text> = ["ann", "bo", "cy", "di", "ed", "flo"]
+    paused: List<Text> = ["ann", "bo", "di", "ed"]
+    for id in ids { write_file("etc/sites/{id}.json", site_file(id)) }
+    _ = mail_relay_address("smtp")
+    set_peer("smtp", :slow(1s))
+
+    // Three notices are due at the start, and the logs for three more come one after another.
+    for id in ids[..3] { upload_days(id, 5, 1, expected => expected / 2) }
+    process = start_watching()
+    wait(250ms)
+    signal_at = each(0..24)
+    var begun = List<Int>()
+    for tick in 0..24 {
+      if tick is 4 | 7 | 9 {
+        upload_days(ids[tick / 3 + 2], 5, 1, expected => expected / 2)
+      }
+
+      if tick == signal_at {
+        set_pauses([pause(10, 0, sites: json.encode(paused))])
+        process.signal(:hup)
+        begun = paused.map(id => notices_to(id))
+      }
+
+      wait(500ms)
+    }
+
+    wait(2m)
+    expect paused.map(id => notices_to(id)) == begun
+    expect notices_to("cy") == 1 and notices_to("flo") == 1
+    expect process.stderr().count("day classified") == 30
+  })
+}
+
 test "logs on either side of SIGHUP are judged together" with scenarios {
   with_two_sites(() => {
     set_pauses([])

@@ -22,6 +22,7 @@
 15. Once a day is forgotten, none of its figures is left in the state folder.
 16. Forgetting days never ends an episode or reopens one, and never changes whether a notice is due.
 17. An array that makes full use of each hour's light is never short, whichever hours the cloud comes in, within the limit that README.md gives.
+18. After SIGHUP, no notice begins under the old config, and no log or due notice is lost by that.
 
 ## Other rules
 - Logs are never moved or changed, and may be deleted once they've been read, though a forgotten day can then never come back. Subfolders, hidden files and names that don't end in .csv are ignored, and symbolic links are rejected.
@@ -51,5 +52,6 @@
 - If the relay's last reply to a notice is lost, or the program dies at that moment, the notice isn't sent again. The summary tells the installer to call that owner.
 - If the relay fails before it has accepted the sender, the other notices wait for the next try. After any later failure they're still tried, and each may take two minutes if the relay stalls.
 - The summary goes out at the first chance after its hour, even if that's on the next day, so the very first run sends one. Several that were missed are made up by just one. A crash just after it's sent, or a change of its hour, may repeat it.
-- `watch` waits for two seconds of quiet, or a minute at most, so that logs which arrive together are judged together. It exits if the upload folder is removed or moved.
+- `watch` waits for two seconds of quiet, or a minute at most, so that logs which arrive together are judged together. It does so after SIGHUP, and before a summary or a retry, too. It exits if the upload folder is removed or moved.
+- If SIGHUP comes during a round, that round's summary waits for the reload too.
 - Only one `watch` or `once` can use a state folder at a time.

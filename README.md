@@ -21,6 +21,9 @@ Build it with `stet release -o out/solar-notices`. Then, to try the example:
 
 Each day's classification and each mail's outcome is logged to standard error. The exit code is 1 if `check` or `once` met a problem with a site, a name in a pause, a log, forgetting or a mail, and 2 if the program couldn't do its work at all. Keep the state folder, since it's the only record of who has been notified.
 
+### Reloading
+Once SIGHUP has come, `watch` begins no notice until it has reloaded the config, though one that's already with the relay may finish. It then waits for the logs that are still arriving, reads them, and sends the notices that are still due.
+
 ### A site's days
 `days SITE` prints the owner, their email and the site's status in the summary's words. Then comes a row for each recent date through today, or for each date since `--from`, but never for one before the oldest day that's saved.
 

@@ -9,9 +9,10 @@ import sockets { SignalQueue }
 import system
 import tasks
 import unix
-import ./config
-import ./intake { Selection }
+import ./config { Config }
+import ./intake { Selection, whole_folder }
 import ./monitor { Monitor }
+import ./reloads { Reloads }
 
 const retry_delay = 15m
 
@@ -27,20 +28,25 @@ pub fn run(take monitor: Monitor, config_folder: Path, hangups: SignalQueue) {
   var uploads = file_watch.watch_tree(monitor.uploads, [])
   logging.info("watching", [("sites", "{monitor.config.sites.size}")])
 
-  var selection = Selection.whole_folder, next_sweep = Clock.now()
+  var reloads = Reloads.new(hangups), selection = whole_folder, next_sweep = Clock.now()
   while not tasks.is_canceled() {
-    if selection is :whole_folder {
+    if selection.is_sweep {
       next_sweep = monitor.config.settings.next_summary(Clock.now())
     }
 
-    if monitor.run_round(selection).needs_retry {
+    if monitor.run_round(selection, edit reloads).needs_retry {
       next_sweep = min(next_sweep, Clock.now() + retry_delay)
     }
 
-    (changes, is_hangup) = wait(edit uploads, hangups, next_sweep)
-    selection = select(gather(edit uploads, changes))
-    if is_hangup { reload(edit monitor, config_folder) }
-    if is_hangup or Clock.now() >= next_sweep { selection = :whole_folder }
+    selection = Selection {}
+    if not reloads.is_asked() {
+      (changes, is_hangup) = wait(edit uploads, hangups, next_sweep)
+      if is_hangup { reloads.ask() }
+      select(changes, edit selection)
+    }
+
+    gather(edit uploads, edit selection, edit reloads, config_folder, edit monitor.config)
+    if Clock.now() >= next_sweep { selection.is_sweep = true }
   }
 }
 
@@ -57,39 +63,40 @@ fn wait(edit uploads: TreeWatch, hangups: SignalQueue, until: Moment) -> (List<u
   }
 }
 
-// Adds the changes that follow closely on the first ones.
-fn gather(edit uploads: TreeWatch, take changes: List<unix.Change>) -> List<unix.Change> {
+// Adds the changes that come until there's quiet, and reloads the config after each SIGHUP. This
+// follows every wait, since the signal or the clock may have ended it in the midst of a batch.
+fn gather(
+  edit uploads: TreeWatch,
+  edit selection: Selection,
+  edit reloads: Reloads,
+  config_folder: Path,
+  edit in_use: Config,
+) {
   ends = Clock.monotonic() + longest_batch
-  while changes.last() is some(last)
-      and last.kind is not :watch_ended
-      and Clock.monotonic() < ends {
-    changes.append(tasks.limit_waits(quiet_time, () => uploads.next()) else break)
-  }
+  var is_gathering = true
+  loop {
+    if reloads.is_asked() {
+      reloads.reload(config_folder, edit in_use)
+      selection.is_sweep = true
+    }
 
-  changes
+    if not is_gathering { return }
+    changes = tasks.limit_waits(quiet_time, () => uploads.next())
+    select(changes else [], edit selection)
+    is_gathering = changes is not none and Clock.monotonic() < ends
+  }
 }
 
-fn select(changes: [unix.Change]) -> Selection {
-  var names = Set<Text>()
+fn select(changes: [unix.Change], edit selection: Selection) {
   for change in changes {
     match change.kind {
       // Some SFTP servers finish an upload with a link, which Linux reports only as created.
       :closed_after_write | :moved_here | :created | :metadata_changed => {
-        names.add(system.decode_file_name(change.name))
+        selection.just_written.add(system.decode_file_name(change.name))
       }
-      :events_lost => return :whole_folder
+      :events_lost => selection.is_sweep = true
       :watch_ended => fail error.other("the upload folder is gone")
       :written | :moved_away | :removed | :unreadable => {}
     }
   }
-
-  :just_written(names)
-}
-
-fn reload(edit monitor: Monitor, config_folder: Path) {
-  monitor.config = config.load(config_folder) catch e {
-    return logging.error("reload failed, so the old config stays in use", [("reason", "{e}")])
-  }
-
-  logging.info("reloaded", [("sites", "{monitor.config.sites.size}")])
 }

@@ -17,9 +17,11 @@ import ./store { Store }
 
 const max_log_bytes = 1 << 20  // A log has 25 lines.
 
-// The files that were just written are read even if they look unchanged, since two writes can have
-// the same size and time.
-pub type Selection = whole_folder | just_written(Set<Text>)
+// A sweep looks at the whole folder. The files that were just written are read even if they look
+// unchanged, since two writes can have the same size and time.
+pub data Selection { is_sweep: Bool = false, just_written: Set<Text> = Set() }
+
+pub const whole_folder = Selection { is_sweep: true }
 
 data Upload { file_name: Text, date: time.Date }
 
@@ -35,9 +37,10 @@ pub fn Intake.read_logs(self, selection: Selection, edit problems: Problems) -> 
     every upload in uploads { energy_log.is_named_for(upload.file_name, id) }
   }
 
-  file_names = match selection {
-    :whole_folder => @uploads.list_names()
-    :just_written(names) => names.keys().sorted()
+  file_names = if selection.is_sweep {
+    @uploads.list_names()
+  } else {
+    selection.just_written.keys().sorted()
   }
 
   by_site = @group_by_site(file_names, edit problems)
@@ -45,7 +48,7 @@ pub fn Intake.read_logs(self, selection: Selection, edit problems: Problems) -> 
     if not tasks.yield_now() { break }
     match @config.sites.get(id) {
       some(:loaded(array)) => {
-        @read_site(id, array, uploads, selection is :whole_folder, edit problems) catch e {
+        @read_site(id, array, uploads, selection.just_written, edit problems) catch e {
           problems.add_temporary("logs not recorded", id, "{e}")
         }
       }
@@ -91,7 +94,7 @@ fn Intake.read_site(
   id: Str,
   array: Site,
   uploads: [Upload],
-  skips_unchanged: Bool,
+  just_written: Set<Text>,
   edit problems: Problems,
 ) {
   // Reading logs never changes a notice, or loses a date.
@@ -124,7 +127,8 @@ fn Intake.read_site(
     // The stamp is taken first, so that a change during the read is noticed next time.
     file = @uploads.stat(upload.file_name) else continue
     stamp = "{file.size}@{file.modified}"
-    if skips_unchanged and known.get(upload.date)?.log_stamp == stamp { continue }
+    looks_unchanged = known.get(upload.date)?.log_stamp == stamp
+    if looks_unchanged and not just_written.has(upload.file_name) { continue }
 
     may_be_recovery = not history.rules_out_recovery(upload.date, stamp)
     day = @read_day(array, upload, stamp, may_be_recovery) catch e {

@@ -13,6 +13,7 @@ import ./intake
 import ./monitor { Monitor }
 import ./notices
 import ./relay { Login, Relay, Security }
+import ./reloads { Reloads }
 import ./store { Store }
 import ./summary
 
@@ -33,7 +34,7 @@ claim never uses files except [
 ]
 
 // None of them runs until other runs have been locked out.
-claim before Monitor.run_round(_, _) { Store.lock returned _ }
+claim before Monitor.run_round(_, _, _) { Store.lock returned _ }
 claim never uses Store.save except [Monitor.run_round]
 
 // Days are only forgotten as the settings say.
@@ -129,7 +130,8 @@ fn watch(take monitor: Monitor, config_folder: Path) -> u8 {
 
 fn once(take monitor: Monitor) -> u8 {
   _lock = monitor.store.lock()
-  if monitor.run_round(:whole_folder).lines.is_empty() { 0 } else { 1 }
+  var reloads = Reloads.new(none)
+  if monitor.run_round(intake.whole_folder, edit reloads).lines.is_empty() { 0 } else { 1 }
 }
 
 // A misspelled state folder would otherwise look like one with no logs yet.

@@ -1,6 +1,7 @@
 // These tests run the real main on a simulated machine, where it's 2:00 on 2027-03-01 in Denver.
 import json
 import random
+import sim
 import tasks
 import time
 import server/scenarios {
@@ -1393,6 +1394,7 @@ test "whenever SIGHUP comes, no notice begins under the old config, and none is 
     with scenarios {
   with_two_sites(() => {
     set_pauses([])
+    sim.set_max_delay(0ms)  // So the relay has each notice as soon as it has begun.
     ids: List<Text> = ["ann", "bo", "cy", "di", "ed", "flo"]
     paused: List<Text> = ["ann", "bo", "di", "ed"]
     for id in ids { write_file("etc/sites/{id}.json", site_file(id)) }

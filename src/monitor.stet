@@ -9,6 +9,7 @@ import ./letters
 import ./notices { Notifier }
 import ./problems { Problems }
 import ./relay { Relay }
+import ./reloads { Reloads }
 import ./store { Store }
 import ./summary
 
@@ -21,16 +22,18 @@ pub data Monitor {
   last_summary: time.Date? = none,
 }
 
-pub fn Monitor.run_round(edit self, selection: Selection) -> Problems {
+pub fn Monitor.run_round(edit self, selection: Selection, edit reloads: Reloads) -> Problems {
   // A sweep looks for a notice at every site, whether or not it has new logs.
-  claim if selection is :whole_folder {
-    any Monitor.send_notices(_, site_ids, _) returned _ { site_ids == (old @config).sites.keys() }
+  claim if selection.is_sweep {
+    any Monitor.send_notices(_, site_ids, _, _) returned _ {
+      site_ids == (old @config).sites.keys()
+    }
   }
 
-  claim selection is not :whole_folder or Monitor.forget_old_days returned _
+  claim not selection.is_sweep or Monitor.forget_old_days returned _
 
   var problems = Problems.new()
-  if selection is :whole_folder {
+  if selection.is_sweep {
     for id, entry in @config.sites {
       if entry is :rejected(reason) { problems.add("site rejected", id, reason) }
     }
@@ -47,15 +50,17 @@ pub fn Monitor.run_round(edit self, selection: Selection) -> Problems {
   }
 
   // A new log may have displaced a site's newest day. The mail comes later, since it may stall.
-  if selection is :whole_folder { @forget_old_days(edit problems) }
+  if selection.is_sweep { @forget_old_days(edit problems) }
 
   @send_notices(
-    if selection is :whole_folder { @config.sites.keys() } else { uploaded },
+    if selection.is_sweep { @config.sites.keys() } else { uploaded },
+    edit reloads,
     edit problems,
   )
 
-  // Only a look at the whole folder finds all the problems that the summary lists.
-  if selection is :whole_folder and not tasks.is_canceled() {
+  // Only a look at the whole folder finds all the problems that the summary lists. After
+  // SIGHUP, the day's summary is left to the sweep that follows the reload.
+  if selection.is_sweep and not tasks.is_canceled() and not reloads.is_asked() {
     @send_summary(edit problems) catch e {
       problems.add_temporary("date not usable", "last-summary", "{e}")
     }
@@ -130,18 +135,27 @@ spec fn is_looked_at(loaded: Config, id: Text) -> Bool {
 
 spec fn is_cut_short() -> Bool {
   is_stopping returned true
+    or Reloads.is_asked returned true
     or any Notifier.notify(_, _, _, _) returned outcome {
       outcome is some(:not_sent(failure)) and failure.obstacle is :relay_unusable
     }
 }
 
-fn Monitor.send_notices(self, site_ids: [Text], edit problems: Problems) {
+fn Monitor.send_notices(self, site_ids: [Text], edit reloads: Reloads, edit problems: Problems) {
   // One site's history never leads to a mail to another's owner.
   claim before Notifier.notify(notifier, id, array, _) {
     @config.has_site(id, array) and identical(notifier.settings, @config.settings)
   }
 
-  // No site is passed over, unless the program is stopping or the relay can't be used.
+  // Each notice only begins after a fresh look has found no SIGHUP.
+  claim before Notifier.notify(_, _, _, _) {
+    last Reloads.is_asked(_) returned false
+      and (after Notifier.notify(_, _, _, _) returned _ { Reloads.is_asked called })
+      and after Notifier.notify(_, _, _, _) failed { Reloads.is_asked called }
+  }
+
+  // No site is passed over, unless the program is stopping, SIGHUP has come or the relay can't be
+  // used.
   claim is_cut_short() or every id in site_ids { is_looked_at(@config, id) }
 
   today = @config.settings.date_at(Clock.now())
@@ -149,6 +163,9 @@ fn Monitor.send_notices(self, site_ids: [Text], edit problems: Problems) {
   for id in site_ids {
     if is_stopping() { return }
     some(:loaded(array)) = @config.sites.get(id) else continue
+
+    // The sweep that follows the reload sends the notices that are still due.
+    if reloads.is_asked() { return }
     outcome = notifier.notify(id, array, edit problems) catch e {
       problems.add_temporary("history not usable", id, "{e}")
       continue

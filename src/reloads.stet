@@ -1,0 +1,33 @@
+// Whether the config in use is still the one that the installer wants. SIGHUP says that it isn't.
+import logging
+import sockets { SignalQueue }
+import ./config { Config }
+
+// Only `watch` has hangups. A signal can only be read once, so it's remembered until the reload.
+pub type Reloads { hangups: read SignalQueue?, was_asked: Bool = false }
+
+pub fn Reloads.new(hangups: read SignalQueue?) -> Reloads { Reloads { hangups } }
+
+// Whether SIGHUP has come since the config was last read.
+pub fn Reloads.is_asked(edit self) -> Bool {
+  claim if old @was_asked { result }
+  claim result == @was_asked
+  claim result or @hangups is none or last SignalQueue.next(_, _) returned none
+  claim result or not SignalQueue.next returned some(_)
+
+  if @hangups is some(queue) and queue.next(wait: 0s) is not none { @ask() }
+  @was_asked
+}
+
+// Notes a SIGHUP that has been taken from the queue.
+pub fn Reloads.ask(edit self) { @was_asked = true }
+
+// Reads the config again. A SIGHUP that comes meanwhile asks for another reload.
+pub fn Reloads.reload(edit self, folder: Path, edit in_use: Config) {
+  @was_asked = false
+  in_use = config.load(folder) catch e {
+    return logging.error("reload failed, so the old config stays in use", [("reason", "{e}")])
+  }
+
+  logging.info("reloaded", [("sites", "{in_use.sites.size}")])
+}

@@ -1452,6 +1452,33 @@ test "logs on either side of SIGHUP are judged together" with scenarios {
   })
 }
 
+test "after a failed reload, notices wait and the summary says why" with scenarios {
+  with_two_sites(() => {
+    set_pauses([])
+    upload_clear_days(24, 27, 0.5)
+    process = start_watching()
+    set_pauses([`{"from": "2027-02-19", "through": "2027-3-1", "reason": "snow"}`])
+    process.signal(:hup)
+    wait(10s)
+    upload_clear_days(28, 28, 0.5)
+    wait(30h)
+    expect process.stderr().contains(`date="2027-02-28" verdict="short"`) and notices_to("ann") == 0
+    expect summaries().size == 2
+    for summary in summaries() {
+      expect summary.contains("reload failed") and summary.contains("notices are waiting")
+      expect summary.contains("pauses[0].through")
+      expect summary.contains("notice due, but not sent yet")
+    }
+
+    set_pauses([])
+    process.signal(:hup)
+    expect becomes_true(5s, () => notices_to("ann") == 1)
+    wait(24h)
+    expect notices_to("ann") == 1 and summaries().size == 3
+    expect not summaries()[2].contains("Problems")
+  })
+}
+
 fn run_days(arguments: Str) -> CommandResult {
   run_command("days {arguments} --config etc --state state")
 }

@@ -1479,6 +1479,68 @@ test "after a failed reload, notices wait and the summary says why" with scenari
   })
 }
 
+// What may happen while `watch` runs. A change to the config is followed by SIGHUP.
+type Event = bad_settings | no_settings | sound_config | new_fault | outage | next_day
+
+fn write_sound_config(ids: [Text]) {
+  set_pauses([])
+  for id in ids { write_file("etc/sites/{id}.json", site_file(id)) }
+}
+
+test "notices wait, and each summary says so, just while the last reload has failed" (
+  drawn: [Event; 6],
+) with scenarios {
+  with_two_sites(() => {
+    ids = List.filled_by(drawn.size, at => "site{at}")
+    write_sound_config(ids)
+    process = start_watching()
+    var has_failed = false, faulty = List<Text>(), told = List<Text>()
+    for at, event in drawn {
+      earlier = summaries().size
+      match event {
+        :bad_settings => write_file("etc/settings.json", `{"pauses": 1}`)
+        :no_settings => {
+          set_pauses([])
+          remove_file("etc/settings.json")
+        }
+        :sound_config => write_sound_config(ids)
+        :new_fault | :outage => {
+          if event is :outage { set_peer("smtp", :down, optional: true) }
+          upload_days(ids[at], 5, 1, expected => expected / 2)
+          faulty.push(ids[at])
+        }
+        :next_day => wait(24h)
+      }
+
+      if event is :bad_settings | :no_settings | :sound_config {
+        process.signal(:hup)
+        has_failed = event is not :sound_config
+      }
+
+      // After an outage, a notice is left to be tried again, whatever has happened by then.
+      wait(10s)
+      if event is :outage {
+        set_peer("smtp", :ok, optional: true)
+      } else {
+        wait(16m)
+        if not has_failed { told = faulty }
+      }
+
+      for id in ids {
+        expect notices_to(id) == if told.has(id) { 1 } else { 0 }
+      }
+
+      expect event is not :next_day or summaries().size == earlier + 1
+      for summary in summaries()[earlier..] {
+        expect summary.contains("notices are waiting") == has_failed
+        expect summary.contains("settings.json") == has_failed
+      }
+    }
+
+    expect process.stderr().count("day classified") == 5 * faulty.size
+  })
+}
+
 fn run_days(arguments: Str) -> CommandResult {
   run_command("days {arguments} --config etc --state state")
 }

@@ -23,6 +23,7 @@
 16. Forgetting days never ends an episode or reopens one, and never changes whether a notice is due.
 17. An array that makes full use of each hour's light is never short, whichever hours the cloud comes in, within the limit that README.md gives.
 18. After SIGHUP, no notice begins under the old config, and no log or due notice is lost by that.
+19. Until a failed reload is followed by a sound one, no notice is sent, and every mailed summary says so and why.
 
 ## Other rules
 - Logs are never moved or changed, and may be deleted once they've been read, though a forgotten day can then never come back. Subfolders, hidden files and names that don't end in .csv are ignored, and symbolic links are rejected.
@@ -54,4 +55,5 @@
 - The summary goes out at the first chance after its hour, even if that's on the next day, so the very first run sends one. Several that were missed are made up by just one. A crash just after it's sent, or a change of its hour, may repeat it.
 - `watch` waits for two seconds of quiet, or a minute at most, so that logs which arrive together are judged together. It does so after SIGHUP, and before a summary or a retry, too. It exits if the upload folder is removed or moved.
 - If SIGHUP comes during a round, that round's summary waits for the reload too.
+- A failed reload is only tried again at the next SIGHUP. `summary` and `days` read the config for themselves, so they don't know of it.
 - Only one `watch` or `once` can use a state folder at a time.

@@ -24,6 +24,8 @@ Each day's classification and each mail's outcome is logged to standard error. T
 ### Reloading
 Once SIGHUP has come, `watch` begins no notice until it has reloaded the config, though one that's already with the relay may finish. It then waits for the logs that are still arriving, reads them, and sends the notices that are still due.
 
+If the reload fails, `watch` goes on reading logs and forgetting days under the old config, but sends no notice. Each mailed summary has the old config's sites, lists the failure and its reason, and says that notices are waiting. Mend the config and send SIGHUP again, and those that are still due go out. A rejected site, or a name in a pause that isn't a site's, is a problem of its own, and doesn't make a reload fail.
+
 ### A site's days
 `days SITE` prints the owner, their email and the site's status in the summary's words. Then comes a row for each recent date through today, or for each date since `--from`, but never for one before the oldest day that's saved.
 

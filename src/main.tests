@@ -1082,8 +1082,9 @@ test "SIGHUP takes up a new site, and keeps the old settings if the new are bad"
     write_file("etc/settings.json", "")
     process.signal(:hup)
     upload_three_short_days("ann")
-    expect becomes_true(5s, () => notices_to("ann") == 1)
-    expect process.stderr().contains("reload failed")
+    expect becomes_true(5s, () => process.stderr().count(`site="ann"`) == 3)
+    wait(1m)
+    expect process.stderr().contains("reload failed") and notices_to("ann") == 0
   })
 }
 

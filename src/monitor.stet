@@ -34,6 +34,10 @@ pub fn Monitor.run_round(edit self, selection: Selection, edit reloads: Reloads)
 
   var problems = Problems.new()
   if selection.is_sweep {
+    if reloads.failure is some(reason) {
+      problems.add("reload failed, so notices are waiting", "config", reason)
+    }
+
     for id, entry in @config.sites {
       if entry is :rejected(reason) { problems.add("site rejected", id, reason) }
     }
@@ -147,16 +151,19 @@ fn Monitor.send_notices(self, site_ids: [Text], edit reloads: Reloads, edit prob
     @config.has_site(id, array) and identical(notifier.settings, @config.settings)
   }
 
-  // Each notice only begins after a fresh look has found no SIGHUP.
+  // Each notice only begins after a fresh look has found no SIGHUP, and not after a failed reload.
   claim before Notifier.notify(_, _, _, _) {
-    last Reloads.is_asked(_) returned false
+    (old reloads).failure is none
+      and last Reloads.is_asked(_) returned false
       and (after Notifier.notify(_, _, _, _) returned _ { Reloads.is_asked called })
       and after Notifier.notify(_, _, _, _) failed { Reloads.is_asked called }
   }
 
-  // No site is passed over, unless the program is stopping, SIGHUP has come or the relay can't be
-  // used.
-  claim is_cut_short() or every id in site_ids { is_looked_at(@config, id) }
+  // No site is passed over, unless the program is stopping, SIGHUP has come, the last reload failed
+  // or the relay can't be used.
+  claim is_cut_short()
+    or reloads.failure is not none
+    or every id in site_ids { is_looked_at(@config, id) }
 
   today = @config.settings.date_at(Clock.now())
   notifier = Notifier { settings: @config.settings, store: @store, relay: @relay, today }
@@ -164,8 +171,8 @@ fn Monitor.send_notices(self, site_ids: [Text], edit reloads: Reloads, edit prob
     if is_stopping() { return }
     some(:loaded(array)) = @config.sites.get(id) else continue
 
-    // The sweep that follows the reload sends the notices that are still due.
-    if reloads.is_asked() { return }
+    // The sweep that follows a sound reload sends the notices that are still due.
+    if reloads.is_asked() or reloads.failure is not none { return }
     outcome = notifier.notify(id, array, edit problems) catch e {
       problems.add_temporary("history not usable", id, "{e}")
       continue

@@ -29,15 +29,16 @@ class Session(socketserver.BaseRequestHandler):
         while line := self.lines.readline():
             words = line.split()
             if words[0] == b"EHLO":
-                self.reply("250-hello\r\n250-STARTTLS\r\n250 AUTH PLAIN")
+                starttls = "250-STARTTLS\r\n" if self.server.tls else ""
+                self.reply(f"250-hello\r\n{starttls}250 AUTH PLAIN")
             elif words[0] == b"STARTTLS":
                 self.reply("220 go on")
                 self.secure()
             elif words[0] == b"AUTH":
                 is_right = base64.b64decode(words[2]) == b"\0office\0hunter2"
-                self.reply("235 ok" if is_right else "535 wrong password")
+                self.reply("235 ok" if is_right else self.server.login_refusal)
             elif words[0] == b"RCPT" and b"<nobody@" in line:
-                self.reply("550 no such user")
+                self.reply(self.server.refusal)
             elif words[0] == b"RCPT" and b"<hangup@" in line:
                 return
             elif words[0] == b"DATA":
@@ -52,7 +53,10 @@ class Session(socketserver.BaseRequestHandler):
             if not line:
                 return
             body += line
-        self.server.mail.append(email.message_from_bytes(body, policy=email.policy.default))
+        mail = email.message_from_bytes(body, policy=email.policy.default)
+        if "<later@" in mail["to"]:
+            return self.reply("451 try later")
+        self.server.mail.append(mail)
         self.server.before_last_reply()
         if not self.server.loses_reply:
             return self.reply("250 queued")
@@ -72,6 +76,7 @@ class Relay(socketserver.ThreadingTCPServer):
         super().__init__(("127.0.0.1", 0), Session)
         self.tls, self.is_implicit, self.loses_reply, self.mail = tls, is_implicit, False, []
         self.before_last_reply = lambda: None
+        self.refusal, self.login_refusal = "550 no such user", "535 wrong password"
         threading.Thread(target=self.serve_forever, daemon=True).start()
 
     def mail_to(self, name):

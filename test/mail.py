@@ -1,5 +1,6 @@
 #!/usr/bin/env python3
 """Sends notices through a real socket, with TLS, a login, a refusal and a lost reply."""
+import base64
 import os
 import ssl
 import subprocess
@@ -66,3 +67,29 @@ relay.loses_reply = False
 os.remove("state/last-summary")
 assert once(relay, "starttls").returncode == 0 and len(relay.mail_to("cy")) == 1
 assert "call the owner" in relay.mail_to("office")[-1].get_content()
+
+# The log and the summary say why a notice wasn't sent, on one line, and it stays due.
+for address, refusal, cause in [
+    ("nobody", "550 5.1.1 no such user", "550 5.1.1 no such user"),
+    ("nobody", "552 5.2.2 mailbox full", "552 5.2.2 mailbox full"),
+    ("nobody", "550-no \x1b[2Jsuch\r\n550 user here", "[2Jsuch user here"),
+    ("later", "", "451 try later"),
+]:
+    relay.refusal = refusal
+    add_failing_site("di", f"{address}@example.com")
+    os.remove("state/last-summary")
+    logged = once(relay, "starttls").stderr
+    summary = relay.mail_to("office")[-1].get_content()
+    assert cause in logged and "notice due, but not sent yet" in summary
+    assert cause in summary.splitlines()[-1] and "\x1b" not in logged + summary
+    assert summary.splitlines()[-2] == "Problems:"
+
+# The log alone can say why no mail at all is sent.
+assert "535 wrong password" in once(relay, "starttls", password="guess").stderr
+assert "doesn't offer STARTTLS" in once(Relay(), "starttls").stderr
+
+# A relay may repeat what it was sent, but the password still isn't logged.
+for echo in ["guess", base64.b64encode(b"guess").decode(), base64.b64encode(b"\0office\0guess").decode()]:
+    relay.login_refusal = f"535 bad login: {echo}"
+    logged = once(relay, "starttls", password="guess").stderr
+    assert "535 bad login" in logged and echo not in logged

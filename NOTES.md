@@ -50,7 +50,7 @@
 - With `keep_days`, the hidden files that a crash leaves in the state folder are removed, whichever site they're for, since they may hold figures.
 - A new site whose logs are all `keep_days` old has "no logs yet".
 - A notice that wasn't sent stays due, unless a good day comes, a pause sets its days aside or they grow too old first. `watch` tries again after 15 minutes. If the relay refused it outright, it's tried again at the site's next log, the next summary or SIGHUP.
-- If the relay's last reply to a notice is lost, or the program dies at that moment, the notice isn't sent again. The summary tells the installer to call that owner.
+- If the relay's last reply to a notice is lost, or the program dies at that moment, the notice isn't sent again. The summary tells the installer to call that owner. The cause is in the log, and only in the summary if that's mailed in the same round.
 - If the relay fails before it has accepted the sender, the other notices wait for the next try. After any later failure they're still tried, and each may take two minutes if the relay stalls.
 - The summary goes out at the first chance after its hour, even if that's on the next day, so the very first run sends one. Several that were missed are made up by just one. A crash just after it's sent, or a change of its hour, may repeat it.
 - `watch` waits for two seconds of quiet, or a minute at most, so that logs which arrive together are judged together. It does so after SIGHUP, and before a summary or a retry, too. It exits if the upload folder is removed or moved.

@@ -21,6 +21,8 @@ Build it with `stet release -o out/solar-notices`. Then, to try the example:
 
 Each day's classification and each mail's outcome is logged to standard error. The exit code is 1 if `check` or `once` met a problem with a site, a name in a pause, a log, forgetting or a mail, and 2 if the program couldn't do its work at all. Keep the state folder, since it's the only record of who has been notified.
 
+When a mail fails, the log gives the cause, with the relay's code and words if it gave any, and so does the summary if it can be sent. That's one line of at most 500 bytes, with anything that's unsafe to print replaced. If the relay quotes the password as it refuses it, that's shown as `***`.
+
 ### Reloading
 Once SIGHUP has come, `watch` begins no notice until it has reloaded the config, though one that's already with the relay may finish. It then waits for the logs that are still arriving, reads them, and sends the notices that are still due.
 

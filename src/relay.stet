@@ -1,7 +1,9 @@
 // Sends mail to the installer's SMTP relay, in two steps. `offer` gives the relay all but the line
 // that ends the message, so nothing can have been sent yet. `commit` gives it that line.
+import codec
 import error
 import net
+import printf
 import settings
 import smtp
 import tasks
@@ -16,15 +18,26 @@ pub type Security = starttls | tls | plain
 pub data Login { user: Text, password: settings.Secret }
 pub data Relay { address: settings.Peer, security: Security, login: Login? }
 
+const max_reason_bytes = 500
+
+// Why a mail failed. It may quote the relay, and it goes into the log and the summary.
+pub type Reason = Text
+  where it.size <= max_reason_bytes and not it.chars.any(c => c.is_unsafe_to_print())
+
+fn one_line(text: Str) -> Reason {
+  line = printf.replace_control_chars(text.words().list().join(" "))
+  if line.size <= max_reason_bytes { line } else { "{line.first_bytes(max_reason_bytes - 3)}..." }
+}
+
 // A mail that certainly wasn't sent.
-pub data NotSent { obstacle: Obstacle, reason: Text }
+pub data NotSent { obstacle: Obstacle, reason: Reason }
 
 pub type Obstacle =
   | relay_unusable  // Other mail would do no better for now.
   | deferred        // The relay may take this mail later.
   | refused
 
-pub type Outcome = sent | not_sent(NotSent) | unknown(reason: Text)
+pub type Outcome = sent | not_sent(NotSent) | unknown(reason: Reason)
 
 // A mail that the relay discards if this is dropped.
 pub type Offer { connection: net.Conn, client: smtp.Client }
@@ -39,7 +52,7 @@ pub fn Relay.offer(self, mail: smtp.Mail) -> Offer fails NotSent {
 
   var message = ""
   mail.write(Clock.now(), "{uuid.v4(Random.bytes(16))}", edit message) catch e {
-    fail NotSent { obstacle: :refused, reason: "{e}" }
+    fail NotSent { obstacle: :refused, reason: one_line("{e}") }
   }
 
   var client = @new_client(mail, message.size)
@@ -48,7 +61,7 @@ pub fn Relay.offer(self, mail: smtp.Mail) -> Offer fails NotSent {
     offer_time_limit,
     () => @converse(edit client, message),
   ) catch error.Error(e) {
-    fail NotSent { obstacle: obstacle(client, false), reason: "{e}" }
+    fail NotSent { obstacle: obstacle(client, false), reason: one_line(e.operator_message()) }
   }
 
   Offer { connection, client }
@@ -71,7 +84,13 @@ fn Relay.converse(self, edit client: smtp.Client, message: Str) -> net.Conn {
         client.sign_in(login.user, login.password.expose().bytes, edit out)
       }
       :send_body => break
-      :failed(failure) => fail not_sent(client, failure)
+      :failed(failure) => {
+        if client.stage() is :sign_in and @login is some(login) {
+          login.hide_password(edit client.last_reply_text)
+        }
+
+        fail not_sent(client, failure)
+      }
       :sent | :partly_sent => panic("a mail can't be sent before its body")
     }
   }
@@ -79,6 +98,15 @@ fn Relay.converse(self, edit client: smtp.Client, message: Str) -> net.Conn {
   if not client.write_data(message, edit out) { panic("the client asked for the body") }
   connection.add(out)
   connection
+}
+
+// A relay that refuses a login may quote it, as it is or as AUTH PLAIN or AUTH LOGIN sent it.
+fn Login.hide_password(self, edit reply: Text) {
+  password = "{@password.expose()}"
+  if password.is_empty() { return }
+  for form in [codec.base64("\0{@user}\0{password}"), codec.base64(password), password] {
+    reply = reply.replace(form, "***")
+  }
 }
 
 fn Relay.new_client(self, mail: smtp.Mail, size: Int) -> smtp.Client? {
@@ -119,8 +147,20 @@ fn obstacle(client: smtp.Client, is_refusal: Bool) -> Obstacle {
 }
 
 fn not_sent(client: smtp.Client, failure: smtp.Failure) -> NotSent {
-  reason = "{client.to_error(failure, false)}"
-  NotSent { obstacle: obstacle(client, failure is :refused), reason }
+  NotSent { obstacle: obstacle(client, failure is :refused), reason: explain(client, failure) }
+}
+
+// The client's own error only says whether the mail was sent.
+fn explain(client: smtp.Client, failure: smtp.Failure) -> Reason {
+  one_line(match failure {
+    :refused => "the relay replied {client.code} {client.last_reply_text}"
+    :malformed => "the relay's reply wasn't understood: {client.last_reply_text}"
+    :no_tls => "the relay doesn't offer STARTTLS"
+    :no_auth_method => "the relay doesn't offer AUTH PLAIN or AUTH LOGIN to sign in with"
+    :no_eight_bit => "the relay doesn't offer 8BITMIME"
+    :no_utf8 => "the relay doesn't offer SMTPUTF8"
+    :wrong_state => "the conversation with the relay got out of step"
+  })
 }
 
 // Ends the message. A stop signal doesn't interrupt this, since the outcome would then be unknown.
@@ -128,7 +168,7 @@ pub fn Offer.commit(take self) -> Outcome {
   connection = take @connection
   var client = take @client
   tasks.uncanceled(final_reply_time_limit, () => finish(connection, edit client)) catch e {
-    :unknown("{e}")
+    :unknown(one_line(e.operator_message()))
   }
 }
 
@@ -143,8 +183,8 @@ fn finish(connection: net.Conn, edit client: smtp.Client) -> Outcome {
   }
 
   :failed(failure) = step else return :sent
-  problem = client.to_error(failure, true)
-  if problem.had_no_effect() { :not_sent(not_sent(client, failure)) } else { :unknown("{problem}") }
+  if client.to_error(failure, true).had_no_effect() { return :not_sent(not_sent(client, failure)) }
+  :unknown(explain(client, failure))
 }
 
 // Sends a mail that needs nothing done between the two steps.

@@ -1,8 +1,7 @@
 # Notes
 
 ## Open questions
-- Should a change of policy reach a forgotten day? A stricter policy can undo a recovery, but only by looking at its figures, and those have to go. So for now a day is judged for the last time as it's forgotten, under the policy then in force. Rule 8 goes by that policy for such a day.
-- Should a log that's too old when it arrives be able to end an episode? It's skipped, as `keep_days` asks. If it was the only recovery, the episode goes on, the summary still shows its notice, and the owner isn't told of a later fault.
+None.
 
 ## Rules that must always hold
 1. A day whose measured irradiance is below the cloud threshold never counts as a shortfall, or as a clear day.
@@ -48,12 +47,19 @@
 - A `keep_days` of null is the same as none.
 - `watch` also forgets days whenever else it looks at the whole upload folder, as when it tries something again. A site whose days can't be forgotten, as on a full disk or with a damaged history, is a problem, and is tried again after 15 minutes.
 - With `keep_days`, the hidden files that a crash leaves in the state folder are removed, whichever site they're for, since they may hold figures.
+- No later policy reaches a forgotten day, so rule 8 goes by the policy that was in force when it was forgotten.
+- A log that's too old when it arrives ends no episode. If it was the only recovery, the summary still shows the notice, and the owner isn't told of a later fault.
 - A new site whose logs are all `keep_days` old has "no logs yet".
 - A notice that wasn't sent stays due, unless a good day comes, a pause sets its days aside or they grow too old first. `watch` tries again after 15 minutes. If the relay refused it outright, it's tried again at the site's next log, the next summary or SIGHUP.
 - If the relay's last reply to a notice is lost, or the program dies at that moment, the notice isn't sent again. The summary tells the installer to call that owner. The cause is in the log, and only in the summary if that's mailed in the same round.
+- That's also so if the relay hangs up after it has asked for the message, even if it never read it.
+- A notice that the relay accepted for a wrong address isn't sent again when the address is corrected.
+- A notice doesn't say which array it's about, and nor does "notice sent" in the log.
 - If the relay fails before it has accepted the sender, the other notices wait for the next try. After any later failure they're still tried, and each may take two minutes if the relay stalls.
 - The summary goes out at the first chance after its hour, even if that's on the next day, so the very first run sends one. Several that were missed are made up by just one. A crash just after it's sent, or a change of its hour, may repeat it.
-- `watch` waits for two seconds of quiet, or a minute at most, so that logs which arrive together are judged together. It does so after SIGHUP, and before a summary or a retry, too. It exits if the upload folder is removed or moved.
+- `watch` waits for two seconds of quiet, or a minute at most, so that logs which arrive together are judged together. It does so after SIGHUP, and before a summary or a retry, too. A backlog that arrives more slowly is judged in parts, so it may bring a notice about a fault that has cleared.
+- `watch` exits if the upload folder itself is removed or moved. It doesn't if a folder above it is moved, or a link to it is repointed. It then misses uploads, without a word, until it next looks at the whole folder, so restart it.
 - If SIGHUP comes during a round, that round's summary waits for the reload too.
 - A failed reload is only tried again at the next SIGHUP. `summary` and `days` read the config for themselves, so they don't know of it.
+- `once` and `watch` make a missing state folder afresh without a word, so a mistyped `--state` has owners notified again.
 - Only one `watch` or `once` can use a state folder at a time.

@@ -1,4 +1,5 @@
 # Reviews
+Each review describes the program as it was then. What's still so is in README.md or NOTES.md.
 
 ## 2027-01-07, at f1f51e0
 Three bugs, none of them in forgetting. Day 9 means nine days before today, and the policy is the default.

@@ -80,7 +80,11 @@ pub type Sky = List<F64> where it.size == 24
 // What an array should produce in each hour of a clear day.
 pub type ClearDay { hourly_wh: List<F64> }
 
+spec fn ClearDay.is_fully_shaded(self) -> Bool { @hourly_wh.all(energy => energy == 0.0) }
+
 pub fn Site.clear_day(self, utc_offset: sun.UtcOffset, date: time.Date) -> ClearDay {
+  claim if @shading_on(date).all(fraction => fraction == 1.0) { result.is_fully_shaded() }
+
   surface = sun.Surface { tilt: @tilt, azimuth: @azimuth }
   light = sun.hourly_light(@place(utc_offset), surface, date)
 
@@ -96,6 +100,8 @@ pub fn Site.clear_day(self, utc_offset: sun.UtcOffset, date: time.Date) -> Clear
 
 // Adds up a share of each hour's energy.
 fn ClearDay.part(self, share_of_hour: fn(Int) -> F64) -> WattHours {
+  claim if @is_fully_shaded() { result == 0 }
+
   var total = 0.0
   for hour, energy in @hourly_wh {
     if energy > 0.0 { total += energy * share_of_hour(hour) }

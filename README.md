@@ -50,7 +50,7 @@ All dates and hours are in local standard time, all year round. example/ has a s
 | `cloud_percent` | 80 | A day is *cloudy* if the sensor measured less than this share of a clear sky's light |
 | `dark_below_wh` | 100 | Otherwise it's *dark*, and also set aside, if it expects less energy than this |
 | `shortfall_percent` | 70 | Any other day is clear, unless it's set aside as described below. It's *short* below this share of its expected energy, or else *good* |
-| `recovery_percent` | 85 | A good day is a *recovery* if it produced at least this share of what its measured light should have given. `shortfall_percent` is used instead if it's higher |
+| `recovery_percent` | 85 | A good day is a *recovery* if it produced at least this share of what its measured light should have given, as described below. `shortfall_percent` is used instead if it's higher |
 | `short_days`, `clear_days` | 5, 7 | A notice takes 5 short days among the latest 7 clear ones, including the very latest |
 | `recent_days` | 45 | Days this old or older don't count |
 
@@ -104,18 +104,18 @@ The proofs take today's date as given. Working it out is only tested, and a serv
 
 **Days**
 - A day below the cloud threshold is never short or good, so it's never counted in a notice, and is never a recovery. Nor is a day that's too bright or partly cloudy.
-- An array whose output keeps pace with the day's total light is never short, and nor is one that only lost what cloud took. Working out what cloud took is only tested. One that produces nothing is never good.
+- An array whose output keeps pace with the day's total light is never short, and nor is one that only lost what cloud took. A day goes by the most that cloud took under any possible clock. Which clocks are possible, and what cloud took under each, is only tested, and so is that an array which makes full use of each hour's light is never short. An array that produces nothing is never good.
 - A day with every hour fully shaded expects zero energy. What any other day expects, and how much light a clear sky gives, is only tested.
 - A day is only saved if its log was accepted, and it has that log's totals and its own date's clear sky. Which logs are accepted, and adding them up, is only tested.
-- A recovery is a good day that has `recovery_percent`, and `shortfall_percent`, of what the day's total light should have given. Every such day is one, unless it wasn't when its log was read.
+- A recovery is a good day that has `recovery_percent`, and `shortfall_percent`, of what the day's light should have given, both in total and hour by hour under every possible clock. Every such day is one, unless it wasn't when its log was read. Working out the hourly figure for a clock is only tested, and a day that an earlier release saved has none.
 - A day that wasn't a recovery when its log was read isn't one under any later policy, apart from days saved by a release without `recovery_percent`. That a log is only judged afresh if it's replaced or touched is only tested, and so is that the rule holds for a forgotten day that's read again.
 
 **When a notice is due**
 - The days counted are the latest recent clear days since the last episode ended, and none is left out. A notice is due just when enough of them are short, the very latest is short, and this episode has had no notice.
 - So if every clear day since some date has been short, and enough of them are recent, a notice is due unless that episode has had one.
 - Once a notice is recorded, it's no longer due. Whatever logs come later, another is only due if a good day, or a forgotten recovery, lies between the two notices' days.
-- An array that stays below `recovery_percent`, or below `shortfall_percent`, of what each day's total light should have given gets no second notice. A forgotten day goes by the policy that was in force when it was forgotten.
-- That doesn't prove that a fault which is never repaired gets just one notice. Cloud in the hours when a roof is shaded lowers the day's total light, but not the array's output, so a weak array can seem to have recovered (see REVIEWS.md).
+- An array that stays below `recovery_percent`, or below `shortfall_percent`, of what each day's light should have given, in total or by its hourly figure, gets no second notice. A forgotten day goes by the policy that was in force when it was forgotten.
+- That an array which stays below `recovery_percent` in each hour is also below it by that hourly figure is only tested.
 
 **Pauses**
 - A site goes by just the pauses that name it exactly or have no `sites`, and each includes both of its dates.
@@ -132,8 +132,9 @@ The proofs take today's date as given. Working it out is only tested, and a serv
 **Sending it**
 - A notice is only sent if it's due, and after it has been saved in the site's history. That record is only taken back if the notice certainly wasn't sent. Telling that from the relay's replies is only tested.
 - It's written from the days that are due, and addressed to that site's owner alone. Its wording and figures are only tested. The only other mail is the summary, which is addressed to the installer alone.
-- A sweep offers the relay every notice that's due at a loaded site, unless the program is stopping, the relay can't be used or that site's history can't be read.
-- If the relay doesn't confirm a notice, and the history can be saved, a problem is recorded. Getting it to the installer is only tested. What it says isn't proved, and at present it leaves out the relay's reason (see REVIEWS.md).
+- A sweep offers the relay every notice that's due at a loaded site, unless the program is stopping, SIGHUP has come, the last reload failed, the relay can't be used or that site's history can't be read.
+- A site's notice only begins after a fresh look has found no SIGHUP waiting for a reload, and never while a failed reload is on record. A reload is on record as failed just if the config couldn't be loaded, and otherwise puts that config in use. That `watch` notes a SIGHUP that wakes it, and sweeps after each reload, is only tested, and so is that a failed reload is in the summary.
+- If the relay doesn't confirm a notice, and the history can be saved, a problem is recorded. What it says, and getting it to the installer, are only tested.
 
 **Keeping the record**
 - Only reading logs, forgetting and sending a notice write a history. Reading logs never changes the record of a notice, and only forgetting removes a day.
@@ -145,6 +146,6 @@ The proofs take today's date as given. Working it out is only tested, and a serv
 **The summary**
 - Its table has a line for every site that was found in sites/. A site is marked as one to look at if its file or its history can't be used, a notice is due, or the notice of its present episode is unconfirmed. So is one that has had no log for three days, or whose latest day is too bright or has under 1% of a clear sky's light. Finding the sites, getting each one's mark and remarks into the printed summary, the wording, the layout and mailing it each day are only tested.
 
-Checked at run time: a shading fraction outside zero to one is rejected as its file is loaded.
+Checked at run time: a shading fraction outside zero to one is rejected as its file is loaded, and the cause of a failed mail is one short line that's safe to print.
 
 Also only tested: refusing a wrong pause, reporting a name in one that isn't a site's, the clear-sky model (against a published sun position and a second model, and not against real arrays), refusing a log that's cut off or has a stuck sensor, watching and signals. So is that no notice is repeated after a crash, a power cut, a full disk, a lost reply or two runs at once. test/ runs the built program, and needs Python 3 and openssl.

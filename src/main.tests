@@ -735,6 +735,7 @@ test "a notice waits for the relay, and is dropped if the system recovers first"
     set_peer("smtp", :down)
     result = run_once()
     expect result.exit_code == 1 and result.stderr.count("notice deferred") == 1
+    expect result.stderr.contains(`reason="connection refused"`)
 
     set_peer("smtp", :ok)
     upload("bo", "02-23", :good)

@@ -61,7 +61,7 @@ pub fn Relay.offer(self, mail: smtp.Mail) -> Offer fails NotSent {
     offer_time_limit,
     () => @converse(edit client, message),
   ) catch error.Error(e) {
-    fail NotSent { obstacle: obstacle(client, false), reason: one_line(e.operator_message()) }
+    fail NotSent { obstacle: obstacle(client, false), reason: one_line("{e}") }
   }
 
   Offer { connection, client }
@@ -168,7 +168,7 @@ pub fn Offer.commit(take self) -> Outcome {
   connection = take @connection
   var client = take @client
   tasks.uncanceled(final_reply_time_limit, () => finish(connection, edit client)) catch e {
-    :unknown(one_line(e.operator_message()))
+    :unknown(one_line("{e}"))
   }
 }
 

@@ -60,7 +60,7 @@ A roof may get its sun in just a few hours, so cloud is also weighed hour by hou
 
 Light can't always tell cloud from a wrong clock. A logger's clock may be right, an hour fast or an hour slow, and each is *possible* unless it gives some hour more than one and a half times a clear sky's light, plus 25 Wh/m². If none is possible, all three are taken to be. A day that's partly cloudy under any possible clock isn't short.
 
-So an array that makes full use of each hour's light is never short, whichever hours the cloud comes in. **The limit** is that the logger's true clock has to be a possible one. It may not be if it's out by anything but a whole hour, or if the sensor reads above that margin in some hour. The price is that a weak array's day may be set aside too, if its light could have come from a wrong clock. A day that an earlier release saved keeps the one clock that it was read with, until its log is replaced or touched.
+So an array that makes full use of each hour's light is never short, whichever hours the cloud comes in. **The limit** is that the logger's true clock has to be a possible one. It may not be if it's out by anything but a whole hour, or if the sensor reads above that margin in some hour. The price is that, on a day whose light could have come from a wrong clock, a weak array may be set aside too, and a repaired one may not show a recovery. A day that an earlier release saved keeps the one clock that it was read with, until its log is replaced or touched.
 
 A recovery after the days in a notice ends the episode, and the count starts again from nothing. What a day's light should have given is worked out in two ways, and a recovery takes its share of both. One is its expected energy, times its measured light, over a clear sky's light. The other is the same for each hour when the roof gets sun, whether dull or bright, added up, and has to be met under every possible clock. So an array that stays below `recovery_percent` of each hour's light gets no second notice, within the limit above. A good day that isn't a recovery still counts as a clear day, but the episode goes on, and the summary still shows its notice.
 

@@ -148,4 +148,4 @@ The proofs take today's date as given. Working it out is only tested, and a serv
 
 Checked at run time: a shading fraction outside zero to one is rejected as its file is loaded, and the cause of a failed mail is one short line that's safe to print.
 
-Also only tested: refusing a wrong pause, reporting a name in one that isn't a site's, the clear-sky model (against a published sun position and a second model, and not against real arrays), refusing a log that's cut off or has a stuck sensor, watching and signals. So is that no notice is repeated after a crash, a power cut, a full disk, a lost reply or two runs at once. test/ runs the built program, and needs Python 3 and openssl.
+Also only tested: refusing a wrong pause, reporting a name in one that isn't a site's, the clear-sky model (against a published sun position and a second model, and not against real arrays), refusing a log that's cut off or has a stuck sensor, watching and signals. So is that no notice is repeated after a crash, a power cut, a full disk, a lost reply or two runs at once. The power cut and the full disk are simulated, and files that the program has no permission for haven't been tried. test/ runs the built program, and needs Python 3 and openssl.

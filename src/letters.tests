@@ -1,8 +1,14 @@
-import json
 import ./config { Settings }
 import ./days { Day }
-import ./samples { on, settings_file, site_file }
+import ./samples { on, site_file }
 import ./site
+
+const peak_solar = Settings {
+  company: "Peak Solar",
+  email: "office@peak.example",
+  phone: "555-0100",
+  utc_offset_hours: -7.0,
+}
 
 fn clear_day(date: Str, produced_wh: Int) -> Day {
   Day { date: on(date), produced_wh, expected_wh: 20_000, light_wh_m2: 4000, clear_sky_wh_m2: 4000 }
@@ -16,7 +22,7 @@ test "a notice has the shortfall, the days counted and a number to call" {
     clear_day("2027-02-27", 0),
   ]
   array = site.parse(site_file("Ann"), -7.0)
-  letter = notice(json.decode<Settings>(settings_file), array, counted, skips_paused_days: false)
+  letter = notice(peak_solar, array, counted, skips_paused_days: false)
   expect letter.to.map(to => "{to.address.as_str()}") == ["ann@example.com"]
   expect letter.text == """
     Dear Ann,

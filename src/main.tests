@@ -11,13 +11,13 @@ import server/scenarios {
 }
 import ./days { Day, Policy, Verdict }
 import ./history { History }
-import ./samples { even_row, flat_log, log_file, on, settings_file, site_file }
+import ./samples { even_row, flat_log, log_file, on, site_file }
 import ./site
 import ./sun
 
 fn with_two_sites(scene: fn()) {
   scenarios.run(main, autostart: false, () => {
-    write_file("etc/settings.json", settings_file)
+    write_settings()
     write_file("etc/sites/ann.json", site_file("Ann"))
     write_file("etc/sites/bo.json", site_file("Bo"))
     write_file("uploads/README", "")
@@ -25,6 +25,29 @@ fn with_two_sites(scene: fn()) {
     scene()
   })
 }
+
+// Writes the whole of settings.json, so whatever is left out here has its default. `policy` is the
+// fields of the policy, and `keep_days` and each pause are JSON.
+fn write_settings(
+  policy: Str = "",
+  pauses: List<Text> = [],
+  keep_days: Str = "",
+  summary_hour: Int? = none,
+  utc_offset_hours: F64 = -7.0,
+) {
+  var fields: List<Text> = [
+    `"company": "Peak Solar", "email": "office@peak.example", "phone": "555-0100"`,
+    "\"utc_offset_hours\": {utc_offset_hours}",
+  ]
+  if not policy.is_empty() { fields.push("\"policy\": \{{policy}}") }
+  if not pauses.is_empty() { fields.push("\"pauses\": [{pauses.join(", ")}]") }
+  if not keep_days.is_empty() { fields.push("\"keep_days\": {keep_days}") }
+  if summary_hour is some(hour) { fields.push("\"summary_hour\": {hour}") }
+  write_file("etc/settings.json", "\{{fields.join(", ")}}")
+}
+
+// A notice takes three short days among the last four clear ones.
+const three_of_four: Str = `"short_days": 3, "clear_days": 4`
 
 fn command(name: Str) -> Text {
   "{name} --config etc --uploads uploads --state state --relay {mail_relay_address("smtp")}"
@@ -71,7 +94,7 @@ test "check names a site whose shading is out of range" with scenarios {
 test "settings that can't be used stop the program" with scenarios {
   with_two_sites(() => {
     expect run_command("check --config nowhere").exit_code == 2
-    write_file("etc/settings.json", settings_file.replace(`"clear_days": 4`, `"clear_days": 2`))
+    write_settings(policy: `"short_days": 3, "clear_days": 2`)
     result = run_command("check --config etc")
     expect result.exit_code == 2 and result.stderr.contains("short_days can't be above clear_days")
   })
@@ -80,7 +103,7 @@ test "settings that can't be used stop the program" with scenarios {
 test "check names a recovery_percent that's out of range" with scenarios {
   with_two_sites(() => {
     (percent, exit_code) = each((0, 2), (1, 0), (100, 0), (101, 2))
-    set_policy("\"recovery_percent\": {percent}")
+    write_settings(policy: "\"recovery_percent\": {percent}")
     result = run_command("check --config etc")
     expect result.exit_code == exit_code
     expect result.stderr.contains("recovery_percent") == (exit_code == 2)
@@ -144,6 +167,7 @@ fn weather_log(
 
 test "afternoon cloud isn't blamed on a roof that only gets the afternoon sun" with scenarios {
   with_two_sites(() => {
+    write_settings(policy: three_of_four)
     west = roof("Ann", 270, 12, 24)
     write_file("etc/sites/ann.json", west)
     weather = List.filled_by(24, hour => if hour < 14 { 1.0 } else { 0.3 })
@@ -158,6 +182,7 @@ test "afternoon cloud isn't blamed on a roof that only gets the afternoon sun" w
 
 test "a logger on summer time doesn't hide a fault on an east roof" with scenarios {
   with_two_sites(() => {
+    write_settings(policy: three_of_four)
     east = roof("Ann", 90, 0, 24)
     write_file("etc/sites/ann.json", east)
     for day in 20..23 {
@@ -172,6 +197,7 @@ test "a logger on summer time doesn't hide a fault on an east roof" with scenari
 
 test "whenever the cloud comes, a sound array is never short and a dead one is" with scenarios {
   with_two_sites(() => {
+    write_settings(policy: three_of_four)
     azimuth = each(90, 180, 270)
     (from, to) = each((0, 24), (0, 12), (12, 24), (9, 11))
     (fast, sky) = each((0, 1.0), (0, 1.2), (1, 1.1), (-1, 0.9))
@@ -315,8 +341,7 @@ const half_output = Readings {
 fn with_january_roof(site_text: Str, scene: fn()) {
   with_two_sites(() => {
     move_clock(24h * -53)
-    settings = settings_file.replace(`"short_days": 3, "clear_days": 4`, "")
-    write_file("etc/settings.json", settings.replace("-7", "0"))
+    write_settings(utc_offset_hours: 0.0)
     write_file("etc/sites/ann.json", site_text.replace("39.7", "40").replace("-105.0", "0"))
     remove_file("etc/sites/bo.json")
     scene()
@@ -443,7 +468,6 @@ test "a log that can't be used is reported, and doesn't hold up the others" with
 
 test "a logger's code for a missing reading isn't blamed on the array" with scenarios {
   with_two_sites(() => {
-    set_policy("")
     for day in 24..=28 {
       date = on("2027-02-{day}")
       sound = weather_log(site_file("Ann"), date, List.filled(24, 1.0), 1.0)
@@ -468,6 +492,8 @@ test "a logger's code for a missing reading isn't blamed on the array" with scen
 
 test "a stuck sensor doesn't make a dull day a short one" with scenarios {
   with_two_sites(() => {
+    write_settings(policy: three_of_four)
+
     // A clear sky gives about 2,400 Wh/m² in December, and over 8,000 in June.
     month = each("2026-12", "2027-06")
     move_clock(24h * if month == "2027-06" { 115 } else { -60 })
@@ -483,6 +509,7 @@ test "a stuck sensor doesn't make a dull day a short one" with scenarios {
 
 test "a sensor that's stuck only by day is pointed out, and the array isn't blamed" with scenarios {
   with_two_sites(() => {
+    write_settings(policy: three_of_four)
     for day in 26..29 {
       write_file("uploads/ann_2027-02-{day}.csv", flat_log(7, 17, 50, 900))
     }
@@ -524,6 +551,7 @@ test "a damaged history is reported and left as it is" with scenarios {
 
 test "a history that's been cut down but is still JSON causes no second notice" with scenarios {
   with_two_sites(() => {
+    write_settings(policy: three_of_four)
     upload_three_short_days("ann")
     expect run_once().exit_code == 0 and notices_to("ann") == 1
     whole = read_file("state/sites/ann.json") else panic("it has been saved")
@@ -549,6 +577,7 @@ test "a history that's been cut down but is still JSON causes no second notice" 
 
 test "an owner gets one notice for an episode, and another only after a recovery" with scenarios {
   with_two_sites(() => {
+    write_settings(policy: three_of_four)
     upload_three_short_days("ann")
     for date in ["02-20", "02-21", "02-22"] { upload("bo", date, :cloudy) }
     expect run_once().stderr.contains(`notice sent to="ann@example.com"`)
@@ -568,6 +597,7 @@ test "an owner gets one notice for an episode, and another only after a recovery
 
 test "a bright day doesn't pass for the end of a fault that's still there" with scenarios {
   with_two_sites(() => {
+    write_settings(policy: three_of_four)
     for day in 20..27 {
       date = on("2027-02-{day}")
       weather = List.filled(24, if day == 23 { 1.15 } else { 1.0 })
@@ -577,11 +607,6 @@ test "a bright day doesn't pass for the end of a fault that's still there" with 
 
     expect notices_to("ann") == 1
   })
-}
-
-// Replaces the sample policy. A field that's left out has its default.
-fn set_policy(fields: Str) {
-  write_file("etc/settings.json", settings_file.replace(`"short_days": 3, "clear_days": 4`, fields))
 }
 
 // Uploads Ann's logs for these days of February, when the sky was clear and her array had `health`
@@ -598,7 +623,6 @@ fn printed_summary() -> Text { run_command("summary --config etc --state state")
 
 test "one middling day doesn't pass for the end of a fault that's still there" with scenarios {
   with_two_sites(() => {
-    set_policy("")
     upload_clear_days(10, 14, 0.65)
     expect run_once().exit_code == 0 and notices_to("ann") == 1
 
@@ -612,7 +636,6 @@ test "one middling day doesn't pass for the end of a fault that's still there" w
 
 test "a fault that comes back after a repair gets a notice of just its own days" with scenarios {
   with_two_sites(() => {
-    set_policy("")
     upload_clear_days(10, 14, 0.65)
     _ = run_once()
     upload_clear_days(15, 15, 0.86)
@@ -626,14 +649,13 @@ test "a fault that comes back after a repair gets a notice of just its own days"
 
 test "a looser policy only makes recoveries of the days that are read under it" with scenarios {
   with_two_sites(() => {
-    set_policy("")
     upload_clear_days(5, 9, 0.5)
     _ = run_once()
     upload_clear_days(10, 10, 0.65)
     upload_clear_days(11, 15, 0.5)
     expect run_once().exit_code == 0 and notices_to("ann") == 1
 
-    set_policy(`"shortfall_percent": 60, "recovery_percent": 60`)
+    write_settings(policy: `"shortfall_percent": 60, "recovery_percent": 60`)
     expect run_once().exit_code == 0 and notices_to("ann") == 1
 
     // The day's verdict does follow the new policy.
@@ -647,7 +669,9 @@ test "a looser policy only makes recoveries of the days that are read under it" 
 
 test "whatever is loosened, a day only becomes a recovery if it's read again" with scenarios {
   with_two_sites(() => {
-    // The day is a recovery under the sample policy, and under none of these.
+    write_settings(policy: three_of_four)
+
+    // The day is a recovery under `three_of_four`, and under none of these.
     strict = each(
       `"recovery_percent": 95`,
       `"shortfall_percent": 80`,
@@ -659,11 +683,11 @@ test "whatever is loosened, a day only becomes a recovery if it's read again" wi
 
     upload_three_short_days("ann")
     _ = run_once()
-    set_policy(strict)
+    write_settings(policy: strict)
     write_file("uploads/ann_{date}.csv", log)
     expect run_once().stderr.count("day classified") == 1
 
-    write_file("etc/settings.json", settings_file)
+    write_settings(policy: three_of_four)
     upload_clear_days(24, 26, 0.5)
     expect run_once().exit_code == 0 and notices_to("ann") == 1
 
@@ -674,15 +698,16 @@ test "whatever is loosened, a day only becomes a recovery if it's read again" wi
 
 test "a stricter policy undoes a recovery for as long as it's in force" with scenarios {
   with_two_sites(() => {
+    write_settings(policy: three_of_four)
     upload_three_short_days("ann")
     _ = run_once()
     upload_clear_days(23, 23, 0.9)
     _ = run_once()
-    set_policy(`"short_days": 3, "recovery_percent": 95`)
+    write_settings(policy: `"short_days": 3, "recovery_percent": 95`)
     upload_clear_days(24, 26, 0.5)
     expect run_once().exit_code == 0 and notices_to("ann") == 1
 
-    write_file("etc/settings.json", settings_file)
+    write_settings(policy: three_of_four)
     expect run_once().exit_code == 0 and notices_to("ann") == 2
   })
 }
@@ -702,14 +727,13 @@ fn older_history(produced_wh: Int) -> Text {
 test "an older history keeps its notice, and its days follow the present policy" with scenarios {
   with_two_sites(() => {
     (produced_wh, notices) = each((15_200, 0), (17_000, 1))
-    set_policy("")
     write_file("state/sites/ann.json", older_history(produced_wh))
     expect run_once().exit_code == 0 and notices_to("ann") == 0
     upload_clear_days(20, 20, 0.65)
     expect run_once().exit_code == 0 and notices_to("ann") == notices
 
     // That still holds now that the history has been saved again.
-    set_policy(`"recovery_percent": 76`)
+    write_settings(policy: `"recovery_percent": 76`)
     expect run_once().exit_code == 0 and notices_to("ann") == 1
   })
 }
@@ -717,7 +741,6 @@ test "an older history keeps its notice, and its days follow the present policy"
 test "a day that was saved without light_yield_wh is a recovery just if it was" with scenarios {
   with_two_sites(() => {
     was_recovery = each(true, false)
-    set_policy("")
     figures = `"produced_wh":17000,`
     saved = older_history(17_000).replace(figures, "{figures}\"was_recovery\":{was_recovery},")
     write_file("state/sites/ann.json", saved)
@@ -730,6 +753,7 @@ test "a day that was saved without light_yield_wh is a recovery just if it was" 
 
 test "a notice waits for the relay, and is dropped if the system recovers first" with scenarios {
   with_two_sites(() => {
+    write_settings(policy: three_of_four)
     for id in ["ann", "bo"] { upload_three_short_days(id) }
     _ = mail_relay_address("smtp")
     set_peer("smtp", :down)
@@ -745,6 +769,7 @@ test "a notice waits for the relay, and is dropped if the system recovers first"
 
 test "a notice that the relay turns down stays due, and the installer is told" with scenarios {
   with_two_sites(() => {
+    write_settings(policy: three_of_four)
     for id in ["ann", "bo"] { upload_three_short_days(id) }
     _ = mail_relay_address("smtp")
     (code, outcome) = each((451, "notice deferred"), (554, "notice refused"))
@@ -761,6 +786,7 @@ test "a notice that the relay turns down stays due, and the installer is told" w
 
 test "each owner's notice has their own name and days" with scenarios {
   with_two_sites(() => {
+    write_settings(policy: three_of_four)
     upload_three_short_days("ann")
     upload("bo", "02-24", :short)
     upload("bo", "02-25", :cloudy)
@@ -778,7 +804,6 @@ test "each owner's notice has their own name and days" with scenarios {
 
 test "sites with names that look alike each have their own logs and notice" with scenarios {
   with_two_sites(() => {
-    set_policy("")
     owners: List<(Text, Text)> = [
       ("elm.12", "cy"),
       ("elm-12", "di"),
@@ -802,6 +827,7 @@ test "sites with names that look alike each have their own logs and notice" with
 
 test "a notice isn't sent until it can be recorded" with scenarios {
   with_two_sites(() => {
+    write_settings(policy: three_of_four)
     upload_three_short_days("ann")
     _ = mail_relay_address("smtp")
     set_peer("smtp", :down)
@@ -816,6 +842,7 @@ test "a notice isn't sent until it can be recorded" with scenarios {
 
 test "whatever fails, an owner gets one notice, or else it's marked unconfirmed" with scenarios {
   with_two_sites(() => {
+    write_settings(policy: three_of_four)
     upload_three_short_days("ann")
     _ = mail_relay_address("smtp")
     _ = simulate(() => run_once())
@@ -827,6 +854,7 @@ test "whatever fails, an owner gets one notice, or else it's marked unconfirmed"
 
 test "a notice whose record fails to save stays due, even if the file was replaced" with scenarios {
   with_two_sites(() => {
+    write_settings(policy: three_of_four)
     upload_three_short_days("ann")
     _ = mail_relay_address("smtp")
     set_peer("smtp", :down)
@@ -847,6 +875,7 @@ test "a notice whose record fails to save stays due, even if the file was replac
 
 test "whatever fails while later logs are read, a notice isn't forgotten" with scenarios {
   with_two_sites(() => {
+    write_settings(policy: three_of_four)
     upload_three_short_days("ann")
     expect run_once().exit_code == 0
     upload("ann", "02-23", :short)
@@ -858,6 +887,7 @@ test "whatever fails while later logs are read, a notice isn't forgotten" with s
 
 test "one site's trouble is reported, and doesn't hold up the next one's notice" with scenarios {
   with_two_sites(() => {
+    write_settings(policy: three_of_four)
     (file, problem) =
       each(("state/sites/ann.json", "history not usable"), ("etc/sites/ann.json", "site rejected"))
     write_file("{file}", "\{")
@@ -869,6 +899,7 @@ test "one site's trouble is reported, and doesn't hold up the next one's notice"
 
 test "two runs at once send one notice" with scenarios {
   with_two_sites(() => {
+    write_settings(policy: three_of_four)
     upload_three_short_days("ann")
     _ = mail_relay_address("smtp")
     _ = simulate(only: [], () => tasks.map_index(2, _ => run_once()))
@@ -878,6 +909,7 @@ test "two runs at once send one notice" with scenarios {
 
 test "the summary has every site, and those to look at come first" with scenarios {
   with_two_sites(() => {
+    write_settings(policy: three_of_four)
     write_file("etc/sites/cy.json", site_file("Cy", even_row("2")))
     write_file("etc/sites/di.json", site_file("Di"))
     upload("ann", "02-28", :good)
@@ -936,8 +968,7 @@ test "a nightly run mails the summary, though it's before the summary's hour" wi
 
 test "whenever and however often it's run, there's a summary for each day" with scenarios {
   with_two_sites(() => {
-    settings = "\"summary_hour\": {each(0, 7, 23)}, \"policy\""
-    write_file("etc/settings.json", settings_file.replace(`"policy"`, settings))
+    write_settings(summary_hour: each(0, 7, 23))
     move_clock(1h * each(0, 5, 20))
     _ = run_once()
     runs_a_day = each(1, 3)
@@ -1004,6 +1035,7 @@ fn start_watching() -> HostProcess {
 
 test "watch reads the logs that were waiting, and then each one that arrives" with scenarios {
   with_two_sites(() => {
+    write_settings(policy: three_of_four)
     upload_three_short_days("ann")
     process = start_watching()
     expect becomes_true(5s, () => notices_to("ann") == 1)
@@ -1019,6 +1051,7 @@ test "watch reads the logs that were waiting, and then each one that arrives" wi
 
 test "a backlog that arrives together is judged together" with scenarios {
   with_two_sites(() => {
+    write_settings(policy: three_of_four)
     process = start_watching()
     upload_three_short_days("ann")
     wait(1s)
@@ -1030,6 +1063,7 @@ test "a backlog that arrives together is judged together" with scenarios {
 
 test "watch tries a notice again once the relay is back" with scenarios {
   with_two_sites(() => {
+    write_settings(policy: three_of_four)
     process = start_watching()
     set_peer("smtp", :down)
     upload_three_short_days("ann")
@@ -1043,6 +1077,7 @@ test "watch tries a notice again once the relay is back" with scenarios {
 
 test "watch soon tries a deferred notice again, and a refused one at the next log" with scenarios {
   with_two_sites(() => {
+    write_settings(policy: three_of_four)
     process = start_watching()
     (code, sent_by_then) = each((451, 1), (554, 0))
     set_peer("smtp", :status(code))
@@ -1072,6 +1107,7 @@ test "watch mails the summary at its hour each day, even if the disk is full" wi
 
 test "SIGHUP takes up a new site, and keeps the old settings if the new are bad" with scenarios {
   with_two_sites(() => {
+    write_settings(policy: three_of_four)
     process = start_watching()
     upload_three_short_days("cy")
     write_file("etc/sites/cy.json", site_file("Cy"))
@@ -1091,6 +1127,7 @@ test "SIGHUP takes up a new site, and keeps the old settings if the new are bad"
 
 test "SIGTERM waits for the relay's answer to a notice" with scenarios {
   with_two_sites(() => {
+    write_settings(policy: three_of_four)
     process = start_watching()
     set_peer("smtp", :slow(20s))
     upload_three_short_days("ann")
@@ -1111,15 +1148,12 @@ fn pause(first: Int, last: Int, reason: Str = "snow", sites: Str = "") -> Text {
   if sites.is_empty() { "\{{fields}}" } else { "\{{fields}, \"sites\": {sites}}" }
 }
 
-// Replaces the settings with ones that have these pauses, and the default policy.
-fn set_pauses(listed: List<Text>) {
-  policy = `"policy": {"short_days": 3, "clear_days": 4}`
-  write_file("etc/settings.json", settings_file.replace(policy, "\"pauses\": [{listed.join(",")}]"))
-}
-
 test "a pause may cover from one day to 200" with scenarios {
   with_two_sites(() => {
-    set_pauses([`{"from": "2027-01-01", "through": "2027-07-19", "reason": "snow"}`, pause(3, 3)])
+    write_settings(pauses: [
+      `{"from": "2027-01-01", "through": "2027-07-19", "reason": "snow"}`,
+      pause(3, 3),
+    ])
     expect run_command("check --config etc") == CommandResult { stdout: "2 of 2 sites loaded\n" }
   })
 }
@@ -1141,7 +1175,7 @@ test "settings with a wrong pause are refused, saying which and why" with scenar
       (`"snow"`, `"snow", "sites": null`, "sites"),
       (`"snow"`, `"snow", "site": ["ann"]`, "site"),
     )
-    set_pauses([sound, sound.replace(part, replacement), sound])
+    write_settings(pauses: [sound, sound.replace(part, replacement), sound])
     result = run_command("check --config etc")
     expect result.exit_code == 2 and result.stderr.contains("pauses[1]")
     expect result.stderr.contains(why)
@@ -1150,7 +1184,10 @@ test "settings with a wrong pause are refused, saying which and why" with scenar
 
 test "a name in a pause that isn't exactly a site's is a problem" with scenarios {
   with_two_sites(() => {
-    set_pauses([pause(5, 1, sites: `["ann", "Bo"]`), pause(400, 399, sites: `["Bo", "bo\n"]`)])
+    write_settings(pauses: [
+      pause(5, 1, sites: `["ann", "Bo"]`),
+      pause(400, 399, sites: `["Bo", "bo\n"]`),
+    ])
     expect run_command("check --config etc") == CommandResult {
       exit_code: 1,
       stdout: """
@@ -1193,7 +1230,7 @@ fn days_listed(letter: OutgoingCall) -> List<Int> {
 test "snow in a pause brings no notice, until the pause is removed" with scenarios {
   with_two_sites(() => {
     remove_file("etc/sites/bo.json")
-    set_pauses([pause(8, 2)])
+    write_settings(pauses: [pause(8, 2)])
     upload_clear_days(20, 20, 1.0)
     upload_clear_days(21, 27, 0.03)
     result = run_once()
@@ -1202,7 +1239,7 @@ test "snow in a pause brings no notice, until the pause is removed" with scenari
     expect printed_summary().contains("0 of 1 site to look at")
     expect printed_summary().contains("ann   2027-02-27      0 of 1    100%  notice held: snow\n")
 
-    set_pauses([])
+    write_settings()
     expect not run_once().stderr.contains("day classified") and notices_to("ann") == 1
     expect mail_to("ann@example.com")[0].contains("on 7 of the last")
     expect days_listed(mail_to("ann@example.com")[0]) == [8, 7, 6, 5, 4, 3, 2]
@@ -1219,12 +1256,12 @@ fn save_short_days_around_snow() {
 test "short days on either side of a pause count together" with scenarios {
   with_two_sites(() => {
     save_short_days_around_snow()
-    set_pauses([pause(9, 3)])
+    write_settings(pauses: [pause(9, 3)])
     expect run_once().exit_code == 0 and notices_to("ann") == 0
     expect printed_summary().contains("  short on its last clear day; notice held: snow\n")
     expect printed_summary().contains("2 of 2 sites to look at")
 
-    set_pauses([pause(9, 4)])
+    write_settings(pauses: [pause(9, 4)])
     expect run_once().exit_code == 0 and notices_to("ann") == 1
     letter = copy mail_to("ann@example.com")[0]
     expect days_listed(letter) == [12, 11, 10, 3, 2] and letter.contains("short by 50.0 kWh")
@@ -1235,7 +1272,7 @@ test "short days on either side of a pause count together" with scenarios {
 test "a notice only mentions a pause that set aside a day between its own" with scenarios {
   with_two_sites(() => {
     // Days 12 and 1 are paused. Day 7 is cloudy, day 6 is good and day 5 has no log.
-    set_pauses([pause(12, 12), pause(7, 5), pause(1, 1)])
+    write_settings(pauses: [pause(12, 12), pause(7, 5), pause(1, 1)])
     save_days("ann", 12, 8, 10_000)
     save_days("ann", 7, 7, 600, light_wh_m2: 1000)
     save_days("ann", 6, 6, 20_000)
@@ -1248,11 +1285,10 @@ test "a notice only mentions a pause that set aside a day between its own" with 
 
 // Days 20 to 16 bring a notice. Then comes a pause, and then five more short days.
 fn save_snow_between_faults(day_12_wh: Int) {
-  set_pauses([])
   save_days("ann", 20, 16, 10_000)
   expect run_once().exit_code == 0 and notices_to("ann") == 1
 
-  set_pauses([pause(15, 8)])
+  write_settings(pauses: [pause(15, 8)])
   save_days("ann", 15, 8, 600)
   save_days("ann", 12, 12, day_12_wh)
   save_days("ann", 7, 3, 10_000)
@@ -1272,7 +1308,7 @@ test "no change to the pauses ends an episode" with scenarios {
     save_snow_between_faults(day_12_wh: 600)
     changes: List<List<Text>> = [[pause(15, 8)], [pause(20, 8)], []]
     for listed in changes {
-      set_pauses(listed)
+      write_settings(pauses: listed)
       expect run_once().exit_code == 0 and notices_to("ann") == 1
     }
   })
@@ -1280,18 +1316,17 @@ test "no change to the pauses ends an episode" with scenarios {
 
 test "a pause doesn't hide the good day that shows a fault has cleared" with scenarios {
   with_two_sites(() => {
-    set_pauses([])
     upload_clear_days(23, 27, 0.5)
     upload_clear_days(28, 28, 1.0)
     expect run_once().exit_code == 0 and notices_to("ann") == 0
-    set_pauses([pause(1, 1)])
+    write_settings(pauses: [pause(1, 1)])
     expect run_once().exit_code == 0 and notices_to("ann") == 0
   })
 }
 
 test "a notice that's due goes out during a pause" with scenarios {
   with_two_sites(() => {
-    set_pauses([pause(1, -5, sites: `["bo"]`)])
+    write_settings(pauses: [pause(1, -5, sites: `["bo"]`)])
     save_days("bo", 6, 2, 10_000)
     expect run_once().exit_code == 0 and notices_to("bo") == 1
     status = "owner notified on 2027-03-01; paused through 2027-03-06: snow"
@@ -1302,7 +1337,12 @@ test "a notice that's due goes out during a pause" with scenarios {
 test "the summary shows the pause that ends last, or the first of those" with scenarios {
   with_two_sites(() => {
     remove_file("etc/sites/bo.json")
-    set_pauses([pause(3, -2), pause(0, -9, "roof work"), pause(1, -9, "scaffold"), pause(-1, -20)])
+    write_settings(pauses: [
+      pause(3, -2),
+      pause(0, -9, "roof work"),
+      pause(1, -9, "scaffold"),
+      pause(-1, -20),
+    ])
     save_days("ann", 1, 1, 20_000)
     expect printed_summary().contains("100%  paused through 2027-03-10: roof work\n")
     expect printed_summary().contains("0 of 1 site to look at")
@@ -1311,7 +1351,7 @@ test "the summary shows the pause that ends last, or the first of those" with sc
 
 test "a site that can't be used still shows its pause, and is one to look at" with scenarios {
   with_two_sites(() => {
-    set_pauses([pause(0, 0, sites: `["ann", "bo"]`)])
+    write_settings(pauses: [pause(0, 0, sites: `["ann", "bo"]`)])
     for file in ["etc/sites/ann.json", "state/sites/bo.json"] { write_file(file, "") }
     expect printed_summary().count("but is empty; paused through 2027-03-01: snow\n") == 2
     expect printed_summary().contains("2 of 2 sites to look at")
@@ -1321,7 +1361,7 @@ test "a site that can't be used still shows its pause, and is one to look at" wi
 
 test "a pause covers just the sites that it names exactly" with scenarios {
   with_two_sites(() => {
-    set_pauses([pause(5, 1, sites: `["elm", "Elm-2"]`)])
+    write_settings(pauses: [pause(5, 1, sites: `["elm", "Elm-2"]`)])
     for id in ["elm", "elm-2"] {
       write_file("etc/sites/{id}.json", site_file(id))
       for age in 1..=5 {
@@ -1342,14 +1382,14 @@ test "a pause covers just the sites that it names exactly" with scenarios {
 test "SIGHUP takes up a new pause, and the removal of one" with scenarios {
   with_two_sites(() => {
     process = start_watching()
-    set_pauses([pause(9, -1)])
+    write_settings(pauses: [pause(9, -1)])
     process.signal(:hup)
     wait(5s)
     upload_clear_days(24, 28, 0.03)
     wait(1m)
     expect process.stderr().count(`verdict="paused"`) == 5 and notices_to("ann") == 0
 
-    set_pauses([])
+    write_settings()
     wait(1m)
     expect notices_to("ann") == 0
     process.signal(:hup)
@@ -1359,13 +1399,12 @@ test "SIGHUP takes up a new pause, and the removal of one" with scenarios {
 
 test "a pause holds a notice about a log that was waiting when SIGHUP came" with scenarios {
   with_two_sites(() => {
-    set_pauses([])
     upload_clear_days(24, 27, 0.5)
     process = start_watching()
     wait(10s)
     upload_clear_days(28, 28, 0.5)
     wait(500ms)
-    set_pauses([pause(10, 0)])
+    write_settings(pauses: [pause(10, 0)])
     process.signal(:hup)
     wait(2m)
     expect notices_to("ann") == 0 and printed_summary().contains("notice held: snow")
@@ -1374,13 +1413,12 @@ test "a pause holds a notice about a log that was waiting when SIGHUP came" with
 
 test "a pause holds a notice about a log that follows SIGHUP on a busy night" with scenarios {
   with_two_sites(() => {
-    set_pauses([])
     upload_clear_days(24, 27, 0.5)
     process = start_watching()
     for second in 0..90 {
       upload("bo", "02-28", :good)
       if second == 5 {
-        set_pauses([pause(10, 0)])
+        write_settings(pauses: [pause(10, 0)])
         process.signal(:hup)
       }
 
@@ -1395,7 +1433,6 @@ test "a pause holds a notice about a log that follows SIGHUP on a busy night" wi
 test "whenever SIGHUP comes, no notice begins under the old config, and none is lost"
     with scenarios {
   with_two_sites(() => {
-    set_pauses([])
     sim.set_max_delay(0ms)  // So the relay has each notice as soon as it has begun.
     ids: List<Text> = ["ann", "bo", "cy", "di", "ed", "flo"]
     paused: List<Text> = ["ann", "bo", "di", "ed"]
@@ -1415,7 +1452,7 @@ test "whenever SIGHUP comes, no notice begins under the old config, and none is 
       }
 
       if tick == signal_at {
-        set_pauses([pause(10, 0, sites: json.encode(paused))])
+        write_settings(pauses: [pause(10, 0, sites: json.encode(paused))])
         process.signal(:hup)
         begun = paused.map(id => notices_to(id))
       }
@@ -1432,7 +1469,6 @@ test "whenever SIGHUP comes, no notice begins under the old config, and none is 
 
 test "logs on either side of SIGHUP are judged together" with scenarios {
   with_two_sites(() => {
-    set_pauses([])
     process = start_watching()
 
     // The signal finds it waiting for quiet, or else busy with Bo's notice.
@@ -1456,10 +1492,9 @@ test "logs on either side of SIGHUP are judged together" with scenarios {
 
 test "after a failed reload, notices wait and the summary says why" with scenarios {
   with_two_sites(() => {
-    set_pauses([])
     upload_clear_days(24, 27, 0.5)
     process = start_watching()
-    set_pauses([`{"from": "2027-02-19", "through": "2027-3-1", "reason": "snow"}`])
+    write_settings(pauses: [`{"from": "2027-02-19", "through": "2027-3-1", "reason": "snow"}`])
     process.signal(:hup)
     wait(10s)
     upload_clear_days(28, 28, 0.5)
@@ -1472,7 +1507,7 @@ test "after a failed reload, notices wait and the summary says why" with scenari
       expect summary.contains("notice due, but not sent yet")
     }
 
-    set_pauses([])
+    write_settings()
     process.signal(:hup)
     expect becomes_true(5s, () => notices_to("ann") == 1)
     wait(24h)
@@ -1485,7 +1520,7 @@ test "after a failed reload, notices wait and the summary says why" with scenari
 type Event = bad_settings | no_settings | sound_config | new_fault | outage | next_day
 
 fn write_sound_config(ids: [Text]) {
-  set_pauses([])
+  write_settings()
   for id in ids { write_file("etc/sites/{id}.json", site_file(id)) }
 }
 
@@ -1502,7 +1537,7 @@ test "notices wait, and each summary says so, just while the last reload has fai
       match event {
         :bad_settings => write_file("etc/settings.json", `{"pauses": 1}`)
         :no_settings => {
-          set_pauses([])
+          write_settings()
           remove_file("etc/settings.json")
         }
         :sound_config => write_sound_config(ids)
@@ -1556,7 +1591,7 @@ fn day_rows(arguments: Str) -> List<Text> {
 
 test "days shows an episode, and changes nothing" with scenarios {
   with_two_sites(() => {
-    set_pauses([pause(2, 2)])
+    write_settings(pauses: [pause(2, 2)])
     save_days("ann", 9, 5, 10_000)
     expect run_once().exit_code == 0 and notices_to("ann") == 1
     save_days("ann", 4, 4, 3000, light_wh_m2: 1000)
@@ -1594,13 +1629,14 @@ test "days shows an episode, and changes nothing" with scenarios {
 
 test "days has the recent dates, unless it's told to start earlier" with scenarios {
   with_two_sites(() => {
+    write_settings(policy: three_of_four)
     save_days("ann", 60, 1, 20_000)
     recent = day_rows("ann")
     expect recent.size == 45 and recent[0].starts_with("{days_ago(44)}")
     expect recent.count(row => row.ends_with("counted")) == 4
     expect day_rows("ann --from {days_ago(50)}").size == 51
 
-    set_policy("\"recent_days\": {Int.max_value()}")
+    write_settings(policy: "\"recent_days\": {Int.max_value()}")
     expect day_rows("ann").size == 61
   })
 }
@@ -1615,11 +1651,10 @@ test "days has no rows for a site that has no saved day up to today" with scenar
 
 test "days shows a reason on just the paused days, and the summary's status" with scenarios {
   with_two_sites(() => {
-    set_pauses([])
     save_days("ann", 5, 1, 600)
     expect run_once().exit_code == 0 and notices_to("ann") == 1
     save_days("ann", 3, 3, 20_000)
-    set_pauses([pause(5, 1), pause(1, 0, "roof work"), pause(5, -1, "ice", `["bo"]`)])
+    write_settings(pauses: [pause(5, 1), pause(1, 0, "roof work"), pause(5, -1, "ice", `["bo"]`)])
     expect day_rows("ann").map(row => "{row[47..]}") == [
       "paused   snow",
       "paused   snow",
@@ -1656,20 +1691,12 @@ test "days says why it can't show a site" with scenarios {
 
 test "days can run beside watch" with scenarios {
   with_two_sites(() => {
+    write_settings(policy: three_of_four)
     _ = start_watching()
     upload_three_short_days("ann")
     expect becomes_true(5s, () => day_rows("ann").any(row => row.ends_with("counted, notice")))
     expect becomes_true(5s, () => notices_to("ann") == 1)
   })
-}
-
-// Replaces the settings. `keep_days` is its JSON, and `policy` is the fields of the policy.
-fn set_keep_days(keep_days: Str, policy: Str = "") {
-  settings = settings_file.replace(`"short_days": 3, "clear_days": 4`, policy)
-  write_file(
-    "etc/settings.json",
-    settings.replace(`"policy"`, "\"keep_days\": {keep_days}, \"policy\""),
-  )
 }
 
 test "keep_days has to be a whole number, and at least recent_days" with scenarios {
@@ -1686,7 +1713,7 @@ test "keep_days has to be a whole number, and at least recent_days" with scenari
       ("90", `"recent_days": 90`, 0),
       ("10", `"recent_days": 10`, 0),
     )
-    set_keep_days(keep_days, policy)
+    write_settings(policy: policy, keep_days: keep_days)
     result = run_command("check --config etc")
     expect result.exit_code == exit_code
     expect result.stderr.contains("keep_days") == (exit_code == 2)
@@ -1707,7 +1734,7 @@ fn upload_days(id: Str, first: Int, last: Int, produced: fn(Int) -> Int) {
 
 test "a new site's old logs are skipped, and the rest may bring a notice" with scenarios {
   with_two_sites(() => {
-    set_keep_days("45")
+    write_settings(keep_days: "45")
     upload_days("ann", 50, 40, expected => expected - 10_000)
     result = run_once()
     expect result.exit_code == 0 and result.stderr.count("day classified") == 5
@@ -1723,7 +1750,7 @@ test "a new site's old logs are skipped, and the rest may bring a notice" with s
 
 test "an old log is still a problem if its site isn't loaded" with scenarios {
   with_two_sites(() => {
-    set_keep_days("45")
+    write_settings(keep_days: "45")
     write_file("etc/sites/bo.json", "")
     for id in ["ann", "bo", "cy"] { write_file(log_path(id, 45), "nonsense") }
     result = run_once()
@@ -1735,7 +1762,7 @@ test "an old log is still a problem if its site isn't loaded" with scenarios {
 
 test "watch says nothing of an old log that arrives" with scenarios {
   with_two_sites(() => {
-    set_keep_days("45")
+    write_settings(keep_days: "45")
     process = start_watching()
     wait(1m)
     before = process.stderr()
@@ -1752,11 +1779,10 @@ fn first_row_is(id: Str, age: Int) -> Bool { all_rows(id)[0].starts_with("{days_
 
 // Reads days 62 to 1, and then sets `keep_days` to 60. Only day 60 has 19,876 Wh.
 fn read_62_days() {
-  set_policy("")
   upload_days("ann", 62, 1, _ => 20_000)
   upload_days("ann", 60, 60, _ => 19_876)
   expect run_once().stderr.count("day classified") == 62
-  set_keep_days("60")
+  write_settings(keep_days: "60")
 }
 
 test "once forgets the old days, and leaves their logs" with scenarios {
@@ -1793,7 +1819,7 @@ test "raising or removing keep_days has the logs read again" with scenarios {
     read_62_days()
     _ = run_once()
     oldest = each(61, 62)
-    if oldest == 61 { set_keep_days("62") } else { set_policy("") }
+    if oldest == 61 { write_settings(keep_days: "62") } else { write_settings() }
     logged = run_once().stderr
     expect logged.count("day classified") == oldest - 59 and all_rows("ann").size == oldest + 1
     for age in 60..=oldest {
@@ -1806,7 +1832,7 @@ test "a silent site keeps its newest day, until it has a newer one" with scenari
   with_two_sites(() => {
     upload_days("ann", 100, 98, _ => 20_000)
     _ = run_once()
-    set_keep_days("60")
+    write_settings(keep_days: "60")
     expect run_once() == CommandResult {}
     expect first_row_is("ann", 98) and all_rows("ann").count(row => row.ends_with("no log")) == 98
     expect run_days("ann").stdout.contains("Status: no recent clear day; no log for 98 days\n")
@@ -1831,7 +1857,7 @@ test "SIGHUP forgets days, but not of a site that's damaged or isn't loaded" wit
     write_file("state/sites/ann.json", half)
     remove_file("etc/sites/bo.json")
     write_file("etc/sites/cy.json", "")
-    set_keep_days("60")
+    write_settings(keep_days: "60")
     process.signal(:hup)
     expect becomes_true(5s, () => first_row_is("di", 59))
     expect read_file("state/sites/ann.json") == "{half}"
@@ -1841,7 +1867,7 @@ test "SIGHUP forgets days, but not of a site that's damaged or isn't loaded" wit
 
 test "watch forgets days as it starts and at each summary hour, with no relay" with scenarios {
   with_two_sites(() => {
-    set_keep_days("60")
+    write_settings(keep_days: "60")
     save_days("ann", 62, 1, 10_000)
     save_days("bo", 62, 1, 20_000)
     _ = mail_relay_address("smtp")
@@ -1856,7 +1882,7 @@ test "watch forgets days as it starts and at each summary hour, with no relay" w
 
 test "days are forgotten even if the upload folder is gone" with scenarios {
   with_two_sites(() => {
-    set_keep_days("60")
+    write_settings(keep_days: "60")
     save_days("ann", 62, 1, 20_000)
     result = run_command(command("once").replace("--uploads uploads", "--uploads nowhere"))
     expect result.exit_code == 1 and first_row_is("ann", 59)
@@ -1865,7 +1891,7 @@ test "days are forgotten even if the upload folder is gone" with scenarios {
 
 test "days that can't be forgotten are a problem, and watch tries again" with scenarios {
   with_two_sites(() => {
-    set_keep_days("60")
+    write_settings(keep_days: "60")
     save_days("ann", 62, 1, 20_000)
     set_disk_fault(:full)
     process = start_watching()
@@ -1885,7 +1911,6 @@ fn upload_day_65(percent: Int) {
 // Days 70 to 66 bring a notice at the time. Day 65 has this share of its expected energy, and day
 // 64 is short again. Then a `keep_days` of 45 forgets all but that one.
 fn forget_an_episode(day_65_percent: Int) {
-  set_policy("")
   move_clock(24h * -63)
   upload_days("ann", 70, 66, expected => expected / 2)
   expect run_once().exit_code == 0 and notices_to("ann") == 1
@@ -1895,7 +1920,7 @@ fn forget_an_episode(day_65_percent: Int) {
 
   move_clock(24h * 63)
   summary = printed_summary()
-  set_keep_days("45")
+  write_settings(keep_days: "45")
   expect run_once().exit_code == 0 and first_row_is("ann", 64) and printed_summary() == summary
 }
 
@@ -1928,7 +1953,7 @@ test "with keep_days, a history that has lost its notice's day is still damaged"
   with_two_sites(() => {
     damaged = older_history(13_000).replace(`counted":"2027`, `counted":"2026`)
     write_file("state/sites/ann.json", damaged)
-    set_keep_days("10", `"recent_days": 10`)
+    write_settings(policy: `"recent_days": 10`, keep_days: "10")
     expect run_once().exit_code == 1 and read_file("state/sites/ann.json") == damaged
   })
 }
@@ -1938,7 +1963,7 @@ test "a looser policy makes no recovery of a forgotten day that's read again" wi
     forget_an_episode(day_65_percent: 76)
     upload_days("ann", 5, 1, expected => expected / 2)
     for keep_days in ["45", "90", "45", "90"] {
-      set_keep_days(keep_days, `"recovery_percent": 70`)
+      write_settings(policy: `"recovery_percent": 70`, keep_days: keep_days)
       expect run_once().exit_code == 0 and notices_to("ann") == 1
       expect first_row_is("ann", if keep_days == "90" { 70 } else { 5 })
     }
@@ -1956,7 +1981,7 @@ test "a log that was skipped may be a recovery once keep_days is raised" with sc
     upload_days("ann", age, age, expected => expected)
     upload_days("ann", 5, 1, expected => expected / 2)
     expect run_once().exit_code == 0 and notices_to("ann") == 1
-    set_keep_days("90")
+    write_settings(keep_days: "90")
     expect run_once().exit_code == 0 and notices_to("ann") == 2
   })
 }
@@ -1967,7 +1992,7 @@ test "a forgotten recovery stands when its log is read again" with scenarios {
 
     // The array has since been enlarged, so none of its old logs measures up.
     write_file("etc/sites/ann.json", site_file("Ann").replace("4000", "8000"))
-    set_keep_days("90")
+    write_settings(keep_days: "90")
     expect run_once().stderr.count(`verdict="short"`) == 6
     expect all_rows("ann")[5].ends_with("recovery")
     expect not printed_summary().contains("owner notified")
@@ -1979,7 +2004,7 @@ test "whatever fails while days are forgotten, the next run finishes the job" wi
     save_days("ann", 62, 61, 19_876)
     save_days("ann", 5, 1, 10_000)
     expect run_once().exit_code == 0 and notices_to("ann") == 1
-    set_keep_days("60")
+    write_settings(keep_days: "60")
     _ = simulate(() => run_once())
     expect run_once().exit_code == 0 and notices_to("ann") == 1
     expect count_files_containing("19876") == 0 and all_rows("ann").size == 6
@@ -1991,7 +2016,7 @@ test "a save that was cut short leaves no old figures behind" with scenarios {
     upload_days("ann", 62, 62, _ => 19_876)
     upload_days("ann", 61, 61, _ => 20_000)
     _ = simulate(() => run_once())
-    set_keep_days("60")
+    write_settings(keep_days: "60")
     expect run_once().exit_code == 0
 
     // If only the older log could be read, that day is the site's newest.
@@ -2003,7 +2028,7 @@ test "a save that was cut short leaves no old figures behind" with scenarios {
 
 test "no history is taken for an unfinished save, whatever its site's name" with scenarios {
   with_two_sites(() => {
-    set_keep_days("60")
+    write_settings(keep_days: "60")
     ids: List<Text> = ["tmp", "ann.tmp", "partial-tree-of-ann", "ann.json.05c570afb25af3dc.saving~"]
     for id in ids { save_days(id, 62, 61, 19_876) }
     expect run_once().exit_code == 0 and count_files_containing("19876") == ids.size

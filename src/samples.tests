@@ -41,9 +41,3 @@ pub fn flat_log(first_hour: Int, end_hour: Int, energy_wh: Int, light_wh_m2: Int
 
   text
 }
-
-// A notice takes three short days among the last four clear ones.
-pub const settings_file: Str = `
-  {"company": "Peak Solar", "email": "office@peak.example", "phone": "555-0100",
-   "utc_offset_hours": -7, "policy": {"short_days": 3, "clear_days": 4}}
-  `

@@ -59,15 +59,66 @@ fn mail_to(address: Str) -> List<OutgoingCall> { Checkpoint {}.outgoing_calls("M
 fn summaries() -> List<OutgoingCall> { mail_to("office@peak.example") }
 fn notices_to(id: Str) -> Int { mail_to("{id}@example.com").size }
 
-// In late February the sample array expects about 20 kWh, and its sensor about 4.3 kWh/m².
-fn upload(id: Str, date: Str, verdict: Verdict) {
-  produced_wh = if verdict is :good { 19_000 } else { 8000 }
-  light_wh_m2 = if verdict is :cloudy { 1500 } else { 4400 }
-  write_file("uploads/{id}_2027-{date}.csv", log_file(produced_wh, light_wh_m2))
+// A date is named by its age: day 9 is 2027-02-20, and day -2 is 2027-03-03. The numbers
+// stay the same if a test moves the clock.
+fn days_ago(age: Int) -> time.Date { on("2027-03-01").plus_days(-age) else panic("that's a date") }
+
+fn log_path(id: Str, age: Int) -> Text { "uploads/{id}_{days_ago(age)}.csv" }
+
+// What's in a day's log. The first three suit late February, when the sample array expects about
+// 20 kWh, and its sensor about 4.3 kWh/m².
+type Log =
+  | good
+  | short
+  | cloudy
+  | sunny(health: F64)  // a clear sky, and this share of the sample array's output in every hour
+  | produced(wh: Int)   // a clear sky's total light, and this much energy
+  | text(Text)
+
+// Uploads a log for each day from `first` through `last`.
+fn upload(id: Str, first: Int, last: Int, log: Log) {
+  expect first >= last
+  for age in reverse last..=first { write_file(log_path(id, age), log.text_on(days_ago(age))) }
 }
 
-fn upload_three_short_days(id: Str) {
-  for date in ["02-20", "02-21", "02-22"] { upload(id, date, :short) }
+fn Log.text_on(self, date: time.Date) -> Text {
+  match self {
+    :good => log_file(19_000, 4400)
+    :short => log_file(8000, 4400)
+    :cloudy => log_file(8000, 1500)
+    :sunny(health) => weather_log(site_file("Ann"), date, List.filled(24, 1.0), health)
+    :produced(wh) => {
+      light = site.parse(site_file("Ann"), -7.0).clear_sky_light(-7.0, date)
+      log_file(wh, site.whole_watt_hours(light.sum()))
+    }
+    :text(text) => text
+  }
+}
+
+// Returns what's logged as a day is read, up to its figures.
+fn classified(id: Str, age: Int, verdict: Verdict) -> Text {
+  "site=\"{id}\" date=\"{days_ago(age)}\" verdict=\"{verdict.name}\""
+}
+
+// Returns the log of an array that has `health` of its proper output, on a day when each hour has
+// the share of a clear sky's light that's in `weather`. The logger's clock is `fast` hours fast.
+fn weather_log(
+  site_text: Str,
+  date: time.Date,
+  weather: [F64],
+  health: F64,
+  fast: Int = 0,
+) -> Text {
+  array = site.parse(site_text, -7.0)
+  place = sun.Place { latitude: array.latitude, longitude: array.longitude, utc_offset: -7.0 }
+  on_roof = sun.hourly_light(place, sun.Surface { tilt: array.tilt, azimuth: array.azimuth }, date)
+  var text = "hour,energy_wh,irradiance_wh_m2\n"
+  for hour, on_sensor in sun.hourly_light(place, sun.level, date) {
+    energy = on_roof[hour] * (1.0 - array.shading[0][hour]) * 3.2 * health  // 4 kW, less a fifth
+    text.add("{(hour + fast).floor_mod(24)},{energy * weather[hour]},{on_sensor * weather[hour]}\n")
+  }
+
+  text
 }
 
 test "check counts the sites, and ignores other files" with scenarios {
@@ -112,29 +163,29 @@ test "check names a recovery_percent that's out of range" with scenarios {
 
 test "each log is classified once, and again if it's replaced" with scenarios {
   with_two_sites(() => {
-    upload("ann", "02-20", :short)
-    upload("ann", "02-21", :cloudy)
+    upload("ann", 9, 9, :short)
+    upload("ann", 8, 8, :cloudy)
     first = run_once()
     expect first.exit_code == 0
-    expect first.stderr.contains(`site="ann" date="2027-02-20" verdict="short" produced_wh=8000`)
-    expect first.stderr.contains(`site="ann" date="2027-02-21" verdict="cloudy"`)
+    expect first.stderr.contains(classified("ann", 9, :short) + " produced_wh=8000")
+    expect first.stderr.contains(classified("ann", 8, :cloudy))
     expect run_once() == CommandResult {}
 
-    upload("ann", "02-20", :good)
+    upload("ann", 9, 9, :good)
     again = run_once().stderr
-    expect again.contains(`date="2027-02-20" verdict="good"`) and not again.contains("02-21")
+    expect again.contains(classified("ann", 9, :good)) and not again.contains("{days_ago(8)}")
   })
 }
 
 test "the cloud threshold is a share of the clear sky at that site on that date" with scenarios {
   with_two_sites(() => {
-    // A clear sky gives about 4,150 Wh/m² on the first date, and 2,430 on the second.
-    (date, threshold) = each(("2027-02-20", 3320), ("2026-12-21", 1940))
-    write_file("uploads/ann_{date}.csv", log_file(0, threshold - 30))
-    write_file("uploads/bo_{date}.csv", log_file(0, threshold + 30))
+    // A clear sky gives about 4,150 Wh/m² on day 9, and 2,430 on day 70, at midwinter.
+    (age, threshold) = each((9, 3320), (70, 1940))
+    upload("ann", age, age, :text(log_file(0, threshold - 30)))
+    upload("bo", age, age, :text(log_file(0, threshold + 30)))
     logged = run_once().stderr
-    expect logged.contains("site=\"ann\" date=\"{date}\" verdict=\"cloudy\"")
-    expect logged.contains("site=\"bo\" date=\"{date}\" verdict=\"short\"")
+    expect logged.contains(classified("ann", age, :cloudy))
+    expect logged.contains(classified("bo", age, :short))
   })
 }
 
@@ -144,36 +195,14 @@ fn roof(owner: Str, azimuth: Int, from: Int, to: Int) -> Text {
   site_file(owner, "[{row}]").replace(`"azimuth": 180`, "\"azimuth\": {azimuth}")
 }
 
-// Returns the log of an array that has `health` of its proper output, on a day when each hour has
-// the share of a clear sky's light that's in `weather`. The logger's clock is `fast` hours fast.
-fn weather_log(
-  site_text: Str,
-  date: time.Date,
-  weather: [F64],
-  health: F64,
-  fast: Int = 0,
-) -> Text {
-  array = site.parse(site_text, -7.0)
-  place = sun.Place { latitude: array.latitude, longitude: array.longitude, utc_offset: -7.0 }
-  on_roof = sun.hourly_light(place, sun.Surface { tilt: array.tilt, azimuth: array.azimuth }, date)
-  var text = "hour,energy_wh,irradiance_wh_m2\n"
-  for hour, on_sensor in sun.hourly_light(place, sun.level, date) {
-    energy = on_roof[hour] * (1.0 - array.shading[0][hour]) * 3.2 * health  // 4 kW, less a fifth
-    text.add("{(hour + fast).floor_mod(24)},{energy * weather[hour]},{on_sensor * weather[hour]}\n")
-  }
-
-  text
-}
-
 test "afternoon cloud isn't blamed on a roof that only gets the afternoon sun" with scenarios {
   with_two_sites(() => {
     write_settings(policy: three_of_four)
     west = roof("Ann", 270, 12, 24)
     write_file("etc/sites/ann.json", west)
     weather = List.filled_by(24, hour => if hour < 14 { 1.0 } else { 0.3 })
-    for day in 20..23 {
-      date = on("2027-02-{day}")
-      write_file("uploads/ann_{date}.csv", weather_log(west, date, weather, 1.0))
+    for age in 7..=9 {
+      upload("ann", age, age, :text(weather_log(west, days_ago(age), weather, 1.0)))
     }
 
     expect run_once().stderr.count("day classified") == 3 and notices_to("ann") == 0
@@ -185,10 +214,9 @@ test "a logger on summer time doesn't hide a fault on an east roof" with scenari
     write_settings(policy: three_of_four)
     east = roof("Ann", 90, 0, 24)
     write_file("etc/sites/ann.json", east)
-    for day in 20..23 {
-      date = on("2027-02-{day}")
-      log = weather_log(east, date, List.filled(24, 1.0), 0.6, fast: 1)
-      write_file("uploads/ann_{date}.csv", log)
+    for age in 7..=9 {
+      log = weather_log(east, days_ago(age), List.filled(24, 1.0), 0.6, fast: 1)
+      upload("ann", age, age, :text(log))
     }
 
     expect run_once().stderr.count(`verdict="short"`) == 3 and notices_to("ann") == 1
@@ -206,16 +234,16 @@ test "whenever the cloud comes, a sound array is never short and a dead one is" 
     }
 
     // Each day has another spell of cloud, and the two sites share their weather.
-    var date = on("2027-02-28")
+    var age = 1
     for first in 6..18 {
       for hours in 1..=4 {
         weather = List.filled_by(24, hour => if first <= hour < first + hours { 0.2 } else { sky })
         for (id, health) in [("ann", 1.0), ("bo", 0.0)] {
-          log = weather_log(roof(id, azimuth, from, to), date, weather, health, fast)
-          write_file("uploads/{id}_{date}.csv", log)
+          log = weather_log(roof(id, azimuth, from, to), days_ago(age), weather, health, fast)
+          upload(id, age, age, :text(log))
         }
 
-        date = date.plus_days(-1) else panic("that's a date")
+        age += 1
       }
     }
 
@@ -253,7 +281,7 @@ fn read_drawn_days(health: F64) -> List<Day> {
   var rng = random.new(u64(azimuth + to + latitude))
   for age in 1..=200 {
     log = weather_log(array, days_ago(age), draw_weather(edit rng), health, rng.between(-1, 1))
-    write_file(log_path("ann", age), log)
+    upload("ann", age, age, :text(log))
   }
 
   expect run_once().stderr.count("day classified") == 200
@@ -291,7 +319,7 @@ test "under an even sky a sound array recovers, whatever its roof and its clock"
     for fast in [-1, 0, 1] {
       for sky in [0.85, 1.0, 1.45] {
         log = weather_log(array, days_ago(age), List.filled(24, sky), 0.86, fast)
-        write_file(log_path("ann", age), log)
+        upload("ann", age, age, :text(log))
         age += 40
       }
     }
@@ -306,12 +334,12 @@ test "under an even sky a failing array is short, whatever its roof and its cloc
     (from, to) = each((0, 24), (0, 12), (12, 24), (9, 11))
     array = roof("Ann", each(90, 180, 270), from, to)
     write_file("etc/sites/ann.json", array)
-    var date = on("2027-02-28")
+    var age = 1
     for fast in [-1, 0, 1] {
       for sky in [0.85, 1.0, 1.15] {
-        log = weather_log(array, date, List.filled(24, sky), 0.6, fast)
-        write_file("uploads/ann_{date}.csv", log)
-        date = date.plus_days(-40) else panic("that's a date")
+        log = weather_log(array, days_ago(age), List.filled(24, sky), 0.6, fast)
+        upload("ann", age, age, :text(log))
+        age += 40
       }
     }
 
@@ -337,7 +365,7 @@ const half_output = Readings {
   light: [13, 127, 265, 371, 429, 433, 382, 283, 148, 22],
 }
 
-// It's 2027-01-07, the policy is the default, and Ann has this roof, at 40° north and 0° east.
+// It's day 53, which is 2027-01-07, and Ann has this roof, at 40° north and 0° east.
 fn with_january_roof(site_text: Str, scene: fn()) {
   with_two_sites(() => {
     move_clock(24h * -53)
@@ -351,21 +379,21 @@ fn with_january_roof(site_text: Str, scene: fn()) {
 fn east_roof() -> Text { roof("Ann", 90, 0, 12) }
 fn west_roof() -> Text { roof("Ann", 270, 12, 24) }
 
-fn upload_readings(first: Str, last: Str, readings: Readings, fast: Int = 0) {
+fn Readings.log(self, fast: Int = 0) -> Log {
   var text = "hour,energy_wh,irradiance_wh_m2\n"
   for hour in 0..24 {
     at = hour - 7 - fast
-    text.add("{hour},{readings.energy.get(at) else 0},{readings.light.get(at) else 0}\n")
+    text.add("{hour},{@energy.get(at) else 0},{@light.get(at) else 0}\n")
   }
 
-  for date in on(first).through(on(last)) { write_file("uploads/ann_{date}.csv", text) }
+  :text(text)
 }
 
 test "fog that clears, or cloud that builds, isn't taken for a wrong clock" with scenarios {
   (array, readings, fast) =
     each((east_roof(), fog, 0), (west_roof(), late_cloud, 0), (east_roof(), fog, 1))
   with_january_roof(array, () => {
-    upload_readings("2027-01-02", "2027-01-06", readings, fast)
+    upload("ann", 58, 54, readings.log(fast))
     expect run_once().stderr.count(`verdict="partly_cloudy"`) == 5 and notices_to("ann") == 0
   })
 }
@@ -377,7 +405,7 @@ test "a real fault is still told, in fog or with a wrong clock" with scenarios {
     (Readings { ..fog, energy: [27, 174, 367, 519, 591, 0, 0, 0, 0, 0] }, 0, "17.7 kWh"),
   )
   with_january_roof(east_roof(), () => {
-    upload_readings("2027-01-02", "2027-01-06", readings, fast)
+    upload("ann", 58, 54, readings.log(fast))
     expect run_once().stderr.count(`verdict="short"`) == 5 and notices_to("ann") == 1
     expect mail_to("ann@example.com")[0].contains("short by {shortfall}")
   })
@@ -402,34 +430,34 @@ test "cloud while a roof is shaded doesn't make a recovery, or hide one" with sc
   repaired = Readings { ..dull_afternoon, energy: [136, 867, 1324, 1468, 1374, 0, 0, 0, 0, 0] }
   (readings, is_recovery) = each((dull_afternoon, false), (bright_morning, false), (repaired, true))
   with_january_roof(east_roof(), () => {
-    upload_readings("2026-12-27", "2026-12-31", haze)
+    upload("ann", 64, 60, haze.log())
     expect run_once().exit_code == 0 and notices_to("ann") == 1
-    upload_readings("2027-01-01", "2027-01-01", readings)
+    upload("ann", 59, 59, readings.log())
     expect run_once().stderr.contains(`verdict="good"`)
-    expect day_rows("ann --from 2027-01-01")[0].ends_with("recovery") == is_recovery
-    upload_readings("2027-01-02", "2027-01-06", haze)
+    expect day_rows("ann --from {days_ago(59)}")[0].ends_with("recovery") == is_recovery
+    upload("ann", 58, 54, haze.log())
     expect run_once().exit_code == 0 and notices_to("ann") == if is_recovery { 2 } else { 1 }
   })
 }
 
 test "a log is read again if it's replaced by one of the same size" with scenarios {
   with_two_sites(() => {
-    write_file("uploads/ann_2027-02-20.csv", log_file(10_000, 4400))
+    upload("ann", 9, 9, :text(log_file(10_000, 4400)))
     expect run_once().stderr.contains(`verdict="short"`)
-    write_file("uploads/ann_2027-02-20.csv", log_file(19_000, 4400))
+    upload("ann", 9, 9, :text(log_file(19_000, 4400)))
     expect run_once().stderr.contains(`verdict="good"`)
   })
 }
 
 test "a rejected log doesn't replace the day that was read before" with scenarios {
   with_two_sites(() => {
-    upload("ann", "02-28", :good)
+    upload("ann", 1, 1, :good)
     _ = run_once()
     saved = read_file("state/sites/ann.json")
     short = log_file(8000, 4400)
     damaged: Text =
       each("{short.cut_text("12,").0}", short + "\n".repeat(1 << 20), flat_log(0, 24, 50, 500))
-    write_file("uploads/ann_2027-02-28.csv", damaged)
+    upload("ann", 1, 1, :text(damaged))
     expect run_once().stderr.contains("log rejected") and read_file("state/sites/ann.json") == saved
   })
 }
@@ -437,9 +465,9 @@ test "a rejected log doesn't replace the day that was read before" with scenario
 test "today is the installer's date, and not UTC's" with scenarios {
   with_two_sites(() => {
     move_clock(20h)  // It's 22:00 on the first in Denver, and the second in UTC.
-    for date in ["03-01", "03-02"] { upload("ann", date, :good) }
+    upload("ann", 0, -1, :good)
     logged = run_once().stderr
-    expect logged.contains(`date="2027-03-01" verdict="good"`)
+    expect logged.contains(classified("ann", 0, :good))
     expect logged.contains(`subject="ann_2027-03-02.csv" reason="its date is in the future"`)
   })
 }
@@ -447,17 +475,17 @@ test "today is the installer's date, and not UTC's" with scenarios {
 test "a fully shaded site expects nothing" with scenarios {
   with_two_sites(() => {
     write_file("etc/sites/ann.json", site_file("Ann", even_row("1")))
-    write_file("uploads/ann_2027-02-20.csv", log_file(0, 4400))
+    upload("ann", 9, 9, :text(log_file(0, 4400)))
     expect run_once().stderr.contains(`verdict="dark" produced_wh=0 expected_wh=0`)
   })
 }
 
 test "a log that can't be used is reported, and doesn't hold up the others" with scenarios {
   with_two_sites(() => {
-    write_file("uploads/ann_2027-02-20.csv", log_file(19_000, 4400).cut_text("12,").0)
+    upload("ann", 9, 9, :text(log_file(19_000, 4400).cut_text("12,").0))
     write_file("uploads/ann.csv", "")
-    upload("ann", "03-02", :good)
-    upload("ann", "02-21", :good)
+    upload("ann", -1, -1, :good)
+    upload("ann", 8, 8, :good)
     result = run_once()
     expect result.exit_code == 1 and result.stderr.count("day classified") == 1
     for reason in ["hour 12 is missing", "its name isn't", "in the future"] {
@@ -468,24 +496,23 @@ test "a log that can't be used is reported, and doesn't hold up the others" with
 
 test "a logger's code for a missing reading isn't blamed on the array" with scenarios {
   with_two_sites(() => {
-    for day in 24..=28 {
-      date = on("2027-02-{day}")
-      sound = weather_log(site_file("Ann"), date, List.filled(24, 1.0), 1.0)
+    for age in 1..=5 {
+      sound = Log.sunny(1.0).text_on(days_ago(age))
       var log = ""
       for line in sound.lines() {
         [hour, energy, light] = line.split(',').list() else panic("a row has three cells")
         log.add("{hour},{if hour is "10" | "11" | "12" { "-99" } else { energy }},{light}\n")
       }
 
-      write_file("uploads/ann_{date}.csv", log)
+      upload("ann", age, age, :text(log))
     }
 
     move_clock(5h)
     result = run_once()
     expect notices_to("ann") == 0
     expect result.exit_code == 1 and not result.stderr.contains("day classified")
-    for day in 24..=28 {
-      expect summaries()[0].contains("- ann_2027-02-{day}.csv: log rejected")
+    for age in 1..=5 {
+      expect summaries()[0].contains("- ann_{days_ago(age)}.csv: log rejected")
     }
   })
 }
@@ -494,13 +521,10 @@ test "a stuck sensor doesn't make a dull day a short one" with scenarios {
   with_two_sites(() => {
     write_settings(policy: three_of_four)
 
-    // A clear sky gives about 2,400 Wh/m² in December, and over 8,000 in June.
-    month = each("2026-12", "2027-06")
-    move_clock(24h * if month == "2027-06" { 115 } else { -60 })
-    for day in 21..24 {
-      write_file("uploads/ann_{month}-{day}.csv", flat_log(0, 24, 50, 500))
-    }
-
+    // A clear sky gives about 2,400 Wh/m² at midwinter, and over 8,000 at midsummer.
+    (solstice, today) = each((70, 60), (-112, -115))
+    move_clock(24h * -today)
+    upload("ann", solstice, solstice - 2, :text(flat_log(0, 24, 50, 500)))
     result = run_once()
     expect notices_to("ann") == 0 and not result.stderr.contains("day classified")
     expect result.exit_code == 1 and result.stderr.count("the sensor is stuck") == 3
@@ -510,10 +534,7 @@ test "a stuck sensor doesn't make a dull day a short one" with scenarios {
 test "a sensor that's stuck only by day is pointed out, and the array isn't blamed" with scenarios {
   with_two_sites(() => {
     write_settings(policy: three_of_four)
-    for day in 26..29 {
-      write_file("uploads/ann_2027-02-{day}.csv", flat_log(7, 17, 50, 900))
-    }
-
+    upload("ann", 3, 1, :text(flat_log(7, 17, 50, 900)))
     expect run_once().stderr.count(`verdict="too_bright"`) == 3 and notices_to("ann") == 0
     expect run_command("summary --config etc --state state").stdout.contains("reads too high")
   })
@@ -521,8 +542,8 @@ test "a sensor that's stuck only by day is pointed out, and the array isn't blam
 
 test "a site whose logs have gone to all zeros isn't called ok" with scenarios {
   with_two_sites(() => {
-    upload("ann", "02-10", :good)
-    for day in 11..=28 { write_file("uploads/ann_2027-02-{day}.csv", log_file(0, 0)) }
+    upload("ann", 19, 19, :good)
+    upload("ann", 18, 1, :text(log_file(0, 0)))
     _ = run_once()
     expect run_command("summary --config etc --state state").stdout.contains("reads no light")
   })
@@ -530,19 +551,19 @@ test "a site whose logs have gone to all zeros isn't called ok" with scenarios {
 
 test "logs wait for a site that's missing or rejected" with scenarios {
   with_two_sites(() => {
-    upload("cy", "02-20", :good)
+    upload("cy", 9, 9, :good)
     expect run_once().stderr.contains("there's no such site")
     write_file("etc/sites/cy.json", site_file("Cy", even_row("-1")))
     expect run_once().stderr.contains("the site's file is rejected")
     write_file("etc/sites/cy.json", site_file("Cy"))
-    expect run_once().stderr.contains(`site="cy" date="2027-02-20" verdict="good"`)
+    expect run_once().stderr.contains(classified("cy", 9, :good))
   })
 }
 
 test "a damaged history is reported and left as it is" with scenarios {
   with_two_sites(() => {
     write_file("state/sites/ann.json", "\{")
-    for id in ["ann", "bo"] { upload(id, "02-20", :good) }
+    for id in ["ann", "bo"] { upload(id, 9, 9, :good) }
     result = run_once()
     expect result.exit_code == 1 and result.stderr.contains("the file is damaged")
     expect result.stderr.contains(`site="bo"`) and read_file("state/sites/ann.json") == "\{"
@@ -552,7 +573,7 @@ test "a damaged history is reported and left as it is" with scenarios {
 test "a history that's been cut down but is still JSON causes no second notice" with scenarios {
   with_two_sites(() => {
     write_settings(policy: three_of_four)
-    upload_three_short_days("ann")
+    upload("ann", 9, 7, :short)
     expect run_once().exit_code == 0 and notices_to("ann") == 1
     whole = read_file("state/sites/ann.json") else panic("it has been saved")
     damaged: Text = each(
@@ -564,7 +585,7 @@ test "a history that's been cut down but is still JSON causes no second notice" 
       whole.replace(`"last_day_counted":"2027`, `"last_day_counted":"2026`),
     )
     write_file("state/sites/ann.json", damaged)
-    upload("ann", "02-23", :short)
+    upload("ann", 6, 6, :short)
     result = run_once()
     expect notices_to("ann") == 1 and read_file("state/sites/ann.json") == damaged
     expect result.exit_code == 1 and result.stderr.contains("the file is damaged")
@@ -578,19 +599,19 @@ test "a history that's been cut down but is still JSON causes no second notice" 
 test "an owner gets one notice for an episode, and another only after a recovery" with scenarios {
   with_two_sites(() => {
     write_settings(policy: three_of_four)
-    upload_three_short_days("ann")
-    for date in ["02-20", "02-21", "02-22"] { upload("bo", date, :cloudy) }
+    upload("ann", 9, 7, :short)
+    upload("bo", 9, 7, :cloudy)
     expect run_once().stderr.contains(`notice sent to="ann@example.com"`)
     expect mail_to("ann@example.com")[0].contains("Please call us on 555-0100")
 
-    upload("ann", "02-23", :cloudy)
-    upload("ann", "02-24", :short)
+    upload("ann", 6, 6, :cloudy)
+    upload("ann", 5, 5, :short)
     expect run_once().exit_code == 0 and notices_to("ann") == 1
 
-    upload("ann", "02-25", :good)
-    for date in ["02-26", "02-27"] { upload("ann", date, :short) }
+    upload("ann", 4, 4, :good)
+    upload("ann", 3, 2, :short)
     expect run_once().exit_code == 0 and notices_to("ann") == 1
-    upload("ann", "02-28", :short)
+    upload("ann", 1, 1, :short)
     expect run_once().exit_code == 0 and notices_to("ann") == 2 and notices_to("bo") == 0
   })
 }
@@ -598,10 +619,9 @@ test "an owner gets one notice for an episode, and another only after a recovery
 test "a bright day doesn't pass for the end of a fault that's still there" with scenarios {
   with_two_sites(() => {
     write_settings(policy: three_of_four)
-    for day in 20..27 {
-      date = on("2027-02-{day}")
-      weather = List.filled(24, if day == 23 { 1.15 } else { 1.0 })
-      write_file("uploads/ann_{date}.csv", weather_log(site_file("Ann"), date, weather, 0.62))
+    for age in reverse 3..=9 {
+      weather = List.filled(24, if age == 6 { 1.15 } else { 1.0 })
+      upload("ann", age, age, :text(weather_log(site_file("Ann"), days_ago(age), weather, 0.62)))
       _ = run_once()
     }
 
@@ -609,25 +629,15 @@ test "a bright day doesn't pass for the end of a fault that's still there" with 
   })
 }
 
-// Uploads Ann's logs for these days of February, when the sky was clear and her array had `health`
-// of its proper output.
-fn upload_clear_days(first: Int, last: Int, health: F64) {
-  for day in first..=last {
-    date = on("2027-02-{day.zero_pad(2)}")
-    log = weather_log(site_file("Ann"), date, List.filled(24, 1.0), health)
-    write_file("uploads/ann_{date}.csv", log)
-  }
-}
-
 fn printed_summary() -> Text { run_command("summary --config etc --state state").stdout }
 
 test "one middling day doesn't pass for the end of a fault that's still there" with scenarios {
   with_two_sites(() => {
-    upload_clear_days(10, 14, 0.65)
+    upload("ann", 19, 15, :sunny(0.65))
     expect run_once().exit_code == 0 and notices_to("ann") == 1
 
-    upload_clear_days(15, 15, 0.76)
-    upload_clear_days(16, 20, 0.65)
+    upload("ann", 14, 14, :sunny(0.76))
+    upload("ann", 13, 9, :sunny(0.65))
     expect run_once().stderr.count(`verdict="good"`) == 1
     expect notices_to("ann") == 1
     expect printed_summary().contains("6 of 7") and printed_summary().contains("owner notified")
@@ -636,23 +646,23 @@ test "one middling day doesn't pass for the end of a fault that's still there" w
 
 test "a fault that comes back after a repair gets a notice of just its own days" with scenarios {
   with_two_sites(() => {
-    upload_clear_days(10, 14, 0.65)
+    upload("ann", 19, 15, :sunny(0.65))
     _ = run_once()
-    upload_clear_days(15, 15, 0.86)
-    upload_clear_days(16, 20, 0.65)
+    upload("ann", 14, 14, :sunny(0.86))
+    upload("ann", 13, 9, :sunny(0.65))
     expect run_once().exit_code == 0 and notices_to("ann") == 2
-    for day in 10..=20 {
-      expect mail_to("ann@example.com")[1].contains("2027-02-{day}") == (day >= 16)
+    for age in 9..=19 {
+      expect mail_to("ann@example.com")[1].contains("{days_ago(age)}") == (age <= 13)
     }
   })
 }
 
 test "a looser policy only makes recoveries of the days that are read under it" with scenarios {
   with_two_sites(() => {
-    upload_clear_days(5, 9, 0.5)
+    upload("ann", 24, 20, :sunny(0.5))
     _ = run_once()
-    upload_clear_days(10, 10, 0.65)
-    upload_clear_days(11, 15, 0.5)
+    upload("ann", 19, 19, :sunny(0.65))
+    upload("ann", 18, 14, :sunny(0.5))
     expect run_once().exit_code == 0 and notices_to("ann") == 1
 
     write_settings(policy: `"shortfall_percent": 60, "recovery_percent": 60`)
@@ -661,8 +671,8 @@ test "a looser policy only makes recoveries of the days that are read under it" 
     // The day's verdict does follow the new policy.
     expect printed_summary().contains("6 of 7") and printed_summary().contains("owner notified")
 
-    upload_clear_days(16, 16, 0.65)
-    upload_clear_days(17, 21, 0.5)
+    upload("ann", 13, 13, :sunny(0.65))
+    upload("ann", 12, 8, :sunny(0.5))
     expect run_once().exit_code == 0 and notices_to("ann") == 2
   })
 }
@@ -678,20 +688,19 @@ test "whatever is loosened, a day only becomes a recovery if it's read again" wi
       `"cloud_percent": 90`,
       `"dark_below_wh": 30000`,
     )
-    date = on("2027-02-23")
-    log = weather_log(site_file("Ann"), date, List.filled(24, 0.85), 0.9)
+    log = weather_log(site_file("Ann"), days_ago(6), List.filled(24, 0.85), 0.9)
 
-    upload_three_short_days("ann")
+    upload("ann", 9, 7, :short)
     _ = run_once()
     write_settings(policy: strict)
-    write_file("uploads/ann_{date}.csv", log)
+    upload("ann", 6, 6, :text(log))
     expect run_once().stderr.count("day classified") == 1
 
     write_settings(policy: three_of_four)
-    upload_clear_days(24, 26, 0.5)
+    upload("ann", 5, 3, :sunny(0.5))
     expect run_once().exit_code == 0 and notices_to("ann") == 1
 
-    write_file("uploads/ann_{date}.csv", log)
+    upload("ann", 6, 6, :text(log))
     expect run_once().exit_code == 0 and notices_to("ann") == 2
   })
 }
@@ -699,12 +708,12 @@ test "whatever is loosened, a day only becomes a recovery if it's read again" wi
 test "a stricter policy undoes a recovery for as long as it's in force" with scenarios {
   with_two_sites(() => {
     write_settings(policy: three_of_four)
-    upload_three_short_days("ann")
+    upload("ann", 9, 7, :short)
     _ = run_once()
-    upload_clear_days(23, 23, 0.9)
+    upload("ann", 6, 6, :sunny(0.9))
     _ = run_once()
     write_settings(policy: `"short_days": 3, "recovery_percent": 95`)
-    upload_clear_days(24, 26, 0.5)
+    upload("ann", 5, 3, :sunny(0.5))
     expect run_once().exit_code == 0 and notices_to("ann") == 1
 
     write_settings(policy: three_of_four)
@@ -729,7 +738,7 @@ test "an older history keeps its notice, and its days follow the present policy"
     (produced_wh, notices) = each((15_200, 0), (17_000, 1))
     write_file("state/sites/ann.json", older_history(produced_wh))
     expect run_once().exit_code == 0 and notices_to("ann") == 0
-    upload_clear_days(20, 20, 0.65)
+    upload("ann", 9, 9, :sunny(0.65))
     expect run_once().exit_code == 0 and notices_to("ann") == notices
 
     // That still holds now that the history has been saved again.
@@ -744,7 +753,7 @@ test "a day that was saved without light_yield_wh is a recovery just if it was" 
     figures = `"produced_wh":17000,`
     saved = older_history(17_000).replace(figures, "{figures}\"was_recovery\":{was_recovery},")
     write_file("state/sites/ann.json", saved)
-    upload_clear_days(20, 20, 0.65)
+    upload("ann", 9, 9, :sunny(0.65))
     for _ in 0..2 {
       expect run_once().exit_code == 0 and notices_to("ann") == if was_recovery { 1 } else { 0 }
     }
@@ -754,7 +763,7 @@ test "a day that was saved without light_yield_wh is a recovery just if it was" 
 test "a notice waits for the relay, and is dropped if the system recovers first" with scenarios {
   with_two_sites(() => {
     write_settings(policy: three_of_four)
-    for id in ["ann", "bo"] { upload_three_short_days(id) }
+    for id in ["ann", "bo"] { upload(id, 9, 7, :short) }
     _ = mail_relay_address("smtp")
     set_peer("smtp", :down)
     result = run_once()
@@ -762,7 +771,7 @@ test "a notice waits for the relay, and is dropped if the system recovers first"
     expect result.stderr.contains(`reason="connection refused"`)
 
     set_peer("smtp", :ok)
-    upload("bo", "02-23", :good)
+    upload("bo", 6, 6, :good)
     expect run_once().exit_code == 0 and notices_to("ann") == 1 and notices_to("bo") == 0
   })
 }
@@ -770,7 +779,7 @@ test "a notice waits for the relay, and is dropped if the system recovers first"
 test "a notice that the relay turns down stays due, and the installer is told" with scenarios {
   with_two_sites(() => {
     write_settings(policy: three_of_four)
-    for id in ["ann", "bo"] { upload_three_short_days(id) }
+    for id in ["ann", "bo"] { upload(id, 9, 7, :short) }
     _ = mail_relay_address("smtp")
     (code, outcome) = each((451, "notice deferred"), (554, "notice refused"))
     set_peer("smtp", :status(code))
@@ -787,17 +796,17 @@ test "a notice that the relay turns down stays due, and the installer is told" w
 test "each owner's notice has their own name and days" with scenarios {
   with_two_sites(() => {
     write_settings(policy: three_of_four)
-    upload_three_short_days("ann")
-    upload("bo", "02-24", :short)
-    upload("bo", "02-25", :cloudy)
-    upload("bo", "02-26", :good)
-    for date in ["02-27", "02-28"] { upload("bo", date, :short) }
+    upload("ann", 9, 7, :short)
+    upload("bo", 5, 5, :short)
+    upload("bo", 4, 4, :cloudy)
+    upload("bo", 3, 3, :good)
+    upload("bo", 2, 1, :short)
     _ = run_once()
-    counted: List<(Text, List<Int>)> = [("Ann", [20, 21, 22]), ("Bo", [24, 26, 27, 28])]
-    for (owner, dates) in counted {
+    counted: List<(Text, List<Int>)> = [("Ann", [9, 8, 7]), ("Bo", [5, 3, 2, 1])]
+    for (owner, ages) in counted {
       letter = copy mail_to("{owner.lower_ascii()}@example.com")[0]
       expect letter.contains("Dear {owner},")
-      for day in 20..=28 { expect letter.contains("2027-02-{day}") == dates.has(day) }
+      for age in 1..=9 { expect letter.contains("{days_ago(age)}") == ages.has(age) }
     }
   })
 }
@@ -812,9 +821,7 @@ test "sites with names that look alike each have their own logs and notice" with
     ]
     for (id, owner) in owners {
       write_file("etc/sites/{id}.json", site_file(owner))
-      for day in 24..=28 {
-        write_file("uploads/{id}_2027-02-{day}.csv", log_file(6000, 4400))
-      }
+      upload(id, 5, 1, :text(log_file(6000, 4400)))
     }
 
     first = run_once()
@@ -828,7 +835,7 @@ test "sites with names that look alike each have their own logs and notice" with
 test "a notice isn't sent until it can be recorded" with scenarios {
   with_two_sites(() => {
     write_settings(policy: three_of_four)
-    upload_three_short_days("ann")
+    upload("ann", 9, 7, :short)
     _ = mail_relay_address("smtp")
     set_peer("smtp", :down)
     _ = run_once()
@@ -843,7 +850,7 @@ test "a notice isn't sent until it can be recorded" with scenarios {
 test "whatever fails, an owner gets one notice, or else it's marked unconfirmed" with scenarios {
   with_two_sites(() => {
     write_settings(policy: three_of_four)
-    upload_three_short_days("ann")
+    upload("ann", 9, 7, :short)
     _ = mail_relay_address("smtp")
     _ = simulate(() => run_once())
     _ = run_once()
@@ -855,7 +862,7 @@ test "whatever fails, an owner gets one notice, or else it's marked unconfirmed"
 test "a notice whose record fails to save stays due, even if the file was replaced" with scenarios {
   with_two_sites(() => {
     write_settings(policy: three_of_four)
-    upload_three_short_days("ann")
+    upload("ann", 9, 7, :short)
     _ = mail_relay_address("smtp")
     set_peer("smtp", :down)
     _ = run_once()
@@ -876,9 +883,9 @@ test "a notice whose record fails to save stays due, even if the file was replac
 test "whatever fails while later logs are read, a notice isn't forgotten" with scenarios {
   with_two_sites(() => {
     write_settings(policy: three_of_four)
-    upload_three_short_days("ann")
+    upload("ann", 9, 7, :short)
     expect run_once().exit_code == 0
-    upload("ann", "02-23", :short)
+    upload("ann", 6, 6, :short)
     _ = simulate(() => run_once())
     expect run_once().exit_code == 0 and notices_to("ann") == 1
     expect run_command("summary --config etc --state state").stdout.contains("4 of 4")
@@ -891,7 +898,7 @@ test "one site's trouble is reported, and doesn't hold up the next one's notice"
     (file, problem) =
       each(("state/sites/ann.json", "history not usable"), ("etc/sites/ann.json", "site rejected"))
     write_file("{file}", "\{")
-    upload_three_short_days("bo")
+    upload("bo", 9, 7, :short)
     result = run_once()
     expect result.exit_code == 1 and result.stderr.contains(problem) and notices_to("bo") == 1
   })
@@ -900,7 +907,7 @@ test "one site's trouble is reported, and doesn't hold up the next one's notice"
 test "two runs at once send one notice" with scenarios {
   with_two_sites(() => {
     write_settings(policy: three_of_four)
-    upload_three_short_days("ann")
+    upload("ann", 9, 7, :short)
     _ = mail_relay_address("smtp")
     _ = simulate(only: [], () => tasks.map_index(2, _ => run_once()))
     expect notices_to("ann") == 1
@@ -912,8 +919,8 @@ test "the summary has every site, and those to look at come first" with scenario
     write_settings(policy: three_of_four)
     write_file("etc/sites/cy.json", site_file("Cy", even_row("2")))
     write_file("etc/sites/di.json", site_file("Di"))
-    upload("ann", "02-28", :good)
-    upload_three_short_days("bo")
+    upload("ann", 1, 1, :good)
+    upload("bo", 9, 7, :short)
     _ = run_once()
     write_file("state/sites/di.json", "")
     expect run_command("summary --config etc --state state").stdout == """
@@ -934,7 +941,7 @@ test "the summary has every site, and those to look at come first" with scenario
 
 test "the installer is mailed one summary a day, with the problems found" with scenarios {
   with_two_sites(() => {
-    write_file("uploads/ann_2027-02-20.csv", log_file(19_000, 4400).cut_text("12,").0)
+    upload("ann", 9, 9, :text(log_file(19_000, 4400).cut_text("12,").0))
     _ = run_once()
     expect summaries().is_empty()
 
@@ -995,14 +1002,10 @@ test "a last summary's date that can't be read doesn't stop the summaries" with 
 
 test "whichever file is damaged or can't be read, the summary is mailed" with scenarios {
   with_two_sites(() => {
-    upload("ann", "02-28", :good)
+    upload("ann", 1, 1, :good)
     _ = run_once()
-    file = each(
-      "etc/sites/ann.json",
-      "uploads/ann_2027-02-28.csv",
-      "state/sites/ann.json",
-      "state/last-summary",
-    )
+    file =
+      each("etc/sites/ann.json", log_path("ann", 1), "state/sites/ann.json", "state/last-summary")
     remove_file(file)
     write_file(each("{file}", "{file}/in-the-way"), "\{")
     move_clock(5h)
@@ -1036,10 +1039,10 @@ fn start_watching() -> HostProcess {
 test "watch reads the logs that were waiting, and then each one that arrives" with scenarios {
   with_two_sites(() => {
     write_settings(policy: three_of_four)
-    upload_three_short_days("ann")
+    upload("ann", 9, 7, :short)
     process = start_watching()
     expect becomes_true(5s, () => notices_to("ann") == 1)
-    upload_three_short_days("bo")
+    upload("bo", 9, 7, :short)
     expect becomes_true(5s, () => notices_to("bo") == 1)
 
     other = run_once()
@@ -1053,9 +1056,9 @@ test "a backlog that arrives together is judged together" with scenarios {
   with_two_sites(() => {
     write_settings(policy: three_of_four)
     process = start_watching()
-    upload_three_short_days("ann")
+    upload("ann", 9, 7, :short)
     wait(1s)
-    upload("ann", "02-23", :good)
+    upload("ann", 6, 6, :good)
     wait(10s)
     expect process.stderr().count("day classified") == 4 and notices_to("ann") == 0
   })
@@ -1066,7 +1069,7 @@ test "watch tries a notice again once the relay is back" with scenarios {
     write_settings(policy: three_of_four)
     process = start_watching()
     set_peer("smtp", :down)
-    upload_three_short_days("ann")
+    upload("ann", 9, 7, :short)
     wait(20m)
     expect process.stderr().count("notice deferred") == 2
     set_peer("smtp", :ok)
@@ -1081,12 +1084,12 @@ test "watch soon tries a deferred notice again, and a refused one at the next lo
     process = start_watching()
     (code, sent_by_then) = each((451, 1), (554, 0))
     set_peer("smtp", :status(code))
-    upload_three_short_days("ann")
+    upload("ann", 9, 7, :short)
     wait(1m)
     set_peer("smtp", :ok)
     wait(15m)
     expect process.stderr().count("notice sent") == sent_by_then
-    upload("ann", "02-23", :cloudy)
+    upload("ann", 6, 6, :cloudy)
     wait(1m)
     expect process.stderr().count("notice sent") == 1
   })
@@ -1109,7 +1112,7 @@ test "SIGHUP takes up a new site, and keeps the old settings if the new are bad"
   with_two_sites(() => {
     write_settings(policy: three_of_four)
     process = start_watching()
-    upload_three_short_days("cy")
+    upload("cy", 9, 7, :short)
     write_file("etc/sites/cy.json", site_file("Cy"))
     wait(10s)
     expect notices_to("cy") == 0
@@ -1118,7 +1121,7 @@ test "SIGHUP takes up a new site, and keeps the old settings if the new are bad"
 
     write_file("etc/settings.json", "")
     process.signal(:hup)
-    upload_three_short_days("ann")
+    upload("ann", 9, 7, :short)
     expect becomes_true(5s, () => process.stderr().count(`site="ann"`) == 3)
     wait(1m)
     expect process.stderr().contains("reload failed") and notices_to("ann") == 0
@@ -1130,16 +1133,13 @@ test "SIGTERM waits for the relay's answer to a notice" with scenarios {
     write_settings(policy: three_of_four)
     process = start_watching()
     set_peer("smtp", :slow(20s))
-    upload_three_short_days("ann")
+    upload("ann", 9, 7, :short)
     wait(5s)
     process.signal(:term)
     expect process.wait_for_exit(1m) == 143 and notices_to("ann") == 1
     expect run_command("summary --config etc --state state").stdout.contains("owner notified")
   })
 }
-
-// In the tests of pauses, day 9 is nine days before today, and day -2 is two days from now.
-fn days_ago(age: Int) -> time.Date { on("2027-03-01").plus_days(-age) else panic("that's a date") }
 
 // Returns a pause's JSON. It covers every site, unless `sites` is the JSON of a list.
 fn pause(first: Int, last: Int, reason: Str = "snow", sites: Str = "") -> Text {
@@ -1231,8 +1231,8 @@ test "snow in a pause brings no notice, until the pause is removed" with scenari
   with_two_sites(() => {
     remove_file("etc/sites/bo.json")
     write_settings(pauses: [pause(8, 2)])
-    upload_clear_days(20, 20, 1.0)
-    upload_clear_days(21, 27, 0.03)
+    upload("ann", 9, 9, :sunny(1.0))
+    upload("ann", 8, 2, :sunny(0.03))
     result = run_once()
     expect result.exit_code == 0 and result.stderr.count(`verdict="paused"`) == 7
     expect notices_to("ann") == 0
@@ -1316,8 +1316,8 @@ test "no change to the pauses ends an episode" with scenarios {
 
 test "a pause doesn't hide the good day that shows a fault has cleared" with scenarios {
   with_two_sites(() => {
-    upload_clear_days(23, 27, 0.5)
-    upload_clear_days(28, 28, 1.0)
+    upload("ann", 6, 2, :sunny(0.5))
+    upload("ann", 1, 1, :sunny(1.0))
     expect run_once().exit_code == 0 and notices_to("ann") == 0
     write_settings(pauses: [pause(1, 1)])
     expect run_once().exit_code == 0 and notices_to("ann") == 0
@@ -1364,9 +1364,7 @@ test "a pause covers just the sites that it names exactly" with scenarios {
     write_settings(pauses: [pause(5, 1, sites: `["elm", "Elm-2"]`)])
     for id in ["elm", "elm-2"] {
       write_file("etc/sites/{id}.json", site_file(id))
-      for age in 1..=5 {
-        write_file("uploads/{id}_{days_ago(age)}.csv", log_file(600, 4400))
-      }
+      upload(id, 5, 1, :text(log_file(600, 4400)))
     }
 
     move_clock(5h)
@@ -1385,7 +1383,7 @@ test "SIGHUP takes up a new pause, and the removal of one" with scenarios {
     write_settings(pauses: [pause(9, -1)])
     process.signal(:hup)
     wait(5s)
-    upload_clear_days(24, 28, 0.03)
+    upload("ann", 5, 1, :sunny(0.03))
     wait(1m)
     expect process.stderr().count(`verdict="paused"`) == 5 and notices_to("ann") == 0
 
@@ -1399,10 +1397,10 @@ test "SIGHUP takes up a new pause, and the removal of one" with scenarios {
 
 test "a pause holds a notice about a log that was waiting when SIGHUP came" with scenarios {
   with_two_sites(() => {
-    upload_clear_days(24, 27, 0.5)
+    upload("ann", 5, 2, :sunny(0.5))
     process = start_watching()
     wait(10s)
-    upload_clear_days(28, 28, 0.5)
+    upload("ann", 1, 1, :sunny(0.5))
     wait(500ms)
     write_settings(pauses: [pause(10, 0)])
     process.signal(:hup)
@@ -1413,16 +1411,16 @@ test "a pause holds a notice about a log that was waiting when SIGHUP came" with
 
 test "a pause holds a notice about a log that follows SIGHUP on a busy night" with scenarios {
   with_two_sites(() => {
-    upload_clear_days(24, 27, 0.5)
+    upload("ann", 5, 2, :sunny(0.5))
     process = start_watching()
     for second in 0..90 {
-      upload("bo", "02-28", :good)
+      upload("bo", 1, 1, :good)
       if second == 5 {
         write_settings(pauses: [pause(10, 0)])
         process.signal(:hup)
       }
 
-      if second == 15 { upload_clear_days(28, 28, 0.5) }
+      if second == 15 { upload("ann", 1, 1, :sunny(0.5)) }
       wait(1s)
     }
 
@@ -1441,15 +1439,13 @@ test "whenever SIGHUP comes, no notice begins under the old config, and none is 
     set_peer("smtp", :slow(1s))
 
     // Three notices are due at the start, and the logs for three more come one after another.
-    for id in ids[..3] { upload_days(id, 5, 1, expected => expected / 2) }
+    for id in ids[..3] { upload(id, 5, 1, :sunny(0.5)) }
     process = start_watching()
     wait(250ms)
     signal_at = each(0..24)
     var begun = List<Int>()
     for tick in 0..24 {
-      if tick is 4 | 7 | 9 {
-        upload_days(ids[tick / 3 + 2], 5, 1, expected => expected / 2)
-      }
+      if tick is 4 | 7 | 9 { upload(ids[tick / 3 + 2], 5, 1, :sunny(0.5)) }
 
       if tick == signal_at {
         write_settings(pauses: [pause(10, 0, sites: json.encode(paused))])
@@ -1474,13 +1470,13 @@ test "logs on either side of SIGHUP are judged together" with scenarios {
     // The signal finds it waiting for quiet, or else busy with Bo's notice.
     if each(false, true) {
       set_peer("smtp", :slow(each(3s, 4s)))
-      upload_days("bo", 5, 1, expected => expected / 2)
+      upload("bo", 5, 1, :sunny(0.5))
     }
 
     wait(3s)
-    for day in 19..=28 {
-      upload_clear_days(day, day, if day <= 23 { 0.5 } else { 1.0 })
-      if day == 23 { process.signal(:hup) }
+    for age in reverse 1..=10 {
+      upload("ann", age, age, :sunny(if age >= 6 { 0.5 } else { 1.0 }))
+      if age == 6 { process.signal(:hup) }
       wait(500ms)
     }
 
@@ -1492,14 +1488,14 @@ test "logs on either side of SIGHUP are judged together" with scenarios {
 
 test "after a failed reload, notices wait and the summary says why" with scenarios {
   with_two_sites(() => {
-    upload_clear_days(24, 27, 0.5)
+    upload("ann", 5, 2, :sunny(0.5))
     process = start_watching()
     write_settings(pauses: [`{"from": "2027-02-19", "through": "2027-3-1", "reason": "snow"}`])
     process.signal(:hup)
     wait(10s)
-    upload_clear_days(28, 28, 0.5)
+    upload("ann", 1, 1, :sunny(0.5))
     wait(30h)
-    expect process.stderr().contains(`date="2027-02-28" verdict="short"`) and notices_to("ann") == 0
+    expect process.stderr().contains(classified("ann", 1, :short)) and notices_to("ann") == 0
     expect summaries().size == 2
     for summary in summaries() {
       expect summary.contains("reload failed") and summary.contains("notices are waiting")
@@ -1543,7 +1539,7 @@ test "notices wait, and each summary says so, just while the last reload has fai
         :sound_config => write_sound_config(ids)
         :new_fault | :outage => {
           if event is :outage { set_peer("smtp", :down, optional: true) }
-          upload_days(ids[at], 5, 1, expected => expected / 2)
+          upload(ids[at], 5, 1, :sunny(0.5))
           faulty.push(ids[at])
         }
         :next_day => wait(24h)
@@ -1693,7 +1689,7 @@ test "days can run beside watch" with scenarios {
   with_two_sites(() => {
     write_settings(policy: three_of_four)
     _ = start_watching()
-    upload_three_short_days("ann")
+    upload("ann", 9, 7, :short)
     expect becomes_true(5s, () => day_rows("ann").any(row => row.ends_with("counted, notice")))
     expect becomes_true(5s, () => notices_to("ann") == 1)
   })
@@ -1720,22 +1716,14 @@ test "keep_days has to be a whole number, and at least recent_days" with scenari
   })
 }
 
-fn log_path(id: Str, age: Int) -> Text { "uploads/{id}_{days_ago(age)}.csv" }
-
-// Uploads logs that have a clear sky's light. `produced` is given the energy that's expected.
-fn upload_days(id: Str, first: Int, last: Int, produced: fn(Int) -> Int) {
-  array = site.parse(site_file(id), -7.0)
-  for age in last..=first {
-    light_wh_m2 = site.whole_watt_hours(array.clear_sky_light(-7.0, days_ago(age)).sum())
-    produced_wh = produced(array.expected_wh(-7.0, days_ago(age)))
-    write_file(log_path(id, age), log_file(produced_wh, light_wh_m2))
-  }
-}
-
 test "a new site's old logs are skipped, and the rest may bring a notice" with scenarios {
   with_two_sites(() => {
     write_settings(keep_days: "45")
-    upload_days("ann", 50, 40, expected => expected - 10_000)
+    array = site.parse(site_file("Ann"), -7.0)
+    for age in 40..=50 {
+      upload("ann", age, age, :produced(array.expected_wh(-7.0, days_ago(age)) - 10_000))
+    }
+
     result = run_once()
     expect result.exit_code == 0 and result.stderr.count("day classified") == 5
     expect notices_to("ann") == 1
@@ -1752,7 +1740,7 @@ test "an old log is still a problem if its site isn't loaded" with scenarios {
   with_two_sites(() => {
     write_settings(keep_days: "45")
     write_file("etc/sites/bo.json", "")
-    for id in ["ann", "bo", "cy"] { write_file(log_path(id, 45), "nonsense") }
+    for id in ["ann", "bo", "cy"] { upload(id, 45, 45, :text("nonsense")) }
     result = run_once()
     expect result.exit_code == 1 and not result.stderr.contains("ann")
     expect result.stderr.contains(`logs not read subject="bo"`)
@@ -1767,8 +1755,8 @@ test "watch says nothing of an old log that arrives" with scenarios {
     wait(1m)
     before = process.stderr()
     write_file("state/sites/bo.json", "\{")
-    upload_days("ann", 45, 45, _ => 20_000)
-    for id in ["ann", "bo"] { write_file(log_path(id, 46), "nonsense") }
+    upload("ann", 45, 45, :produced(20_000))
+    for id in ["ann", "bo"] { upload(id, 46, 46, :text("nonsense")) }
     wait(1m)
     expect process.stderr() == before and read_file("state/sites/ann.json") is none
   })
@@ -1779,8 +1767,8 @@ fn first_row_is(id: Str, age: Int) -> Bool { all_rows(id)[0].starts_with("{days_
 
 // Reads days 62 to 1, and then sets `keep_days` to 60. Only day 60 has 19,876 Wh.
 fn read_62_days() {
-  upload_days("ann", 62, 1, _ => 20_000)
-  upload_days("ann", 60, 60, _ => 19_876)
+  upload("ann", 62, 1, :produced(20_000))
+  upload("ann", 60, 60, :produced(19_876))
   expect run_once().stderr.count("day classified") == 62
   write_settings(keep_days: "60")
 }
@@ -1804,11 +1792,11 @@ test "a forgotten day's log is skipped, even if it's touched or damaged" with sc
   with_two_sites(() => {
     read_62_days()
     _ = run_once()
-    upload_days("ann", 61, 61, _ => 20_000)
-    write_file(log_path("ann", 70), "nonsense")
+    upload("ann", 61, 61, :produced(20_000))
+    upload("ann", 70, 70, :text("nonsense"))
     expect run_once() == CommandResult {}
 
-    write_file(log_path("ann", 59), "nonsense")
+    upload("ann", 59, 59, :text("nonsense"))
     result = run_once()
     expect result.exit_code == 1 and result.stderr.count("log rejected") == 1
   })
@@ -1822,22 +1810,20 @@ test "raising or removing keep_days has the logs read again" with scenarios {
     if oldest == 61 { write_settings(keep_days: "62") } else { write_settings() }
     logged = run_once().stderr
     expect logged.count("day classified") == oldest - 59 and all_rows("ann").size == oldest + 1
-    for age in 60..=oldest {
-      expect logged.contains("date=\"{days_ago(age)}\" verdict=\"good\"")
-    }
+    for age in 60..=oldest { expect logged.contains(classified("ann", age, :good)) }
   })
 }
 
 test "a silent site keeps its newest day, until it has a newer one" with scenarios {
   with_two_sites(() => {
-    upload_days("ann", 100, 98, _ => 20_000)
+    upload("ann", 100, 98, :produced(20_000))
     _ = run_once()
     write_settings(keep_days: "60")
     expect run_once() == CommandResult {}
     expect first_row_is("ann", 98) and all_rows("ann").count(row => row.ends_with("no log")) == 98
     expect run_days("ann").stdout.contains("Status: no recent clear day; no log for 98 days\n")
 
-    upload_days("ann", 1, 1, _ => 20_000)
+    upload("ann", 1, 1, :produced(20_000))
     expect run_once().exit_code == 0 and all_rows("ann").size == 2
     expect run_days("ann").stdout.contains("Status: ok\n")
   })
@@ -1902,20 +1888,14 @@ test "days that can't be forgotten are a problem, and watch tries again" with sc
   })
 }
 
-// A recovery is judged hour by hour, so this log follows the sun.
-fn upload_day_65(percent: Int) {
-  log = weather_log(site_file("Ann"), days_ago(65), List.filled(24, 1.0), F64(percent) / 100.0)
-  write_file(log_path("ann", 65), log)
-}
-
 // Days 70 to 66 bring a notice at the time. Day 65 has this share of its expected energy, and day
 // 64 is short again. Then a `keep_days` of 45 forgets all but that one.
-fn forget_an_episode(day_65_percent: Int) {
+fn forget_an_episode(day_65_health: F64) {
   move_clock(24h * -63)
-  upload_days("ann", 70, 66, expected => expected / 2)
+  upload("ann", 70, 66, :sunny(0.5))
   expect run_once().exit_code == 0 and notices_to("ann") == 1
-  upload_day_65(day_65_percent)
-  upload_days("ann", 64, 64, expected => expected / 2)
+  upload("ann", 65, 65, :sunny(day_65_health))
+  upload("ann", 64, 64, :sunny(0.5))
   _ = run_once()
 
   move_clock(24h * 63)
@@ -1926,25 +1906,25 @@ fn forget_an_episode(day_65_percent: Int) {
 
 test "an episode goes on after its days are forgotten, unless one was a recovery" with scenarios {
   with_two_sites(() => {
-    (percent, notices) = each((50, 1), (76, 1), (100, 2))
-    forget_an_episode(day_65_percent: percent)
-    upload_days("ann", 9, 5, expected => expected / 2)
+    (health, notices) = each((0.5, 1), (0.76, 1), (1.0, 2))
+    forget_an_episode(day_65_health: health)
+    upload("ann", 9, 5, :sunny(0.5))
     for _ in 0..2 {
       expect run_once().exit_code == 0 and notices_to("ann") == notices
     }
 
     expect first_row_is("ann", 9) and printed_summary().contains("owner notified")
 
-    upload_days("ann", 4, 0, expected => expected / 2)
+    upload("ann", 4, 0, :sunny(0.5))
     expect run_once().exit_code == 0 and notices_to("ann") == notices
   })
 }
 
 test "a later recovery ends an episode whose days are forgotten" with scenarios {
   with_two_sites(() => {
-    forget_an_episode(day_65_percent: 50)
-    upload_days("ann", 6, 6, expected => expected)
-    upload_days("ann", 5, 1, expected => expected / 2)
+    forget_an_episode(day_65_health: 0.5)
+    upload("ann", 6, 6, :sunny(1.0))
+    upload("ann", 5, 1, :sunny(0.5))
     expect run_once().exit_code == 0 and notices_to("ann") == 2
   })
 }
@@ -1960,8 +1940,8 @@ test "with keep_days, a history that has lost its notice's day is still damaged"
 
 test "a looser policy makes no recovery of a forgotten day that's read again" with scenarios {
   with_two_sites(() => {
-    forget_an_episode(day_65_percent: 76)
-    upload_days("ann", 5, 1, expected => expected / 2)
+    forget_an_episode(day_65_health: 0.76)
+    upload("ann", 5, 1, :sunny(0.5))
     for keep_days in ["45", "90", "45", "90"] {
       write_settings(policy: `"recovery_percent": 70`, keep_days: keep_days)
       expect run_once().exit_code == 0 and notices_to("ann") == 1
@@ -1969,17 +1949,17 @@ test "a looser policy makes no recovery of a forgotten day that's read again" wi
     }
 
     // As with any day, a log that's touched is judged afresh.
-    upload_day_65(76)
+    upload("ann", 65, 65, :sunny(0.76))
     expect run_once().exit_code == 0 and notices_to("ann") == 2
   })
 }
 
 test "a log that was skipped may be a recovery once keep_days is raised" with scenarios {
   with_two_sites(() => {
-    forget_an_episode(day_65_percent: 50)
+    forget_an_episode(day_65_health: 0.5)
     age = each(65, 60)
-    upload_days("ann", age, age, expected => expected)
-    upload_days("ann", 5, 1, expected => expected / 2)
+    upload("ann", age, age, :sunny(1.0))
+    upload("ann", 5, 1, :sunny(0.5))
     expect run_once().exit_code == 0 and notices_to("ann") == 1
     write_settings(keep_days: "90")
     expect run_once().exit_code == 0 and notices_to("ann") == 2
@@ -1988,7 +1968,7 @@ test "a log that was skipped may be a recovery once keep_days is raised" with sc
 
 test "a forgotten recovery stands when its log is read again" with scenarios {
   with_two_sites(() => {
-    forget_an_episode(day_65_percent: 100)
+    forget_an_episode(day_65_health: 1.0)
 
     // The array has since been enlarged, so none of its old logs measures up.
     write_file("etc/sites/ann.json", site_file("Ann").replace("4000", "8000"))
@@ -2013,8 +1993,8 @@ test "whatever fails while days are forgotten, the next run finishes the job" wi
 
 test "a save that was cut short leaves no old figures behind" with scenarios {
   with_two_sites(() => {
-    upload_days("ann", 62, 62, _ => 19_876)
-    upload_days("ann", 61, 61, _ => 20_000)
+    upload("ann", 62, 62, :produced(19_876))
+    upload("ann", 61, 61, :produced(20_000))
     _ = simulate(() => run_once())
     write_settings(keep_days: "60")
     expect run_once().exit_code == 0

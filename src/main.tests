@@ -3,135 +3,31 @@ import json
 import random
 import sim
 import tasks
-import time
 import server/scenarios {
-  Checkpoint, CommandResult, HostProcess, OutgoingCall, becomes_true, count_files_containing,
-  mail_relay_address, move_clock, read_file, remove_file, run_command, set_disk_fault, set_peer,
-  start_command, wait, write_file,
+  CommandResult, OutgoingCall, becomes_true, count_files_containing, move_clock, read_file,
+  remove_file, run_command, set_disk_fault, set_peer, wait, write_file,
 }
 import ./days { Day, Policy, Verdict }
 import ./history { History }
-import ./samples { even_row, flat_log, log_file, on, site_file }
+import ./samples { even_row, flat_log, log_file, site_file }
 import ./site
-import ./sun
-
-fn with_two_sites(scene: fn()) {
-  scenarios.run(main, autostart: false, () => {
-    write_settings()
-    write_file("etc/sites/ann.json", site_file("Ann"))
-    write_file("etc/sites/bo.json", site_file("Bo"))
-    write_file("uploads/README", "")
-    write_file("state/last-summary", "2027-02-28\n")
-    scene()
-  })
-}
-
-// Writes the whole of settings.json, so whatever is left out here has its default. `policy` is the
-// fields of the policy, and `keep_days` and each pause are JSON.
-fn write_settings(
-  policy: Str = "",
-  pauses: List<Text> = [],
-  keep_days: Str = "",
-  summary_hour: Int? = none,
-  utc_offset_hours: F64 = -7.0,
-) {
-  var fields: List<Text> = [
-    `"company": "Peak Solar", "email": "office@peak.example", "phone": "555-0100"`,
-    "\"utc_offset_hours\": {utc_offset_hours}",
-  ]
-  if not policy.is_empty() { fields.push("\"policy\": \{{policy}}") }
-  if not pauses.is_empty() { fields.push("\"pauses\": [{pauses.join(", ")}]") }
-  if not keep_days.is_empty() { fields.push("\"keep_days\": {keep_days}") }
-  if summary_hour is some(hour) { fields.push("\"summary_hour\": {hour}") }
-  write_file("etc/settings.json", "\{{fields.join(", ")}}")
-}
-
-// A notice takes three short days among the last four clear ones.
-const three_of_four: Str = `"short_days": 3, "clear_days": 4`
-
-fn command(name: Str) -> Text {
-  "{name} --config etc --uploads uploads --state state --relay {mail_relay_address("smtp")}"
-}
-
-fn run_once() -> CommandResult { run_command(command("once")) }
-
-fn mail_to(address: Str) -> List<OutgoingCall> { Checkpoint {}.outgoing_calls("MAIL {address}") }
-fn summaries() -> List<OutgoingCall> { mail_to("office@peak.example") }
-fn notices_to(id: Str) -> Int { mail_to("{id}@example.com").size }
-
-// A date is named by its age: day 9 is 2027-02-20, and day -2 is 2027-03-03. The numbers
-// stay the same if a test moves the clock.
-fn days_ago(age: Int) -> time.Date { on("2027-03-01").plus_days(-age) else panic("that's a date") }
-
-fn log_path(id: Str, age: Int) -> Text { "uploads/{id}_{days_ago(age)}.csv" }
-
-// What's in a day's log. The first three suit late February, when the sample array expects about
-// 20 kWh, and its sensor about 4.3 kWh/m².
-type Log =
-  | good
-  | short
-  | cloudy
-  | sunny(health: F64)  // a clear sky, and this share of the sample array's output in every hour
-  | produced(wh: Int)   // a clear sky's total light, and this much energy
-  | text(Text)
-
-// Uploads a log for each day from `first` through `last`.
-fn upload(id: Str, first: Int, last: Int, log: Log) {
-  expect first >= last
-  for age in reverse last..=first { write_file(log_path(id, age), log.text_on(days_ago(age))) }
-}
-
-fn Log.text_on(self, date: time.Date) -> Text {
-  match self {
-    :good => log_file(19_000, 4400)
-    :short => log_file(8000, 4400)
-    :cloudy => log_file(8000, 1500)
-    :sunny(health) => weather_log(site_file("Ann"), date, List.filled(24, 1.0), health)
-    :produced(wh) => {
-      light = site.parse(site_file("Ann"), -7.0).clear_sky_light(-7.0, date)
-      log_file(wh, site.whole_watt_hours(light.sum()))
-    }
-    :text(text) => text
-  }
-}
-
-// Returns what's logged as a day is read, up to its figures.
-fn classified(id: Str, age: Int, verdict: Verdict) -> Text {
-  "site=\"{id}\" date=\"{days_ago(age)}\" verdict=\"{verdict.name}\""
-}
-
-// Returns the log of an array that has `health` of its proper output, on a day when each hour has
-// the share of a clear sky's light that's in `weather`. The logger's clock is `fast` hours fast.
-fn weather_log(
-  site_text: Str,
-  date: time.Date,
-  weather: [F64],
-  health: F64,
-  fast: Int = 0,
-) -> Text {
-  array = site.parse(site_text, -7.0)
-  place = sun.Place { latitude: array.latitude, longitude: array.longitude, utc_offset: -7.0 }
-  on_roof = sun.hourly_light(place, sun.Surface { tilt: array.tilt, azimuth: array.azimuth }, date)
-  var text = "hour,energy_wh,irradiance_wh_m2\n"
-  for hour, on_sensor in sun.hourly_light(place, sun.level, date) {
-    energy = on_roof[hour] * (1.0 - array.shading[0][hour]) * 3.2 * health  // 4 kW, less a fifth
-    text.add("{(hour + fast).floor_mod(24)},{energy * weather[hour]},{on_sensor * weather[hour]}\n")
-  }
-
-  text
+import ./scenes/helpers {
+  Log, classified, command, day_rows, days_ago, log_path, mail_to, notices_to, older_history, pause,
+  printed_summary, run_check, run_days, run_once, save_days, start_relay, start_watching, summaries,
+  three_of_four, upload, weather_log, with_two_sites, write_settings,
 }
 
 test "check counts the sites, and ignores other files" with scenarios {
   with_two_sites(() => {
     write_file(each("etc/sites/ann.json~", "etc/sites/.#ann.json"), "")
-    expect run_command("check --config etc") == CommandResult { stdout: "2 of 2 sites loaded\n" }
+    expect run_check() == CommandResult { stdout: "2 of 2 sites loaded\n" }
   })
 }
 
 test "check names a site whose shading is out of range" with scenarios {
   with_two_sites(() => {
     write_file("etc/sites/bo.json", site_file("Bo", even_row("1.5")))
-    expect run_command("check --config etc") == CommandResult {
+    expect run_check() == CommandResult {
       exit_code: 1,
       stdout: """
         site bo is rejected: "shading[0][0]": a shading fraction has to be from 0 to 1
@@ -146,7 +42,7 @@ test "settings that can't be used stop the program" with scenarios {
   with_two_sites(() => {
     expect run_command("check --config nowhere").exit_code == 2
     write_settings(policy: `"short_days": 3, "clear_days": 2`)
-    result = run_command("check --config etc")
+    result = run_check()
     expect result.exit_code == 2 and result.stderr.contains("short_days can't be above clear_days")
   })
 }
@@ -155,7 +51,7 @@ test "check names a recovery_percent that's out of range" with scenarios {
   with_two_sites(() => {
     (percent, exit_code) = each((0, 2), (1, 0), (100, 0), (101, 2))
     write_settings(policy: "\"recovery_percent\": {percent}")
-    result = run_command("check --config etc")
+    result = run_check()
     expect result.exit_code == exit_code
     expect result.stderr.contains("recovery_percent") == (exit_code == 2)
   })
@@ -536,7 +432,7 @@ test "a sensor that's stuck only by day is pointed out, and the array isn't blam
     write_settings(policy: three_of_four)
     upload("ann", 3, 1, :text(flat_log(7, 17, 50, 900)))
     expect run_once().stderr.count(`verdict="too_bright"`) == 3 and notices_to("ann") == 0
-    expect run_command("summary --config etc --state state").stdout.contains("reads too high")
+    expect printed_summary().contains("reads too high")
   })
 }
 
@@ -545,7 +441,7 @@ test "a site whose logs have gone to all zeros isn't called ok" with scenarios {
     upload("ann", 19, 19, :good)
     upload("ann", 18, 1, :text(log_file(0, 0)))
     _ = run_once()
-    expect run_command("summary --config etc --state state").stdout.contains("reads no light")
+    expect printed_summary().contains("reads no light")
   })
 }
 
@@ -589,7 +485,7 @@ test "a history that's been cut down but is still JSON causes no second notice" 
     result = run_once()
     expect notices_to("ann") == 1 and read_file("state/sites/ann.json") == damaged
     expect result.exit_code == 1 and result.stderr.contains("the file is damaged")
-    expect run_command("summary --config etc --state state").stdout.contains("history not usable")
+    expect printed_summary().contains("history not usable")
 
     write_file("state/sites/ann.json", whole)
     expect run_once().exit_code == 0 and notices_to("ann") == 1
@@ -628,8 +524,6 @@ test "a bright day doesn't pass for the end of a fault that's still there" with 
     expect notices_to("ann") == 1
   })
 }
-
-fn printed_summary() -> Text { run_command("summary --config etc --state state").stdout }
 
 test "one middling day doesn't pass for the end of a fault that's still there" with scenarios {
   with_two_sites(() => {
@@ -721,18 +615,6 @@ test "a stricter policy undoes a recovery for as long as it's in force" with sce
   })
 }
 
-// Returns a history as it was saved before days had `was_recovery`. It has a notice about five
-// short days, then a day with this output, and then four more short ones.
-fn older_history(produced_wh: Int) -> Text {
-  listed = List.filled_by(10, at => """
-    \{"date":"2027-02-{10 + at}","produced_wh":{if at == 5 { produced_wh } else { 13_000 }},
-     "expected_wh":20000,"light_wh_m2":5000,"clear_sky_wh_m2":5000,
-     "log_stamp":"250@1803000000000000000","cloud_loss_wh":0}
-    """)
-  notice = `{"last_day_counted":"2027-02-14","date":"2027-02-15","delivery":"sent"}`
-  "\{\"days\":[{listed.join(",")}],\"notice\":{notice}}"
-}
-
 test "an older history keeps its notice, and its days follow the present policy" with scenarios {
   with_two_sites(() => {
     (produced_wh, notices) = each((15_200, 0), (17_000, 1))
@@ -764,7 +646,7 @@ test "a notice waits for the relay, and is dropped if the system recovers first"
   with_two_sites(() => {
     write_settings(policy: three_of_four)
     for id in ["ann", "bo"] { upload(id, 9, 7, :short) }
-    _ = mail_relay_address("smtp")
+    start_relay()
     set_peer("smtp", :down)
     result = run_once()
     expect result.exit_code == 1 and result.stderr.count("notice deferred") == 1
@@ -780,12 +662,12 @@ test "a notice that the relay turns down stays due, and the installer is told" w
   with_two_sites(() => {
     write_settings(policy: three_of_four)
     for id in ["ann", "bo"] { upload(id, 9, 7, :short) }
-    _ = mail_relay_address("smtp")
+    start_relay()
     (code, outcome) = each((451, "notice deferred"), (554, "notice refused"))
     set_peer("smtp", :status(code))
     result = run_once()
     expect result.exit_code == 1 and result.stderr.count(outcome) == 2
-    expect run_command("summary --config etc --state state").stdout.count("not sent yet") == 2
+    expect printed_summary().count("not sent yet") == 2
 
     set_peer("smtp", :ok)
     expect run_once().stderr.count("notice sent") == 2
@@ -836,7 +718,7 @@ test "a notice isn't sent until it can be recorded" with scenarios {
   with_two_sites(() => {
     write_settings(policy: three_of_four)
     upload("ann", 9, 7, :short)
-    _ = mail_relay_address("smtp")
+    start_relay()
     set_peer("smtp", :down)
     _ = run_once()
     set_peer("smtp", :ok)
@@ -851,7 +733,7 @@ test "whatever fails, an owner gets one notice, or else it's marked unconfirmed"
   with_two_sites(() => {
     write_settings(policy: three_of_four)
     upload("ann", 9, 7, :short)
-    _ = mail_relay_address("smtp")
+    start_relay()
     _ = simulate(() => run_once())
     _ = run_once()
     is_unconfirmed = (read_file("state/sites/ann.json") else "").contains("unconfirmed")
@@ -863,7 +745,7 @@ test "a notice whose record fails to save stays due, even if the file was replac
   with_two_sites(() => {
     write_settings(policy: three_of_four)
     upload("ann", 9, 7, :short)
-    _ = mail_relay_address("smtp")
+    start_relay()
     set_peer("smtp", :down)
     _ = run_once()
     set_peer("smtp", :ok)
@@ -888,7 +770,7 @@ test "whatever fails while later logs are read, a notice isn't forgotten" with s
     upload("ann", 6, 6, :short)
     _ = simulate(() => run_once())
     expect run_once().exit_code == 0 and notices_to("ann") == 1
-    expect run_command("summary --config etc --state state").stdout.contains("4 of 4")
+    expect printed_summary().contains("4 of 4")
   })
 }
 
@@ -908,7 +790,7 @@ test "two runs at once send one notice" with scenarios {
   with_two_sites(() => {
     write_settings(policy: three_of_four)
     upload("ann", 9, 7, :short)
-    _ = mail_relay_address("smtp")
+    start_relay()
     _ = simulate(only: [], () => tasks.map_index(2, _ => run_once()))
     expect notices_to("ann") == 1
   })
@@ -923,7 +805,7 @@ test "the summary has every site, and those to look at come first" with scenario
     upload("bo", 9, 7, :short)
     _ = run_once()
     write_file("state/sites/di.json", "")
-    expect run_command("summary --config etc --state state").stdout == """
+    expect printed_summary() == """
       Solar summary for 2027-03-01: 3 of 4 sites to look at
 
       Site  Last log    Short days  Output  Status
@@ -1030,12 +912,6 @@ test "no odd name or reason keeps a site out of the mailed summary" with scenari
   })
 }
 
-fn start_watching() -> HostProcess {
-  process = start_command(command("watch"))
-  expect becomes_true(5s, () => process.stderr().contains("watching"))
-  process
-}
-
 test "watch reads the logs that were waiting, and then each one that arrives" with scenarios {
   with_two_sites(() => {
     write_settings(policy: three_of_four)
@@ -1137,15 +1013,8 @@ test "SIGTERM waits for the relay's answer to a notice" with scenarios {
     wait(5s)
     process.signal(:term)
     expect process.wait_for_exit(1m) == 143 and notices_to("ann") == 1
-    expect run_command("summary --config etc --state state").stdout.contains("owner notified")
+    expect printed_summary().contains("owner notified")
   })
-}
-
-// Returns a pause's JSON. It covers every site, unless `sites` is the JSON of a list.
-fn pause(first: Int, last: Int, reason: Str = "snow", sites: Str = "") -> Text {
-  fields =
-    "\"from\": \"{days_ago(first)}\", \"through\": \"{days_ago(last)}\", \"reason\": \"{reason}\""
-  if sites.is_empty() { "\{{fields}}" } else { "\{{fields}, \"sites\": {sites}}" }
 }
 
 test "a pause may cover from one day to 200" with scenarios {
@@ -1154,7 +1023,7 @@ test "a pause may cover from one day to 200" with scenarios {
       `{"from": "2027-01-01", "through": "2027-07-19", "reason": "snow"}`,
       pause(3, 3),
     ])
-    expect run_command("check --config etc") == CommandResult { stdout: "2 of 2 sites loaded\n" }
+    expect run_check() == CommandResult { stdout: "2 of 2 sites loaded\n" }
   })
 }
 
@@ -1176,7 +1045,7 @@ test "settings with a wrong pause are refused, saying which and why" with scenar
       (`"snow"`, `"snow", "site": ["ann"]`, "site"),
     )
     write_settings(pauses: [sound, sound.replace(part, replacement), sound])
-    result = run_command("check --config etc")
+    result = run_check()
     expect result.exit_code == 2 and result.stderr.contains("pauses[1]")
     expect result.stderr.contains(why)
   })
@@ -1188,7 +1057,7 @@ test "a name in a pause that isn't exactly a site's is a problem" with scenarios
       pause(5, 1, sites: `["ann", "Bo"]`),
       pause(400, 399, sites: `["Bo", "bo\n"]`),
     ])
-    expect run_command("check --config etc") == CommandResult {
+    expect run_check() == CommandResult {
       exit_code: 1,
       stdout: """
         a pause names "Bo", but there's no such site
@@ -1203,23 +1072,6 @@ test "a name in a pause that isn't exactly a site's is a problem" with scenarios
     expect result.exit_code == 1 and result.stderr.contains(`not paused subject="Bo"`)
     expect summaries()[0].contains("- Bo: not paused: a pause names it, but there's no such site")
   })
-}
-
-// Adds days to a site's history, as if their logs had been read. Unlike a log, this can give a day
-// round figures: it expects 20,000 Wh, and a clear sky gives 5,000 Wh/m².
-fn save_days(id: Str, first: Int, last: Int, produced_wh: Int, light_wh_m2: Int = 5000) {
-  file = "state/sites/{id}.json"
-  var past = if read_file(file) is some(saved) {
-    json.decode<History>(saved)
-  } else {
-    History.new()
-  }
-
-  for date in days_ago(first).through(days_ago(last)) {
-    past.record(Day { date, produced_wh, expected_wh: 20_000, light_wh_m2, clear_sky_wh_m2: 5000 })
-  }
-
-  write_file(file, json.encode(past))
 }
 
 // Returns the days that a notice has rows for, oldest first.
@@ -1355,7 +1207,7 @@ test "a site that can't be used still shows its pause, and is one to look at" wi
     for file in ["etc/sites/ann.json", "state/sites/bo.json"] { write_file(file, "") }
     expect printed_summary().count("but is empty; paused through 2027-03-01: snow\n") == 2
     expect printed_summary().contains("2 of 2 sites to look at")
-    expect not run_command("check --config etc").stdout.contains("no such site")
+    expect not run_check().stdout.contains("no such site")
   })
 }
 
@@ -1368,7 +1220,7 @@ test "a pause covers just the sites that it names exactly" with scenarios {
     }
 
     move_clock(5h)
-    for result in [run_command("check --config etc"), run_once()] {
+    for result in [run_check(), run_once()] {
       expect result.exit_code == 1 and (result.stdout + result.stderr).contains("Elm-2")
     }
 
@@ -1435,7 +1287,7 @@ test "whenever SIGHUP comes, no notice begins under the old config, and none is 
     ids: List<Text> = ["ann", "bo", "cy", "di", "ed", "flo"]
     paused: List<Text> = ["ann", "bo", "di", "ed"]
     for id in ids { write_file("etc/sites/{id}.json", site_file(id)) }
-    _ = mail_relay_address("smtp")
+    start_relay()
     set_peer("smtp", :slow(1s))
 
     // Three notices are due at the start, and the logs for three more come one after another.
@@ -1574,17 +1426,6 @@ test "notices wait, and each summary says so, just while the last reload has fai
   })
 }
 
-fn run_days(arguments: Str) -> CommandResult {
-  run_command("days {arguments} --config etc --state state")
-}
-
-// Returns the rows of the table that `days` prints, without its heading.
-fn day_rows(arguments: Str) -> List<Text> {
-  result = run_days(arguments)
-  expect result.exit_code == 0
-  result.stdout.lines()[5..].map(line => "{line}")
-}
-
 test "days shows an episode, and changes nothing" with scenarios {
   with_two_sites(() => {
     write_settings(pauses: [pause(2, 2)])
@@ -1710,7 +1551,7 @@ test "keep_days has to be a whole number, and at least recent_days" with scenari
       ("10", `"recent_days": 10`, 0),
     )
     write_settings(policy: policy, keep_days: keep_days)
-    result = run_command("check --config etc")
+    result = run_check()
     expect result.exit_code == exit_code
     expect result.stderr.contains("keep_days") == (exit_code == 2)
   })
@@ -1777,7 +1618,7 @@ test "once forgets the old days, and leaves their logs" with scenarios {
   with_two_sites(() => {
     read_62_days()
     summary = printed_summary()
-    expect run_command("check --config etc").exit_code == 0
+    expect run_check().exit_code == 0
     expect all_rows("ann").size == 63 and count_files_containing("19876") == 1
 
     expect run_once() == CommandResult {}
@@ -1856,7 +1697,7 @@ test "watch forgets days as it starts and at each summary hour, with no relay" w
     write_settings(keep_days: "60")
     save_days("ann", 62, 1, 10_000)
     save_days("bo", 62, 1, 20_000)
-    _ = mail_relay_address("smtp")
+    start_relay()
     is_down = each(true, false)
     if is_down { set_peer("smtp", :down) }
     _ = start_watching()

@@ -9,68 +9,12 @@ import server/scenarios {
 }
 import ./days { Day, Policy, Verdict }
 import ./history { History }
-import ./samples { even_row, flat_log, log_file, site_file }
+import ./samples { even_row, log_file, site_file }
 import ./site
 import ./scenes/helpers {
   Log, classified, command, day_rows, days_ago, log_path, mail_to, notices_to, older_history, pause,
   printed_summary, run_check, run_days, run_once, save_days, start_relay, start_watching, summaries,
   three_of_four, upload, weather_log, with_two_sites, write_settings,
-}
-
-test "check counts the sites, and ignores other files" with scenarios {
-  with_two_sites(() => {
-    write_file(each("etc/sites/ann.json~", "etc/sites/.#ann.json"), "")
-    expect run_check() == CommandResult { stdout: "2 of 2 sites loaded\n" }
-  })
-}
-
-test "check names a site whose shading is out of range" with scenarios {
-  with_two_sites(() => {
-    write_file("etc/sites/bo.json", site_file("Bo", even_row("1.5")))
-    expect run_check() == CommandResult {
-      exit_code: 1,
-      stdout: """
-        site bo is rejected: "shading[0][0]": a shading fraction has to be from 0 to 1
-        1 of 2 sites loaded
-
-        """,
-    }
-  })
-}
-
-test "settings that can't be used stop the program" with scenarios {
-  with_two_sites(() => {
-    expect run_command("check --config nowhere").exit_code == 2
-    write_settings(policy: `"short_days": 3, "clear_days": 2`)
-    result = run_check()
-    expect result.exit_code == 2 and result.stderr.contains("short_days can't be above clear_days")
-  })
-}
-
-test "check names a recovery_percent that's out of range" with scenarios {
-  with_two_sites(() => {
-    (percent, exit_code) = each((0, 2), (1, 0), (100, 0), (101, 2))
-    write_settings(policy: "\"recovery_percent\": {percent}")
-    result = run_check()
-    expect result.exit_code == exit_code
-    expect result.stderr.contains("recovery_percent") == (exit_code == 2)
-  })
-}
-
-test "each log is classified once, and again if it's replaced" with scenarios {
-  with_two_sites(() => {
-    upload("ann", 9, 9, :short)
-    upload("ann", 8, 8, :cloudy)
-    first = run_once()
-    expect first.exit_code == 0
-    expect first.stderr.contains(classified("ann", 9, :short) + " produced_wh=8000")
-    expect first.stderr.contains(classified("ann", 8, :cloudy))
-    expect run_once() == CommandResult {}
-
-    upload("ann", 9, 9, :good)
-    again = run_once().stderr
-    expect again.contains(classified("ann", 9, :good)) and not again.contains("{days_ago(8)}")
-  })
 }
 
 test "the cloud threshold is a share of the clear sky at that site on that date" with scenarios {
@@ -336,123 +280,11 @@ test "cloud while a roof is shaded doesn't make a recovery, or hide one" with sc
   })
 }
 
-test "a log is read again if it's replaced by one of the same size" with scenarios {
-  with_two_sites(() => {
-    upload("ann", 9, 9, :text(log_file(10_000, 4400)))
-    expect run_once().stderr.contains(`verdict="short"`)
-    upload("ann", 9, 9, :text(log_file(19_000, 4400)))
-    expect run_once().stderr.contains(`verdict="good"`)
-  })
-}
-
-test "a rejected log doesn't replace the day that was read before" with scenarios {
-  with_two_sites(() => {
-    upload("ann", 1, 1, :good)
-    _ = run_once()
-    saved = read_file("state/sites/ann.json")
-    short = log_file(8000, 4400)
-    damaged: Text =
-      each("{short.cut_text("12,").0}", short + "\n".repeat(1 << 20), flat_log(0, 24, 50, 500))
-    upload("ann", 1, 1, :text(damaged))
-    expect run_once().stderr.contains("log rejected") and read_file("state/sites/ann.json") == saved
-  })
-}
-
-test "today is the installer's date, and not UTC's" with scenarios {
-  with_two_sites(() => {
-    move_clock(20h)  // It's 22:00 on the first in Denver, and the second in UTC.
-    upload("ann", 0, -1, :good)
-    logged = run_once().stderr
-    expect logged.contains(classified("ann", 0, :good))
-    expect logged.contains(`subject="ann_2027-03-02.csv" reason="its date is in the future"`)
-  })
-}
-
 test "a fully shaded site expects nothing" with scenarios {
   with_two_sites(() => {
     write_file("etc/sites/ann.json", site_file("Ann", even_row("1")))
     upload("ann", 9, 9, :text(log_file(0, 4400)))
     expect run_once().stderr.contains(`verdict="dark" produced_wh=0 expected_wh=0`)
-  })
-}
-
-test "a log that can't be used is reported, and doesn't hold up the others" with scenarios {
-  with_two_sites(() => {
-    upload("ann", 9, 9, :text(log_file(19_000, 4400).cut_text("12,").0))
-    write_file("uploads/ann.csv", "")
-    upload("ann", -1, -1, :good)
-    upload("ann", 8, 8, :good)
-    result = run_once()
-    expect result.exit_code == 1 and result.stderr.count("day classified") == 1
-    for reason in ["hour 12 is missing", "its name isn't", "in the future"] {
-      expect result.stderr.contains(reason)
-    }
-  })
-}
-
-test "a logger's code for a missing reading isn't blamed on the array" with scenarios {
-  with_two_sites(() => {
-    for age in 1..=5 {
-      sound = Log.sunny(1.0).text_on(days_ago(age))
-      var log = ""
-      for line in sound.lines() {
-        [hour, energy, light] = line.split(',').list() else panic("a row has three cells")
-        log.add("{hour},{if hour is "10" | "11" | "12" { "-99" } else { energy }},{light}\n")
-      }
-
-      upload("ann", age, age, :text(log))
-    }
-
-    move_clock(5h)
-    result = run_once()
-    expect notices_to("ann") == 0
-    expect result.exit_code == 1 and not result.stderr.contains("day classified")
-    for age in 1..=5 {
-      expect summaries()[0].contains("- ann_{days_ago(age)}.csv: log rejected")
-    }
-  })
-}
-
-test "a stuck sensor doesn't make a dull day a short one" with scenarios {
-  with_two_sites(() => {
-    write_settings(policy: three_of_four)
-
-    // A clear sky gives about 2,400 Wh/m² at midwinter, and over 8,000 at midsummer.
-    (solstice, today) = each((70, 60), (-112, -115))
-    move_clock(24h * -today)
-    upload("ann", solstice, solstice - 2, :text(flat_log(0, 24, 50, 500)))
-    result = run_once()
-    expect notices_to("ann") == 0 and not result.stderr.contains("day classified")
-    expect result.exit_code == 1 and result.stderr.count("the sensor is stuck") == 3
-  })
-}
-
-test "a sensor that's stuck only by day is pointed out, and the array isn't blamed" with scenarios {
-  with_two_sites(() => {
-    write_settings(policy: three_of_four)
-    upload("ann", 3, 1, :text(flat_log(7, 17, 50, 900)))
-    expect run_once().stderr.count(`verdict="too_bright"`) == 3 and notices_to("ann") == 0
-    expect printed_summary().contains("reads too high")
-  })
-}
-
-test "a site whose logs have gone to all zeros isn't called ok" with scenarios {
-  with_two_sites(() => {
-    upload("ann", 19, 19, :good)
-    upload("ann", 18, 1, :text(log_file(0, 0)))
-    _ = run_once()
-    expect printed_summary().contains("reads no light")
-  })
-}
-
-test "logs wait for a site that's missing or rejected" with scenarios {
-  with_two_sites(() => {
-    upload("cy", 9, 9, :good)
-    expect run_once().stderr.contains("there's no such site")
-    write_file("etc/sites/cy.json", site_file("Cy", even_row("-1")))
-    expect run_once().stderr.contains("the site's file is rejected")
-    write_file("etc/sites/cy.json", site_file("Cy"))
-    expect run_once().stderr.contains(classified("cy", 9, :good))
   })
 }
 

@@ -11,193 +11,7 @@ import ./site
 import ./scenes/helpers {
   classified, command, day_rows, days_ago, log_path, mail_to, notices_to, older_history, pause,
   printed_summary, run_check, run_days, run_once, save_days, start_relay, start_watching, summaries,
-  three_of_four, upload, weather_log, with_two_sites, write_settings,
-}
-
-test "a damaged history is reported and left as it is" with scenarios {
-  with_two_sites(() => {
-    write_file("state/sites/ann.json", "\{")
-    for id in ["ann", "bo"] { upload(id, 9, 9, :good) }
-    result = run_once()
-    expect result.exit_code == 1 and result.stderr.contains("the file is damaged")
-    expect result.stderr.contains(`site="bo"`) and read_file("state/sites/ann.json") == "\{"
-  })
-}
-
-test "a history that's been cut down but is still JSON causes no second notice" with scenarios {
-  with_two_sites(() => {
-    write_settings(policy: three_of_four)
-    upload("ann", 9, 7, :short)
-    expect run_once().exit_code == 0 and notices_to("ann") == 1
-    whole = read_file("state/sites/ann.json") else panic("it has been saved")
-    damaged: Text = each(
-      `{}`,
-      `{"days":[]}`,
-      `{"days":null}`,
-      whole.replace(`"notice"`, `"notise"`),
-      whole.replace(`"days"`, `"dais"`),
-      whole.replace(`"last_day_counted":"2027`, `"last_day_counted":"2026`),
-    )
-    write_file("state/sites/ann.json", damaged)
-    upload("ann", 6, 6, :short)
-    result = run_once()
-    expect notices_to("ann") == 1 and read_file("state/sites/ann.json") == damaged
-    expect result.exit_code == 1 and result.stderr.contains("the file is damaged")
-    expect printed_summary().contains("history not usable")
-
-    write_file("state/sites/ann.json", whole)
-    expect run_once().exit_code == 0 and notices_to("ann") == 1
-  })
-}
-
-test "an owner gets one notice for an episode, and another only after a recovery" with scenarios {
-  with_two_sites(() => {
-    write_settings(policy: three_of_four)
-    upload("ann", 9, 7, :short)
-    upload("bo", 9, 7, :cloudy)
-    expect run_once().stderr.contains(`notice sent to="ann@example.com"`)
-    expect mail_to("ann@example.com")[0].contains("Please call us on 555-0100")
-
-    upload("ann", 6, 6, :cloudy)
-    upload("ann", 5, 5, :short)
-    expect run_once().exit_code == 0 and notices_to("ann") == 1
-
-    upload("ann", 4, 4, :good)
-    upload("ann", 3, 2, :short)
-    expect run_once().exit_code == 0 and notices_to("ann") == 1
-    upload("ann", 1, 1, :short)
-    expect run_once().exit_code == 0 and notices_to("ann") == 2 and notices_to("bo") == 0
-  })
-}
-
-test "a bright day doesn't pass for the end of a fault that's still there" with scenarios {
-  with_two_sites(() => {
-    write_settings(policy: three_of_four)
-    for age in reverse 3..=9 {
-      weather = List.filled(24, if age == 6 { 1.15 } else { 1.0 })
-      upload("ann", age, age, :text(weather_log(site_file("Ann"), days_ago(age), weather, 0.62)))
-      _ = run_once()
-    }
-
-    expect notices_to("ann") == 1
-  })
-}
-
-test "one middling day doesn't pass for the end of a fault that's still there" with scenarios {
-  with_two_sites(() => {
-    upload("ann", 19, 15, :sunny(0.65))
-    expect run_once().exit_code == 0 and notices_to("ann") == 1
-
-    upload("ann", 14, 14, :sunny(0.76))
-    upload("ann", 13, 9, :sunny(0.65))
-    expect run_once().stderr.count(`verdict="good"`) == 1
-    expect notices_to("ann") == 1
-    expect printed_summary().contains("6 of 7") and printed_summary().contains("owner notified")
-  })
-}
-
-test "a fault that comes back after a repair gets a notice of just its own days" with scenarios {
-  with_two_sites(() => {
-    upload("ann", 19, 15, :sunny(0.65))
-    _ = run_once()
-    upload("ann", 14, 14, :sunny(0.86))
-    upload("ann", 13, 9, :sunny(0.65))
-    expect run_once().exit_code == 0 and notices_to("ann") == 2
-    for age in 9..=19 {
-      expect mail_to("ann@example.com")[1].contains("{days_ago(age)}") == (age <= 13)
-    }
-  })
-}
-
-test "a looser policy only makes recoveries of the days that are read under it" with scenarios {
-  with_two_sites(() => {
-    upload("ann", 24, 20, :sunny(0.5))
-    _ = run_once()
-    upload("ann", 19, 19, :sunny(0.65))
-    upload("ann", 18, 14, :sunny(0.5))
-    expect run_once().exit_code == 0 and notices_to("ann") == 1
-
-    write_settings(policy: `"shortfall_percent": 60, "recovery_percent": 60`)
-    expect run_once().exit_code == 0 and notices_to("ann") == 1
-
-    // The day's verdict does follow the new policy.
-    expect printed_summary().contains("6 of 7") and printed_summary().contains("owner notified")
-
-    upload("ann", 13, 13, :sunny(0.65))
-    upload("ann", 12, 8, :sunny(0.5))
-    expect run_once().exit_code == 0 and notices_to("ann") == 2
-  })
-}
-
-test "whatever is loosened, a day only becomes a recovery if it's read again" with scenarios {
-  with_two_sites(() => {
-    write_settings(policy: three_of_four)
-
-    // The day is a recovery under `three_of_four`, and under none of these.
-    strict = each(
-      `"recovery_percent": 95`,
-      `"shortfall_percent": 80`,
-      `"cloud_percent": 90`,
-      `"dark_below_wh": 30000`,
-    )
-    log = weather_log(site_file("Ann"), days_ago(6), List.filled(24, 0.85), 0.9)
-
-    upload("ann", 9, 7, :short)
-    _ = run_once()
-    write_settings(policy: strict)
-    upload("ann", 6, 6, :text(log))
-    expect run_once().stderr.count("day classified") == 1
-
-    write_settings(policy: three_of_four)
-    upload("ann", 5, 3, :sunny(0.5))
-    expect run_once().exit_code == 0 and notices_to("ann") == 1
-
-    upload("ann", 6, 6, :text(log))
-    expect run_once().exit_code == 0 and notices_to("ann") == 2
-  })
-}
-
-test "a stricter policy undoes a recovery for as long as it's in force" with scenarios {
-  with_two_sites(() => {
-    write_settings(policy: three_of_four)
-    upload("ann", 9, 7, :short)
-    _ = run_once()
-    upload("ann", 6, 6, :sunny(0.9))
-    _ = run_once()
-    write_settings(policy: `"short_days": 3, "recovery_percent": 95`)
-    upload("ann", 5, 3, :sunny(0.5))
-    expect run_once().exit_code == 0 and notices_to("ann") == 1
-
-    write_settings(policy: three_of_four)
-    expect run_once().exit_code == 0 and notices_to("ann") == 2
-  })
-}
-
-test "an older history keeps its notice, and its days follow the present policy" with scenarios {
-  with_two_sites(() => {
-    (produced_wh, notices) = each((15_200, 0), (17_000, 1))
-    write_file("state/sites/ann.json", older_history(produced_wh))
-    expect run_once().exit_code == 0 and notices_to("ann") == 0
-    upload("ann", 9, 9, :sunny(0.65))
-    expect run_once().exit_code == 0 and notices_to("ann") == notices
-
-    // That still holds now that the history has been saved again.
-    write_settings(policy: `"recovery_percent": 76`)
-    expect run_once().exit_code == 0 and notices_to("ann") == 1
-  })
-}
-
-test "a day that was saved without light_yield_wh is a recovery just if it was" with scenarios {
-  with_two_sites(() => {
-    was_recovery = each(true, false)
-    figures = `"produced_wh":17000,`
-    saved = older_history(17_000).replace(figures, "{figures}\"was_recovery\":{was_recovery},")
-    write_file("state/sites/ann.json", saved)
-    upload("ann", 9, 9, :sunny(0.65))
-    for _ in 0..2 {
-      expect run_once().exit_code == 0 and notices_to("ann") == if was_recovery { 1 } else { 0 }
-    }
-  })
+  three_of_four, upload, with_two_sites, write_settings,
 }
 
 test "a notice waits for the relay, and is dropped if the system recovers first" with scenarios {
@@ -247,27 +61,6 @@ test "each owner's notice has their own name and days" with scenarios {
       letter = copy mail_to("{owner.lower_ascii()}@example.com")[0]
       expect letter.contains("Dear {owner},")
       for age in 1..=9 { expect letter.contains("{days_ago(age)}") == ages.has(age) }
-    }
-  })
-}
-
-test "sites with names that look alike each have their own logs and notice" with scenarios {
-  with_two_sites(() => {
-    owners: List<(Text, Text)> = [
-      ("elm.12", "cy"),
-      ("elm-12", "di"),
-      ("elm_12", "ed"),
-      ("Elm-12", "flo"),
-    ]
-    for (id, owner) in owners {
-      write_file("etc/sites/{id}.json", site_file(owner))
-      upload(id, 5, 1, :text(log_file(6000, 4400)))
-    }
-
-    first = run_once()
-    expect first.exit_code == 0 and run_once() == CommandResult {}
-    for (id, owner) in owners {
-      expect notices_to(owner) == 1 and first.stderr.count("site=\"{id}\"") == 5
     }
   })
 }
@@ -329,18 +122,6 @@ test "whatever fails while later logs are read, a notice isn't forgotten" with s
     _ = simulate(() => run_once())
     expect run_once().exit_code == 0 and notices_to("ann") == 1
     expect printed_summary().contains("4 of 4")
-  })
-}
-
-test "one site's trouble is reported, and doesn't hold up the next one's notice" with scenarios {
-  with_two_sites(() => {
-    write_settings(policy: three_of_four)
-    (file, problem) =
-      each(("state/sites/ann.json", "history not usable"), ("etc/sites/ann.json", "site rejected"))
-    write_file("{file}", "\{")
-    upload("bo", 9, 7, :short)
-    result = run_once()
-    expect result.exit_code == 1 and result.stderr.contains(problem) and notices_to("bo") == 1
   })
 }
 

@@ -1,11 +1,11 @@
-// These tests run the real main on a simulated machine, where it's 2:00 on 2027-03-01 in Denver.
+// `keep_days`, which has old logs skipped and old days forgotten.
 import server/scenarios {
   CommandResult, becomes_true, count_files_containing, move_clock, read_file, remove_file,
   run_command, set_disk_fault, set_peer, wait, write_file,
 }
-import ./samples { site_file }
-import ./site
-import ./scenes/helpers {
+import ../samples { site_file }
+import ../site
+import ./helpers {
   classified, command, day_rows, days_ago, log_path, mail_to, notices_to, older_history,
   printed_summary, run_check, run_days, run_once, save_days, start_relay, start_watching, upload,
   with_two_sites, write_settings,
@@ -79,6 +79,7 @@ test "watch says nothing of an old log that arrives" with scenarios {
 }
 
 fn all_rows(id: Str) -> List<Text> { day_rows("{id} --from {days_ago(400)}") }
+
 fn first_row_is(id: Str, age: Int) -> Bool { all_rows(id)[0].starts_with("{days_ago(age)}") }
 
 // Reads days 62 to 1, and then sets `keep_days` to 60. Only day 60 has 19,876 Wh.

@@ -1,5 +1,5 @@
 // Loading the settings and the sites, and what `check` says of them.
-import server/scenarios { CommandResult, run_command, write_file }
+import server/scenarios { CommandResult, remove_file, run_command, write_file }
 import ../samples { even_row, site_file }
 import ./helpers { run_check, with_two_sites, write_settings }
 
@@ -40,5 +40,17 @@ test "check names a recovery_percent that's out of range" with scenarios {
     result = run_check()
     expect result.exit_code == exit_code
     expect result.stderr.contains("recovery_percent") == (exit_code == 2)
+  })
+}
+
+test "a site may be up to four hours from the installer's time zone" with scenarios {
+  with_two_sites(() => {
+    (longitude, exit_code) = each(("60", 0), ("-60", 0), ("60.1", 1), ("-60.1", 1))
+    write_settings(utc_offset_hours: 0.0)
+    write_file("etc/sites/ann.json", site_file("Ann").replace("-105.0", longitude))
+    remove_file("etc/sites/bo.json")
+    result = run_check()
+    expect result.exit_code == exit_code
+    expect result.stdout.contains("west is negative") == (exit_code == 1)
   })
 }

@@ -1,9 +1,9 @@
 // One notice for each episode, and what it takes to end one.
-import server/scenarios
+import server/scenarios { write_file }
 import ../samples { site_file }
 import ./helpers {
-  days_ago, mail_to, notices_to, printed_summary, run_once, three_of_four, upload, weather_log,
-  with_two_sites, write_settings,
+  classified, days_ago, mail_to, notices_to, printed_summary, run_days, run_once, three_of_four,
+  upload, weather_log, with_two_sites, write_settings,
 }
 
 test "an owner gets one notice for an episode, and another only after a recovery" with scenarios {
@@ -126,5 +126,24 @@ test "a stricter policy undoes a recovery for as long as it's in force" with sce
 
     write_settings(policy: three_of_four)
     expect run_once().exit_code == 0 and notices_to("ann") == 2
+  })
+}
+
+test "an episode belongs to a site, whatever its owner's address" with scenarios {
+  with_two_sites(() => {
+    write_file("etc/sites/bo.json", site_file("Ann"))
+    upload("ann", 5, 1, :sunny(0.5))
+    upload("bo", 5, 1, :sunny(0.4))
+    expect run_once().exit_code == 0 and notices_to("ann") == 2
+    for at, shortfall in ["50%", "60%"] {
+      expect mail_to("ann@example.com")[at].contains("which is {shortfall} of")
+    }
+
+    write_file("etc/sites/ann.json", site_file("Ann").replace("ann@", "new@"))
+    upload("ann", 0, 0, :sunny(0.5))
+    result = run_once()
+    expect result.exit_code == 0 and result.stderr.contains(classified("ann", 0, :short))
+    expect notices_to("ann") == 2 and notices_to("new") == 0
+    expect run_days("ann").stdout.contains("Email: new@example.com\nStatus: owner notified")
   })
 }

@@ -52,6 +52,17 @@ test "a new site's old logs are skipped, and the rest may bring a notice" with s
   })
 }
 
+test "a new site whose logs are all too old has no logs yet, and is one to look at" with scenarios {
+  with_two_sites(() => {
+    remove_file("etc/sites/bo.json")
+    write_settings(keep_days: "45")
+    upload("ann", 50, 45, :sunny(0.5))
+    expect run_once() == CommandResult {}
+    expect printed_summary().contains("  no logs yet\n")
+    expect printed_summary().contains("1 of 1 site to look at")
+  })
+}
+
 test "an old log is still a problem if its site isn't loaded" with scenarios {
   with_two_sites(() => {
     write_settings(keep_days: "45")

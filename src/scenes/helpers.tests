@@ -185,3 +185,8 @@ pub fn mail_to(address: Str) -> List<OutgoingCall> {
 pub fn summaries() -> List<OutgoingCall> { mail_to("office@peak.example") }
 
 pub fn notices_to(id: Str) -> Int { mail_to("{id}@example.com").size }
+
+// Returns the days that a notice has rows for, oldest first.
+pub fn days_listed(letter: OutgoingCall) -> List<Int> {
+  List.filled_by(30, at => 29 - at).filter(age => letter.contains("\n{days_ago(age)} "))
+}

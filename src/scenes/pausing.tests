@@ -1,9 +1,9 @@
 // Pauses in the settings, and what they do to notices and the summary.
-import server/scenarios { CommandResult, OutgoingCall, move_clock, remove_file, write_file }
+import server/scenarios { CommandResult, move_clock, remove_file, write_file }
 import ../samples { log_file, site_file }
 import ./helpers {
-  days_ago, mail_to, notices_to, pause, printed_summary, run_check, run_once, save_days, summaries,
-  upload, with_two_sites, write_settings,
+  days_listed, mail_to, notices_to, pause, printed_summary, run_check, run_once, save_days,
+  summaries, upload, with_two_sites, write_settings,
 }
 
 test "a pause may cover from one day to 200" with scenarios {
@@ -61,11 +61,6 @@ test "a name in a pause that isn't exactly a site's is a problem" with scenarios
     expect result.exit_code == 1 and result.stderr.contains(`not paused subject="Bo"`)
     expect summaries()[0].contains("- Bo: not paused: a pause names it, but there's no such site")
   })
-}
-
-// Returns the days that a notice has rows for, oldest first.
-fn days_listed(letter: OutgoingCall) -> List<Int> {
-  List.filled_by(30, at => 29 - at).filter(age => letter.contains("\n{days_ago(age)} "))
 }
 
 test "snow in a pause brings no notice, until the pause is removed" with scenarios {

@@ -1,8 +1,9 @@
 // Which logs are read, when they're read again, and which are rejected.
-import server/scenarios { CommandResult, move_clock, read_file, write_file }
+import server/scenarios { CommandResult, move_clock, read_file, remove_file, write_file }
 import ../samples { even_row, flat_log, log_file, site_file }
 import ./helpers {
-  Log, classified, days_ago, notices_to, run_once, summaries, upload, with_two_sites,
+  Log, classified, days_ago, days_listed, log_path, mail_to, notices_to, run_once, summaries,
+  upload, with_two_sites,
 }
 
 test "each log is classified once, and again if it's replaced" with scenarios {
@@ -98,5 +99,16 @@ test "logs wait for a site that's missing or rejected" with scenarios {
     expect run_once().stderr.contains("the site's file is rejected")
     write_file("etc/sites/cy.json", site_file("Cy"))
     expect run_once().stderr.contains(classified("cy", 9, :good))
+  })
+}
+
+test "a day still counts after its log is deleted" with scenarios {
+  with_two_sites(() => {
+    upload("ann", 5, 2, :sunny(0.5))
+    expect run_once().exit_code == 0 and notices_to("ann") == 0
+    for age in 2..=5 { remove_file(log_path("ann", age)) }
+    upload("ann", 1, 1, :sunny(0.5))
+    expect run_once().exit_code == 0 and notices_to("ann") == 1
+    expect days_listed(mail_to("ann@example.com")[0]) == [5, 4, 3, 2, 1]
   })
 }

@@ -2,7 +2,7 @@
 import json
 import sim
 import server/scenarios { becomes_true, remove_file, set_peer, wait, write_file }
-import ../samples { site_file }
+import ../samples { even_row, site_file }
 import ./helpers {
   classified, notices_to, pause, printed_summary, start_relay, start_watching, summaries,
   three_of_four, upload, with_two_sites, write_settings,
@@ -160,6 +160,46 @@ test "after a failed reload, notices wait and the summary says why" with scenari
     wait(24h)
     expect notices_to("ann") == 1 and summaries().size == 3
     expect not summaries()[2].contains("Problems")
+  })
+}
+
+test "a rejected site, or an unknown name in a pause, doesn't make a reload fail" with scenarios {
+  with_two_sites(() => {
+    upload("ann", 5, 2, :sunny(0.5))
+    process = start_watching()
+    wait(10s)
+    write_file("etc/sites/bo.json", site_file("Bo", even_row("1.5")))
+    write_settings(pauses: [pause(10, 0, sites: `["nobody"]`)])
+    process.signal(:hup)
+    wait(10s)
+    for words in ["reloaded", "site rejected", "not paused"] {
+      expect process.stderr().contains(words)
+    }
+
+    expect not process.stderr().contains("reload failed") and notices_to("ann") == 0
+    upload("ann", 1, 1, :sunny(0.5))
+    wait(1m)
+    expect notices_to("ann") == 1
+  })
+}
+
+test "settings that are mended after a failed reload still need SIGHUP" with scenarios {
+  with_two_sites(() => {
+    upload("ann", 5, 2, :sunny(0.5))
+    process = start_watching()
+    write_file("etc/settings.json", "")
+    process.signal(:hup)
+    expect becomes_true(5s, () => process.stderr().contains("reload failed"))
+
+    write_settings()
+    upload("ann", 1, 1, :sunny(0.5))
+    wait(1h)
+    expect notices_to("ann") == 0 and printed_summary().contains("notice due, but not sent yet")
+    expect not printed_summary().contains("reload")
+
+    process.signal(:hup)
+    wait(1m)
+    expect notices_to("ann") == 1
   })
 }
 

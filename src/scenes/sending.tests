@@ -1,9 +1,9 @@
 // Getting a notice to its owner just once, whatever the relay or the disk does.
 import tasks
-import server/scenarios { CommandResult, read_file, set_disk_fault, set_peer }
+import server/scenarios { CommandResult, read_file, run_command, set_disk_fault, set_peer }
 import ./helpers {
-  days_ago, mail_to, notices_to, printed_summary, run_once, start_relay, three_of_four, upload,
-  with_two_sites, write_settings,
+  command, days_ago, mail_to, notices_to, printed_summary, run_once, start_relay, three_of_four,
+  upload, with_two_sites, write_settings,
 }
 
 test "each owner's notice has their own name and days" with scenarios {
@@ -124,5 +124,16 @@ test "two runs at once send one notice" with scenarios {
     start_relay()
     _ = simulate(only: [], () => tasks.map_index(2, _ => run_once()))
     expect notices_to("ann") == 1
+  })
+}
+
+test "half a login stops the program before it does anything" with scenarios {
+  with_two_sites(() => {
+    upload("ann", 5, 1, :sunny(0.5))
+    variable = each("SMTP_USER=office", "SMTP_PASSWORD=hunter2")
+    result = run_command("{variable} {command("once").replace("--state state", "--state new")}")
+    expect result.exit_code == 2 and not result.stderr.contains("day classified")
+    expect result.stderr.contains("set both SMTP_USER and SMTP_PASSWORD, or neither")
+    expect run_command("summary --config etc --state new").stderr.contains("no such file or folder")
   })
 }

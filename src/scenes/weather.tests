@@ -231,6 +231,17 @@ fn Readings.log(self, fast: Int = 0) -> Log {
   :text(text)
 }
 
+test "a clear day's figures are the same in any time zone that keeps sun time" with scenarios {
+  (utc_offset_hours, longitude) = each((0.0, "0"), (5.5, "82.5"))
+  with_january_roof(east_roof().replace("-105.0", longitude), () => {
+    write_settings(utc_offset_hours: utc_offset_hours)
+    upload("ann", 56, 56, half_output.log())
+    logged = run_once().stderr
+    expect logged.contains(`date="2027-01-04"`)
+    expect logged.contains(" expected_wh=5216 ") and logged.contains(" clear_sky_wh_m2=2475 ")
+  })
+}
+
 test "fog that clears, or cloud that builds, isn't taken for a wrong clock" with scenarios {
   (array, readings, fast) =
     each((east_roof(), fog, 0), (west_roof(), late_cloud, 0), (east_roof(), fog, 1))

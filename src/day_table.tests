@@ -1,8 +1,13 @@
 import ./days { Day, Policy, Verdict }
-import ./samples { on }
+import ./samples { on, sample_day }
 
 fn figures(produced_wh: Int, expected_wh: Int, light_wh_m2: Int, clear_sky_wh_m2: Int) -> Text {
-  day = Day { date: on("2027-03-01"), produced_wh, expected_wh, light_wh_m2, clear_sky_wh_m2 }
+  day = Day {
+    ..sample_day(on("2027-03-01"), produced_wh, light_wh_m2),
+    expected_wh,
+    clear_sky_wh_m2,
+  }
+
   row = row_for(day, Policy {}, [], Marks { counted: Set(), notice: none, recovery: none })
   row[1..6].join(" | ")
 }

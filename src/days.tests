@@ -1,9 +1,10 @@
 import json
-import ./samples { on, snow }
+import ./samples { day_judged, on, sample_day, snow }
+
+const date = on("2027-03-01")
 
 fn verdict_of(produced_wh: Int, light_wh_m2: Int, expected_wh: Int = 10_000) -> Verdict {
-  day = Day { date: on("2027-03-01"), produced_wh, expected_wh, light_wh_m2, clear_sky_wh_m2: 5000 }
-  day.verdict(Policy {}, [])
+  Day { ..sample_day(date, produced_wh, light_wh_m2), expected_wh }.verdict(Policy {}, [])
 }
 
 test "a day below the cloud threshold is cloudy, whatever was produced" {
@@ -33,26 +34,8 @@ test "heavy cloud in the array's own hours excuses a shortfall, but not any shor
     (3500, 5000, Verdict.partly_cloudy),
     (3499, 5000, Verdict.short),
   )
-  day = Day {
-    date: on("2027-03-01"),
-    produced_wh,
-    expected_wh: 10_000,
-    light_wh_m2: 4000,
-    clear_sky_wh_m2: 5000,
-    cloud_loss_wh,
-  }
-
+  day = Day { ..sample_day(date, produced_wh, 4000), expected_wh: 10_000, cloud_loss_wh }
   expect day.verdict(Policy {}, []) == verdict
-}
-
-fn day_with(produced_wh: Int, light_wh_m2: Int) -> Day {
-  Day {
-    date: on("2027-03-01"),
-    produced_wh,
-    expected_wh: 20_000,
-    light_wh_m2,
-    clear_sky_wh_m2: 5000,
-  }
 }
 
 test "a pause includes both of its dates" {
@@ -63,23 +46,17 @@ test "a pause includes both of its dates" {
     ("2027-02-01", "2027-02-28", Verdict.short),
     ("2027-03-02", "2027-04-01", Verdict.short),
   )
-  expect day_with(600, 5000).verdict(Policy {}, [snow(on(from), on(through))]) == verdict
+  expect day_judged(date, :short).verdict(Policy {}, [snow(on(from), on(through))]) == verdict
 }
 
 test "a pause leaves every verdict but short as it is" {
-  (day, verdict) = each(
-    (day_with(20_000, 5000), Verdict.good),
-    (day_with(600, 1000), Verdict.cloudy),
-    (day_with(600, 9000), Verdict.too_bright),
-    (Day { ..day_with(0, 5000), expected_wh: 0 }, Verdict.dark),
-    (Day { ..day_with(10_000, 5000), cloud_loss_wh: 10_000 }, Verdict.partly_cloudy),
-  )
-  expect day.verdict(Policy {}, [snow(day.date, day.date)]) == verdict
+  verdict = each(Verdict.good, :cloudy, :too_bright, :dark, :partly_cloudy)
+  expect day_judged(date, verdict).verdict(Policy {}, [snow(date, date)]) == verdict
 }
 
 fn is_least_recovery(produced_wh: Int, light_wh_m2: Int, policy: Policy) -> Bool {
-  day_with(produced_wh, light_wh_m2).is_recovery(policy)
-    and not day_with(produced_wh - 1, light_wh_m2).is_recovery(policy)
+  sample_day(date, produced_wh, light_wh_m2).is_recovery(policy)
+    and not sample_day(date, produced_wh - 1, light_wh_m2).is_recovery(policy)
 }
 
 test "a recovery is a good day with most of what its light should give, whether bright or dull" {
@@ -95,7 +72,7 @@ test "a recovery takes shortfall_percent, if that's the higher share" {
 
 test "a recovery also takes its share of what the light should give hour by hour" {
   (policy, least) = each((Policy {}, 17_850), (Policy { recovery_percent: 50 }, 14_700))
-  day = Day { ..day_with(least, 4000), light_yield_wh: 21_000 }
+  day = Day { ..sample_day(date, least, 4000), light_yield_wh: 21_000 }
   expect day.is_recovery(policy) and not Day { ..day, produced_wh: least - 1 }.is_recovery(policy)
 }
 

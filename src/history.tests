@@ -1,7 +1,7 @@
 import time
-import ./days { Day, Policy, Verdict }
+import ./days { Policy, Verdict }
 import ./pauses { Span }
-import ./samples { on, snow }
+import ./samples { day_judged, on, sample_day, snow }
 
 // A notice takes three short days among the last four clear ones, within ten days.
 const three_of_four = Policy { short_days: 3, clear_days: 4, recent_days: 10 }
@@ -10,20 +10,7 @@ fn date_of(number: Int) -> time.Date {
   on("2027-03-01").plus_days(number) else panic("that's a date")
 }
 
-fn day_of(number: Int, verdict: Verdict) -> Day {
-  Day {
-    date: date_of(number),
-    produced_wh: if verdict is :good { 9000 } else { 1000 },
-    expected_wh: if verdict is :dark { 0 } else { 10_000 },
-    light_wh_m2: match verdict {
-      :cloudy => 1000
-      :too_bright => 12_000
-      else => 5000
-    },
-    clear_sky_wh_m2: 5000,
-    cloud_loss_wh: if verdict is :partly_cloudy { 9000 } else { 0 },
-  }
-}
+fn day_of(number: Int, verdict: Verdict) -> Day { day_judged(date_of(number), verdict) }
 
 // Sends the notice that's due, if there is one.
 fn History.notify(edit self, today: time.Date, paused: [Span] = []) -> Bool {
@@ -81,9 +68,7 @@ test "an episode has one notice however long it lasts, and the next starts from 
 
 // Adds a clear day that expects 20,000 Wh for each output, after the days that there are.
 fn History.add_days(edit self, outputs: [Int]) {
-  for produced_wh in outputs {
-    @record(Day { ..day_of(@days.size, :good), produced_wh, expected_wh: 20_000 })
-  }
+  for produced_wh in outputs { @record(sample_day(date_of(@days.size), produced_wh)) }
 }
 
 test "a good day only ends an episode if it's a recovery" {

@@ -1,6 +1,5 @@
 import ./config { Settings }
-import ./days { Day }
-import ./samples { on, site_file }
+import ./samples { on, sample_day, site_file }
 import ./site
 
 const peak_solar = Settings {
@@ -10,16 +9,12 @@ const peak_solar = Settings {
   utc_offset_hours: -7.0,
 }
 
-fn clear_day(date: Str, produced_wh: Int) -> Day {
-  Day { date: on(date), produced_wh, expected_wh: 20_000, light_wh_m2: 4000, clear_sky_wh_m2: 4000 }
-}
-
 test "a notice has the shortfall, the days counted and a number to call" {
   counted = [
-    clear_day("2027-02-20", 8000),
-    clear_day("2027-02-22", 19_500),
-    clear_day("2027-02-23", 12_340),
-    clear_day("2027-02-27", 0),
+    sample_day(on("2027-02-20"), 8000),
+    sample_day(on("2027-02-22"), 19_500),
+    sample_day(on("2027-02-23"), 12_340),
+    sample_day(on("2027-02-27"), 0),
   ]
   array = site.parse(site_file("Ann"), -7.0)
   letter = notice(peak_solar, array, counted, skips_paused_days: false)

@@ -1,10 +1,28 @@
 // Sample input that several modules' tests share.
 import time
+import ./days { Day, Verdict }
 import ./pauses { Span }
 
 pub fn on(text: Str) -> time.Date { time.Date.parse(text) else panic("that's a date") }
 
 pub fn snow(from: time.Date, through: time.Date) -> Span { Span { from, through, reason: "snow" } }
+
+// Returns a day that expects 20,000 Wh, and on which a clear sky gives 5,000 Wh/m².
+pub fn sample_day(date: time.Date, produced_wh: Int, light_wh_m2: Int = 5000) -> Day {
+  Day { date, produced_wh, expected_wh: 20_000, light_wh_m2, clear_sky_wh_m2: 5000 }
+}
+
+// Returns a day that has this verdict under the default policy. A paused one needs a pause too.
+pub fn day_judged(date: time.Date, verdict: Verdict) -> Day {
+  match verdict {
+    :good => sample_day(date, 18_000)
+    :short | :paused => sample_day(date, 10_000)
+    :cloudy => sample_day(date, 600, light_wh_m2: 50)
+    :too_bright => sample_day(date, 600, light_wh_m2: 12_000)
+    :dark => Day { ..sample_day(date, 0), expected_wh: 0 }
+    :partly_cloudy => Day { ..sample_day(date, 10_000), cloud_loss_wh: 10_000 }
+  }
+}
 
 // Returns a row of a shading table that has the same fraction for every hour.
 pub fn even_row(fraction: Str) -> Text { "[{List.filled_by(24, _ => "{fraction}").join(",")}]" }

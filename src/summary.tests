@@ -1,26 +1,14 @@
-import ./days { Day, Policy, Verdict }
+import ./days { Policy, Verdict }
 import ./history { Delivery, History, Notice }
 import ./pauses { Span }
-import ./samples { on }
+import ./samples { day_judged, on }
 
 const two_short = Policy { short_days: 2 }
 
 // Returns a history that has a day for each verdict, from the first of March.
 fn history_of(verdicts: [Verdict]) -> History {
   var past = History.new()
-  for index, verdict in verdicts {
-    past.record(Day {
-      date: on("2027-03-0{index + 1}"),
-      produced_wh: if verdict is :good { 1000 } else { 400 },
-      expected_wh: 1000,
-      light_wh_m2: match verdict {
-        :cloudy => 50
-        :too_bright => 12_000
-        else => 5000
-      },
-      clear_sky_wh_m2: 5000,
-    })
-  }
+  for index, verdict in verdicts { past.record(day_judged(on("2027-03-0{index + 1}"), verdict)) }
 
   past
 }

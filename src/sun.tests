@@ -1,10 +1,9 @@
 import time
+import ./samples { on }
 
 const golden = Place { latitude: 39.742476, longitude: -105.1786, utc_offset: -7.0 }
 const sydney = Place { latitude: -33.87, longitude: 151.21, utc_offset: 10.0 }
 const svalbard = Place { latitude: 78.2, longitude: 15.6, utc_offset: 1.0 }
-
-fn on(text: Str) -> time.Date { time.Date.parse(text) else panic("that's a date") }
 
 fn daily(place: Place, surface: Surface, date: Str) -> F64 {
   hourly_light(place, surface, on(date)).sum()

@@ -6,10 +6,10 @@ import server/scenarios {
   Checkpoint, CommandResult, HostProcess, OutgoingCall, becomes_true, mail_relay_address, read_file,
   run_command, start_command, write_file,
 }
-import ../days { Day, Verdict }
+import ../days { Verdict }
 import ../history { History }
 import ../main
-import ../samples { log_file, on, site_file }
+import ../samples { log_file, on, sample_day, site_file }
 import ../site
 import ../sun
 
@@ -125,7 +125,7 @@ pub fn save_days(id: Str, first: Int, last: Int, produced_wh: Int, light_wh_m2: 
   }
 
   for date in days_ago(first).through(days_ago(last)) {
-    past.record(Day { date, produced_wh, expected_wh: 20_000, light_wh_m2, clear_sky_wh_m2: 5000 })
+    past.record(sample_day(date, produced_wh, light_wh_m2))
   }
 
   write_file(file, json.encode(past))

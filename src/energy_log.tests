@@ -1,4 +1,4 @@
-import ./samples { flat_log, log_file, on }
+import ./samples { flat_log, log_file, log_text, on }
 import ./sun
 
 // The sun is up for the ten hours from 7:00.
@@ -40,15 +40,11 @@ test "an hour's light is a share of a clear sky's, whether it's dull or bright" 
   expect totals(text, 4000, sky).skies == [shares]
 }
 
-// Returns the usual log, with this light in these hours, and says how many clocks are kept.
+// Says how many clocks are kept for the usual log, if it has this light in these hours.
 fn clocks_kept(changes: [(Int, Int)]) -> Int {
-  var text = "hour,energy_wh,irradiance_wh_m2\n"
-  for hour, light in sky {
-    changed = changes.first_where(change => change.0 == hour)
-    text.add("{hour},0,{if changed is some(change) { F64(change.1) } else { light }}\n")
-  }
-
-  totals(text, 4000, sky).skies.size
+  var light = copy sky
+  for (hour, changed) in changes { light[hour] = F64(changed) }
+  totals(log_text(hour => "0,{light[hour]}"), 4000, sky).skies.size
 }
 
 test "a clock is possible until an hour has half as much again as a clear sky, and 25 more" {
@@ -141,9 +137,7 @@ test "a sensor that reads light at night is refused" {
 
 test "a bright day is accepted anywhere, even from a clock that's an hour out" {
   clear_sky = sky_at(each(-35, 0, 40, 60, 80), each("2027-03-21", "2027-06-21", "2027-12-21"))
-  shift = each(-1, 0, 1)
-  var text = "hour,energy_wh,irradiance_wh_m2\n"
-  for hour, light in clear_sky { text.add("{(hour + shift).floor_mod(24)},0,{light * 1.3}\n") }
+  text = log_text(hour => "0,{clear_sky[hour] * 1.3}", fast: each(-1, 0, 1))
   expect refusal(text, clear_sky) == "accepted"
 }
 

@@ -37,25 +37,23 @@ pub fn site_file(owner: Str, shading: Str = "") -> Text {
     """
 }
 
+// Returns a log with a row for each hour. `cells` gives an hour's energy and light, as "1483,983",
+// and the logger's clock is `fast` hours fast.
+pub fn log_text(cells: fn(Int) -> Text, fast: Int = 0) -> Text {
+  var text = "hour,energy_wh,irradiance_wh_m2\n"
+  for hour in 0..24 { text.add("{(hour + fast).floor_mod(24)},{cells(hour)}\n") }
+  text
+}
+
 // Returns a log whose energy and light are spread over the ten hours from 7:00.
 pub fn log_file(produced_wh: Int, light_wh_m2: Int) -> Text {
-  var text = "hour,energy_wh,irradiance_wh_m2\n"
-  for hour in 0..24 {
+  log_text(hour => {
     share = if 7 <= hour < 17 { 0.1 } else { 0.0 }
-    energy = (F64(produced_wh) * share).to_fixed(1)
-    text.add("{hour},{energy},{(F64(light_wh_m2) * share).to_fixed(1)}\n")
-  }
-
-  text
+    "{(F64(produced_wh) * share).to_fixed(1)},{(F64(light_wh_m2) * share).to_fixed(1)}"
+  })
 }
 
 // Returns a log that has the same energy and light in each of these hours, and none in the others.
 pub fn flat_log(first_hour: Int, end_hour: Int, energy_wh: Int, light_wh_m2: Int) -> Text {
-  var text = "hour,energy_wh,irradiance_wh_m2\n"
-  for hour in 0..24 {
-    is_lit = first_hour <= hour < end_hour
-    text.add(if is_lit { "{hour},{energy_wh},{light_wh_m2}\n" } else { "{hour},0,0\n" })
-  }
-
-  text
+  log_text(hour => if first_hour <= hour < end_hour { "{energy_wh},{light_wh_m2}" } else { "0,0" })
 }

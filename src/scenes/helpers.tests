@@ -9,7 +9,7 @@ import server/scenarios {
 import ../days { Verdict }
 import ../history { History }
 import ../main
-import ../samples { log_file, on, sample_day, site_file }
+import ../samples { log_file, log_text, on, sample_day, site_file }
 import ../site
 import ../sun
 
@@ -105,13 +105,12 @@ pub fn weather_log(
   array = site.parse(site_text, -7.0)
   place = sun.Place { latitude: array.latitude, longitude: array.longitude, utc_offset: -7.0 }
   on_roof = sun.hourly_light(place, sun.Surface { tilt: array.tilt, azimuth: array.azimuth }, date)
-  var text = "hour,energy_wh,irradiance_wh_m2\n"
-  for hour, on_sensor in sun.hourly_light(place, sun.level, date) {
-    energy = on_roof[hour] * (1.0 - array.shading[0][hour]) * 3.2 * health  // 4 kW, less a fifth
-    text.add("{(hour + fast).floor_mod(24)},{energy * weather[hour]},{on_sensor * weather[hour]}\n")
-  }
+  on_sensor = sun.hourly_light(place, sun.level, date)
+  energy = List.filled_by(24, hour => {
+    on_roof[hour] * (1.0 - array.shading[0][hour]) * 3.2 * health  // 4 kW, less a fifth
+  })
 
-  text
+  log_text(hour => "{energy[hour] * weather[hour]},{on_sensor[hour] * weather[hour]}", fast)
 }
 
 // Adds days to a site's history, as if their logs had been read. Unlike a log, this can give a day

@@ -1,6 +1,6 @@
 // Which logs are read, when they're read again, and which are rejected.
 import server/scenarios { CommandResult, move_clock, read_file, remove_file, write_file }
-import ../samples { even_row, flat_log, log_file, site_file }
+import ../samples { even_row, flat_log, log_file, log_text, site_file }
 import ./helpers {
   Log, classified, days_ago, days_listed, log_path, mail_to, notices_to, run_once, summaries,
   upload, with_two_sites,
@@ -72,11 +72,10 @@ test "a logger's code for a missing reading isn't blamed on the array" with scen
   with_two_sites(() => {
     for age in 1..=5 {
       sound = Log.sunny(1.0).text_on(days_ago(age))
-      var log = ""
-      for line in sound.lines() {
-        [hour, energy, light] = line.split(',').list() else panic("a row has three cells")
-        log.add("{hour},{if hour is "10" | "11" | "12" { "-99" } else { energy }},{light}\n")
-      }
+      log = log_text(hour => {
+        [_, energy, light] = sound.lines()[hour + 1].split(',').list() else panic("it's a row")
+        "{if hour is 10..=12 { "-99" } else { energy }},{light}"
+      })
 
       upload("ann", age, age, :text(log))
     }

@@ -4,7 +4,7 @@ import random
 import server/scenarios { move_clock, read_file, remove_file, write_file }
 import ../days { Day, Policy }
 import ../history { History }
-import ../samples { even_row, log_file, site_file }
+import ../samples { even_row, log_file, log_text, site_file }
 import ./helpers {
   Log, classified, day_rows, days_ago, mail_to, notices_to, run_once, three_of_four, upload,
   weather_log, with_two_sites, write_settings,
@@ -222,13 +222,7 @@ fn east_roof() -> Text { roof("Ann", 90, 0, 12) }
 fn west_roof() -> Text { roof("Ann", 270, 12, 24) }
 
 fn Readings.log(self, fast: Int = 0) -> Log {
-  var text = "hour,energy_wh,irradiance_wh_m2\n"
-  for hour in 0..24 {
-    at = hour - 7 - fast
-    text.add("{hour},{@energy.get(at) else 0},{@light.get(at) else 0}\n")
-  }
-
-  :text(text)
+  :text(log_text(hour => "{@energy.get(hour - 7) else 0},{@light.get(hour - 7) else 0}", fast))
 }
 
 test "a clear day's figures are the same in any time zone that keeps sun time" with scenarios {

@@ -1,8 +1,6 @@
 #!/usr/bin/env python3
 """Runs a fleet of 500 sites, of which every tenth has failed. DAYS sets how many logs each has."""
 import os
-import subprocess
-import time
 from harness import *
 
 days = int(os.environ.get("DAYS", 30))
@@ -17,10 +15,7 @@ for name in names:
         write(log_path(name, age), short if name in failed and age <= 10 else good)
 
 for new_logs in [days * len(names), 0]:
-    began = time.monotonic()
-    run = subprocess.run(relay.command("once"), capture_output=True, text=True, check=True)
-    print(f"{new_logs} new logs took {time.monotonic() - began:.1f} s")
-    assert run.stderr.count("day classified") == new_logs
+    assert run_timed(relay.command("once")).stderr.count("day classified") == new_logs
     assert all(len(relay.mail_to(name)) == (name in failed) for name in names)
 
 summary = relay.mail_to("office")[0].get_content()

@@ -2,8 +2,6 @@
 """Forgets all but 60 days of five years at 300 sites. Every tenth has been failing all along."""
 import json
 import pathlib
-import subprocess
-import time
 from harness import *
 
 days = 5 * 365
@@ -25,10 +23,7 @@ def history(has_failed):
 
 
 def once():
-    began = time.monotonic()
-    run = subprocess.run(relay.command("once"), capture_output=True, text=True, check=True)
-    print(f"once took {time.monotonic() - began:.1f} s")
-    return run.stderr
+    return run_timed(relay.command("once")).stderr
 
 
 def state():

@@ -7,6 +7,7 @@ import json
 import os
 import pathlib
 import socketserver
+import subprocess
 import threading
 import time
 
@@ -125,6 +126,14 @@ def clear_day(produced_wh):
 def write_short_days(name, days_ago):
     for age in days_ago:
         write(log_path(name, age), clear_day(9000))
+
+
+def run_timed(command):
+    """Runs one of the program's commands, which has to succeed, and prints how long it took."""
+    began = time.monotonic()
+    run = subprocess.run(command, capture_output=True, text=True, check=True)
+    print(f"{command[1]} took {time.monotonic() - began:.1f} s")
+    return run
 
 
 def wait_for(condition):

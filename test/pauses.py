@@ -2,8 +2,6 @@
 """Pauses a snowed-in fleet of 500 sites, and prints the days of a site with ten years of logs."""
 import os
 import pathlib
-import subprocess
-import time
 from harness import *
 
 relay = Relay()
@@ -22,26 +20,19 @@ for age in range(16, 3651):
     write(log_path(names[1], age), clear_day(22000))
 
 
-def run(command):
-    began = time.monotonic()
-    done = subprocess.run(command, capture_output=True, text=True, check=True)
-    print(f"{command[1]} took {time.monotonic() - began:.1f} s")
-    return done
-
-
 def state():
     return {path: (path.stat().st_mtime_ns, path.is_file() and path.read_bytes())
             for path in [pathlib.Path("state"), *pathlib.Path("state").rglob("*")]}
 
 
-assert run(relay.command("once")).stderr.count('verdict="paused"') == 14 * len(snowed_in)
+assert run_timed(relay.command("once")).stderr.count('verdict="paused"') == 14 * len(snowed_in)
 assert len(relay.mail_to(forgotten)) == 1 and len(relay.mail) == 2
 summary = relay.mail_to("office")[0].get_content()
 assert "1 of 500 sites to look at" in summary
 assert sum(line.endswith("notice held: snow 1") for line in summary.splitlines()) == len(snowed_in)
 
 before = state()
-days = run([os.environ["PROGRAM"], "days", names[1], "--config", "etc", "--state", "state",
-            "--from", "0000-01-01"]).stdout
+days = run_timed([os.environ["PROGRAM"], "days", names[1], "--config", "etc", "--state", "state",
+                  "--from", "0000-01-01"]).stdout
 assert days.count(" good") == 3650 - 14 and days.count(" paused ") == 14
 assert state() == before

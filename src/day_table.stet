@@ -4,8 +4,8 @@ import time
 import unicode
 import ./config { Config }
 import ./days { Day, Policy, Verdict }
+import ./figures { kwh, percent }
 import ./history { History }
-import ./letters { kwh }
 import ./pauses { Span }
 import ./store { Store }
 import ./summary
@@ -21,7 +21,7 @@ table words(verdict: Verdict) -> Str {
 }
 
 fn share(part: Int, whole: Int) -> Text {
-  if whole == 0 { "-" } else { letters.percent(part, whole) }
+  if whole == 0 { "-" } else { percent(part, whole) }
 }
 
 // Returns the dates that get a row, oldest first.

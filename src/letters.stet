@@ -1,36 +1,11 @@
 // The wording of an owner's notice.
 import smtp
 import unicode
+import ./addressing { is_only_to }
 import ./config { Settings }
 import ./days { Day }
-import ./site { Email, Site }
-
-pub fn mailbox(name: Str, email: Email) -> smtp.Mailbox {
-  smtp.Mailbox { name, address: smtp.Address.parse(email) else panic("an Email is an address") }
-}
-
-pub spec fn is_only_to(letter: smtp.Mail, email: Email) -> Bool {
-  letter.to.size == 1
-    and letter.to[0].address.as_str() == email
-    and letter.cc.is_empty()
-    and letter.bcc.is_empty()
-}
-
-// Returns a mail from the installer. Its header keeps out-of-office replies from coming back.
-pub fn mail(settings: Settings, to: smtp.Mailbox, subject: Str, text: Str) -> smtp.Mail {
-  smtp.Mail {
-    sender: mailbox(settings.company, settings.email),
-    to: [to],
-    subject,
-    text,
-    headers: [smtp.Header { name: "Auto-Submitted", value: "auto-generated" }],
-  }
-}
-
-pub fn kwh(watt_hours: Int) -> Text { "{(F64(watt_hours) / 1000.0).to_fixed(1)} kWh" }
-
-// Returns `part` as a share of `whole`, to the nearest percent.
-pub fn percent(part: Int, whole: Int) -> Text { "{(F64(part) * 100.0 / F64(whole)).to_fixed(0)}%" }
+import ./figures { kwh, percent }
+import ./site { Site }
 
 // `counted` is the clear days that the notice is about. The shortfall is that of the short ones.
 // No clear day is paused, so pauses make no difference to their verdicts.
@@ -76,5 +51,5 @@ pub fn notice(
 
     """
   subject = "Your solar system is producing less than expected"
-  mail(settings, mailbox(array.owner, array.email), subject, text)
+  addressing.from_installer(settings, array.owner, array.email, subject, text)
 }

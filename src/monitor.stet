@@ -3,9 +3,9 @@
 import io
 import tasks
 import time
+import ./addressing
 import ./config { Config }
 import ./intake { Intake, Selection }
-import ./letters
 import ./notices { Notifier }
 import ./problems { Problems }
 import ./relay { Relay }
@@ -184,7 +184,7 @@ fn Monitor.send_notices(self, site_ids: [Text], edit reloads: Reloads, edit prob
 }
 
 fn Monitor.send_summary(edit self, edit problems: Problems) {
-  claim before Relay.offer(_, mail) { letters.is_only_to(mail, (old @config).settings.email) }
+  claim before Relay.offer(_, mail) { addressing.is_only_to(mail, (old @config).settings.email) }
 
   now = Clock.now()
   settings = @config.settings
@@ -199,8 +199,7 @@ fn Monitor.send_summary(edit self, edit problems: Problems) {
   if saved == due { return }
 
   written = summary.write(@config, @store, today, problems.lines)
-  installer = letters.mailbox(settings.company, settings.email)
-  outcome = @relay.send(letters.mail(settings, installer, written.subject, written.text))
+  outcome = @relay.send(written.mail(settings))
   problems.report_mail("summary", settings.email, outcome)
   if outcome is :not_sent(_) { return }
   @last_summary = due

@@ -4,6 +4,7 @@
 // taken back if the notice certainly wasn't sent.
 import tasks
 import time
+import ./addressing
 import ./config { Settings }
 import ./history { History, Notice }
 import ./letters
@@ -41,7 +42,7 @@ pub fn Notifier.notify(self, id: Str, array: Site, edit problems: Problems) -> O
           loaded.has_paused_day_among(@settings.policy, paused, due),
         ),
       )
-      and letters.is_only_to(mail, array.email)
+      and addressing.is_only_to(mail, array.email)
   }
 
   claim Relay.offer.calls.size <= 1

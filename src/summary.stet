@@ -1,11 +1,13 @@
 // The installer's summary, which has a row for every site.
 import printf
+import smtp
 import time
 import unicode
-import ./config { Config }
+import ./addressing
+import ./config { Config, Settings }
 import ./days { Policy }
+import ./figures { percent }
 import ./history { History }
-import ./letters
 import ./pauses { Span }
 import ./store { Store }
 
@@ -26,6 +28,10 @@ fn Row.status(self) -> Text {
 }
 
 pub data Summary { subject: Text, text: Text }
+
+pub fn Summary.mail(self, settings: Settings) -> smtp.Mail {
+  addressing.from_installer(settings, settings.company, settings.email, @subject, @text)
+}
 
 // Whether the owner has a fault that they may not know of.
 spec fn is_owner_untold(past: History, policy: Policy, paused: [Span], today: time.Date) -> Bool {
@@ -81,7 +87,7 @@ fn row_for(id: Str, past: History, policy: Policy, paused: [Span], today: time.D
   if not clear.is_empty() {
     row.short_days = "{clear.count(day => day.verdict(policy, paused) is :short)} of {clear.size}"
     produced = clear.sum(day => Int(day.produced_wh))
-    row.output = letters.percent(produced, clear.sum(day => Int(day.expected_wh)))
+    row.output = percent(produced, clear.sum(day => Int(day.expected_wh)))
   }
 
   // The installer knows of the pauses, so they don't make a site one to look at.

@@ -15,7 +15,7 @@ pub type Delivery = unconfirmed | sent
 
 // What the forgotten days said of a notice's episode. It has none of their figures.
 pub type Forgotten =
-  | no_recovery(log_stamps: Map<time.Date, Text>)  // of those that weren't one when they were read
+  | no_recovery(log_stamps: Map<time.Date, Text>)  // of those that may not come back as one
   | recovery(time.Date)
 
 pub data Notice {

@@ -23,10 +23,10 @@ pub fn History.without_old_days(self, keep_days: Int, policy: Policy, today: tim
   claim result.recovery(policy) == @recovery(policy)
   claim if @forgotten_recovery() is some(date) { result.forgotten_recovery() == date }
 
-  // Until a recovery is forgotten too, a day that wasn't one can't come back as one.
+  // Until a recovery is forgotten too, only a day that was read as one can come back as one.
   claim if result.forgotten_recovery() is none and @notice is some(notice) {
     every day in @days {
-      if notice.last_day_counted < day.date and day.was_recovery == false {
+      if notice.last_day_counted < day.date and day.was_recovery != true {
         result.days.has(day) or result.rules_out_recovery(day.date, day.log_stamp)
       }
     }
@@ -41,7 +41,12 @@ pub fn History.without_old_days(self, keep_days: Int, policy: Policy, today: tim
   kept
 }
 
-// Returns the notice, with what the days before `first_kept` say of its episode.
+// Returns the notice, with what the days before `first_kept` say of its episode. If the present
+// policy finds no recovery among them, their logs are ruled out, in case they're read again under
+// a looser one. That goes by each day's `was_recovery`:
+// - false: it's ruled out, as it would be if it were kept.
+// - none: an older release didn't say, so this last judgment stands in, and it's ruled out too.
+// - true: a stricter policy has undone it, so it may still come back as one.
 fn History.notice_keeping_episode(self, first_kept: time.Date, policy: Policy) -> Notice? {
   claim (result is none) == (@notice is none)
   claim if @notice is some(was) and result is some(notice) {
@@ -65,7 +70,7 @@ fn History.notice_keeping_episode(self, first_kept: time.Date, policy: Policy) -
 
   claim if result is some(notice) and notice.forgotten_recovery() is none {
     every day in @days {
-      if notice.last_day_counted < day.date < first_kept and day.was_recovery == false {
+      if notice.last_day_counted < day.date < first_kept and day.was_recovery != true {
         notice.rules_out_recovery(day.date, day.log_stamp)
       }
     }
@@ -81,7 +86,7 @@ fn History.notice_keeping_episode(self, first_kept: time.Date, policy: Policy) -
   var log_stamps = if notice.forgotten is some(:no_recovery(earlier)) { earlier } else { Map() }
   for at, day in @days {
     invariant every other in @days[..at] {
-      if notice.last_day_counted < other.date < first_kept and other.was_recovery == false {
+      if notice.last_day_counted < other.date < first_kept and other.was_recovery != true {
         log_stamps.get(other.date) == other.log_stamp
       }
     }
@@ -98,7 +103,7 @@ fn Notice.rules_out_recovery(self, date: time.Date, log_stamp: Str) -> Bool {
   @forgotten is some(:no_recovery(log_stamps)) and log_stamps.get(date) == log_stamp
 }
 
-// Whether this log wasn't a recovery when it was read, and its day has been forgotten since.
+// Whether this log's day has been forgotten, and may not come back as a recovery.
 pub fn History.rules_out_recovery(self, date: time.Date, log_stamp: Str) -> Bool {
   @notice is some(notice) and notice.rules_out_recovery(date, log_stamp)
 }

@@ -30,3 +30,12 @@ test "a recovery that's still kept follows the present policy" {
   expect kept.days.size == 2 and kept.recovery(three_of_four) == date_of(3)
   expect kept.recovery(Policy { recovery_percent: 95 }) is none
 }
+
+test "only a forgotten day that was read as a recovery may come back as one" {
+  (was_recovery, is_ruled_out) = each<(Bool?, Bool)>((true, false), (false, true), (none, true))
+  var history = after_notice([18_000, 9000])
+  history.record(Day { ..history.days[3], log_stamp: "stamp", was_recovery })
+  kept = history.without_old_days(10, Policy { recovery_percent: 95 }, date_of(20))
+  expect kept.rules_out_recovery(date_of(3), "stamp") == is_ruled_out
+  expect not kept.rules_out_recovery(date_of(3), "touched")
+}

@@ -105,10 +105,14 @@ proof fn shortfall_lags_the_light(day: Day, policy: Policy) {
   prove day.produced_wh * 100 * day.clear_sky_wh_m2 < day.expected_wh * least_light
 }
 
+// Whether the day is good, whatever the pauses are. They only set aside short days.
+pub fn Day.is_good(self, policy: Policy) -> Bool { @verdict(policy, []) is :good }
+
 // A day is paused just if it's in a pause and would be short. Every other verdict stands.
 pub proof fn pause_only_sets_aside_short_days(day: Day, policy: Policy, paused: [Span]) {
   spec unpaused = day.verdict(policy, [])
   claim unpaused is not :paused
+  claim day.is_good(policy) == (day.verdict(policy, paused) is :good)
   claim day.verdict(policy, paused)
     == if unpaused is :short and is_covered(day.date, paused) { :paused } else { unpaused }
 }
@@ -121,13 +125,13 @@ pub proof fn pause_only_sets_aside_short_days(day: Day, policy: Policy, paused: 
 pub fn Day.is_recovery(self, policy: Policy) -> Bool {
   claim result
     == (@was_recovery != false
-      and @verdict(policy, []) is :good
+      and @is_good(policy)
       and @makes_share_of_light(policy.recovery_percent)
       and @makes_share_of_light(policy.shortfall_percent))
 
   if @was_recovery == false { return false }
   percent = max(policy.recovery_percent, policy.shortfall_percent)
-  @verdict(policy, []) is :good
+  @is_good(policy)
     and @produced_wh * 100 >= @light_yield_wh * percent
     and i128(@produced_wh) * @clear_sky_wh_m2 * 100 >= i128(@expected_wh) * @light_wh_m2 * percent
 }

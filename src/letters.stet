@@ -7,8 +7,8 @@ import ./days { Day }
 import ./figures { kwh, percent }
 import ./site { Site }
 
-// `counted` is the clear days that the notice is about. The shortfall is that of the short ones.
-// No clear day is paused, so pauses make no difference to their verdicts.
+// `counted` is the clear days that the notice is about. Each is either good or short, and the
+// shortfall is that of the short ones.
 pub fn notice(
   settings: Settings,
   array: Site,
@@ -17,13 +17,13 @@ pub fn notice(
 ) -> smtp.Mail {
   claim is_only_to(result, array.email)
 
-  short = counted.filter(day => day.verdict(settings.policy, []) is :short)
+  short = counted.filter(day => not day.is_good(settings.policy))
   expected = short.sum(day => Int(day.expected_wh))
   shortfall = expected - short.sum(day => Int(day.produced_wh))
 
   var rows: List<List<Text>> = [["Clear day", "Produced", "Expected"]]
   for day in counted {
-    remark = if day.verdict(settings.policy, []) is :short { "short" } else { "normal" }
+    remark = if day.is_good(settings.policy) { "normal" } else { "short" }
     rows.push(["{day.date}", kwh(day.produced_wh), kwh(day.expected_wh), remark])
   }
 

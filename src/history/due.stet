@@ -24,7 +24,7 @@ pub fn History.latest_clear_days(
 
   // A day in a pause never counts against a system.
   claim every day in result {
-    if is_covered(day.date, paused) { day.verdict(policy, []) is :good }
+    if is_covered(day.date, paused) { day.is_good(policy) }
   }
 
   claim result.size <= policy.clear_days and is_in_order(result)

@@ -4,9 +4,10 @@ import io
 import json { Json }
 import time
 import ./days { Policy }
-import ./pauses { Pause, Span }
+import ./pauses { Pause }
 import ./site { Email, Label, Site }
 import ./sun
+import ./terms { Terms }
 
 pub data Settings {
   company: Label,
@@ -23,10 +24,11 @@ pub data Settings {
 
 pub Settings is Json
 
-pub fn Settings.pauses_for(self, site_id: Str) -> List<Span> {
-  claim pauses.are_just_for_site(result, @pauses, site_id)
+pub fn Settings.terms_for(self, site_id: Str, today: time.Date) -> Terms {
+  claim pauses.are_just_for_site(result.pauses, @pauses, site_id)
+  claim result.policy == @policy and result.today == today
 
-  pauses.for_site(@pauses, site_id)
+  Terms { policy: @policy, pauses: pauses.for_site(@pauses, site_id), today }
 }
 
 // Returns a moment whose date and time in UTC are those of `now` in local standard time.

@@ -3,12 +3,13 @@ import error
 import time
 import unicode
 import ./config { Config }
-import ./days { Day, Policy, Verdict }
+import ./days { Day, Verdict }
 import ./figures { kwh, percent }
 import ./history { History }
-import ./pauses { Span }
+import ./pauses
 import ./store { Store }
 import ./summary
+import ./terms { Terms }
 
 table words(verdict: Verdict) -> Str {
   :cloudy        => "cloudy"
@@ -25,17 +26,12 @@ fn share(part: Int, whole: Int) -> Text {
 }
 
 // Returns the dates that get a row, oldest first.
-fn dates_shown(
-  past: History,
-  policy: Policy,
-  from: time.Date?,
-  today: time.Date,
-) -> List<time.Date> {
+fn dates_shown(past: History, terms: Terms, from: time.Date?) -> List<time.Date> {
   first_saved = past.days.first() else return []
 
   // These are numbers, since `recent_days` may reach back further than any date.
-  start = from?.day_number() else (today.day_number() - policy.recent_days + 1)
-  time.Date.from_day_number(max(start, first_saved.date.day_number())).through(today)
+  start = from?.day_number() else (terms.today.day_number() - terms.policy.recent_days + 1)
+  time.Date.from_day_number(max(start, first_saved.date.day_number())).through(terms.today)
 }
 
 // The dates that are pointed out at the ends of their rows.
@@ -45,15 +41,15 @@ spec fn shows(row: [Text], day: Day, verdict: Verdict) -> Bool {
   row.size == 7 and row[0] == "{day.date}" and row[5] == words(verdict)
 }
 
-fn row_for(day: Day, policy: Policy, paused: [Span], marks: Marks) -> List<Text> {
-  claim shows(result, day, day.verdict(policy, paused))
+fn row_for(day: Day, terms: Terms, marks: Marks) -> List<Text> {
+  claim shows(result, day, terms.verdict(day))
 
-  verdict = day.verdict(policy, paused)
+  verdict = terms.verdict(day)
   var remarks = List<Text>()
   if marks.counted.has(day.date) { remarks.push("counted") }
   if marks.notice == day.date { remarks.push("notice") }
   if marks.recovery == day.date { remarks.push("recovery") }
-  if verdict is :paused and pauses.shown_on(day.date, paused) is some(pause) {
+  if verdict is :paused and pauses.shown_on(day.date, terms.pauses) is some(pause) {
     remarks.push(pause.reason)
   }
 
@@ -68,30 +64,24 @@ fn row_for(day: Day, policy: Policy, paused: [Span], marks: Marks) -> List<Text>
   ]
 }
 
-fn rows_for(
-  dates: [time.Date],
-  past: History,
-  policy: Policy,
-  paused: [Span],
-  today: time.Date,
-) -> List<List<Text>> {
+fn rows_for(dates: [time.Date], past: History, terms: Terms) -> List<List<Text>> {
   claim result.size == dates.size
   claim every i in 0..dates.size {
     every day in past.days {
-      if day.date == dates[i] { shows(result[i], day, day.verdict(policy, paused)) }
+      if day.date == dates[i] { shows(result[i], day, terms.verdict(day)) }
     }
   }
 
   marks = Marks {
-    counted: Set.of(past.latest_clear_days(policy, paused, today).map(day => day.date)),
+    counted: Set.of(past.latest_clear_days(terms).map(day => day.date)),
     notice: past.notice?.last_day_counted,
-    recovery: past.recovery(policy),
+    recovery: past.recovery(terms.policy),
   }
 
   saved = Map.of(past.days, day => (day.date, day))
   dates.map(date => {
     day = saved.get(date) else return ["{date}", "", "", "", "", "no log"]
-    row_for(day, policy, paused, marks)
+    row_for(day, terms, marks)
   })
 }
 
@@ -99,11 +89,9 @@ fn rows_for(
 pub fn write(loaded: Config, store: Store, id: Str, from: time.Date?, today: time.Date) -> Text {
   claim never uses files except [files.read]
 
-  // The rows go by the same history, policy and pauses as the site's notices.
-  claim before rows_for(_, past, policy, paused, _) {
-    last Store.load(_, id) returned past
-      and policy == loaded.settings.policy
-      and paused == loaded.settings.pauses_for(id)
+  // The rows go by the same history and terms as the site's notices.
+  claim before rows_for(_, past, terms) {
+    last Store.load(_, id) returned past and terms == loaded.settings.terms_for(id, today)
   }
 
   if from is some(date) and date > today { fail error.other("--from {date} is in the future") }
@@ -114,14 +102,13 @@ pub fn write(loaded: Config, store: Store, id: Str, from: time.Date?, today: tim
   }
 
   past = store.load(id) catch e { fail error.other("the history of {id} isn't usable: {e}") }
-  policy = loaded.settings.policy
-  paused = loaded.settings.pauses_for(id)
+  terms = loaded.settings.terms_for(id, today)
   var cells: List<List<Text>> = [["Date", "Produced", "Expected", "Output", "Light", "Verdict"]]
-  cells.append(rows_for(dates_shown(past, policy, from, today), past, policy, paused, today))
+  cells.append(rows_for(dates_shown(past, terms, from), past, terms))
   """
     Owner: {array.owner}
     Email: {array.email}
-    Status: {summary.status_of(id, past, policy, paused, today)}
+    Status: {summary.status_of(id, past, terms)}
 
     {unicode.format_table(cells, [:left, :right, :right, :right, :right]).trim_end()}
 

@@ -8,7 +8,8 @@ fn figures(produced_wh: Int, expected_wh: Int, light_wh_m2: Int, clear_sky_wh_m2
     clear_sky_wh_m2,
   }
 
-  row = row_for(day, Policy {}, [], Marks { counted: Set(), notice: none, recovery: none })
+  terms = Terms { policy: Policy {}, pauses: [], today: day.date }
+  row = row_for(day, terms, Marks { counted: Set(), notice: none, recovery: none })
   row[1..6].join(" | ")
 }
 

@@ -47,8 +47,8 @@ pub spec fn Day.is_below_cloud_threshold(self, policy: Policy) -> Bool {
   @light_wh_m2 * 100 < @clear_sky_wh_m2 * policy.cloud_percent
 }
 
-// `paused` is the pauses that cover this day's site.
-pub fn Day.verdict(self, policy: Policy, paused: [Span]) -> Verdict {
+// `pauses` are those that cover this day's site.
+pub fn Day.verdict(self, policy: Policy, pauses: [Span]) -> Verdict {
   claim (result is :cloudy) == @is_below_cloud_threshold(policy)
   claim if result is :short | :good {
     (result is :short) == (@produced_wh * 100 < @expected_wh * policy.shortfall_percent)
@@ -91,7 +91,7 @@ pub fn Day.verdict(self, policy: Policy, paused: [Span]) -> Verdict {
   had_heavy_cloud = left_wh * 100 < @expected_wh * policy.cloud_percent
   used_what_was_left = @produced_wh * 100 >= left_wh * policy.shortfall_percent
   if had_heavy_cloud and used_what_was_left { return :partly_cloudy }
-  if is_covered(@date, paused) { :paused } else { :short }
+  if is_covered(@date, pauses) { :paused } else { :short }
 }
 
 // On a day that isn't cloudy, an array that falls short hasn't made full use of the light.
@@ -109,12 +109,12 @@ proof fn shortfall_lags_the_light(day: Day, policy: Policy) {
 pub fn Day.is_good(self, policy: Policy) -> Bool { @verdict(policy, []) is :good }
 
 // A day is paused just if it's in a pause and would be short. Every other verdict stands.
-pub proof fn pause_only_sets_aside_short_days(day: Day, policy: Policy, paused: [Span]) {
+pub proof fn pause_only_sets_aside_short_days(day: Day, policy: Policy, pauses: [Span]) {
   spec unpaused = day.verdict(policy, [])
   claim unpaused is not :paused
-  claim day.is_good(policy) == (day.verdict(policy, paused) is :good)
-  claim day.verdict(policy, paused)
-    == if unpaused is :short and is_covered(day.date, paused) { :paused } else { unpaused }
+  claim day.is_good(policy) == (day.verdict(policy, pauses) is :good)
+  claim day.verdict(policy, pauses)
+    == if unpaused is :short and is_covered(day.date, pauses) { :paused } else { unpaused }
 }
 
 // Whether the day shows that the array works again. A failing array can have a good day, so the

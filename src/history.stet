@@ -6,6 +6,7 @@ import json { Json }
 import time
 import ./days { Day, Policy }
 import ./pauses { Span, is_covered, shown_on }
+import ./terms { Terms }
 
 part history/due, history/forgetting
 part proofs/episodes, proofs/forgetting, proofs/pausing

@@ -13,8 +13,8 @@ fn date_of(number: Int) -> time.Date {
 fn day_of(number: Int, verdict: Verdict) -> Day { day_judged(date_of(number), verdict) }
 
 // Sends the notice that's due, if there is one.
-fn History.notify(edit self, today: time.Date, paused: [Span] = []) -> Bool {
-  counted = @notice_due(three_of_four, paused, today) else return false
+fn History.notify(edit self, today: time.Date, pauses: List<Span> = []) -> Bool {
+  counted = @notice_due(Terms { policy: three_of_four, pauses, today }) else return false
   last_day_counted = counted[counted.size - 1].date
   self = @with_notice(Notice { last_day_counted, date: today, delivery: :sent })
   true
@@ -75,12 +75,13 @@ test "a good day only ends an episode if it's a recovery" {
   (produced_wh, is_due) = each((15_200, false), (16_999, false), (17_000, true))
   var history = History.new()
   history.add_days(List.filled(5, 13_000))
-  expect history.notice_due(Policy {}, [], date_of(4)) == history.days
+  expect history.notice_due(Terms { policy: Policy {}, pauses: [], today: date_of(4) })
+    == history.days
   history =
     history.with_notice(Notice { last_day_counted: date_of(4), date: date_of(4), delivery: :sent })
 
   history.add_days([produced_wh, 13_000, 13_000, 13_000, 13_000, 13_000])
-  due = history.notice_due(Policy {}, [], date_of(10))
+  due = history.notice_due(Terms { policy: Policy {}, pauses: [], today: date_of(10) })
   expect if is_due { due == copy history.days[6..] } else { due is none }
 }
 

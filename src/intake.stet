@@ -152,10 +152,8 @@ fn Intake.read_site(
   }
 
   @store.save(id, history)
-  paused = @config.settings.pauses_for(id)
-  for day in new_days {
-    log_verdict(id, day, day.verdict(@config.settings.policy, paused))
-  }
+  terms = @config.settings.terms_for(id, @today)
+  for day in new_days { log_verdict(id, day, terms.verdict(day)) }
 }
 
 fn is_same_log(a: Day, b: Day) -> Bool {

@@ -12,17 +12,18 @@ import ./problems { Problems }
 import ./relay { Offer, Outcome, Relay }
 import ./site { Site }
 import ./store { Store }
+import ./terms { Terms }
 
 pub data Notifier { settings: read Settings, store: Store, relay: read Relay, today: time.Date }
 
+spec fn Notifier.terms_for(self, id: Str) -> Terms { @settings.terms_for(id, @today) }
+
 // Sends the site's notice if one is due, and returns none if it isn't.
 pub fn Notifier.notify(self, id: Str, array: Site, edit problems: Problems) -> Outcome? {
-  spec paused = @settings.pauses_for(id)
-
   // A notice is only sent if it's due, and once the history that records it has been saved.
   claim before Offer.commit(_) {
     last Store.load(_, id) returned loaded
-      and loaded.notice_due(@settings.policy, paused, @today) is some(due)
+      and loaded.notice_due(@terms_for(id)) is some(due)
       and last Store.save(_, id, marked) returned _
       and marked.has_notice_about(due)
   }
@@ -32,15 +33,10 @@ pub fn Notifier.notify(self, id: Str, array: Site, edit problems: Problems) -> O
   // The only mail that's offered is the notice about the days that are due, and it's to the owner.
   claim before Relay.offer(_, mail) {
     last Store.load(_, id) returned loaded
-      and loaded.notice_due(@settings.policy, paused, @today) is some(due)
+      and loaded.notice_due(@terms_for(id)) is some(due)
       and identical(
         mail,
-        letters.notice(
-          @settings,
-          array,
-          due,
-          loaded.has_paused_day_among(@settings.policy, paused, due),
-        ),
+        letters.notice(@settings, array, due, loaded.has_paused_day_among(@terms_for(id), due)),
       )
       and addressing.is_only_to(mail, array.email)
   }
@@ -51,7 +47,7 @@ pub fn Notifier.notify(self, id: Str, array: Site, edit problems: Problems) -> O
   claim before Store.save(_, _, saved) {
     if Offer.commit called and not Offer.commit returned :not_sent(_) {
       last Store.load(_, id) returned loaded
-        and loaded.notice_due(@settings.policy, paused, @today) is some(due)
+        and loaded.notice_due(@terms_for(id)) is some(due)
         and saved.has_notice_about(due)
     }
   }
@@ -60,7 +56,7 @@ pub fn Notifier.notify(self, id: Str, array: Site, edit problems: Problems) -> O
   claim before Store.save(_, saved_id, saved) {
     saved_id == id
       and last Store.load(_, id) returned loaded
-      and loaded.notice_due(@settings.policy, paused, @today) is some(due)
+      and loaded.notice_due(@terms_for(id)) is some(due)
       and saved.days == loaded.days
       and (saved.notice == loaded.notice or saved.has_notice_about(due))
   }
@@ -69,7 +65,7 @@ pub fn Notifier.notify(self, id: Str, array: Site, edit problems: Problems) -> O
 
   // A notice that's due is offered, and sent if the relay will have it and it can be recorded.
   claim after Store.load(_, _) returned loaded {
-    loaded.notice_due(@settings.policy, paused, @today) is none or Relay.offer called
+    loaded.notice_due(@terms_for(id)) is none or Relay.offer called
   }
 
   claim if fails { Store.load failed or Store.save failed }
@@ -97,9 +93,9 @@ pub fn Notifier.notify(self, id: Str, array: Site, edit problems: Problems) -> O
       and saved == loaded)
 
   was = @store.load(id)
-  spans = @settings.pauses_for(id)
-  counted = try was.notice_due(@settings.policy, spans, @today)
-  skips_paused_days = was.has_paused_day_among(@settings.policy, spans, counted)
+  terms = @settings.terms_for(id, @today)
+  counted = try was.notice_due(terms)
+  skips_paused_days = was.has_paused_day_among(terms, counted)
   offer = @relay.offer(letters.notice(@settings, array, counted, skips_paused_days)) catch e {
     problems.report_mail("notice", array.email, :not_sent(e))
     return :not_sent(e)

@@ -5,11 +5,11 @@ import time
 import unicode
 import ./addressing
 import ./config { Config, Settings }
-import ./days { Policy }
 import ./figures { percent }
 import ./history { History }
 import ./pauses { Span }
 import ./store { Store }
+import ./terms { Terms }
 
 // Yesterday's log may simply be on its way.
 const silent_after_days = 3
@@ -34,17 +34,17 @@ pub fn Summary.mail(self, settings: Settings) -> smtp.Mail {
 }
 
 // Whether the owner has a fault that they may not know of.
-spec fn is_owner_untold(past: History, policy: Policy, paused: [Span], today: time.Date) -> Bool {
-  past.notice_due(policy, paused, today) is not none
-    or (past.notice?.delivery == :unconfirmed and past.recovery(policy) is none)
+spec fn is_owner_untold(past: History, terms: Terms) -> Bool {
+  past.notice_due(terms) is not none
+    or (past.notice?.delivery == :unconfirmed and past.recovery(terms.policy) is none)
 }
 
 // Returns where a site stands, or none if all is well.
-fn trouble(past: History, policy: Policy, paused: [Span], today: time.Date) -> Text? {
-  claim if is_owner_untold(past, policy, paused, today) { result is not none }
+fn trouble(past: History, terms: Terms) -> Text? {
+  claim if is_owner_untold(past, terms) { result is not none }
 
-  if past.notice_due(policy, paused, today) is not none { return "notice due, but not sent yet" }
-  if past.notice is some(notice) and past.recovery(policy) is none {
+  if past.notice_due(terms) is not none { return "notice due, but not sent yet" }
+  if past.notice is some(notice) and past.recovery(terms.policy) is none {
     return match notice.delivery {
       :sent => "owner notified on {notice.date}"
       :unconfirmed => "call the owner: the notice of {notice.date} may not have arrived"
@@ -52,106 +52,88 @@ fn trouble(past: History, policy: Policy, paused: [Span], today: time.Date) -> T
   }
 
   if past.days.is_empty() { return "no logs yet" }
-  latest =
-    copy past.latest_clear_days(policy, paused, today).last() else return "no recent clear day"
-  if latest.verdict(policy, paused) is :short { "short on its last clear day" } else { none }
+  latest = copy past.latest_clear_days(terms).last() else return "no recent clear day"
+  if terms.verdict(latest) is :short { "short on its last clear day" } else { none }
 }
 
-fn row_for(id: Str, past: History, policy: Policy, paused: [Span], today: time.Date) -> Row {
+fn row_for(id: Str, past: History, terms: Terms) -> Row {
   // A site only passes for healthy on fresh evidence from a sensor that works.
   claim result.needs_attention
     or (past.days.last() is some(newest)
-      and today.day_number() - newest.date.day_number() < 3
+      and terms.today.day_number() - newest.date.day_number() < 3
       and newest.light_wh_m2 * 100 >= newest.clear_sky_wh_m2
-      and newest.verdict(policy, paused) is not :too_bright)
+      and terms.verdict(newest) is not :too_bright)
 
   // Every notice that pauses hold back is pointed out.
-  claim if past.has_held_notice(policy, paused, today) {
-    past.pause_holding_notice(policy, paused, today) is some(pause)
-      and result.remarks.has(held_remark(pause))
+  claim if past.has_held_notice(terms) {
+    past.pause_holding_notice(terms) is some(pause) and result.remarks.has(held_remark(pause))
   }
 
   var row = Row { id }, remarks = List<Text>()
-  if trouble(past, policy, paused, today) is some(remark) { remarks.push(remark) }
+  if trouble(past, terms) is some(remark) { remarks.push(remark) }
   if past.days.last() is some(last) {
     row.last_log = "{last.date}"
-    age = time.days_between(last.date, today)
-    if last.verdict(policy, paused) is :too_bright { remarks.push("its sensor reads too high") }
+    age = time.days_between(last.date, terms.today)
+    if terms.verdict(last) is :too_bright { remarks.push("its sensor reads too high") }
 
     // Even the heaviest cloud lets through more than a hundredth of a clear sky's light.
     if last.light_wh_m2 * 100 < last.clear_sky_wh_m2 { remarks.push("its sensor reads no light") }
     if age >= silent_after_days { remarks.push("no log for {age} days") }
   }
 
-  clear = past.latest_clear_days(policy, paused, today)
+  clear = past.latest_clear_days(terms)
   if not clear.is_empty() {
-    row.short_days = "{clear.count(day => day.verdict(policy, paused) is :short)} of {clear.size}"
+    row.short_days = "{clear.count(day => terms.verdict(day) is :short)} of {clear.size}"
     produced = clear.sum(day => Int(day.produced_wh))
     row.output = percent(produced, clear.sum(day => Int(day.expected_wh)))
   }
 
   // The installer knows of the pauses, so they don't make a site one to look at.
   row.needs_attention = not remarks.is_empty()
-  if past.pause_holding_notice(policy, paused, today) is some(pause) {
-    remarks.push(held_remark(pause))
-  }
+  if past.pause_holding_notice(terms) is some(pause) { remarks.push(held_remark(pause)) }
 
-  row.remarks = remarks + pause_remarks(paused, today)
+  row.remarks = remarks + pause_remarks(terms)
   row
 }
 
 fn held_remark(pause: Span) -> Text { "notice held: {pause.reason}" }
 
 // Returns a remark if a pause covers today.
-fn pause_remarks(paused: [Span], today: time.Date) -> List<Text> {
-  pause = pauses.shown_on(today, paused) else return []
+fn pause_remarks(terms: Terms) -> List<Text> {
+  pause = pauses.shown_on(terms.today, terms.pauses) else return []
   ["paused through {pause.through}: {pause.reason}"]
 }
 
-fn unusable_row(id: Str, why: Str, paused: [Span], today: time.Date) -> Row {
-  var remarks = pause_remarks(paused, today)
+fn unusable_row(id: Str, why: Str, terms: Terms) -> Row {
+  var remarks = pause_remarks(terms)
   remarks.insert(0, why)
   Row { id, remarks }
 }
 
 // Returns what the summary says of a site whose history has been read.
-pub fn status_of(id: Str, past: History, policy: Policy, paused: [Span], today: time.Date) -> Text {
-  row_for(id, past, policy, paused, today).status()
-}
+pub fn status_of(id: Str, past: History, terms: Terms) -> Text { row_for(id, past, terms).status() }
 
-fn load_row(
-  id: Str,
-  entry: config.Entry,
-  policy: Policy,
-  paused: [Span],
-  store: Store,
-  today: time.Date,
-) -> Row {
+fn load_row(id: Str, entry: config.Entry, terms: Terms, store: Store) -> Row {
   claim result.id == id
 
   // A site only passes for healthy if its history was read, and its owner is owed no news.
   claim result.needs_attention
     or (entry is :loaded(_)
       and last Store.load(_, id) returned past
-      and not is_owner_untold(past, policy, paused, today)
-      and row_for(_, past, policy, paused, today) returned result)
+      and not is_owner_untold(past, terms)
+      and row_for(_, past, terms) returned result)
 
   // If its history can be read, that's what its row is about.
   claim if entry is :loaded(_) {
     Store.load failed
-      or (last Store.load(_, id) returned past
-        and row_for(_, past, policy, paused, today) returned result)
+      or (last Store.load(_, id) returned past and row_for(_, past, terms) returned result)
   }
 
-  if entry is :rejected(reason) {
-    return unusable_row(id, "site rejected: {reason}", paused, today)
-  }
+  if entry is :rejected(reason) { return unusable_row(id, "site rejected: {reason}", terms) }
 
-  past = store.load(id) catch e {
-    return unusable_row(id, "history not usable: {e}", paused, today)
-  }
+  past = store.load(id) catch e { return unusable_row(id, "history not usable: {e}", terms) }
 
-  row_for(id, past, policy, paused, today)
+  row_for(id, past, terms)
 }
 
 // Returns a row for each site, with those that need attention first.
@@ -161,15 +143,12 @@ fn load_rows(loaded: Config, store: Store, today: time.Date) -> List<Row> {
     any row in result { row.id == id }
   }
 
-  // A site's row goes by the same policy and pauses as its notices.
-  claim before load_row(id, _, policy, paused, _, _) {
-    policy == loaded.settings.policy and paused == loaded.settings.pauses_for(id)
-  }
+  // A site's row goes by the same terms as its notices.
+  claim before load_row(id, _, terms, _) { terms == loaded.settings.terms_for(id, today) }
 
   var rows = List<Row>()
   for id, entry in loaded.sites {
-    paused = loaded.settings.pauses_for(id)
-    rows.push(load_row(id, entry, loaded.settings.policy, paused, store, today))
+    rows.push(load_row(id, entry, loaded.settings.terms_for(id, today), store))
   }
 
   rows.sort_by(row => not row.needs_attention)

@@ -3,7 +3,10 @@ import ./history { Delivery, History, Notice }
 import ./pauses { Span }
 import ./samples { day_judged, on }
 
-const two_short = Policy { short_days: 2 }
+// A notice takes two short days.
+fn terms_on(today: Str, pauses: List<Span> = []) -> Terms {
+  Terms { policy: Policy { short_days: 2 }, pauses, today: on(today) }
+}
 
 // Returns a history that has a day for each verdict, from the first of March.
 fn history_of(verdicts: [Verdict]) -> History {
@@ -19,13 +22,13 @@ fn notified(verdicts: [Verdict], delivery: Delivery) -> History {
 }
 
 fn status(past: History, today: Str = "2027-03-03") -> Text {
-  row = row_for("ann", past, two_short, [], on(today))
+  row = row_for("ann", past, terms_on(today))
   expect row.needs_attention == (row.status() != "ok")
   row.status()
 }
 
 test "a row's figures leave out cloudy days" {
-  row = row_for("ann", history_of([:short, :cloudy, :good]), two_short, [], on("2027-03-04"))
+  row = row_for("ann", history_of([:short, :cloudy, :good]), terms_on("2027-03-04"))
   expect (row.last_log, row.short_days, row.output) == ("2027-03-03", "1 of 2", "70%")
 }
 
@@ -50,8 +53,8 @@ fn pause(from: Int, through: Int, reason: Str) -> Span {
 }
 
 // Returns the status on the fifth of March, and whether the site is one to look at.
-fn standing(verdicts: [Verdict], paused: [Span]) -> (Text, Bool) {
-  row = row_for("ann", history_of(verdicts), two_short, paused, on("2027-03-05"))
+fn standing(verdicts: [Verdict], paused: List<Span>) -> (Text, Bool) {
+  row = row_for("ann", history_of(verdicts), terms_on("2027-03-05", paused))
   (row.status(), row.needs_attention)
 }
 

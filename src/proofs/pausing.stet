@@ -3,27 +3,24 @@ part of history
 
 // Adding or lengthening a pause never makes a notice due that wasn't. That takes proof, since each
 // day that's paused lets an older one into the count.
-pub proof fn pausing_makes_no_notice_due(
-  past: History,
-  policy: Policy,
-  fewer: [Span],
-  more: [Span],
-  today: time.Date,
-) {
+pub proof fn pausing_makes_no_notice_due(past: History, fewer: Terms, more_pauses: List<Span>) {
+  spec more = Terms { ..fewer, pauses: more_pauses }
+  spec policy = fewer.policy
+
   require every day in past.days {
-    if is_covered(day.date, fewer) { is_covered(day.date, more) }
+    if is_covered(day.date, fewer.pauses) { is_covered(day.date, more.pauses) }
   }
 
-  require past.notice_due(policy, more, today) is not none
+  require past.notice_due(more) is not none
 
-  claim past.notice_due(policy, fewer, today) is not none
+  claim past.notice_due(fewer) is not none
 
-  latest = past.latest_clear_days(policy, fewer, today)
-  counted = past.counted_days(policy, fewer, today)
-  due = past.counted_days(policy, more, today)
+  latest = past.latest_clear_days(fewer)
+  counted = past.counted_days(fewer)
+  due = past.counted_days(more)
   prove every day in past.days {
-    (day.verdict(policy, fewer) is :good) == (day.verdict(policy, more) is :good)
-      and if day.verdict(policy, more) is :short { day.verdict(policy, fewer) is :short }
+    (fewer.verdict(day) is :good) == (more.verdict(day) is :good)
+      and if more.verdict(day) is :short { fewer.verdict(day) is :short }
   }
 
   prove every day in due {
@@ -35,11 +32,11 @@ pub proof fn pausing_makes_no_notice_due(
   }
 
   prove every day in latest {
-    if due[0].date <= day.date and day.verdict(policy, fewer) is :good { due.has(day) }
+    if due[0].date <= day.date and fewer.verdict(day) is :good { due.has(day) }
   }
 
-  counted_short = counted.filter(day => day.verdict(policy, fewer) is :short)
-  due_short = due.filter(day => day.verdict(policy, more) is :short)
+  counted_short = counted.filter(day => fewer.verdict(day) is :short)
+  due_short = due.filter(day => more.verdict(day) is :short)
 
   // Either every day that's due was counted already, or the count was full and had no other good
   // day.
@@ -50,8 +47,8 @@ pub proof fn pausing_makes_no_notice_due(
   } else {
     prove every day in latest { due[0].date < day.date }
     pigeonhole(latest, day => day, counted)
-    counted_good = counted.filter(day => day.verdict(policy, fewer) is not :short)
-    due_good = due.filter(day => day.verdict(policy, more) is not :short)
+    counted_good = counted.filter(day => fewer.verdict(day) is not :short)
+    due_good = due.filter(day => more.verdict(day) is not :short)
     prove every day in counted_good { due_good.has(day) }
     pigeonhole(counted_good, day => day, due_good)
     prove counted_short.size + counted_good.size == counted.size
@@ -63,32 +60,24 @@ pub proof fn pausing_makes_no_notice_due(
   prove counted_short.size >= policy.short_days
   newest = counted[counted.size - 1]
   prove due[due.size - 1].date <= newest.date
-  prove newest.verdict(policy, fewer) is :short
+  prove fewer.verdict(newest) is :short
 }
 
 // Pauses only hold a notice back by setting a recent day aside.
-proof fn held_notice_has_a_paused_day(
-  past: History,
-  policy: Policy,
-  paused: [Span],
-  today: time.Date,
-) {
-  claim if past.has_held_notice(policy, paused, today) {
-    any day in past.days {
-      is_recent(day.date, policy, today) and day.verdict(policy, paused) is :paused
-    }
+proof fn held_notice_has_a_paused_day(past: History, terms: Terms) {
+  claim if past.has_held_notice(terms) {
+    any day in past.days { terms.is_recent(day.date) and terms.verdict(day) is :paused }
   }
 
-  if past.days.all(
-    day => not is_recent(day.date, policy, today) or day.verdict(policy, paused) is not :paused
-  ) {
+  unpaused = terms.without_pauses()
+  if past.days.all(day => not terms.is_recent(day.date) or terms.verdict(day) is not :paused) {
     filter_same(
       past.days,
-      day => is_recent(day.date, policy, today) and day.verdict(policy, paused) is :short | :good,
-      day => is_recent(day.date, policy, today) and day.verdict(policy, []) is :short | :good,
+      day => terms.is_recent(day.date) and terms.verdict(day) is :short | :good,
+      day => terms.is_recent(day.date) and unpaused.verdict(day) is :short | :good,
     )
-    prove past.counted_days(policy, paused, today) == past.counted_days(policy, [], today)
-    counted = past.counted_days(policy, [], today)
-    prove every day in counted { day.verdict(policy, paused) == day.verdict(policy, []) }
+    prove past.counted_days(terms) == past.counted_days(unpaused)
+    counted = past.counted_days(unpaused)
+    prove every day in counted { terms.verdict(day) == unpaused.verdict(day) }
   }
 }

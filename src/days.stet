@@ -2,6 +2,7 @@
 import json { Json }
 import time
 import ./pauses { Span, is_covered }
+import ./sensor { brightest_sky_percent }
 import ./site { WattHours }
 
 type Percent = Int where 1 <= it <= 100
@@ -82,7 +83,7 @@ pub fn Day.verdict(self, policy: Policy, pauses: [Span]) -> Verdict {
 
   if @light_wh_m2 * 100 < @clear_sky_wh_m2 * policy.cloud_percent { return :cloudy }
   if @expected_wh < policy.dark_below_wh or @clear_sky_wh_m2 == 0 { return :dark }
-  if @light_wh_m2 * 2 > @clear_sky_wh_m2 * 3 { return :too_bright }
+  if @light_wh_m2 * 100 > @clear_sky_wh_m2 * brightest_sky_percent { return :too_bright }
   if @produced_wh * 100 >= @expected_wh * policy.shortfall_percent { return :good }
   proof shortfall_lags_the_light(self, policy)
 

@@ -2,7 +2,9 @@
 import csv
 import error
 import time
+import ./sensor
 import ./site { Sky, WattHours }
+import ./sun { HourlyLight }
 
 pub data Name { site_id: Text, date: time.Date }
 
@@ -30,9 +32,6 @@ const lowest_reading = -50.0
 type Energy = F64 where it >= lowest_reading
 type Irradiance = F64 where lowest_reading <= it <= 2000.0
 
-const sensor_drift_wh_m2 = 25.0  // A sound sensor may read this much in the dark.
-const brightest_sky = 1.5        // No sky gives more than this share of a clear one's light.
-
 data Row { hour: time.Hour, energy_wh: Energy, irradiance_wh_m2: Irradiance }
 Row is csv.Csv
 
@@ -49,9 +48,7 @@ pub fn Totals.most(self, figure: fn(Sky) -> WattHours) -> WattHours {
 
 // Adds up a log. It has to have every hour, or an upload that was cut off would pass for a bad day.
 // `clear_sky` is what the sensor should measure in each hour of a clear day.
-pub fn totals(text: Str, peak_watts: site.PeakWatts, clear_sky: [F64]) -> Totals {
-  require clear_sky.size == 24
-
+pub fn totals(text: Str, peak_watts: site.PeakWatts, clear_sky: HourlyLight) -> Totals {
   rows = csv.decode<Row>(text, ',', csv.RecordOptions { trim_cells: true })
   for hour in 0..24 {
     count = rows.count(row => row.hour == hour)
@@ -61,7 +58,7 @@ pub fn totals(text: Str, peak_watts: site.PeakWatts, clear_sky: [F64]) -> Totals
 
   // A number that's cut short still reads as a number. That can only lose energy by day.
   last = rows[rows.size - 1]
-  if not text.ends_with("\n") and not is_night(last.hour, clear_sky) {
+  if not text.ends_with("\n") and not sensor.is_night(last.hour, clear_sky) {
     fail error.other("hour {last.hour} has no line ending, so it may have been cut off")
   }
 
@@ -70,7 +67,8 @@ pub fn totals(text: Str, peak_watts: site.PeakWatts, clear_sky: [F64]) -> Totals
     fail error.other("hour {row.hour} has over twice the energy that the array is rated for")
   }
 
-  check_sensor(rows, clear_sky)
+  readings = rows.map(row => sensor.Reading { hour: row.hour, light_wh_m2: row.irradiance_wh_m2 })
+  sensor.check(readings, clear_sky)
   Totals {
     produced_wh: site.whole_watt_hours(rows.sum(row => max(row.energy_wh, 0.0))),
     light_wh_m2: site.whole_watt_hours(rows.sum(row => max(row.irradiance_wh_m2, 0.0))),
@@ -79,7 +77,7 @@ pub fn totals(text: Str, peak_watts: site.PeakWatts, clear_sky: [F64]) -> Totals
 }
 
 // Light can't always tell cloud from a wrong clock, so every clock that's possible is kept.
-fn possible_skies(rows: [Row], clear_sky: [F64]) -> List<Sky> {
+fn possible_skies(rows: [Row], clear_sky: HourlyLight) -> List<Sky> {
   logged = rows.sorted_by(row => row.hour).map(row => max(row.irradiance_wh_m2, 0.0))
   by_clock = [-1, 0, 1].map(fast => List.filled_by(24, hour => logged[(hour + fast).floor_mod(24)]))
   possible = by_clock.filter(light => is_possible(light, clear_sky))
@@ -92,29 +90,10 @@ fn possible_skies(rows: [Row], clear_sky: [F64]) -> List<Sky> {
 }
 
 // Cloud takes light away, but a wrong clock puts too much of it at one end of the day.
-fn is_possible(light: [F64], clear_sky: [F64]) -> Bool {
+fn is_possible(light: [F64], clear_sky: HourlyLight) -> Bool {
   for hour, clear in clear_sky {
-    if light[hour] > clear * brightest_sky + sensor_drift_wh_m2 { return false }
+    if light[hour] > sensor.highest_reading(clear) { return false }
   }
 
   true
-}
-
-// A sensor that reads too high would make a dull day pass for a clear one that fell short.
-fn check_sensor(rows: [Row], clear_sky: [F64]) {
-  first = rows[0].irradiance_wh_m2
-  if first > 0.0 and rows.all(row => row.irradiance_wh_m2 == first) {
-    fail error.other("the sensor is stuck, since it reads the same all day and night")
-  }
-
-  for row in rows {
-    if is_night(row.hour, clear_sky) and row.irradiance_wh_m2 > sensor_drift_wh_m2 {
-      fail error.other("hour {row.hour} has light, but the sun is down")
-    }
-  }
-}
-
-// The hours beside daylight aren't night, since a logger's clock may be on summer time.
-fn is_night(hour: time.Hour, clear_sky: [F64]) -> Bool {
-  [-1, 0, 1].all(step => clear_sky[(hour + step).floor_mod(24)] == 0.0)
 }

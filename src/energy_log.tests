@@ -2,12 +2,12 @@ import ./samples { flat_log, log_file, log_text, on }
 import ./sun
 
 // The sun is up for the ten hours from 7:00.
-const sky: List<F64> = List.filled_by(24, hour => if 7 <= hour < 17 { 600.0 } else { 0.0 })
+const sky: HourlyLight = List.filled_by(24, hour => if 7 <= hour < 17 { 600.0 } else { 0.0 })
 
 const clear: List<F64> = sky.map(light => light / 600.0)
 const usual = Totals { produced_wh: 20_000, light_wh_m2: 6000, skies: [clear] }
 
-fn refusal(text: Str, clear_sky: [F64] = sky) -> Text {
+fn refusal(text: Str, clear_sky: HourlyLight = sky) -> Text {
   _ = totals(text, 4000, clear_sky) catch e { return "{e}" }
   "accepted"
 }
@@ -116,7 +116,7 @@ test "a damaged log is refused" {
   expect refusal(with_row(bad_row)).contains("line 5")
 }
 
-fn sky_at(latitude: Int, date: Str) -> List<F64> {
+fn sky_at(latitude: Int, date: Str) -> HourlyLight {
   place = sun.Place { latitude: F64(latitude), longitude: 0.0, utc_offset: 0.0 }
   sun.hourly_light(place, sun.level, on(date))
 }

@@ -118,8 +118,7 @@ pub fn ClearDay.cloud_loss_wh(self, sky: Sky) -> WattHours {
   @part(hour => max(1.0 - sky[hour], 0.0))
 }
 
-// Returns what the site's level, unshaded sensor should measure in each hour of a clear day, in
-// Wh/m².
-pub fn Site.clear_sky_light(self, utc_offset: sun.UtcOffset, date: time.Date) -> List<F64> {
+// Returns what the site's level, unshaded sensor should measure in each hour of a clear day.
+pub fn Site.clear_sky_light(self, utc_offset: sun.UtcOffset, date: time.Date) -> sun.HourlyLight {
   sun.hourly_light(@place(utc_offset), sun.level, date)
 }

@@ -14,6 +14,9 @@ pub type Azimuth = F64 where 0.0 <= it <= 360.0       // degrees clockwise from 
 pub data Place { latitude: Latitude, longitude: Longitude, utc_offset: UtcOffset }
 pub data Surface { tilt: Tilt, azimuth: Azimuth }
 
+// The light on a surface in each hour of a day, from midnight, in Wh/m².
+pub type HourlyLight = List<F64> where it.size == 24
+
 pub const level = Surface { tilt: 0.0, azimuth: 0.0 }
 
 const solar_constant = 1353.0  // In W/m². This is the value that Meinel's formula was fitted with.
@@ -91,8 +94,8 @@ fn irradiance(sun: Direction, season: Season, normal: Direction) -> F64 {
   beam * max(sun.dot(normal), 0.0) + diffuse * sky_in_view + reflected * (1.0 - sky_in_view)
 }
 
-// Returns the energy, in Wh/m², that a clear sky gives `surface` in each hour of standard time.
-pub fn hourly_light(place: Place, surface: Surface, date: time.Date) -> List<F64> {
+// Returns the light that a clear sky gives `surface` in each hour of standard time.
+pub fn hourly_light(place: Place, surface: Surface, date: time.Date) -> HourlyLight {
   season = season_of(date)
   normal = surface.normal()
   List.filled_by(24, hour => {

@@ -3,7 +3,7 @@ import csv
 import error
 import time
 import ./sensor
-import ./site { Sky, WattHours }
+import ./site { WattHours }
 import ./sun { HourlyLight }
 
 pub data Name { site_id: Text, date: time.Date }
@@ -35,20 +35,16 @@ type Irradiance = F64 where lowest_reading <= it <= 2000.0
 data Row { hour: time.Hour, energy_wh: Energy, irradiance_wh_m2: Irradiance }
 Row is csv.Csv
 
-pub data Totals {
+// What an accepted log says. A reading that's below zero counts as zero.
+pub data Log {
   produced_wh: WattHours,
   light_wh_m2: WattHours,
-  skies: List<Sky>,  // one for each clock that the logger may have: slow, right or fast
+  hourly_light: HourlyLight,  // by the logger's own clock
 }
 
-// Returns the most that a figure comes to under any clock that the logger may have.
-pub fn Totals.most(self, figure: fn(Sky) -> WattHours) -> WattHours {
-  @skies.map(figure).max() else panic("some clock is always kept")
-}
-
-// Adds up a log. It has to have every hour, or an upload that was cut off would pass for a bad day.
+// Reads a log. It has to have every hour, or an upload that was cut off would pass for a bad day.
 // `clear_sky` is what the sensor should measure in each hour of a clear day.
-pub fn totals(text: Str, peak_watts: site.PeakWatts, clear_sky: HourlyLight) -> Totals {
+pub fn parse(text: Str, peak_watts: site.PeakWatts, clear_sky: HourlyLight) -> Log {
   rows = csv.decode<Row>(text, ',', csv.RecordOptions { trim_cells: true })
   for hour in 0..24 {
     count = rows.count(row => row.hour == hour)
@@ -69,31 +65,9 @@ pub fn totals(text: Str, peak_watts: site.PeakWatts, clear_sky: HourlyLight) -> 
 
   readings = rows.map(row => sensor.Reading { hour: row.hour, light_wh_m2: row.irradiance_wh_m2 })
   sensor.check(readings, clear_sky)
-  Totals {
+  Log {
     produced_wh: site.whole_watt_hours(rows.sum(row => max(row.energy_wh, 0.0))),
     light_wh_m2: site.whole_watt_hours(rows.sum(row => max(row.irradiance_wh_m2, 0.0))),
-    skies: possible_skies(rows, clear_sky),
+    hourly_light: rows.sorted_by(row => row.hour).map(row => max(row.irradiance_wh_m2, 0.0)),
   }
-}
-
-// Light can't always tell cloud from a wrong clock, so every clock that's possible is kept.
-fn possible_skies(rows: [Row], clear_sky: HourlyLight) -> List<Sky> {
-  logged = rows.sorted_by(row => row.hour).map(row => max(row.irradiance_wh_m2, 0.0))
-  by_clock = [-1, 0, 1].map(fast => List.filled_by(24, hour => logged[(hour + fast).floor_mod(24)]))
-  possible = by_clock.filter(light => is_possible(light, clear_sky))
-
-  // Light that fits no clock is no reason to trust one of them over another.
-  kept = if possible.is_empty() { by_clock } else { possible }
-  kept.map(light => List.filled_by(24, hour => {
-    if clear_sky[hour] > 0.0 { light[hour] / clear_sky[hour] } else { 0.0 }
-  }))
-}
-
-// Cloud takes light away, but a wrong clock puts too much of it at one end of the day.
-fn is_possible(light: [F64], clear_sky: HourlyLight) -> Bool {
-  for hour, clear in clear_sky {
-    if light[hour] > sensor.highest_reading(clear) { return false }
-  }
-
-  true
 }

@@ -1,14 +1,10 @@
-import ./samples { flat_log, log_file, log_text, on }
+import ./samples { flat_log, flat_sky, log_file, log_text, on }
 import ./sun
 
-// The sun is up for the ten hours from 7:00.
-const sky: HourlyLight = List.filled_by(24, hour => if 7 <= hour < 17 { 600.0 } else { 0.0 })
+const usual = Log { produced_wh: 20_000, light_wh_m2: 6000, hourly_light: flat_sky }
 
-const clear: List<F64> = sky.map(light => light / 600.0)
-const usual = Totals { produced_wh: 20_000, light_wh_m2: 6000, skies: [clear] }
-
-fn refusal(text: Str, clear_sky: HourlyLight = sky) -> Text {
-  _ = totals(text, 4000, clear_sky) catch e { return "{e}" }
+fn refusal(text: Str, clear_sky: HourlyLight = flat_sky) -> Text {
+  _ = parse(text, 4000, clear_sky) catch e { return "{e}" }
   "accepted"
 }
 
@@ -26,45 +22,27 @@ test "hidden files, temporary files and subfolders aren't logs" {
 }
 
 test "a log's hours add up" (produced: u16, light: u8) {
-  found = totals(log_file(produced, light), 4000, sky)
+  found = parse(log_file(produced, light), 4000, flat_sky)
   expect found.produced_wh == produced and found.light_wh_m2 == light
 }
 
-test "an hour's light is a share of a clear sky's, whether it's dull or bright" {
+test "each hour keeps its own light, whether it's dull or bright" {
   text = log_file(20_000, 6000)
     .replace("\n8,2000.0,600.0", "\n8,500,150")
     .replace("\n9,2000.0,600.0", "\n9,3000,900")
-  var shares = copy clear
-  shares[8] = 0.25
-  shares[9] = 1.5
-  expect totals(text, 4000, sky).skies == [shares]
-}
-
-// Says how many clocks are kept for the usual log, if it has this light in these hours.
-fn clocks_kept(changes: [(Int, Int)]) -> Int {
-  var light = copy sky
-  for (hour, changed) in changes { light[hour] = F64(changed) }
-  totals(log_text(hour => "0,{light[hour]}"), 4000, sky).skies.size
-}
-
-test "a clock is possible until an hour has half as much again as a clear sky, and 25 more" {
-  // A fast clock would put hour 7's light before dawn, and a slow one hour 16's after dusk.
-  expect clocks_kept([(each(7, 16), 26)]) == 1 and clocks_kept([(each(7, 16), 25)]) == 2
-  expect clocks_kept([(7, 25), (16, 25)]) == 3
-  expect clocks_kept([(12, 925)]) == 1
-}
-
-test "if no clock is possible, all three are kept" {
-  expect clocks_kept([(12, 926)]) == 3 and clocks_kept([(6, 26), (17, 26)]) == 3
+  var light = copy flat_sky
+  light[8] = 150.0
+  light[9] = 900.0
+  expect parse(text, 4000, flat_sky).hourly_light == light
 }
 
 test "spaces, other columns and Windows line endings are accepted" {
-  expect totals(with_row(" 3, 0 ,0"), 4000, sky) == usual
-  expect totals(log_file(20_000, 6000).replace("\n", ",volts\r\n"), 4000, sky) == usual
+  expect parse(with_row(" 3, 0 ,0"), 4000, flat_sky) == usual
+  expect parse(log_file(20_000, 6000).replace("\n", ",volts\r\n"), 4000, flat_sky) == usual
 }
 
 test "a reading just below zero counts as zero" {
-  expect totals(with_row("3,-4,-2.5"), 4000, sky) == usual
+  expect parse(with_row("3,-4,-2.5"), 4000, flat_sky) == usual
 }
 
 test "a reading from -50 to 0 counts as zero, and a lower one has the log refused" {
@@ -72,11 +50,11 @@ test "a reading from -50 to 0 counts as zero, and a lower one has the log refuse
   (energy, light) = if hour == 12 { ("2000.0", "600.0") } else { ("0.0", "0.0") }
   row = each("{hour},X,{light}", "{hour},{energy},X", "{hour},X,X")
   log = log_file(20_000, 6000).replace("\n{hour},{energy},{light}\n", "\n{row}\n")
-  zeroed = totals(log.replace("X", "0"), 4000, sky)
+  zeroed = parse(log.replace("X", "0"), 4000, flat_sky)
   for tenths in 1..=1100 {
     text = log.replace("X", "-{tenths / 10}.{tenths % 10}")
     if tenths <= 500 {
-      expect totals(text, 4000, sky) == zeroed
+      expect parse(text, 4000, flat_sky) == zeroed
     } else {
       expect refusal(text).contains("line {hour + 2}")
     }
@@ -86,7 +64,7 @@ test "a reading from -50 to 0 counts as zero, and a lower one has the log refuse
 test "an upload that's cut off anywhere is refused, or else has the whole day" {
   whole = log_file(20_000, 6000)
   for size in 0..whole.size {
-    expect (totals(whole[..size], 4000, sky) catch _ { usual }) == usual
+    expect (parse(whole[..size], 4000, flat_sky) catch _ { usual }) == usual
   }
 }
 
@@ -98,14 +76,14 @@ test "a cut inside the last number is noticed, whatever the order of the rows an
     whole.add(if 7 <= hour < 17 { "{hour},600,2000\n" } else { "{hour},0,0\n" })
   }
 
-  expect totals(whole, 4000, sky) == usual
+  expect parse(whole, 4000, flat_sky) == usual
   for size in 0..whole.size {
-    expect (totals(whole[..size], 4000, sky) catch _ { usual }) == usual
+    expect (parse(whole[..size], 4000, flat_sky) catch _ { usual }) == usual
   }
 }
 
 test "a log that ends at night needs no line ending" {
-  expect totals(log_file(20_000, 6000).trim_end(), 4000, sky) == usual
+  expect parse(log_file(20_000, 6000).trim_end(), 4000, flat_sky) == usual
 }
 
 test "a damaged log is refused" {

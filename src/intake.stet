@@ -7,12 +7,13 @@ import io
 import logging
 import tasks
 import time
+import ./clocks { LightShares }
 import ./config { Config }
 import ./days { Day, Policy }
 import ./energy_log
 import ./history { is_too_old }
 import ./problems { Problems }
-import ./site { Site }
+import ./site { Site, WattHours }
 import ./store { Store }
 
 const max_log_bytes = 1 << 20  // A log has 25 lines.
@@ -171,23 +172,30 @@ fn Intake.read_day(self, array: Site, upload: Upload, stamp: Str, may_be_recover
       and result.expected_wh == array.expected_wh(offset, upload.date)
       and result.clear_sky_wh_m2
         == site.whole_watt_hours(array.clear_sky_light(offset, upload.date).sum())
-      and last energy_log.totals(_, _, _) returned read_totals
-      and result.produced_wh == read_totals.produced_wh
-      and result.light_wh_m2 == read_totals.light_wh_m2
+      and last energy_log.parse(_, _, _) returned accepted
+      and result.produced_wh == accepted.produced_wh
+      and result.light_wh_m2 == accepted.light_wh_m2
+  }
+
+  // The possible clocks go by that log's light, and that same sky.
+  claim before clocks.possible_shares(logged, sky) {
+    last energy_log.parse(_, _, _) returned accepted
+      and identical(logged, accepted.hourly_light)
+      and identical(sky, array.clear_sky_light(offset, upload.date))
   }
 
   // Cloud took as much as it did under any clock that's possible.
   claim if succeeds {
-    last energy_log.totals(_, _, _) returned read_totals
-      and (every sky in read_totals.skies { result.cloud_loss_wh >= clear.cloud_loss_wh(sky) })
-      and any sky in read_totals.skies { result.cloud_loss_wh == clear.cloud_loss_wh(sky) }
+    last clocks.possible_shares(_, _) returned possible
+      and (every shares in possible { result.cloud_loss_wh >= clear.cloud_loss_wh(shares) })
+      and any shares in possible { result.cloud_loss_wh == clear.cloud_loss_wh(shares) }
   }
 
   // So too for what the light should have given, which a recovery has to measure up to.
   claim if succeeds {
-    last energy_log.totals(_, _, _) returned read_totals
-      and (every sky in read_totals.skies { result.light_yield_wh >= clear.light_yield_wh(sky) })
-      and any sky in read_totals.skies { result.light_yield_wh == clear.light_yield_wh(sky) }
+    last clocks.possible_shares(_, _) returned possible
+      and (every shares in possible { result.light_yield_wh >= clear.light_yield_wh(shares) })
+      and any shares in possible { result.light_yield_wh == clear.light_yield_wh(shares) }
   }
 
   claim before io.Folder.read_text(_, name, _) { name == upload.file_name }
@@ -210,20 +218,26 @@ fn Intake.read_day(self, array: Site, upload: Upload, stamp: Str, may_be_recover
   text = @uploads.read_text(upload.file_name, max_log_bytes)
   utc_offset = @config.settings.utc_offset_hours
   clear_sky = array.clear_sky_light(utc_offset, upload.date)
-  totals = energy_log.totals(text, array.peak_watts, clear_sky)
+  log = energy_log.parse(text, array.peak_watts, clear_sky)
+  by_clock = clocks.possible_shares(log.hourly_light, clear_sky)
   clear_day = array.clear_day(utc_offset, upload.date)
   day = Day {
     date: upload.date,
-    produced_wh: totals.produced_wh,
+    produced_wh: log.produced_wh,
     expected_wh: array.expected_wh(utc_offset, upload.date),
-    light_wh_m2: totals.light_wh_m2,
+    light_wh_m2: log.light_wh_m2,
     clear_sky_wh_m2: site.whole_watt_hours(clear_sky.sum()),
     log_stamp: stamp,
-    cloud_loss_wh: totals.most(sky => clear_day.cloud_loss_wh(sky)),
-    light_yield_wh: totals.most(sky => clear_day.light_yield_wh(sky)),
+    cloud_loss_wh: most(by_clock, shares => clear_day.cloud_loss_wh(shares)),
+    light_yield_wh: most(by_clock, shares => clear_day.light_yield_wh(shares)),
   }
 
   Day { ..day, was_recovery: may_be_recovery and day.is_recovery(@config.settings.policy) }
+}
+
+// Returns the most that a figure comes to under any possible clock.
+fn most(by_clock: [LightShares], figure: fn(LightShares) -> WattHours) -> WattHours {
+  by_clock.map(figure).max() else panic("some clock is always kept")
 }
 
 fn log_verdict(id: Str, day: Day, verdict: days.Verdict) {

@@ -2,6 +2,7 @@
 import time
 import ./days { Day, Verdict }
 import ./pauses { Span }
+import ./sun { HourlyLight }
 
 pub fn on(text: Str) -> time.Date { time.Date.parse(text) else panic("that's a date") }
 
@@ -36,6 +37,10 @@ pub fn site_file(owner: Str, shading: Str = "") -> Text {
      "shading": [{rows}]}
     """
 }
+
+// A clear sky whose sun is up for the ten hours from 7:00.
+pub const flat_sky: HourlyLight =
+  List.filled_by(24, hour => if 7 <= hour < 17 { 600.0 } else { 0.0 })
 
 // Returns a log with a row for each hour. `cells` gives an hour's energy and light, as "1483,983",
 // and the logger's clock is `fast` hours fast.

@@ -2,6 +2,7 @@
 import json { Json }
 import smtp
 import time
+import ./clocks { LightShares }
 import ./sun
 
 pub type WattHours = Int where 0 <= it <= 1_000_000_000_000
@@ -74,9 +75,6 @@ pub fn Site.expected_wh(self, utc_offset: sun.UtcOffset, date: time.Date) -> Wat
   @clear_day(utc_offset, date).part(_ => 1.0)
 }
 
-// Each hour's light, as a share of a clear sky's.
-pub type Sky = List<F64> where it.size == 24
-
 // What an array should produce in each hour of a clear day.
 pub type ClearDay { hourly_wh: List<F64> }
 
@@ -111,11 +109,13 @@ fn ClearDay.part(self, share_of_hour: fn(Int) -> F64) -> WattHours {
 }
 
 // Returns what the light should have given, in dull and bright hours alike.
-pub fn ClearDay.light_yield_wh(self, sky: Sky) -> WattHours { @part(hour => sky[hour]) }
+pub fn ClearDay.light_yield_wh(self, shares: LightShares) -> WattHours {
+  @part(hour => shares[hour])
+}
 
 // Returns what cloud took. A bright hour doesn't make up for a dull one.
-pub fn ClearDay.cloud_loss_wh(self, sky: Sky) -> WattHours {
-  @part(hour => max(1.0 - sky[hour], 0.0))
+pub fn ClearDay.cloud_loss_wh(self, shares: LightShares) -> WattHours {
+  @part(hour => max(1.0 - shares[hour], 0.0))
 }
 
 // Returns what the site's level, unshaded sensor should measure in each hour of a clear day.

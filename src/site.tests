@@ -51,14 +51,14 @@ test "the sensor's clear sky doesn't depend on the roof or its shade" {
 }
 
 test "an hour's cloud is the light that it lacks, and a brighter hour doesn't make up for it" {
-  var hourly_wh = List.filled(24, 0.0), sky = List.filled(24, 1.0)
+  var hourly_wh = List.filled(24, 0.0), shares = List.filled(24, 1.0)
   for (hour, energy, share) in [(8, 1000.0, 0.25), (9, 2000.0, 1.5), (10, 0.0, 0.1)] {
     hourly_wh[hour] = energy
-    sky[hour] = share
+    shares[hour] = share
   }
 
-  expect ClearDay { hourly_wh }.cloud_loss_wh(sky) == 750
-  expect ClearDay { hourly_wh }.light_yield_wh(sky) == 3250
+  expect ClearDay { hourly_wh }.cloud_loss_wh(shares) == 750
+  expect ClearDay { hourly_wh }.light_yield_wh(shares) == 3250
 }
 
 test "a table of twelve rows has one for each month" {
@@ -108,7 +108,7 @@ test "so does what the brightest log should give it, even at dawn" (
 ) {
   usual = parse(site_file("Ann"), -7.0)
   site = Site { ..usual, peak_watts: 1_000_000_000, losses_percent: 0, tilt, azimuth: 90.0 }
-  sky = site.clear_sky_light(-7.0, date)
-    .map(light => if light > 0.0 { 2000.0 / light } else { 0.0 })
-  expect site.clear_day(-7.0, date).light_yield_wh(sky) < 24 * 20 * site.peak_watts
+  shares =
+    site.clear_sky_light(-7.0, date).map(light => if light > 0.0 { 2000.0 / light } else { 0.0 })
+  expect site.clear_day(-7.0, date).light_yield_wh(shares) < 24 * 20 * site.peak_watts
 }

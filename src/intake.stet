@@ -169,7 +169,7 @@ fn Intake.read_day(self, array: Site, upload: Upload, stamp: Str, may_be_recover
   claim if succeeds {
     result.date == upload.date
       and result.date <= @today
-      and result.expected_wh == array.expected_wh(offset, upload.date)
+      and result.expected_wh == clear.expected_wh()
       and result.clear_sky_wh_m2
         == site.whole_watt_hours(array.clear_sky_light(offset, upload.date).sum())
       and last energy_log.parse(_, _, _) returned accepted
@@ -224,7 +224,7 @@ fn Intake.read_day(self, array: Site, upload: Upload, stamp: Str, may_be_recover
   day = Day {
     date: upload.date,
     produced_wh: log.produced_wh,
-    expected_wh: array.expected_wh(utc_offset, upload.date),
+    expected_wh: clear_day.expected_wh(),
     light_wh_m2: log.light_wh_m2,
     clear_sky_wh_m2: site.whole_watt_hours(clear_sky.sum()),
     log_stamp: stamp,

@@ -67,21 +67,16 @@ pub fn whole_watt_hours(energy: F64) -> WattHours {
   energy.round().to_int(0, 1_000_000_000_000) else panic("a day's energy is in range")
 }
 
-// Returns what the array should produce on a clear day.
-pub fn Site.expected_wh(self, utc_offset: sun.UtcOffset, date: time.Date) -> WattHours {
-  // A day with every hour fully shaded expects zero energy.
-  claim if @shading_on(date).all(fraction => fraction == 1.0) { result == 0 }
-
-  @clear_day(utc_offset, date).part(_ => 1.0)
-}
-
 // What an array should produce in each hour of a clear day.
 pub type ClearDay { hourly_wh: List<F64> }
 
 spec fn ClearDay.is_fully_shaded(self) -> Bool { @hourly_wh.all(energy => energy == 0.0) }
 
 pub fn Site.clear_day(self, utc_offset: sun.UtcOffset, date: time.Date) -> ClearDay {
-  claim if @shading_on(date).all(fraction => fraction == 1.0) { result.is_fully_shaded() }
+  // A day with every hour fully shaded expects zero energy.
+  claim if @shading_on(date).all(fraction => fraction == 1.0) {
+    result.is_fully_shaded() and result.expected_wh() == 0
+  }
 
   surface = sun.Surface { tilt: @tilt, azimuth: @azimuth }
   light = sun.hourly_light(@place(utc_offset), surface, date)
@@ -107,6 +102,8 @@ fn ClearDay.part(self, share_of_hour: fn(Int) -> F64) -> WattHours {
 
   whole_watt_hours(total)
 }
+
+pub fn ClearDay.expected_wh(self) -> WattHours { @part(_ => 1.0) }
 
 // Returns what the light should have given, in dull and bright hours alike.
 pub fn ClearDay.light_yield_wh(self, shares: LightShares) -> WattHours {

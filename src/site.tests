@@ -2,7 +2,7 @@ import time
 import ./samples { even_row, on, site_file }
 
 fn expected_with(shading: Str, date: Str = "2027-03-21") -> Int {
-  parse(site_file("Ann", shading), -7.0).expected_wh(-7.0, on(date))
+  parse(site_file("Ann", shading), -7.0).clear_day(-7.0, on(date)).expected_wh()
 }
 
 fn refusal(file: Str) -> Text {
@@ -33,14 +33,15 @@ test "shade counts in the hour that it falls in" {
 test "a site's own losses and orientation set its expectation" {
   usual = parse(site_file("Ann"), -7.0)
   date = on("2027-03-21")
-  expected = usual.expected_wh(-7.0, date)
-  expect (Site { ..usual, losses_percent: 60 }.expected_wh(-7.0, date) * 2 - expected).abs() <= 1
+  expected = usual.clear_day(-7.0, date).expected_wh()
+  lossy = Site { ..usual, losses_percent: 60 }.clear_day(-7.0, date).expected_wh()
+  expect (lossy * 2 - expected).abs() <= 1
 
   // With the morning in shade, a roof that faces west gets far more than one that faces east.
   row = List.filled_by(24, hour => if hour < 12 { "1" } else { "0" }).join(",")
   shaded = parse(site_file("Ann", "[{row}]"), -7.0)
-  east = Site { ..shaded, azimuth: 90.0 }.expected_wh(-7.0, date)
-  expect Site { ..shaded, azimuth: 270.0 }.expected_wh(-7.0, date) * 2 > east * 3
+  east = Site { ..shaded, azimuth: 90.0 }.clear_day(-7.0, date).expected_wh()
+  expect Site { ..shaded, azimuth: 270.0 }.clear_day(-7.0, date).expected_wh() * 2 > east * 3
 }
 
 test "the sensor's clear sky doesn't depend on the roof or its shade" {
@@ -99,7 +100,7 @@ test "other mistakes in a site's file are rejected" {
 
 test "the largest array stays in range on any day" (date: time.Date, tilt: sun.Tilt) {
   site = Site { ..parse(site_file("Ann"), -7.0), peak_watts: 1_000_000_000, tilt }
-  expect site.expected_wh(-7.0, date) < 24 * site.peak_watts
+  expect site.clear_day(-7.0, date).expected_wh() < 24 * site.peak_watts
 }
 
 test "so does what the brightest log should give it, even at dawn" (

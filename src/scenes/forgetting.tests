@@ -37,7 +37,8 @@ test "a new site's old logs are skipped, and the rest may bring a notice" with s
     write_settings(keep_days: "45")
     array = site.parse(site_file("Ann"), -7.0)
     for age in 40..=50 {
-      upload("ann", age, age, :produced(array.expected_wh(-7.0, days_ago(age)) - 10_000))
+      expected_wh = array.clear_day(-7.0, days_ago(age)).expected_wh()
+      upload("ann", age, age, :produced(expected_wh - 10_000))
     }
 
     result = run_once()

@@ -9,7 +9,6 @@ import sockets { SignalQueue }
 import system
 import tasks
 import unix
-import ./config { Config }
 import ./intake { Selection, whole_folder }
 import ./monitor { Monitor }
 import ./reloads { Reloads }
@@ -39,13 +38,26 @@ pub fn run(take monitor: Monitor, config_folder: Path, hangups: SignalQueue) {
     }
 
     selection = Selection {}
-    if not reloads.is_asked() {
+    if not reloads.poll_hangup() {
       (changes, is_hangup) = wait(edit uploads, hangups, next_sweep)
       if is_hangup { reloads.ask() }
       select(changes, edit selection)
     }
 
-    gather(edit uploads, edit selection, edit reloads, config_folder, edit monitor.config)
+    // The signal or the clock may have ended the wait in the midst of a batch, so the rest of it is
+    // always gathered. Each SIGHUP has its reload meanwhile.
+    batch_ends = Clock.monotonic() + longest_batch
+    var is_gathering = true
+    loop {
+      if reloads.poll_hangup() {
+        reloads.reload(config_folder, edit monitor.config)
+        selection.is_sweep = true
+      }
+
+      if not is_gathering { break }
+      is_gathering = gather(edit uploads, edit selection) and Clock.monotonic() < batch_ends
+    }
+
     if Clock.now() >= next_sweep { selection.is_sweep = true }
   }
 }
@@ -63,28 +75,11 @@ fn wait(edit uploads: TreeWatch, hangups: SignalQueue, until: Moment) -> (List<u
   }
 }
 
-// Adds the changes that come until there's quiet, and reloads the config after each SIGHUP. This
-// follows every wait, since the signal or the clock may have ended it in the midst of a batch.
-fn gather(
-  edit uploads: TreeWatch,
-  edit selection: Selection,
-  edit reloads: Reloads,
-  config_folder: Path,
-  edit in_use: Config,
-) {
-  ends = Clock.monotonic() + longest_batch
-  var is_gathering = true
-  loop {
-    if reloads.is_asked() {
-      reloads.reload(config_folder, edit in_use)
-      selection.is_sweep = true
-    }
-
-    if not is_gathering { return }
-    changes = tasks.limit_waits(quiet_time, () => uploads.next())
-    select(changes else [], edit selection)
-    is_gathering = changes is not none and Clock.monotonic() < ends
-  }
+// Adds the next changes to the selection. Returns false if it's quiet instead.
+fn gather(edit uploads: TreeWatch, edit selection: Selection) -> Bool {
+  changes = tasks.limit_waits(quiet_time, () => uploads.next()) else return false
+  select(changes, edit selection)
+  true
 }
 
 fn select(changes: [unix.Change], edit selection: Selection) {

@@ -64,7 +64,7 @@ pub fn Monitor.run_round(edit self, selection: Selection, edit reloads: Reloads)
 
   // Only a look at the whole folder finds all the problems that the summary lists. After
   // SIGHUP, the day's summary is left to the sweep that follows the reload.
-  if selection.is_sweep and not tasks.is_canceled() and not reloads.is_asked() {
+  if selection.is_sweep and not tasks.is_canceled() and not reloads.poll_hangup() {
     @send_summary(edit problems) catch e {
       problems.add_temporary("date not usable", "last-summary", "{e}")
     }
@@ -139,7 +139,7 @@ spec fn is_looked_at(loaded: Config, id: Text) -> Bool {
 
 spec fn is_cut_short() -> Bool {
   is_stopping returned true
-    or Reloads.is_asked returned true
+    or Reloads.poll_hangup returned true
     or any Notifier.notify(_, _, _, _) returned outcome {
       outcome is some(:not_sent(failure)) and failure.obstacle is :relay_unusable
     }
@@ -154,9 +154,9 @@ fn Monitor.send_notices(self, site_ids: [Text], edit reloads: Reloads, edit prob
   // Each notice only begins after a fresh look has found no SIGHUP, and not after a failed reload.
   claim before Notifier.notify(_, _, _, _) {
     (old reloads).failure is none
-      and last Reloads.is_asked(_) returned false
-      and (after Notifier.notify(_, _, _, _) returned _ { Reloads.is_asked called })
-      and after Notifier.notify(_, _, _, _) failed { Reloads.is_asked called }
+      and last Reloads.poll_hangup(_) returned false
+      and (after Notifier.notify(_, _, _, _) returned _ { Reloads.poll_hangup called })
+      and after Notifier.notify(_, _, _, _) failed { Reloads.poll_hangup called }
   }
 
   // No site is passed over, unless the program is stopping, SIGHUP has come, the last reload failed
@@ -172,7 +172,7 @@ fn Monitor.send_notices(self, site_ids: [Text], edit reloads: Reloads, edit prob
     some(:loaded(array)) = @config.sites.get(id) else continue
 
     // The sweep that follows a sound reload sends the notices that are still due.
-    if reloads.is_asked() or reloads.failure is not none { return }
+    if reloads.poll_hangup() or reloads.failure is not none { return }
     outcome = notifier.notify(id, array, edit problems) catch e {
       problems.add_temporary("history not usable", id, "{e}")
       continue

@@ -12,8 +12,9 @@ pub type Reloads {
 
 pub fn Reloads.new(hangups: read SignalQueue?) -> Reloads { Reloads { hangups } }
 
-// Whether SIGHUP has come since the config was last read.
-pub fn Reloads.is_asked(edit self) -> Bool {
+// Takes a SIGHUP off the queue if one is waiting, and returns whether any has come since the config
+// was last read.
+pub fn Reloads.poll_hangup(edit self) -> Bool {
   claim if old @was_asked { result }
   claim result == @was_asked and @failure == old @failure
   claim result or @hangups is none or last SignalQueue.next(_, _) returned none

@@ -34,50 +34,58 @@ pub fn Monitor.run_round(edit self, selection: Selection, edit reloads: Reloads)
 
   var problems = Problems.new()
   if selection.is_sweep {
-    if reloads.failure is some(reason) {
-      problems.add("reload failed, so notices are waiting", "config", reason)
-    }
-
-    for id, entry in @config.sites {
-      if entry is :rejected(reason) { problems.add("site rejected", id, reason) }
-    }
-
-    for id in @config.unknown_paused_sites() {
-      problems.add("not paused", id, "a pause names it, but there's no such site")
-    }
-  }
-
-  // Every log is read first, so that nobody is told of a fault that a later log shows has cleared.
-  uploaded = @read_logs(selection, edit problems) catch e {
-    problems.add_temporary("logs not read", "uploads", "{e}")
-    []
-  }
-
-  // A new log may have displaced a site's newest day. The mail comes later, since it may stall.
-  if selection.is_sweep { @forget_old_days(edit problems) }
-
-  @send_notices(
-    if selection.is_sweep { @config.sites.keys() } else { uploaded },
-    edit reloads,
-    edit problems,
-  )
-
-  // Only a look at the whole folder finds all the problems that the summary lists. After
-  // SIGHUP, the day's summary is left to the sweep that follows the reload.
-  if selection.is_sweep and not tasks.is_canceled() and not reloads.poll_hangup() {
-    @send_summary(edit problems) catch e {
-      problems.add_temporary("date not usable", "last-summary", "{e}")
-    }
+    @sweep(selection, edit reloads, edit problems)
+  } else {
+    uploaded = @read_logs(selection, edit problems)
+    @send_notices(uploaded, edit reloads, edit problems)
   }
 
   problems
 }
 
+// Looks at the whole upload folder and every site, so it finds all the problems that the summary
+// lists.
+fn Monitor.sweep(edit self, selection: Selection, edit reloads: Reloads, edit problems: Problems) {
+  @report_config(reloads, edit problems)
+  _ = @read_logs(selection, edit problems)
+
+  // A new log may have displaced a site's newest day. The mail comes later, since it may stall.
+  @forget_old_days(edit problems)
+  @send_notices(@config.sites.keys(), edit reloads, edit problems)
+
+  // After SIGHUP, the day's summary is left to the sweep that follows the reload.
+  if tasks.is_canceled() or reloads.poll_hangup() { return }
+  @send_summary(edit problems) catch e {
+    problems.add_temporary("date not usable", "last-summary", "{e}")
+  }
+}
+
+fn Monitor.report_config(self, reloads: Reloads, edit problems: Problems) {
+  if reloads.failure is some(reason) {
+    problems.add("reload failed, so notices are waiting", "config", reason)
+  }
+
+  for id, entry in @config.sites {
+    if entry is :rejected(reason) { problems.add("site rejected", id, reason) }
+  }
+
+  for id in @config.unknown_paused_sites() {
+    problems.add("not paused", id, "a pause names it, but there's no such site")
+  }
+}
+
+// Returns the ids of the sites that the logs are for. This comes before any notice, so that nobody
+// is told of a fault that a later log shows has cleared.
 fn Monitor.read_logs(self, selection: Selection, edit problems: Problems) -> List<Text> {
-  uploads = io.Folder.open_to_read(@uploads)  // Others fill it, so its links aren't followed.
-  today = @config.settings.date_at(Clock.now())
-  reader = Intake { config: @config, store: @store, uploads, today }
-  reader.read_logs(selection, edit problems)
+  {
+    uploads = io.Folder.open_to_read(@uploads)  // Others fill it, so its links aren't followed.
+    today = @config.settings.date_at(Clock.now())
+    reader = Intake { config: @config, store: @store, uploads, today }
+    reader.read_logs(selection, edit problems)
+  } catch e {
+    problems.add_temporary("logs not read", "uploads", "{e}")
+    []
+  }
 }
 
 // Gives a signal the chance to arrive, and returns whether one has canceled the work.

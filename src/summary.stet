@@ -16,15 +16,21 @@ const silent_after_days = 3
 
 data Row {
   id: Text,
-  remarks: List<Text> = [],
-  needs_attention: Bool = true,
+  concerns: List<Text>,
+  pause_remarks: List<Text>,
   last_log: Text = "-",
   short_days: Text = "-",
   output: Text = "-",
 }
 
+// The installer knows of the pauses, so they don't make a site one to look at.
+fn Row.needs_attention(self) -> Bool { not @concerns.is_empty() }
+
+fn Row.remarks(self) -> List<Text> { @concerns + @pause_remarks }
+
 fn Row.status(self) -> Text {
-  if @remarks.is_empty() { "ok" } else { @remarks.join("; ") }
+  remarks = @remarks()
+  if remarks.is_empty() { "ok" } else { remarks.join("; ") }
 }
 
 pub data Summary { subject: Text, text: Text }
@@ -56,9 +62,23 @@ fn trouble(past: History, terms: Terms) -> Text? {
   if terms.verdict(latest) is :short { "short on its last clear day" } else { none }
 }
 
+// Returns each reason for the installer to look at a site.
+fn concerns_about(past: History, terms: Terms) -> List<Text> {
+  var concerns = List<Text>()
+  if trouble(past, terms) is some(concern) { concerns.push(concern) }
+  last = past.days.last() else return concerns
+  if terms.verdict(last) is :too_bright { concerns.push("its sensor reads too high") }
+
+  // Even the heaviest cloud lets through more than a hundredth of a clear sky's light.
+  if last.light_wh_m2 * 100 < last.clear_sky_wh_m2 { concerns.push("its sensor reads no light") }
+  age = time.days_between(last.date, terms.today)
+  if age >= silent_after_days { concerns.push("no log for {age} days") }
+  concerns
+}
+
 fn row_for(id: Str, past: History, terms: Terms) -> Row {
   // A site only passes for healthy on fresh evidence from a sensor that works.
-  claim result.needs_attention
+  claim result.needs_attention()
     or (past.days.last() is some(newest)
       and terms.today.day_number() - newest.date.day_number() < 3
       and newest.light_wh_m2 * 100 >= newest.clear_sky_wh_m2
@@ -66,21 +86,16 @@ fn row_for(id: Str, past: History, terms: Terms) -> Row {
 
   // Every notice that pauses hold back is pointed out.
   claim if past.has_held_notice(terms) {
-    past.pause_holding_notice(terms) is some(pause) and result.remarks.has(held_remark(pause))
+    past.pause_holding_notice(terms) is some(pause) and result.remarks().has(held_remark(pause))
   }
 
-  var row = Row { id }, remarks = List<Text>()
-  if trouble(past, terms) is some(remark) { remarks.push(remark) }
-  if past.days.last() is some(last) {
-    row.last_log = "{last.date}"
-    age = time.days_between(last.date, terms.today)
-    if terms.verdict(last) is :too_bright { remarks.push("its sensor reads too high") }
-
-    // Even the heaviest cloud lets through more than a hundredth of a clear sky's light.
-    if last.light_wh_m2 * 100 < last.clear_sky_wh_m2 { remarks.push("its sensor reads no light") }
-    if age >= silent_after_days { remarks.push("no log for {age} days") }
+  var row = Row {
+    id,
+    concerns: concerns_about(past, terms),
+    pause_remarks: held_remarks(past, terms) + paused_today_remarks(terms),
   }
 
+  if past.days.last() is some(last) { row.last_log = "{last.date}" }
   clear = past.latest_clear_days(terms)
   if not clear.is_empty() {
     row.short_days = "{clear.count(day => terms.verdict(day) is :short)} of {clear.size}"
@@ -88,26 +103,25 @@ fn row_for(id: Str, past: History, terms: Terms) -> Row {
     row.output = percent(produced, clear.sum(day => Int(day.expected_wh)))
   }
 
-  // The installer knows of the pauses, so they don't make a site one to look at.
-  row.needs_attention = not remarks.is_empty()
-  if past.pause_holding_notice(terms) is some(pause) { remarks.push(held_remark(pause)) }
-
-  row.remarks = remarks + pause_remarks(terms)
   row
 }
 
 fn held_remark(pause: Span) -> Text { "notice held: {pause.reason}" }
 
+// Returns a remark if pauses hold a notice back.
+fn held_remarks(past: History, terms: Terms) -> List<Text> {
+  pause = past.pause_holding_notice(terms) else return []
+  [held_remark(pause)]
+}
+
 // Returns a remark if a pause covers today.
-fn pause_remarks(terms: Terms) -> List<Text> {
+fn paused_today_remarks(terms: Terms) -> List<Text> {
   pause = pauses.shown_on(terms.today, terms.pauses) else return []
   ["paused through {pause.through}: {pause.reason}"]
 }
 
 fn unusable_row(id: Str, why: Str, terms: Terms) -> Row {
-  var remarks = pause_remarks(terms)
-  remarks.insert(0, why)
-  Row { id, remarks }
+  Row { id, concerns: [why], pause_remarks: paused_today_remarks(terms) }
 }
 
 // Returns what the summary says of a site whose history has been read.
@@ -117,7 +131,7 @@ fn load_row(id: Str, entry: config.Entry, terms: Terms, store: Store) -> Row {
   claim result.id == id
 
   // A site only passes for healthy if its history was read, and its owner is owed no news.
-  claim result.needs_attention
+  claim result.needs_attention()
     or (entry is :loaded(_)
       and last Store.load(_, id) returned past
       and not is_owner_untold(past, terms)
@@ -151,7 +165,7 @@ fn load_rows(loaded: Config, store: Store, today: time.Date) -> List<Row> {
     rows.push(load_row(id, entry, loaded.settings.terms_for(id, today), store))
   }
 
-  rows.sort_by(row => not row.needs_attention)
+  rows.sort_by(row => not row.needs_attention())
   rows
 }
 
@@ -165,7 +179,7 @@ pub fn write(loaded: Config, store: Store, today: time.Date, problems: [Text]) -
   }
 
   rows = load_rows(loaded, store, today)
-  troubled = rows.count(row => row.needs_attention)
+  troubled = rows.count(row => row.needs_attention())
   subject =
     "Solar summary for {today}: {troubled} of {rows.size.with_noun("site", "sites")} to look at"
 

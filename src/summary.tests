@@ -23,7 +23,7 @@ fn notified(verdicts: [Verdict], delivery: Delivery) -> History {
 
 fn status(past: History, today: Str = "2027-03-03") -> Text {
   row = row_for("ann", past, terms_on(today))
-  expect row.needs_attention == (row.status() != "ok")
+  expect row.needs_attention() == (row.status() != "ok")
   row.status()
 }
 
@@ -55,7 +55,7 @@ fn pause(from: Int, through: Int, reason: Str) -> Span {
 // Returns the status on the fifth of March, and whether the site is one to look at.
 fn standing(verdicts: [Verdict], paused: List<Span>) -> (Text, Bool) {
   row = row_for("ann", history_of(verdicts), terms_on("2027-03-05", paused))
-  (row.status(), row.needs_attention)
+  (row.status(), row.needs_attention())
 }
 
 test "a held notice has the reason of the latest paused day" {

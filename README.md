@@ -1,13 +1,61 @@
 # Solar notices
 Watches the folder that inverters upload their daily logs to, and compares each day with what the array should produce under a clear sky, given its tilt, orientation and shading. Cloudy days are set aside. When a system falls short on enough recent clear days, its owner gets one email with the shortfall, the days counted and a number to call. The installer gets a daily summary of every site.
 
-## Running it
-Build it with `stet release -o out/solar-notices`. Then, to try the example:
+## Try it
+The example has two sites, and needs Python 3 but no mail relay. Build the program with `stet build`, and then run these from the project's top folder:
 
-    out/solar-notices check --config example/config
-    out/solar-notices once --config example/config --uploads example/uploads --state data --relay localhost:25 --security plain
-    out/solar-notices summary --config example/config --state data
-    out/solar-notices days elm-12 --config example/config --state data --from 2026-06-21
+    python3 example/upload_week.py tmp/example/uploads
+    python3 example/print_mail.py tmp/main once --config example/config --uploads tmp/example/uploads --state tmp/example/state
+    tmp/main days elm-12 --config example/config --state tmp/example/state
+
+The first command writes logs for the past seven days, in which the array at elm-12 drops to half its output. The second runs `once`, which is the program's main job, against a stand-in relay that prints each mail. The fifth short day makes a notice due, so you'll see this, with your own dates and slightly different figures, and then the installer's summary:
+
+    From: Peak Solar <office@peak.example>
+    To: Ann Reyes <ann@example.com>
+    Subject: Your solar system is producing less than expected
+
+    Dear Ann Reyes,
+
+    Your solar system produced less than it should have on 5 of the last
+    6 clear days. Altogether it fell short by 53.9 kWh,
+    which is 50% of the 107.6 kWh that we expected on those days.
+
+    Clear day   Produced  Expected
+    2026-12-31  20.9 kWh  21.4 kWh  normal
+    2027-01-01  10.8 kWh  21.5 kWh  short
+    2027-01-02  10.8 kWh  21.5 kWh  short
+    2027-01-04  10.8 kWh  21.5 kWh  short
+    2027-01-05  10.8 kWh  21.6 kWh  short
+    2027-01-06  10.8 kWh  21.6 kWh  short
+
+    Cloudy days aren't counted, and we allow for the usual shade on your roof.
+
+    Please call us on 555-0100, so that we can find the cause.
+
+    Peak Solar
+
+The third command shows how each day was judged, including the cloudy one that the notice left out:
+
+    Owner: Ann Reyes
+    Email: ann@example.com
+    Status: owner notified on 2027-01-07
+
+    Date        Produced  Expected  Output  Light  Verdict
+    2026-12-31  20.9 kWh  21.4 kWh     97%   102%  good     counted
+    2027-01-01  10.8 kWh  21.5 kWh     50%   102%  short    counted
+    2027-01-02  10.8 kWh  21.5 kWh     50%   102%  short    counted
+    2027-01-03   3.2 kWh  21.5 kWh     15%    30%  cloudy
+    2027-01-04  10.8 kWh  21.5 kWh     50%   101%  short    counted
+    2027-01-05  10.8 kWh  21.6 kWh     50%   101%  short    counted
+    2027-01-06  10.8 kWh  21.6 kWh     50%   101%  short    counted, notice
+    2027-01-07                                     no log
+
+If you run `once` again, it sends no notice, since Ann has been told. Remove tmp/example to start afresh.
+
+Without a relay that answers at `--relay`, `once` still reads the logs, but it logs "notice deferred" and exits with 1. The `summary` command then says "notice due, but not sent yet", and the next run tries again.
+
+## Running it
+Build it with `stet release -o out/solar-notices`.
 
 | Command | What it does |
 |-|-|
@@ -41,7 +89,7 @@ If the reload fails, `watch` goes on reading logs and forgetting days under the 
 Output is a share of what was expected, and light is a share of a clear sky's. A share of nothing is "-". A day is *counted* if the summary's figures cover it. *Notice* marks the last day that the latest notice listed, and *recovery* the day that ended that episode. A paused day has its reason. An unknown or rejected site, a damaged history, or a bad or future `--from` exits with 2.
 
 ## Its files
-All dates and hours are in local standard time, all year round. example/ has a sample of each file.
+All dates and hours are in local standard time, all year round. example/config has a sample of the settings and the sites.
 
 **settings.json** has the installer's `company`, `email`, `phone` and `utc_offset_hours`. It may have a `summary_hour` (7 by default), `keep_days` and `pauses` (see below), and a `policy` with any of these:
 

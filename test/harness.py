@@ -83,10 +83,12 @@ class Relay(socketserver.ThreadingTCPServer):
     def mail_to(self, name):
         return [mail for mail in self.mail if f"<{name}@" in mail["to"]]
 
+    def address(self):
+        return f"127.0.0.1:{self.server_address[1]}"
+
     def command(self, name, security="plain"):
         return [os.environ["PROGRAM"], name, "--config", "etc", "--uploads", "uploads",
-                "--state", "state", "--relay", f"127.0.0.1:{self.server_address[1]}",
-                "--security", security]
+                "--state", "state", "--relay", self.address(), "--security", security]
 
 
 def write(path, text):

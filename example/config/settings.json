@@ -1,6 +1,6 @@
 {
   "company": "Peak Solar",
   "email": "office@peak.example",
-  "phone": "303-555-0100",
-  "utc_offset_hours": -7
+  "phone": "555-0100",
+  "utc_offset_hours": -5
 }

@@ -1,10 +1,10 @@
 {
   "owner": "Bo Lindqvist",
   "email": "bo@example.com",
-  "latitude": 40.02,
-  "longitude": -105.27,
-  "tilt": 22,
-  "azimuth": 225,
+  "latitude": -0.21,
+  "longitude": -78.41,
+  "tilt": 10,
+  "azimuth": 270,
   "peak_watts": 6500,
   "losses_percent": 18,
   "shading": [

@@ -17,7 +17,12 @@ pub fn Terms.without_pauses(self) -> Terms {
   Terms { policy: @policy, pauses: [], today: @today }
 }
 
-pub fn Terms.verdict(self, day: Day) -> Verdict { day.verdict(@policy, @pauses) }
+pub fn Terms.verdict(self, day: Day) -> Verdict {
+  // Other claims go by this function, so they would share a slip here unless it had a claim too.
+  claim result == day.verdict(@policy, @pauses)
+
+  day.verdict(@policy, @pauses)
+}
 
 pub fn Terms.is_recent(self, date: time.Date) -> Bool {
   claim result == (0 <= @today.day_number() - date.day_number() < @policy.recent_days)
